@@ -1,0 +1,22 @@
+// Races for the tests.
+
+import ./course { Checkpoint, Course }
+import ./race { Outage, Race }
+
+pub const gun = Moment.from_seconds(1_807_430_400)
+
+// Each letter is a mat, and the checkpoints are 10 km apart. "SATAF" is an out-and-back.
+pub fn race_over(mats: Str, take outages: List<Outage> = []) -> Race {
+  course = List.filled_by(mats.size, i => Checkpoint {
+    name: "{10 * i}K",
+    mat: mats[i..i + 1],
+    meters: 10_000 * i,
+  })
+
+  Race { course, waves: Map.of_pairs([("1", gun), ("2", gun + 1h)]), outages }
+}
+
+// The times are in minutes after the first gun.
+pub fn down(mat: Str, from: Int, until: Int) -> Outage {
+  Outage { mat, from: gun + 1m * from, until: gun + 1m * until }
+}
