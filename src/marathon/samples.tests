@@ -1,7 +1,8 @@
 // Races for the tests.
 
+import time
 import ./course { Checkpoint, Course }
-import ./race { Outage, Race }
+import ./race { Outage, Race, Reading }
 
 pub const gun = Moment.from_seconds(1_807_430_400)
 
@@ -20,3 +21,17 @@ pub fn race_over(mats: Str, take outages: List<Outage> = []) -> Race {
 pub fn down(mat: Str, from: Int, until: Int) -> Outage {
   Outage { mat, from: gun + 1m * from, until: gun + 1m * until }
 }
+
+// "S0 A50.5" is a reading at mat S on the first gun, and one at mat A 50.5 minutes later.
+pub fn reads(log: Str, bib: Str = "1") -> List<Reading> {
+  log.words().map(word => {
+    after_gun = time.parse_duration("{word[1..].trim_prefix("-")}m") else panic("a bad time")
+    Reading {
+      bib,
+      mat: word[..1],
+      time: if word[1] == '-' { gun - after_gun } else { gun + after_gun },
+    }
+  })
+}
+
+pub fn positions(readings: [Reading]) -> List<Size> { List.filled_by(readings.size, i => Size(i)) }
