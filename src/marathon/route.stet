@@ -1,0 +1,91 @@
+// Where and when a runner was read, and the times that follow from that.
+
+import ./course { Course, meters_between }
+import ./pace { Pace }
+import ./race { Race }
+
+pub data Crossing { checkpoint: Size, reading: Size, time: Moment }
+
+pub fn Crossing.precedes(self, next: Crossing) -> Bool {
+  @checkpoint < next.checkpoint and @time < next.time
+}
+
+// A runner's crossings, which go forward on the course and in time.
+pub data Route { crossings: List<Crossing> }
+  where every i in 1..crossings.size { crossings[i - 1].precedes(crossings[i]) }
+
+// The stretch from one crossing to the next. It spans any checkpoints that were missed.
+pub data Segment { from: Size, to: Size, time: Duration } where from < to and time > 0s
+
+pub fn Segment.pace(self, course: Course) -> Pace {
+  Pace { time: @time, meters: meters_between(course, @from, @to) }
+}
+
+pub fn Crossing.segment_to(self, next: Crossing) -> Segment {
+  require @precedes(next)
+
+  Segment { from: @checkpoint, to: next.checkpoint, time: next.time - @time }
+}
+
+pub fn Route.at(self, checkpoint: Size) -> Crossing? {
+  @crossings.first_where(crossing => crossing.checkpoint == checkpoint)
+}
+
+pub fn Route.before(self, checkpoint: Size) -> Crossing? {
+  @crossings.last_where(crossing => crossing.checkpoint < checkpoint)
+}
+
+pub fn Route.after(self, checkpoint: Size) -> Crossing? {
+  @crossings.first_where(crossing => crossing.checkpoint > checkpoint)
+}
+
+// Finds an outage note that explains a missed checkpoint. The runner could have passed it at any
+// time between the crossings on either side.
+pub fn Route.find_outage(self, race: Race, gun: Moment, checkpoint: Size) -> Size? {
+  latest = @after(checkpoint)?.time
+  earliest = @before(checkpoint)?.time else min(gun, latest else gun)
+  race.find_outage(race.course[checkpoint].mat, earliest, latest)
+}
+
+// The checkpoints that have neither a crossing nor an outage note.
+pub fn Route.unexplained(self, race: Race, gun: Moment) -> List<Size> {
+  var missed = List<Size>()
+  for checkpoint in 0..race.course.size {
+    if @at(checkpoint) is none and @find_outage(race, gun, checkpoint) is none {
+      missed.push(checkpoint)
+    }
+  }
+
+  missed
+}
+
+// When the runner's clock started: at the start mat, or else at the gun, unless they were already
+// out on the course by then.
+pub fn Route.start(self, gun: Moment) -> Moment? {
+  first = try @crossings.first()
+  if first.checkpoint == 0 { first.time } else if gun < first.time { gun } else { none }
+}
+
+pub fn Route.finish(self, course: Course) -> Moment? {
+  last = try @crossings.last()
+  if last.checkpoint == course.size - 1 { last.time } else { none }
+}
+
+pub fn Route.chip_time(self, course: Course, gun: Moment) -> Duration? {
+  (try @finish(course)) - (try @start(gun))
+}
+
+pub fn Route.segments(self, gun: Moment) -> List<Segment> {
+  claim if @start(gun) is some(start) and @crossings.last() is some(last) {
+    result.sum(segment => segment.time.micros()) == (last.time - start).micros()
+  }
+
+  var segments = List<Segment>()
+  first = @crossings.first() else return segments
+  if first.checkpoint > 0 and gun < first.time {
+    segments.push(Segment { from: 0, to: first.checkpoint, time: first.time - gun })
+  }
+
+  for i in 1..@crossings.size { segments.push(@crossings[i - 1].segment_to(@crossings[i])) }
+  segments
+}
