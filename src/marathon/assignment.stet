@@ -1,0 +1,85 @@
+// Decides which checkpoint each of a runner's passes was, on a course that may pass a mat more than
+// once.
+
+import ./pace { Pace }
+import ./passes { Pass }
+import ./race { Race, Reading }
+import ./route { Crossing, Route }
+import ./search { Fit, Search }
+
+pub fn assign(race: Race, gun: Moment, readings: [Reading], passes: [Pass]) -> Route {
+  candidates = possible_crossings(race, gun, readings, passes)
+  after_gun = candidates.filter(crossing => crossing.time >= gun)
+  cautious = best_route(Search { race, gun, allows_quick_returns: false }, after_gun)
+  unexplained = cautious.unexplained(race, gun).size
+  if unexplained == 0 { return cautious }
+
+  // A reading before the gun is usually a warm-up, and a quick return is usually someone standing
+  // about. They're believed only if they fill a gap that no outage note explains.
+  literal = best_route(Search { race, gun, allows_quick_returns: true }, candidates)
+  if literal.unexplained(race, gun).size < unexplained { literal } else { cautious }
+}
+
+// Pairs each pass with every checkpoint at its mat. A runner may wait on the start mat, so that
+// crossing takes the pass's last reading.
+fn possible_crossings(
+  race: Race,
+  gun: Moment,
+  readings: [Reading],
+  passes: [Pass],
+) -> List<Crossing> {
+  var crossings = List<Crossing>()
+  for checkpoint, place in race.course {
+    is_finish = checkpoint == race.course.size - 1
+    for pass in passes {
+      reading = if checkpoint == 0 { pass.last } else { pass.first }
+      time = readings[reading].time
+      if readings[reading].mat == place.mat and (time > gun or not is_finish) {
+        crossings.push(Crossing { checkpoint, reading, time })
+      }
+    }
+  }
+
+  crossings.sort_by(crossing => crossing.time)
+  crossings
+}
+
+// Of the longest routes, only two are in question: the first to reach the finish, and the one that
+// stops soonest on the course.
+fn best_route(search: Search, candidates: [Crossing]) -> Route {
+  fits = search.longest(candidates)
+  finish = search.race.course.size - 1
+  finishing = most_even(search, candidates, fits.filter(fit => fit.last.checkpoint == finish))
+  stopping = most_even(search, candidates, fits.filter(fit => fit.last.checkpoint != finish))
+  if finishing is some(finished) and stopping is some(stopped) {
+    return if is_finish_likelier(search, finished, stopped) {
+      finished.route
+    } else {
+      stopped.route
+    }
+  }
+
+  (finishing else stopping)?.route else Route { crossings: [] }
+}
+
+// Takes the soonest end among the fits, and searches again for the route to it that's closest to
+// the average pace which that end implies.
+fn most_even(search: Search, candidates: [Crossing], fits: [Fit]) -> Fit? {
+  soonest = try fits.min_by(fit => (fit.misfit.impossible, fit.last.checkpoint))
+  meters = search.race.course[soonest.last.checkpoint].meters
+  if meters == 0 { return soonest }
+
+  even_pace = Pace { time: soonest.last.time - search.gun, meters }
+  Search { ..search, even_pace }.longest(candidates).first_where(fit => fit.last == soonest.last)
+}
+
+// On a lap course, the last reading could be a finish after missed laps, or where someone gave up.
+// Tired runners slow down, so without an outage the finish has to fit at least twice as well.
+fn is_finish_likelier(search: Search, finished: Fit, stopped: Fit) -> Bool {
+  course = search.race.course
+  if course[stopped.last.checkpoint].mat != course[finished.last.checkpoint].mat { return true }
+  if finished.misfit.impossible > stopped.misfit.impossible { return false }
+
+  finished.route.unexplained(search.race, search.gun).is_empty()
+    or finished.misfit.unevenness * 2 < stopped.misfit.unevenness
+}

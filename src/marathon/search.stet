@@ -1,0 +1,95 @@
+// Finds the longest routes that can be made from a runner's possible crossings. It's a longest
+// increasing subsequence, in which pace breaks the ties.
+
+import ./pace { Pace }
+import ./race { Race }
+import ./route { Crossing, Route }
+
+// How badly a route fits: first its impossible segments, and then its distance from an even pace.
+pub data Misfit { impossible: Int, unevenness: Duration }
+Misfit is Ordered
+
+pub data Fit { route: Route, last: Crossing, misfit: Misfit }
+
+pub data Search {
+  race: read Race,
+  gun: Moment,
+  // Whether a mat may be crossed twice in a row at an impossible pace. That's either a short lap,
+  // or a runner who lingered by the mat.
+  allows_quick_returns: Bool,
+  // What unevenness is measured from. With none, it's always 0.
+  even_pace: Pace? = none,
+}
+
+// The best route that ends at a crossing. `previous` is a position in the layer below.
+data Link { crossing: Crossing, previous: Size, misfit: Misfit }
+
+// `candidates` has to be in order of time, and the result is in order of its last crossings.
+pub fn Search.longest(self, candidates: [Crossing]) -> List<Fit> {
+  // Layer n has the links that end a route of n + 1 crossings.
+  var layers = List<List<Link>>()
+  for crossing in candidates {
+    (depth, link) = @best_link(layers, crossing)
+    if depth == layers.size { layers.push([link]) } else { layers[depth].push(link) }
+  }
+
+  ends = layers.last() else return []
+  ends.map(end => Fit { route: trace_back(layers, end), last: end.crossing, misfit: end.misfit })
+}
+
+fn Search.best_link(self, layers: [List<Link>], crossing: Crossing) -> (Size, Link) {
+  for depth in reverse 0..min(layers.size, crossing.checkpoint) {
+    if @extend_best(layers[depth], crossing) is some(link) { return (depth + 1, link) }
+  }
+
+  unevenness = @unevenness(0, crossing.checkpoint, crossing.time - @gun)
+  (0, Link { crossing, previous: 0, misfit: Misfit { impossible: 0, unevenness } })
+}
+
+// Pace chooses the checkpoint that came before. If several passes could serve it, custom chooses
+// among them: the last at the start, and the first anywhere else.
+fn Search.extend_best(self, layer: [Link], crossing: Crossing) -> Link? {
+  var links = List<Link>()
+  for previous, link in layer {
+    if link.crossing.precedes(crossing) and @extended_misfit(link, crossing) is some(misfit) {
+      links.push(Link { crossing, previous, misfit })
+    }
+  }
+
+  best = try links.min_by(link => link.misfit)
+  checkpoint = layer[best.previous].crossing.checkpoint
+  rivals = links.filter(link => {
+    layer[link.previous].crossing.checkpoint == checkpoint
+      and link.misfit.impossible == best.misfit.impossible
+  })
+
+  if checkpoint == 0 { rivals.last() } else { rivals.first() }
+}
+
+fn Search.extended_misfit(self, link: Link, next: Crossing) -> Misfit? {
+  course = @race.course
+  segment = link.crossing.segment_to(next)
+  is_impossible = @race.criteria.is_impossible(segment.pace(course))
+  is_quick_return = is_impossible and course[segment.from].mat == course[segment.to].mat
+  if is_quick_return and not @allows_quick_returns { return none }
+
+  Misfit {
+    impossible: link.misfit.impossible + if is_impossible { 1 } else { 0 },
+    unevenness: link.misfit.unevenness + @unevenness(segment.from, segment.to, segment.time),
+  }
+}
+
+fn Search.unevenness(self, from: Size, to: Size, taken: Duration) -> Duration {
+  pace = @even_pace else return 0s
+  (taken - pace.time_for(@race.course[to].meters - @race.course[from].meters)).abs()
+}
+
+fn trace_back(layers: [List<Link>], end: Link) -> Route {
+  var link = end, crossings: List<Crossing> = [end.crossing]
+  for depth in reverse 0..layers.size - 1 {
+    link = layers[depth][link.previous]
+    crossings.insert(0, link.crossing)
+  }
+
+  Route { crossings }
+}
