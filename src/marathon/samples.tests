@@ -2,6 +2,9 @@
 
 import time
 import ./course { Checkpoint, Course }
+import ./field { Field, Record }
+import ./assignment
+import ./passes
 import ./race { Outage, Race, Reading }
 
 pub const gun = Moment.from_seconds(1_807_430_400)
@@ -35,3 +38,17 @@ pub fn reads(log: Str, bib: Str = "1") -> List<Reading> {
 }
 
 pub fn positions(readings: [Reading]) -> List<Size> { List.filled_by(readings.size, i => Size(i)) }
+
+// Runner 0 has the first log, and everyone is in the first wave.
+pub fn field_of(race: Race, log: Str, others: [Text]) -> Field {
+  logs: List<Text> = [log]
+  records = (logs + others).map(each_log => {
+    readings = reads(each_log)
+    found = passes.find(readings, positions(readings), 10s)
+    Record { gun, route: assignment.assign(race, gun, readings, found) }
+  })
+
+  Field(records, race.course.size)
+}
+
+pub fn pack(count: Size, log: Text) -> List<Text> { List.filled(count, log) }

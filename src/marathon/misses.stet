@@ -1,0 +1,59 @@
+// Explains each missed reading, by the crew's notes or else by what the mat did for those nearby.
+
+import ./field { Field }
+import ./race { Criteria, Race }
+import ./route { Crossing, Route }
+
+pub data Miss { checkpoint: Size, cause: Cause }
+
+pub type Cause =
+  | outage(Size)        // The position of the note that says the mat was down.
+  | failed_mat(Tally)   // There's no note, but the mat missed those nearby too.
+  | working_mat(Tally)  // The mat read those nearby, so it was the chip or a shortcut.
+  | unknown(Tally)      // Too few were nearby to tell.
+
+// How many nearby runners came to the checkpoint, and how many of those it missed.
+pub data Tally { nearby: Size, missed: Size }
+
+pub fn Miss.counts_against_runner(self) -> Bool { @cause is :working_mat(_) | :unknown(_) }
+
+// One for each checkpoint that the runner has no crossing at, in the course's order.
+pub fn find(race: Race, field: Field, runner: Size) -> List<Miss> {
+  var misses = List<Miss>()
+  for checkpoint in 0..race.course.size {
+    if field.records[runner].route.at(checkpoint) is none {
+      misses.push(Miss { checkpoint, cause: find_cause(race, field, runner, checkpoint) })
+    }
+  }
+
+  misses
+}
+
+fn find_cause(race: Race, field: Field, runner: Size, checkpoint: Size) -> Cause {
+  record = field.records[runner]
+  if record.route.find_outage(race, record.gun, checkpoint) is some(note) { return :outage(note) }
+
+  closest = record.route.before(checkpoint) else record.route.after(checkpoint)
+  anchor = closest else return :unknown(Tally { nearby: 0, missed: 0 })
+  weigh(tally(race, field, runner, anchor, checkpoint), race.criteria)
+}
+
+fn tally(race: Race, field: Field, runner: Size, anchor: Crossing, checkpoint: Size) -> Tally {
+  // Those who dropped out say nothing about a mat. Nothing follows the finish, so anyone who
+  // reached the checkpoint before it is taken to have come to it.
+  needed = min(checkpoint, race.course.size - 2)
+  var others = field.nearby(runner, anchor, race.criteria.nearby_window.duration)
+  others.retain(other => has_reached(field.records[other].route, needed))
+  missed = others.count(other => field.records[other].route.at(checkpoint) is none)
+  Tally { nearby: others.size, missed }
+}
+
+fn has_reached(route: Route, checkpoint: Size) -> Bool {
+  route.crossings.last() is some(last) and last.checkpoint >= checkpoint
+}
+
+fn weigh(tally: Tally, criteria: Criteria) -> Cause {
+  if tally.nearby < criteria.min_nearby { return :unknown(tally) }
+  has_failed = tally.missed * 100 > tally.nearby * criteria.failed_mat_percent
+  if has_failed { :failed_mat(tally) } else { :working_mat(tally) }
+}
