@@ -47,13 +47,15 @@ pub fn Route.find_outage(self, race: Race, gun: Moment, checkpoint: Size) -> Siz
   race.find_outage(race.course[checkpoint].mat, earliest, latest)
 }
 
-// The checkpoints that have neither a crossing nor an outage note.
+// Whether the checkpoint has neither a crossing nor an outage note.
+pub fn Route.is_unexplained(self, race: Race, gun: Moment, checkpoint: Size) -> Bool {
+  @at(checkpoint) is none and @find_outage(race, gun, checkpoint) is none
+}
+
 pub fn Route.unexplained(self, race: Race, gun: Moment) -> List<Size> {
   var missed = List<Size>()
   for checkpoint in 0..race.course.size {
-    if @at(checkpoint) is none and @find_outage(race, gun, checkpoint) is none {
-      missed.push(checkpoint)
-    }
+    if @is_unexplained(race, gun, checkpoint) { missed.push(checkpoint) }
   }
 
   missed
