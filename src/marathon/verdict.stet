@@ -1,0 +1,70 @@
+// Turns a runner's evidence into a status.
+
+import ./course { counts_lap }
+import ./misses { Miss }
+import ./race { Race }
+import ./route { Route }
+import ./speeding { FastSegment }
+
+pub type Status = valid | needs_review | incomplete
+
+// Why a result isn't valid.
+pub table Reason   | status: Status {
+  no_finish        | :incomplete
+  shortened_course | :incomplete
+  finish_mat_down  | :needs_review
+  too_many_misses  | :needs_review
+  unseen_lap       | :needs_review
+  early_start      | :needs_review
+  fast_pace        | :needs_review
+}
+
+pub data Evidence { gun: Moment, route: Route, misses: List<Miss>, fast: List<FastSegment> }
+
+pub fn status(reasons: [Reason]) -> Status {
+  if reasons.is_empty() { return :valid }
+  if reasons.any(reason => reason.status == :incomplete) { :incomplete } else { :needs_review }
+}
+
+pub fn Evidence.reasons(self, race: Race) -> List<Reason> {
+  Reason.all.filter(reason => @shows(race, reason))
+}
+
+fn Evidence.shows(self, race: Race, reason: Reason) -> Bool {
+  match reason {
+    :no_finish => @route.finish(race.course) is none and not @may_have_finished(race)
+    :finish_mat_down => @route.finish(race.course) is none and @may_have_finished(race)
+    :shortened_course => @fast.any(fast => @is_shortcut(fast))
+    :too_many_misses => @misses.count(miss => @is_skipped(miss)) > race.criteria.allowed_misses
+    :unseen_lap =>
+      @misses.any(miss => @is_skipped(miss) and counts_lap(race.course, miss.checkpoint))
+    :early_start => @started_early()
+    :fast_pace => not @fast.is_empty()
+  }
+}
+
+// The finish mat was down, and the runner hadn't already vanished from the mats before it.
+fn Evidence.may_have_finished(self, race: Race) -> Bool {
+  finish = race.course.size - 1
+  since_last_seen = @misses.count(miss => miss.counts_against_runner() and not @is_skipped(miss))
+  @misses.any(miss => miss.checkpoint == finish and not miss.counts_against_runner())
+    and since_last_seen <= race.criteria.allowed_misses
+}
+
+// A miss that counts, by a runner who was read again further on.
+fn Evidence.is_skipped(self, miss: Miss) -> Bool {
+  miss.counts_against_runner() and @route.after(miss.checkpoint) is not none
+}
+
+// An impossible pace past a mat that was reading others. It has to be measured between two
+// readings, since an early start would explain one that's timed from the gun.
+fn Evidence.is_shortcut(self, fast: FastSegment) -> Bool {
+  fast.speed is :impossible and @route.at(fast.segment.from) is not none and @misses.any(miss => {
+    miss.cause is :working_mat(_) and fast.segment.from < miss.checkpoint < fast.segment.to
+  })
+}
+
+fn Evidence.started_early(self) -> Bool {
+  first = @route.crossings.first() else return false
+  if first.checkpoint == 0 { first.time < @gun } else { first.time <= @gun }
+}

@@ -1,0 +1,67 @@
+import ./race { Outage }
+import ./samples { down, field_of, gun, pack, race_over }
+
+// Five others run 10 km an hour, and every mat reads them.
+fn judged(mats: Str, log: Str, take outages: List<Outage> = [], others: Size = 5) -> List<Reason> {
+  sample = race_over(mats, outages)
+  steady = List.filled_by(mats.size, i => "{mats[i..i + 1]}{60 * i}").join(" ")
+  field = field_of(sample, log, pack(others, steady))
+  Evidence {
+    gun,
+    route: field.records[0].route,
+    misses: misses.find(sample, field, 0),
+    fast: speeding.find(sample, field, 0),
+  }.reasons(sample)
+}
+
+test "the worst reason decides the status" {
+  expect status([]) == :valid
+  expect status([:too_many_misses, :fast_pace]) == :needs_review
+  expect status([:fast_pace, each(Reason.no_finish, Reason.shortened_course)]) == :incomplete
+}
+
+test "one missed chip read is allowed, and two need review" {
+  expect judged("SABCF", "S0 A60 C180 F240") == []
+  expect judged("SABCF", "A60 B120 C180 F240") == []
+  expect judged("SABCF", "S0 B120 F240") == [:too_many_misses]
+}
+
+test "misses at mats that were down don't use up the allowance" {
+  expect judged("SABCF", "C180 F240", [down("S", 0, 5), down("B", 110, 130)]) == []
+}
+
+test "an impossible pace past a working mat is a shortened course" {
+  expect judged("SABCF", "S0 A60 C80 F140") == [:shortened_course, :fast_pace]
+}
+
+test "an impossible pace is only pace if the mat was down, unwitnessed or somewhere else" {
+  expect judged("SABCF", "S0 A60 C80 F140", [down("B", 70, 71)]) == [:fast_pace]
+  expect judged("SABCF", "S0 A60 C80 F140", others: 4) == [:fast_pace]
+  expect judged("SABCF", "S0 A60 C180 F190") == [:fast_pace]
+  expect judged("SABCF", "S0 A1 B2 C3 F4") == [:fast_pace]
+}
+
+test "a surge past a working mat only needs review" {
+  expect judged("SABCF", "S0 A60 C120 F180") == [:fast_pace]
+}
+
+test "a pace that's timed from the gun can't show a shortened course" {
+  expect judged("SABCF", "B20 C80 F140") == [:too_many_misses, :fast_pace]
+}
+
+test "no finish is incomplete, unless the finish mat could have lost it" {
+  expect judged("SABCF", each("", "S0", "S0 A60 B120 C180")) == [:no_finish]
+  outages: List<Outage> = [down("F", 230, 250)]
+  expect judged("SABCF", each("S0 A60 B120", "S0 A60 B120 C180"), outages) == [:finish_mat_down]
+  expect judged("SABCF", "S0 A60", outages) == [:no_finish]
+}
+
+test "starting before the gun needs review" {
+  expect judged("SAF", each("S-1 A59 F119", "A0 F60", "A-5 F55")) == [:early_start]
+}
+
+test "a lap that no mat saw needs review, unless the mat was down" {
+  expect judged("LLLLL", "L0 L60 L180 L240") == [:unseen_lap]
+  expect judged("LLLLL", "L0 L60 L180 L240", [down("L", 110, 130)]) == []
+  expect judged("LBLBL", "L0 B60 B180 L240") == []
+}
