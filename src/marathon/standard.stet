@@ -1,0 +1,41 @@
+// Whether a result meets a qualifying standard.
+
+import ./stopwatch { Time }
+import ./verdict { Status }
+
+pub type Basis = chip | gun
+
+// `limits` has the slowest time that qualifies in each division.
+pub data Standard { basis: Basis = :chip, limits: Map<Text, Time> }
+
+// With no start reading, `chip` runs from the gun, and so may be longer than the runner really
+// took.
+pub data Times { chip: Duration, gun: Duration, has_start_reading: Bool }
+
+pub type Qualification =
+  | meets
+  | does_not_meet
+  | undecided    // It depends on a review, or on a time that the mats didn't get.
+  | no_standard  // None was supplied for the runner's division.
+
+pub fn Standard.judge(self, division: Str, status: Status, times: Times?) -> Qualification {
+  claim (result == :meets)
+    == (status == :valid
+      and times is some(run)
+      and @limits.get(division) is some(slowest)
+      and (if @basis == :gun { run.gun } else { run.chip }) <= slowest.duration)
+
+  limit = @limits.get(division) else return :no_standard
+  if status == :incomplete { return :does_not_meet }
+  known = times else return :undecided
+  (time, is_exact) = match @basis {
+    :chip => (known.chip, known.has_start_reading)
+    :gun => (known.gun, true)
+  }
+
+  if time > limit.duration {
+    return if is_exact { :does_not_meet } else { :undecided }
+  }
+
+  if status == :valid { :meets } else { :undecided }
+}
