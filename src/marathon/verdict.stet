@@ -1,6 +1,7 @@
 // Turns a runner's evidence into a status.
 
 import ./course { counts_lap }
+import ./field { Field }
 import ./misses { Miss }
 import ./race { Race }
 import ./route { Route }
@@ -20,6 +21,15 @@ pub table Reason   | status: Status {
 }
 
 pub data Evidence { gun: Moment, route: Route, misses: List<Miss>, fast: List<FastSegment> }
+
+pub fn Evidence.gather(race: Race, field: Field, runner: Size) -> Evidence {
+  Evidence {
+    gun: field.records[runner].gun,
+    route: field.records[runner].route,
+    misses: misses.find(race, field, runner),
+    fast: speeding.find(race, field, runner),
+  }
+}
 
 pub fn status(reasons: [Reason]) -> Status {
   if reasons.is_empty() { return :valid }

@@ -5,13 +5,7 @@ import ./samples { down, field_of, gun, pack, race_over }
 fn judged(mats: Str, log: Str, take outages: List<Outage> = [], others: Size = 5) -> List<Reason> {
   sample = race_over(mats, outages)
   steady = List.filled_by(mats.size, i => "{mats[i..i + 1]}{60 * i}").join(" ")
-  field = field_of(sample, log, pack(others, steady))
-  Evidence {
-    gun,
-    route: field.records[0].route,
-    misses: misses.find(sample, field, 0),
-    fast: speeding.find(sample, field, 0),
-  }.reasons(sample)
+  Evidence.gather(sample, field_of(sample, log, pack(others, steady)), 0).reasons(sample)
 }
 
 test "the worst reason decides the status" {

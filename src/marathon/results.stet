@@ -1,0 +1,147 @@
+// The library's entry point: `validate` turns a race's readings into a result for each runner.
+
+import ./assignment
+import ./field { Field, Record }
+import ./passes { Pass }
+import ./race { Race, Reading, Runner }
+import ./route { Route, Segment }
+import ./standard { Qualification, Standard, Times }
+import ./verdict { Evidence, Reason, Status }
+
+pub data Results {
+  outcomes: List<Outcome>,   // One for each runner, in the order that they were supplied.
+  unknown_bibs: List<Text>,  // These were read, but aren't among the runners.
+}
+
+pub data Outcome {
+  runner: Runner,
+  status: Status,
+  reasons: List<Reason>,
+  qualification: Qualification,
+  times: Times?,
+  segments: List<Segment>,
+  evidence: Evidence,
+  leftovers: Leftovers,
+}
+
+// A runner's readings that serve no crossing.
+pub data Leftovers {
+  repeats: Size,       // How many readings were dropped as repeats.
+  unused: List<Size>,  // The first reading of each pass that fitted no checkpoint.
+}
+
+// A misspelled mat is refused, since ignoring it would look like a mat that failed, or would lose
+// an outage note.
+pub type InputError =
+  | repeated_bib(Text)
+  | unknown_wave(Runner)
+  | unknown_reading_mat(Reading)
+  | unknown_outage_mat(Text)
+
+pub InputError is Shown {
+  fn text(self) -> Text {
+    match self {
+      :repeated_bib(bib) => "bib {bib} is listed twice"
+      :unknown_wave(runner) =>
+        "bib {runner.bib} is in wave \"{runner.wave}\", which has no gun time"
+      :unknown_reading_mat(reading) =>
+        "bib {reading.bib} was read at mat \"{reading.mat}\", which isn't on the course"
+      :unknown_outage_mat(mat) => "an outage names mat \"{mat}\", which isn't on the course"
+    }
+  }
+}
+
+// The readings may be in any order.
+pub fn validate(
+  race: Race,
+  runners: [Runner],
+  readings: [Reading],
+  standard: Standard? = none,
+) -> Results fails InputError {
+  check_input(race, runners, readings)
+
+  var by_bib = positions_by_bib(readings)
+  var records = List<Record>(), leftovers = List<Leftovers>()
+  for runner in runners {
+    gun = race.waves.get(runner.wave) else fail InputError.unknown_wave(runner)
+    own = by_bib.swap_remove(runner.bib) else []
+    found = passes.find(readings, own, race.criteria.repeat_window.duration)
+    route = assignment.assign(race, gun, readings, found)
+    leftovers.push(Leftovers {
+      repeats: own.size - found.size,
+      unused: unused_passes(found, route),
+    })
+
+    records.push(Record { gun, route })
+  }
+
+  field = Field(records, race.course.size)
+  var outcomes = List<Outcome>()
+  for position, runner in runners {
+    evidence = Evidence.gather(race, field, position)
+    outcomes.push(decide(race, standard, runner, evidence, leftovers[position]))
+  }
+
+  Results { outcomes, unknown_bibs: by_bib.keys().sorted() }
+}
+
+fn check_input(race: Race, runners: [Runner], readings: [Reading]) {
+  mats = Set.of(race.course.map(checkpoint => checkpoint.mat))
+  for outage in race.outages {
+    if not mats.has(outage.mat) { fail InputError.unknown_outage_mat(outage.mat) }
+  }
+
+  for reading in readings {
+    if not mats.has(reading.mat) { fail InputError.unknown_reading_mat(reading) }
+  }
+
+  var bibs = Set<Text>()
+  for runner in runners {
+    if bibs.has(runner.bib) { fail InputError.repeated_bib(runner.bib) }
+    bibs.add(runner.bib)
+  }
+}
+
+fn positions_by_bib(readings: [Reading]) -> Map<Text, List<Size>> {
+  var by_bib = Map<Text, List<Size>>()
+  for position, reading in readings { by_bib.get_or_insert(reading.bib, []).push(position) }
+  by_bib
+}
+
+fn unused_passes(found: [Pass], route: Route) -> List<Size> {
+  found
+    .filter(
+      pass => route.crossings.all(used => used.reading != pass.first and used.reading != pass.last)
+    )
+    .map(pass => pass.first)
+}
+
+fn decide(
+  race: Race,
+  standard: Standard?,
+  runner: Runner,
+  take evidence: Evidence,
+  leftovers: Leftovers,
+) -> Outcome {
+  reasons = evidence.reasons(race)
+  status = verdict.status(reasons)
+  times = finish_times(race, evidence.gun, evidence.route)
+  Outcome {
+    runner,
+    status,
+    reasons,
+    qualification: standard?.judge(runner.division, status, times) else :no_standard,
+    times,
+    segments: evidence.route.segments(evidence.gun),
+    evidence,
+    leftovers,
+  }
+}
+
+fn finish_times(race: Race, gun: Moment, route: Route) -> Times? {
+  Times {
+    chip: try route.chip_time(race.course, gun),
+    gun: (try route.finish(race.course)) - gun,
+    has_start_reading: route.at(0) is not none,
+  }
+}
