@@ -1,10 +1,12 @@
 // What the organizer and the timing crew supply.
 
+import csv { Csv }
+import json { Json }
 import ./course { Course }
 import ./pace { Pace, Percent }
 import ./stopwatch { Time }
 
-pub data Race {
+pub data Race is Json {
   course: Course,
   waves: Map<Text, Moment>,  // Each wave's gun, by the wave's name.
   outages: List<Outage> = [],
@@ -34,10 +36,10 @@ pub data Criteria {
   failed_mat_percent: Percent = 50,
 }
 
-pub data Runner { bib: Text, wave: Text, division: Text = "" }
+pub data Runner is Csv { bib: Text, wave: Text, division: Text = "" }
 
 // Other types refer to a reading by its position in the list that was supplied.
-pub data Reading { bib: Text, mat: Text, time: Moment }
+pub data Reading is Csv { bib: Text, mat: Text, time: Moment }
 
 pub fn Criteria.is_impossible(self, pace: Pace) -> Bool {
   pace.beats(Pace.of_km(@fastest_km.duration))

@@ -1,12 +1,13 @@
 // Whether a result meets a qualifying standard.
 
+import json { Json }
 import ./stopwatch { Time }
 import ./verdict { Status }
 
 pub type Basis = chip | gun
 
 // `limits` has the slowest time that qualifies in each division.
-pub data Standard { basis: Basis = :chip, limits: Map<Text, Time> }
+pub data Standard is Json { basis: Basis = :chip, limits: Map<Text, Time> }
 
 // With no start reading, `chip` runs from the gun, and so may be longer than the runner really
 // took.

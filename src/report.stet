@@ -1,0 +1,94 @@
+// Puts results and their evidence into words.
+
+import csv
+import ./marathon/misses { Cause, Miss }
+import ./marathon/pace { Pace }
+import ./marathon/race { Race }
+import ./marathon/results { Outcome }
+import ./marathon/route { Segment }
+import ./marathon/speeding { FastSegment }
+import ./marathon/stopwatch
+
+const header: List<Text> = [
+  "bib", "status", "chip_time", "gun_time", "qualification", "reasons", "evidence",
+]
+
+pub fn results_csv(race: Race, outcomes: [Outcome]) -> Text {
+  var out = csv.Writer.for_people(',', line_ending: :lf)
+  out.write_row(header)
+  for outcome in outcomes {
+    out.write_cell(outcome.runner.bib)
+    out.write_cell(outcome.status.name)
+    out.write_cell(outcome.times.map(times => stopwatch.format(times.chip)) else "")
+    out.write_cell(outcome.times.map(times => stopwatch.format(times.gun)) else "")
+    out.write_cell(outcome.qualification.name)
+    out.write_cell(outcome.reasons.map(reason => reason.name).join(" "))
+    out.write_cell(findings(race, outcome).join("; "))
+    out.end_row()
+  }
+
+  out.take_text()
+}
+
+fn findings(race: Race, outcome: Outcome) -> List<Text> {
+  evidence = outcome.evidence
+  crossings = evidence.route.crossings
+  (some(first), some(last)) =
+    (crossings.first(), crossings.last()) else return ["never seen on the course"]
+
+  var lines = List<Text>()
+  if outcome.reasons.has(:early_start) {
+    lead = stopwatch.format(evidence.gun - first.time)
+    lines.push("crossed {race.course[first.checkpoint].name} {lead} before their wave's gun")
+  } else if first.checkpoint > 0 {
+    lines.push("timed from the gun")
+  }
+
+  // Someone who dropped out didn't miss the mats that they never reached.
+  has_dropped_out = outcome.reasons.has(:no_finish)
+  for miss in evidence.misses {
+    if miss.checkpoint < last.checkpoint or not has_dropped_out {
+      lines.push(describe_miss(race, miss))
+    }
+  }
+
+  for fast in evidence.fast { lines.push(describe_fast(race, fast)) }
+  if has_dropped_out {
+    lines.push("last seen at {race.course[last.checkpoint].name}")
+  }
+
+  lines
+}
+
+fn describe_miss(race: Race, miss: Miss) -> Text {
+  "missed {race.course[miss.checkpoint].name}: {describe_cause(race, miss.cause)}"
+}
+
+fn describe_cause(race: Race, cause: Cause) -> Text {
+  match cause {
+    :outage(at) if race.outages[at].note.is_empty() => "mat known to be down"
+    :outage(at) => "mat known to be down ({race.outages[at].note})"
+    :failed_mat(tally) => "mat also missed {tally.missed} of {tally.nearby} nearby runners"
+    :working_mat(tally) => "mat read {tally.nearby - tally.missed} of {tally.nearby} nearby runners"
+    :unknown(tally) => "too few nearby runners to check the mat ({tally.nearby})"
+  }
+}
+
+fn describe_fast(race: Race, fast: FastSegment) -> Text {
+  stretch = "{describe_segment(race, fast.segment)} at {per_km(fast.segment.pace(race.course))}"
+  match fast.speed {
+    :impossible => "{stretch} is impossibly fast"
+    :surge(surge) => {
+      var beaten = List<Text>()
+      if surge.own is some(own) { beaten.push("{per_km(own)} elsewhere") }
+      if surge.nearby is some(nearby) { beaten.push("{per_km(nearby)} for nearby runners") }
+      "{stretch} against {beaten.join(" and ")}"
+    }
+  }
+}
+
+fn describe_segment(race: Race, segment: Segment) -> Text {
+  "{race.course[segment.from].name} to {race.course[segment.to].name}"
+}
+
+fn per_km(pace: Pace) -> Text { "{stopwatch.format(pace.time_for(1000).round_down(1s))}/km" }
