@@ -15,11 +15,18 @@ data Options {
   runners: cli.File,    // CSV: bib, wave, division
   readings: cli.File,   // CSV: bib, mat, time
   standard: cli.File?,  // JSON: the qualifying time for each division
+  explain: Text?,       // print just this runner's splits and evidence
 }
 
 Options is cli.Cli {
-  race as "RACE", runners as "RUNNERS", readings as "READINGS", standard as "--standard FILE"
+  race as "RACE",
+  runners as "RUNNERS",
+  readings as "READINGS",
+  standard as "--standard FILE",
+  explain as "--explain BIB"
 }
+
+data NoSuchRunner { bib: Text }
 
 fn run(options: Options) -> Text {
   race = input.json_file<Race>(options.race)
@@ -35,7 +42,10 @@ fn run(options: Options) -> Text {
     Log.line("marathon: bib {bib} was read, but isn't among the runners")
   }
 
-  report.results_csv(race, validated.outcomes)
+  wanted = options.explain else return report.results_csv(race, validated.outcomes)
+  outcome = validated.outcomes.first_where(each => each.runner.bib == wanted)
+    else fail NoSuchRunner { bib: wanted }
+  report.explanation(race, readings, outcome)
 }
 
 fn report_error(exit_code: u8, message: Str) -> u8 {
@@ -48,6 +58,7 @@ fn main() -> u8 {
     return match e {
       input.Unreadable(file) => report_error(2, file.message)
       results.InputError(problem) => report_error(2, "{problem}")
+      NoSuchRunner(wanted) => report_error(2, "no runner has bib {wanted.bib}")
     }
   }
 

@@ -38,6 +38,37 @@ test "the demo's results" with scenarios {
   })
 }
 
+test "one runner's record is explained" with scenarios {
+  with_demo(() => {
+    expected = """
+      Bib        105
+      Status     incomplete
+      Reason     shortened_course
+      Reason     fast_pace
+      Chip time  2:46:37.7
+      Gun time   2:46:52.6
+      Standard   does_not_meet
+      Evidence   missed Turnaround: mat read 5 of 5 nearby runners
+      Evidence   Bridge out to Bridge back at 0:25/km is impossibly fast
+      Repeats    2
+
+      Checkpoint   Read at                   Segment     Pace
+      Start        2027-04-11T07:00:14.900Z
+      10K          2027-04-11T07:47:46.300Z  47:31.4  4:45/km
+      Bridge out   2027-04-11T08:21:10.200Z  33:23.9  4:46/km
+      Turnaround   -
+      Bridge back  2027-04-11T08:24:40.200Z     3:30  0:25/km
+      35K          2027-04-11T09:12:00.200Z    47:20  4:49/km
+      Finish       2027-04-11T09:46:52.600Z  34:52.4  4:50/km
+      """
+    expect run_command("{demo} --explain 105") == CommandResult { stdout: "{expected}\n" }
+    expect run_command("{demo} --explain 101").stdout
+      .contains("Unused     mat line at 2027-04-11T06:46:00")
+    expect run_command("{demo} --explain 9")
+      == CommandResult { exit_code: 2, stderr: "marathon: no runner has bib 9\n" }
+  })
+}
+
 test "divisions are optional without a standard, and unknown bibs are named" with scenarios {
   with_demo(() => {
     write_file("runners", "name,bib,wave\nAnn, 7 ,red\n")

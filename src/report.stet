@@ -1,9 +1,10 @@
 // Puts results and their evidence into words.
 
 import csv
+import unicode
 import ./marathon/misses { Cause, Miss }
 import ./marathon/pace { Pace }
-import ./marathon/race { Race }
+import ./marathon/race { Race, Reading }
 import ./marathon/results { Outcome }
 import ./marathon/route { Segment }
 import ./marathon/speeding { FastSegment }
@@ -28,6 +29,41 @@ pub fn results_csv(race: Race, outcomes: [Outcome]) -> Text {
   }
 
   out.take_text()
+}
+
+// One runner's whole record, for whoever reviews it.
+pub fn explanation(race: Race, readings: [Reading], outcome: Outcome) -> Text {
+  var facts: List<List<Text>> = [["Bib", outcome.runner.bib], ["Status", outcome.status.name]]
+  for reason in outcome.reasons { facts.push(["Reason", reason.name]) }
+  if outcome.times is some(times) {
+    facts.push(["Chip time", stopwatch.format(times.chip)])
+    facts.push(["Gun time", stopwatch.format(times.gun)])
+  }
+
+  facts.push(["Standard", outcome.qualification.name])
+  for finding in findings(race, outcome) { facts.push(["Evidence", finding]) }
+  facts.push(["Repeats", "{outcome.leftovers.repeats}"])
+  for at in outcome.leftovers.unused {
+    facts.push(["Unused", "mat {readings[at].mat} at {readings[at].time}"])
+  }
+
+  unicode.format_table(facts, []) + "\n" + splits_table(race, outcome)
+}
+
+fn splits_table(race: Race, outcome: Outcome) -> Text {
+  var rows: List<List<Text>> = [["Checkpoint", "Read at", "Segment", "Pace"]]
+  for position, checkpoint in race.course {
+    crossing = outcome.evidence.route.at(position)
+    var row: List<Text> = [checkpoint.name, crossing.map(found => "{found.time}") else "-"]
+    if outcome.segments.first_where(each => each.to == position) is some(segment) {
+      row.push(stopwatch.format(segment.time))
+      row.push(per_km(segment.pace(race.course)))
+    }
+
+    rows.push(row)
+  }
+
+  unicode.format_table(rows, [:left, :left, :right, :right])
 }
 
 fn findings(race: Race, outcome: Outcome) -> List<Text> {
