@@ -1,6 +1,7 @@
 // Decides which checkpoint each of a runner's passes was, on a course that may pass a mat more than
 // once.
 
+import ./course { counts_lap }
 import ./pace { Pace }
 import ./passes { Pass }
 import ./race { Race, Reading }
@@ -10,14 +11,32 @@ import ./search { Fit, Search }
 pub fn assign(race: Race, gun: Moment, readings: [Reading], passes: [Pass]) -> Route {
   candidates = possible_crossings(race, gun, readings, passes)
   after_gun = candidates.filter(crossing => crossing.time >= gun)
-  cautious = best_route(Search { race, gun, allows_quick_returns: false }, after_gun)
-  unexplained = cautious.unexplained(race, gun).size
-  if unexplained == 0 { return cautious }
+  cautious = best_route(Search { race, gun, stance: :cautious }, after_gun)
+  if cautious.crossings.size == race.course.size { return cautious }
+
+  // Pace alone can put a gap in the wrong place, as when a runner stops for a while. So a route is
+  // preferred if it's as complete, and the notes explain all of its gaps.
+  unexplained = cautious.unexplained(race, gun)
+  if not are_ordinary_misses(race, unexplained) {
+    excused = best_route(Search { race, gun, stance: :outages_only }, after_gun)
+    if excused.crossings.size == cautious.crossings.size and not excused.crossings.is_empty() {
+      return excused
+    }
+  }
 
   // A reading before the gun is usually a warm-up, and a quick return is usually someone standing
   // about. They're believed only if they fill a gap that no outage note explains.
-  literal = best_route(Search { race, gun, allows_quick_returns: true }, candidates)
-  if literal.unexplained(race, gun).size < unexplained { literal } else { cautious }
+  literal = best_route(Search { race, gun, stance: :literal }, candidates)
+  if literal.unexplained(race, gun).size < unexplained.size { literal } else { cautious }
+}
+
+// Whether these are a few missed chip reads that cost the runner nothing. Moving those into an
+// outage could only make a surge that they never ran.
+fn are_ordinary_misses(race: Race, checkpoints: [Size]) -> Bool {
+  1 <= checkpoints.size <= race.criteria.allowed_misses
+    and checkpoints.all(
+      missed => missed < race.course.size - 1 and not counts_lap(race.course, missed)
+    )
 }
 
 // Pairs each pass with every checkpoint at its mat. A runner may wait on the start mat, so that
@@ -44,13 +63,13 @@ fn possible_crossings(
   crossings
 }
 
-// Of the longest routes, only two are in question: the first to reach the finish, and the one that
-// stops soonest on the course.
+// Of the longest routes, only two are in question: the first to reach the finish, and the likeliest
+// of those that stop short of it.
 fn best_route(search: Search, candidates: [Crossing]) -> Route {
   fits = search.longest(candidates)
   finish = search.race.course.size - 1
   finishing = most_even(search, candidates, fits.filter(fit => fit.last.checkpoint == finish))
-  stopping = most_even(search, candidates, fits.filter(fit => fit.last.checkpoint != finish))
+  stopping = likeliest_stop(search, candidates, fits.filter(fit => fit.last.checkpoint != finish))
   if finishing is some(finished) and stopping is some(stopped) {
     return if is_finish_likelier(search, finished, stopped) {
       finished.route
@@ -60,6 +79,15 @@ fn best_route(search: Search, candidates: [Crossing]) -> Route {
   }
 
   (finishing else stopping)?.route else Route { crossings: [] }
+}
+
+// Someone who stopped is given no more laps than their readings need, unless outages hid some.
+fn likeliest_stop(search: Search, candidates: [Crossing], fits: [Fit]) -> Fit? {
+  if search.stance != :outages_only { return most_even(search, candidates, fits) }
+
+  by_checkpoint = fits.group_by(fit => fit.last.checkpoint).values()
+  stops = by_checkpoint.filter_map(group => most_even(search, candidates, group))
+  stops.min_by(fit => (fit.misfit, fit.last.checkpoint))
 }
 
 // Takes the soonest end among the fits, and searches again for the route to it that's closest to
@@ -80,6 +108,10 @@ fn is_finish_likelier(search: Search, finished: Fit, stopped: Fit) -> Bool {
   if course[stopped.last.checkpoint].mat != course[finished.last.checkpoint].mat { return true }
   if finished.misfit.impossible > stopped.misfit.impossible { return false }
 
-  finished.route.unexplained(search.race, search.gun).is_empty()
-    or finished.misfit.unevenness * 2 < stopped.misfit.unevenness
+  if not finished.route.unexplained(search.race, search.gun).is_empty() {
+    return finished.misfit.unevenness * 2 < stopped.misfit.unevenness
+  }
+
+  not stopped.route.unexplained(search.race, search.gun).is_empty()
+    or finished.misfit.unevenness < stopped.misfit.unevenness
 }

@@ -68,3 +68,17 @@ test "a doubtful reading doesn't stand in for one that an outage lost" {
 test "laps that an outage hid are still counted" {
   expect assigned("LLL", "L0 L120", [down("L", 50, 70)]) == "0 - 120"
 }
+
+test "a gap goes where the outage was, even if pace would put it elsewhere" {
+  expect assigned("LLLLL", "L0 L60 L180 L330", [down("L", 110, 130)]) == "0 60 - 180 330"
+  outages: List<Outage> = [down("A", 50, 50), down("T", 100, 100), down("F", 200, 200)]
+  expect assigned("SATAF", "S0 A150", outages) == "0 - - 150 -"
+}
+
+test "an outage can't hide more laps than anyone could have run" {
+  expect assigned("LLLLL", "L0 L60 L120", [down("L", 70, 80)]) == "0 60 120 - -"
+}
+
+test "a lap isn't taken for the finish when an outage could as well have hidden the finish" {
+  expect assigned("LLL", "L0 L120", [down("L", 50, 70), down("L", 230, 250)]) == "0 120 -"
+}

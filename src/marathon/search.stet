@@ -11,12 +11,17 @@ Misfit is Ordered
 
 pub data Fit { route: Route, last: Crossing, misfit: Misfit }
 
+// Which routes are considered. A quick return is the same mat twice in a row at an impossible pace,
+// which is either a short lap or a runner who lingered by the mat.
+pub type Stance =
+  | literal       // Any route.
+  | cautious      // Those with no quick return.
+  | outages_only  // Of those, the ones whose gaps all have outage notes and possible paces.
+
 pub data Search {
   race: read Race,
   gun: Moment,
-  // Whether a mat may be crossed twice in a row at an impossible pace. That's either a short lap,
-  // or a runner who lingered by the mat.
-  allows_quick_returns: Bool,
+  stance: Stance,
   // What unevenness is measured from. With none, it's always 0.
   even_pace: Pace? = none,
 }
@@ -29,21 +34,41 @@ pub fn Search.longest(self, candidates: [Crossing]) -> List<Fit> {
   // Layer n has the links that end a route of n + 1 crossings.
   var layers = List<List<Link>>()
   for crossing in candidates {
-    (depth, link) = @best_link(layers, crossing)
+    (depth, link) = @best_link(layers, crossing) else continue
     if depth == layers.size { layers.push([link]) } else { layers[depth].push(link) }
   }
 
   ends = layers.last() else return []
-  ends.map(end => Fit { route: trace_back(layers, end), last: end.crossing, misfit: end.misfit })
+  var fits =
+    ends.map(end => Fit { route: trace_back(layers, end), last: end.crossing, misfit: end.misfit })
+  if @stance == :outages_only {
+    fits.retain(fit => fit.route.unexplained(@race, @gun).is_empty())
+  }
+
+  fits
 }
 
-fn Search.best_link(self, layers: [List<Link>], crossing: Crossing) -> (Size, Link) {
+fn Search.best_link(self, layers: [List<Link>], crossing: Crossing) -> (Size, Link)? {
   for depth in reverse 0..min(layers.size, crossing.checkpoint) {
     if @extend_best(layers[depth], crossing) is some(link) { return (depth + 1, link) }
   }
 
-  unevenness = @unevenness(0, crossing.checkpoint, crossing.time - @gun)
-  (0, Link { crossing, previous: 0, misfit: Misfit { impossible: 0, unevenness } })
+  if @stance == :outages_only and not @were_down(0, crossing, min(@gun, crossing.time)) {
+    return none
+  }
+
+  (0, Link { crossing, previous: 0, misfit: @opening_misfit(crossing) })
+}
+
+// A route's first crossing is measured from the gun.
+fn Search.opening_misfit(self, first: Crossing) -> Misfit {
+  time = first.time - @gun
+  meters = @race.course[first.checkpoint].meters
+  is_impossible = meters > 0 and @race.criteria.is_impossible(Pace { time, meters })
+  Misfit {
+    impossible: if is_impossible { 1 } else { 0 },
+    unevenness: @unevenness(0, first.checkpoint, time),
+  }
 }
 
 // Pace chooses the checkpoint that came before. If several passes could serve it, custom chooses
@@ -70,13 +95,29 @@ fn Search.extended_misfit(self, link: Link, next: Crossing) -> Misfit? {
   course = @race.course
   segment = link.crossing.segment_to(next)
   is_impossible = @race.criteria.is_impossible(segment.pace(course))
-  is_quick_return = is_impossible and course[segment.from].mat == course[segment.to].mat
-  if is_quick_return and not @allows_quick_returns { return none }
+  if not @permits(link.crossing, next, is_impossible) { return none }
 
   Misfit {
     impossible: link.misfit.impossible + if is_impossible { 1 } else { 0 },
     unevenness: link.misfit.unevenness + @unevenness(segment.from, segment.to, segment.time),
   }
+}
+
+fn Search.permits(self, from: Crossing, to: Crossing, is_impossible: Bool) -> Bool {
+  if @stance == :literal { return true }
+  if is_impossible and @race.course[from.checkpoint].mat == @race.course[to.checkpoint].mat {
+    return false
+  }
+
+  @stance == :cautious
+    or to.checkpoint == from.checkpoint + 1
+    or (not is_impossible and @were_down(from.checkpoint + 1, to, from.time))
+}
+
+// Whether each checkpoint from `first` up to the crossing has an outage note for the time `since`.
+fn Search.were_down(self, first: Size, crossing: Crossing, since: Moment) -> Bool {
+  skipped = @race.course[first..crossing.checkpoint]
+  skipped.all(checkpoint => @race.find_outage(checkpoint.mat, since, crossing.time) is not none)
 }
 
 fn Search.unevenness(self, from: Size, to: Size, taken: Duration) -> Duration {

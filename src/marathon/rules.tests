@@ -1,0 +1,161 @@
+// The rules in NOTES.md, tried on whole races through the library's entry point.
+
+import random
+import ./race { Outage, Race, Reading, Runner }
+import ./results { Outcome, validate }
+import ./samples { down, gun, race_over }
+
+table Layout     | mats: Str {
+  point_to_point | "SABCF"
+  out_and_back   | "SATAF"
+  home_again     | "SABTBAS"
+  two_laps       | "LBLBL"
+  spur_then_laps | "SABABF"
+  one_mat_laps   | "LLLLL"
+}
+
+fn Layout.mat(self, index: Size) -> Str {
+  at = index % @mats.size
+  @mats[at..at + 1]
+}
+
+fn entrants(count: Size) -> List<Runner> {
+  List.filled_by(count, i => Runner { bib: "{i}", wave: "1" })
+}
+
+// A runner who crosses every checkpoint, and is read at each whose mat isn't down.
+fn honest_run(sample: Race, bib: Str, minutes: [Int]) -> List<Reading> {
+  var readings = List<Reading>()
+  for i, checkpoint in sample.course {
+    time = gun + 1m * minutes[i]
+    is_down = sample.outages.any(outage => {
+      outage.mat == checkpoint.mat and (outage.from else time) <= time <= (outage.until else time)
+    })
+
+    if not is_down { readings.push(Reading { bib, mat: checkpoint.mat, time }) }
+  }
+
+  readings
+}
+
+test "whichever readings outages take from an honest runner, the result doesn't suffer" {
+  layout = each(Layout.all)
+  (base, fade) = each((32, 0), (50, 2), (70, -1), (90, 4))
+  count = layout.mats.size
+  minutes = List.filled_by(count, i => 2 + base * i + fade * i * (i - 1) / 2)
+  for lost in 0..(1 << count) - 1 {
+    var outages = List<Outage>()
+    for i in 0..count {
+      if ((lost >> i) & 1) == 1 { outages.push(down(layout.mat(i), minutes[i], minutes[i])) }
+    }
+
+    sample = race_over(layout.mats, outages)
+    outcome = validate(sample, entrants(1), honest_run(sample, "0", minutes)).outcomes[0]
+    if (lost >> (count - 1)) == 1 {
+      expect (lost, outcome.reasons) == (lost, [:finish_mat_down])
+    } else {
+      start = if (lost & 1) == 1 { 0 } else { minutes[0] }
+      expect (lost, outcome.reasons) == (lost, [])
+      expect outcome.times?.chip == 1m * (minutes[count - 1] - start)
+    }
+  }
+}
+
+type Leg = Int where 1 <= it <= 200
+
+test "a runner who's read everywhere is never incomplete, at any pace" (
+  layout: Layout,
+  legs: [Leg; 7],
+) {
+  sample = race_over(layout.mats)
+  var readings = honest_run(sample, "0", List.filled_by(7, i => legs[..i].sum()))
+  for bib in 1..=5 {
+    readings += honest_run(sample, "{bib}", List.filled_by(7, i => 50 * i))
+  }
+
+  outcome = validate(sample, entrants(6), readings).outcomes[0]
+  expect outcome.evidence.misses == []
+  expect outcome.reasons is [] | [:fast_pace]
+  if legs[..layout.mats.size - 1].any(leg => leg < 25) { expect outcome.status == :needs_review }
+}
+
+// Few values, so that readings often tie or repeat. A tick is 15 minutes.
+type Tick = Int where -2 <= it <= 16
+type Bib = Int where 0 <= it <= 2
+data Blip { bib: Bib, mat: u8, tick: Tick }
+
+fn jumbled_race(layout: Layout, notes: [(u8, Tick)]) -> Race {
+  var sample = race_over(
+    layout.mats,
+    notes.map(((mat, tick)) => down(layout.mat(mat), 15 * tick, 15 * tick + 5)),
+  )
+  sample.criteria.min_nearby = 1
+  sample
+}
+
+fn readings_of(layout: Layout, blips: [Blip]) -> List<Reading> {
+  blips.map(blip => Reading {
+    bib: "{blip.bib}",
+    mat: layout.mat(blip.mat),
+    time: gun + 15m * blip.tick,
+  })
+}
+
+fn expect_rules_hold(sample: Race, readings: [Reading]) {
+  var used = Set<Size>()
+  for outcome in validate(sample, entrants(3), readings).outcomes {
+    crossings = outcome.evidence.route.crossings
+    for crossing in crossings {
+      expect not used.has(crossing.reading)
+      used.add(crossing.reading)
+      mat = sample.course[crossing.checkpoint].mat
+      expect readings[crossing.reading]
+        == Reading { bib: outcome.runner.bib, mat, time: crossing.time }
+    }
+
+    accounted_for = crossings.size + outcome.leftovers.repeats + outcome.leftovers.unused.size
+    expect accounted_for == readings.count(reading => reading.bib == outcome.runner.bib)
+    if outcome.times is some(times) {
+      expect outcome.segments.sum(segment => segment.time.micros()) == times.chip.micros()
+      expect times.chip > 0s and times.gun > 0s
+    }
+
+    if outcome.status == :valid {
+      expect outcome.times is some(valid) and valid.chip <= valid.gun
+      expect outcome.segments.all(segment => segment.time >= 25m * (segment.to - segment.from))
+    }
+  }
+}
+
+test "the rules hold for any jumble of readings" (
+  layout: Layout,
+  blips: List<Blip>,
+  notes: List<(u8, Tick)>,
+) {
+  expect_rules_hold(jumbled_race(layout, notes), readings_of(layout, blips))
+}
+
+test "the rules hold for readings thousands of years apart" (layout: Layout, times: List<Moment>) {
+  readings =
+    List.filled_by(times.size, i => Reading { bib: "0", mat: layout.mat(i), time: times[i] })
+  expect_rules_hold(race_over(layout.mats), readings)
+}
+
+fn summaries(sample: Race, readings: [Reading]) -> List<Text> {
+  validate(sample, entrants(3), readings).outcomes.map(outcome => {
+    "{outcome.reasons} {outcome.segments} {outcome.evidence.misses}"
+  })
+}
+
+test "neither the order of the readings nor a second copy of them changes a result" (
+  layout: Layout,
+  blips: List<Blip>,
+  notes: List<(u8, Tick)>,
+  seed: u64,
+) {
+  sample = jumbled_race(layout, notes)
+  readings = readings_of(layout, blips)
+  var shuffled = readings + readings, rng = random.new(seed)
+  rng.shuffle(edit shuffled)
+  expect summaries(sample, shuffled) == summaries(sample, readings)
+}
