@@ -1,0 +1,99 @@
+#!/usr/bin/env python3
+"""Runs the built program on made-up races in which each runner's true story is known."""
+import csv
+import json
+import os
+import random
+import subprocess
+import time
+from datetime import datetime, timedelta
+
+GUN = datetime(2027, 4, 11, 7)
+WAVE_GAP = 1200
+rng = random.Random(1)
+
+
+def stamp(seconds):
+    return (GUN + timedelta(seconds=seconds)).isoformat(timespec="milliseconds") + "Z"
+
+
+def true_times(course, start):
+    pace, times = rng.uniform(200, 480), [start]
+    for (_, before), (_, after) in zip(course, course[1:]):
+        fade = 1 + 0.15 * after / 42195
+        times.append(times[-1] + round((after - before) / 1000 * pace * fade * rng.uniform(0.97, 1.03)))
+    return times
+
+
+def check(name, course, outages, runners):
+    """Each runner is (wave, times by checkpoint, the reasons that they should be given)."""
+    with open("race.json", "w") as out:
+        json.dump({
+            "course": [{"name": f"{meters}m", "mat": mat, "meters": meters} for mat, meters in course],
+            "waves": {str(wave): stamp(wave * WAVE_GAP) for wave in range(4)},
+            "outages": [{"mat": mat, "from": stamp(a), "until": stamp(b)} for mat, a, b in outages],
+        }, out)
+    with open("runners.csv", "w") as out:
+        out.write("bib,wave\n")
+        out.writelines(f"{bib},{runner[0]}\n" for bib, runner in enumerate(runners))
+
+    rows = []
+    for bib, (_, times, _) in enumerate(runners):
+        for (mat, _), at in zip(course, times):
+            if at is not None and not any(mat == down and a <= at <= b for down, a, b in outages):
+                rows += [f"{bib},{mat},{stamp(at + repeat / 4)}\n" for repeat in range(2)]
+    rng.shuffle(rows)
+    with open("readings.csv", "w") as out:
+        out.writelines(["bib,mat,time\n"] + rows)
+
+    began = time.time()
+    command = [os.environ["PROGRAM"], "race.json", "runners.csv", "readings.csv"]
+    printed = subprocess.run(command, check=True, stdout=subprocess.PIPE, text=True).stdout
+    print(f"{name}: {len(rows)} readings in {time.time() - began:.1f} s")
+
+    results = list(csv.DictReader(printed.splitlines()))
+    assert len(results) == len(runners)
+    for result, (_, times, reasons) in zip(results, runners):
+        assert result["reasons"] == reasons, (result, reasons)
+        if times[-1] is not None:
+            hours, minutes, seconds = map(float, result["chip_time"].split(":"))
+            # The start is the last of its two reads.
+            assert hours * 3600 + minutes * 60 + seconds == times[-1] - times[0] - 0.25, result
+
+
+def city_marathon():
+    course = [("line", 0), ("5", 5000), ("10", 10000), ("bridge", 15000), ("turn", 20000),
+              ("bridge", 25000), ("30", 30000), ("35", 35000), ("40", 40000), ("line", 42195)]
+    runners = []
+    for bib in range(60_000):
+        wave = rng.randrange(4)
+        times, reasons = true_times(course, wave * WAVE_GAP + rng.randrange(600)), ""
+        is_in_the_crowd = 5000 < times[3] < 9000
+        if bib % 100 == 1:  # A missed chip.
+            times[rng.randrange(1, 9)] = None
+        elif bib % 100 == 2:  # Dropped out.
+            stop = rng.randrange(1, 10)
+            times, reasons = times[:stop] + [None] * (10 - stop), "no_finish"
+        elif bib % 100 == 3 and is_in_the_crowd:  # Crossed the road at the bridge.
+            saved = times[5] - times[3] - 120
+            times = times[:4] + [None] + [at - saved for at in times[5:]]
+            reasons = "shortened_course fast_pace"
+        elif bib % 100 == 4:  # Took the subway from 35 to 40 km.
+            saved = times[8] - times[7] - 480
+            times, reasons = times[:8] + [at - saved for at in times[8:]], "fast_pace"
+        times[1] = None  # This mat was never switched on, and nobody wrote a note.
+        runners.append((wave, times, reasons))
+    check("city", course, [("10", 4000, 5000), ("30", 10000, 13000)], runners)
+
+
+def track_marathon():
+    course = [("start", 0)] + [("line", 195 + 400 * lap) for lap in range(106)]
+    runners = []
+    for bib in range(40):
+        times = true_times(course, 1)
+        runners.append((0, times, "") if bib % 10 else (0, times[:70] + [None] * 37, "no_finish"))
+    check("track", course, [("line", 3000, 3400)], runners)
+
+
+city_marathon()
+track_marathon()
