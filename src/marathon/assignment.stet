@@ -8,7 +8,25 @@ import ./race { Race, Reading }
 import ./route { Crossing, Route }
 import ./search { Fit, Search }
 
+// The crossing is an end of one of the passes, and is at its checkpoint's mat.
+pub spec fn is_possible(
+  race: Race,
+  readings: [Reading],
+  passes: [Pass],
+  crossing: Crossing,
+) -> Bool {
+  readings.get(crossing.reading) is some(reading)
+    and race.course.get(crossing.checkpoint) is some(checkpoint)
+    and reading.mat == checkpoint.mat
+    and reading.time == crossing.time
+    and any pass in passes {
+      crossing.reading == pass.first or crossing.reading == pass.last
+    }
+}
+
 pub fn assign(race: Race, gun: Moment, readings: [Reading], passes: [Pass]) -> Route {
+  claim every crossing in result.crossings { is_possible(race, readings, passes, crossing) }
+
   candidates = possible_crossings(race, gun, readings, passes)
   after_gun = candidates.filter(crossing => crossing.time >= gun)
   cautious = best_route(Search { race, gun, stance: :cautious }, after_gun)
@@ -47,6 +65,8 @@ fn possible_crossings(
   readings: [Reading],
   passes: [Pass],
 ) -> List<Crossing> {
+  claim every crossing in result { is_possible(race, readings, passes, crossing) }
+
   var crossings = List<Crossing>()
   for checkpoint, place in race.course {
     is_finish = checkpoint == race.course.size - 1
@@ -66,6 +86,8 @@ fn possible_crossings(
 // Of the longest routes, only two are in question: the first to reach the finish, and the likeliest
 // of those that stop short of it.
 fn best_route(search: Search, candidates: [Crossing]) -> Route {
+  claim result.is_drawn_from(candidates)
+
   fits = search.longest(candidates)
   finish = search.race.course.size - 1
   finishing = most_even(search, candidates, fits.filter(fit => fit.last.checkpoint == finish))
@@ -83,16 +105,26 @@ fn best_route(search: Search, candidates: [Crossing]) -> Route {
 
 // Someone who stopped is given no more laps than their readings need, unless outages hid some.
 fn likeliest_stop(search: Search, candidates: [Crossing], fits: [Fit]) -> Fit? {
+  proved require every fit in fits { fit.route.is_drawn_from(candidates) }
+  claim if result is some(fit) { fit.route.is_drawn_from(candidates) }
+
   if search.stance != :outages_only { return most_even(search, candidates, fits) }
 
-  by_checkpoint = fits.group_by(fit => fit.last.checkpoint).values()
-  stops = by_checkpoint.filter_map(group => most_even(search, candidates, group))
+  var stops = List<Fit>()
+  for checkpoint in 0..search.race.course.size {
+    ending_here = fits.filter(fit => fit.last.checkpoint == checkpoint)
+    if most_even(search, candidates, ending_here) is some(stop) { stops.push(stop) }
+  }
+
   stops.min_by(fit => (fit.misfit, fit.last.checkpoint))
 }
 
 // Takes the soonest end among the fits, and searches again for the route to it that's closest to
 // the average pace which that end implies.
 fn most_even(search: Search, candidates: [Crossing], fits: [Fit]) -> Fit? {
+  proved require every fit in fits { fit.route.is_drawn_from(candidates) }
+  claim if result is some(fit) { fit.route.is_drawn_from(candidates) }
+
   soonest = try fits.min_by(fit => (fit.misfit.impossible, fit.last.checkpoint))
   meters = search.race.course[soonest.last.checkpoint].meters
   if meters == 0 { return soonest }

@@ -13,6 +13,8 @@ pub type Field {
 }
 
 pub fn Field.new(take records: List<Record>, checkpoint_count: Size) -> Field {
+  claim result.records == old records
+
   var arrivals = List.filled(checkpoint_count, List<Arrival>())
   for runner, record in records {
     for crossing in record.route.crossings {

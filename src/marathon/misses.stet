@@ -3,6 +3,7 @@
 import ./field { Field }
 import ./race { Criteria, Race }
 import ./route { Crossing, Route }
+import ./rules
 
 pub data Miss { checkpoint: Size, cause: Cause }
 
@@ -19,6 +20,18 @@ pub fn Miss.counts_against_runner(self) -> Bool { @cause is :working_mat(_) | :u
 
 // One for each checkpoint that the runner has no crossing at, in the course's order.
 pub fn find(race: Race, field: Field, runner: Size) -> List<Miss> {
+  require runner < field.records.size
+  spec record = field.records[runner]
+  claim every miss in result {
+    not rules.was_read_at(record.route, miss.checkpoint)
+      and rules.is_excused_if_down(race, record.route, record.gun, miss)
+  }
+
+  claim every checkpoint in 0..race.course.size {
+    rules.was_read_at(record.route, checkpoint)
+      or any miss in result { miss.checkpoint == checkpoint }
+  }
+
   var misses = List<Miss>()
   for checkpoint in 0..race.course.size {
     if field.records[runner].route.at(checkpoint) is none {
@@ -30,6 +43,14 @@ pub fn find(race: Race, field: Field, runner: Size) -> List<Miss> {
 }
 
 fn find_cause(race: Race, field: Field, runner: Size, checkpoint: Size) -> Cause {
+  require runner < field.records.size
+  claim rules.is_excused_if_down(
+    race,
+    field.records[runner].route,
+    field.records[runner].gun,
+    Miss { checkpoint, cause: result },
+  )
+
   record = field.records[runner]
   if record.route.find_outage(race, record.gun, checkpoint) is some(note) { return :outage(note) }
 

@@ -9,6 +9,8 @@ pub data Pass { first: Size, last: Size }
 // `own` has the positions of one runner's readings, in any order. The passes are in the order in
 // which they began.
 pub fn find(readings: [Reading], own: [Size], window: Duration) -> List<Pass> {
+  claim every pass in result { own.has(pass.first) and own.has(pass.last) }
+
   var passes = List<Pass>()
   for position in own.sorted_by(at => (readings[at].time, readings[at].mat[..])) {
     reading = readings[position]

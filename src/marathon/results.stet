@@ -5,6 +5,7 @@ import ./field { Field, Record }
 import ./passes { Pass }
 import ./race { Race, Reading, Runner }
 import ./route { Route, Segment }
+import ./rules
 import ./standard { Qualification, Standard, Times }
 import ./verdict { Evidence, Reason, Status }
 
@@ -58,34 +59,84 @@ pub fn validate(
   readings: [Reading],
   standard: Standard? = none,
 ) -> Results fails InputError {
+  claim if succeeds {
+    result.outcomes.size == runners.size and every i, outcome in result.outcomes {
+      outcome.runner == runners[i] and every crossing in outcome.evidence.route.crossings {
+        rules.is_genuine(race, readings, runners[i].bib, crossing)
+      }
+    }
+  }
+
+  claim if succeeds { rules.shares_no_reading(result.outcomes) }
+  claim if succeeds {
+    every outcome in result.outcomes {
+      rules.explains_misses(race, outcome)
+        and rules.forgives_outages(race, outcome)
+        and rules.adds_up(outcome)
+        and rules.needs_more_than_pace(race, outcome)
+        and rules.is_believable_if_valid(race, outcome)
+        and rules.qualifies_fairly(standard, outcome)
+    }
+  }
+
   check_input(race, runners, readings)
 
-  var by_bib = positions_by_bib(readings)
+  by_bib = positions_by_bib(readings)
   var records = List<Record>(), leftovers = List<Leftovers>()
-  for runner in runners {
-    gun = race.waves.get(runner.wave) else fail InputError.unknown_wave(runner)
-    own = by_bib.swap_remove(runner.bib) else []
-    found = passes.find(readings, own, race.criteria.repeat_window.duration)
-    route = assignment.assign(race, gun, readings, found)
-    leftovers.push(Leftovers {
-      repeats: own.size - found.size,
-      unused: unused_passes(found, route),
-    })
+  for position, runner in runners {
+    invariant records.size == position and every i, done in records {
+      every crossing in done.route.crossings {
+        rules.is_genuine(race, readings, runners[i].bib, crossing)
+      }
+    }
 
-    records.push(Record { gun, route })
+    (record, left) = follow(race, readings, runner, by_bib.get(runner.bib) else [])
+    records.push(record)
+    leftovers.push(left)
   }
 
   field = Field(records, race.course.size)
   var outcomes = List<Outcome>()
   for position, runner in runners {
-    evidence = Evidence.gather(race, field, position)
-    outcomes.push(decide(race, standard, runner, evidence, leftovers[position]))
+    invariant outcomes.size == position and every i, done in outcomes {
+      done.runner == runners[i] and done.evidence.route == field.records[i].route
+    }
+
+    outcomes.push(decide(race, standard, runner, field, position, leftovers[position]))
   }
 
-  Results { outcomes, unknown_bibs: by_bib.keys().sorted() }
+  proof rules.genuine_crossings_differ(race, readings, outcomes)
+  Results { outcomes, unknown_bibs: unknown_bibs(runners, by_bib.keys()) }
+}
+
+// Works out one runner's route from their own readings.
+fn follow(race: Race, readings: [Reading], runner: Runner, own: [Size]) -> (Record, Leftovers) {
+  proved require every at in own { at < readings.size and readings[at].bib == runner.bib }
+  claim if succeeds {
+    every crossing in result.0.route.crossings {
+      rules.is_genuine(race, readings, runner.bib, crossing)
+    }
+  }
+
+  gun = race.waves.get(runner.wave) else fail InputError.unknown_wave(runner)
+  found = passes.find(readings, own, race.criteria.repeat_window.duration)
+  route = assignment.assign(race, gun, readings, found)
+  leftovers = Leftovers { repeats: own.size - found.size, unused: unused_passes(found, route) }
+  (Record { gun, route }, leftovers)
+}
+
+fn unknown_bibs(runners: [Runner], seen: [Text]) -> List<Text> {
+  known = Set.of(runners.map(runner => runner.bib))
+  seen.filter(bib => not known.has(bib)).sorted()
 }
 
 fn check_input(race: Race, runners: [Runner], readings: [Reading]) {
+  claim if succeeds {
+    every i in 0..runners.size {
+      every j in 0..i { runners[i].bib != runners[j].bib }
+    }
+  }
+
   mats = Set.of(race.course.map(checkpoint => checkpoint.mat))
   for outage in race.outages {
     if not mats.has(outage.mat) { fail InputError.unknown_outage_mat(outage.mat) }
@@ -103,6 +154,10 @@ fn check_input(race: Race, runners: [Runner], readings: [Reading]) {
 }
 
 fn positions_by_bib(readings: [Reading]) -> Map<Text, List<Size>> {
+  claim every bib, positions in result {
+    every at in positions { at < readings.size and readings[at].bib == bib }
+  }
+
   var by_bib = Map<Text, List<Size>>()
   for position, reading in readings { by_bib.get_or_insert(reading.bib, []).push(position) }
   by_bib
@@ -120,9 +175,24 @@ fn decide(
   race: Race,
   standard: Standard?,
   runner: Runner,
-  take evidence: Evidence,
+  field: Field,
+  position: Size,
   leftovers: Leftovers,
 ) -> Outcome {
+  require position < field.records.size
+  proved require every crossing in field.records[position].route.crossings {
+    crossing.checkpoint < race.course.size
+  }
+
+  claim result.runner == runner and result.evidence.route == field.records[position].route
+  claim rules.explains_misses(race, result)
+  claim rules.forgives_outages(race, result)
+  claim rules.adds_up(result)
+  claim rules.needs_more_than_pace(race, result)
+  claim rules.is_believable_if_valid(race, result)
+  claim rules.qualifies_fairly(standard, result)
+
+  evidence = Evidence.gather(race, field, position)
   reasons = evidence.reasons(race)
   status = verdict.status(reasons)
   times = finish_times(race, evidence.gun, evidence.route)

@@ -14,6 +14,10 @@ pub fn Crossing.precedes(self, next: Crossing) -> Bool {
 pub data Route { crossings: List<Crossing> }
   where every i in 1..crossings.size { crossings[i - 1].precedes(crossings[i]) }
 
+pub spec fn Route.is_drawn_from(self, candidates: [Crossing]) -> Bool {
+  every crossing in @crossings { candidates.has(crossing) }
+}
+
 // The stretch from one crossing to the next. It spans any checkpoints that were missed.
 pub data Segment { from: Size, to: Size, time: Duration } where from < to and time > 0s
 

@@ -29,11 +29,28 @@ pub data Search {
 // The best route that ends at a crossing. `previous` is a position in the layer below.
 data Link { crossing: Crossing, previous: Size, misfit: Misfit }
 
+spec fn follows(link: Link, below: [Link]) -> Bool {
+  below.get(link.previous) is some(before) and before.crossing.precedes(link.crossing)
+}
+
+spec fn is_well_linked(layers: [List<Link>]) -> Bool {
+  every depth in 1..layers.size {
+    every link in layers[depth] { follows(link, layers[depth - 1]) }
+  }
+}
+
 // `candidates` has to be in order of time, and the result is in order of its last crossings.
 pub fn Search.longest(self, candidates: [Crossing]) -> List<Fit> {
+  claim every fit in result { fit.route.is_drawn_from(candidates) }
+
   // Layer n has the links that end a route of n + 1 crossings.
   var layers = List<List<Link>>()
   for crossing in candidates {
+    invariant is_well_linked(layers)
+    invariant every layer in layers {
+      every link in layer { candidates.has(link.crossing) }
+    }
+
     (depth, link) = @best_link(layers, crossing) else continue
     if depth == layers.size { layers.push([link]) } else { layers[depth].push(link) }
   }
@@ -49,6 +66,12 @@ pub fn Search.longest(self, candidates: [Crossing]) -> List<Fit> {
 }
 
 fn Search.best_link(self, layers: [List<Link>], crossing: Crossing) -> (Size, Link)? {
+  claim if result is some((depth, link)) {
+    link.crossing == crossing
+      and depth <= layers.size
+      and (depth == 0 or follows(link, layers[depth - 1]))
+  }
+
   for depth in reverse 0..min(layers.size, crossing.checkpoint) {
     if @extend_best(layers[depth], crossing) is some(link) { return (depth + 1, link) }
   }
@@ -74,6 +97,8 @@ fn Search.opening_misfit(self, first: Crossing) -> Misfit {
 // Pace chooses the checkpoint that came before. If several passes could serve it, custom chooses
 // among them: the last at the start, and the first anywhere else.
 fn Search.extend_best(self, layer: [Link], crossing: Crossing) -> Link? {
+  claim if result is some(link) { link.crossing == crossing and follows(link, layer) }
+
   var links = List<Link>()
   for previous, link in layer {
     if link.crossing.precedes(crossing) and @extended_misfit(link, crossing) is some(misfit) {
@@ -126,11 +151,28 @@ fn Search.unevenness(self, from: Size, to: Size, taken: Duration) -> Duration {
 }
 
 fn trace_back(layers: [List<Link>], end: Link) -> Route {
+  proved require is_well_linked(layers) and layers.size > 0 and layers[layers.size - 1].has(end)
+  claim every crossing in result.crossings {
+    any layer in layers {
+      any link in layer { link.crossing == crossing }
+    }
+  }
+
   var link = end, crossings: List<Crossing> = [end.crossing]
   for depth in reverse 0..layers.size - 1 {
+    invariant layers[depth].has(link) and crossings.first() == link.crossing
+    invariant every i in 1..crossings.size { crossings[i - 1].precedes(crossings[i]) }
+    invariant every crossing in crossings {
+      any layer in layers {
+        any each in layer { each.crossing == crossing }
+      }
+    }
+
     link = layers[depth][link.previous]
     crossings.insert(0, link.crossing)
   }
 
+  // So Route's own check can never fail.
+  prove every i in 1..crossings.size { crossings[i - 1].precedes(crossings[i]) }
   Route { crossings }
 }

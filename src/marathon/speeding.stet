@@ -5,6 +5,7 @@ import ./field { Field, Record }
 import ./pace { Pace }
 import ./race { Race }
 import ./route { Route, Segment }
+import ./rules
 
 pub data FastSegment { segment: Segment, speed: Speed }
 
@@ -15,6 +16,10 @@ pub type Speed = impossible | surge(Surge)
 pub data Surge { own: Pace?, nearby: Pace? }
 
 pub fn find(race: Race, field: Field, runner: Size) -> List<FastSegment> {
+  claim every segment in field.records[runner].route.segments(field.records[runner].gun) {
+    result.size > 0 or rules.is_humanly_possible(race, segment)
+  }
+
   record = field.records[runner]
   var found = List<FastSegment>()
   for segment in record.route.segments(record.gun) {

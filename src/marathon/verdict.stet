@@ -40,6 +40,22 @@ pub fn Evidence.reasons(self, race: Race) -> List<Reason> {
   Reason.all.filter(reason => @shows(race, reason))
 }
 
+// Where a reading was lost to an outage, a finisher's reasons are just what they'd be if that miss
+// were struck from the evidence, whatever else is in it.
+pub proof fn outages_add_no_reason(
+  race: Race,
+  evidence: Evidence,
+  struck: Evidence,
+  reason: Reason,
+) {
+  require evidence.route.finish(race.course) is not none
+  require struck.gun == evidence.gun
+    and struck.route == evidence.route
+    and struck.fast == evidence.fast
+  require struck.misses == evidence.misses.filter(miss => miss.cause is not :outage(_))
+  claim struck.shows(race, reason) == evidence.shows(race, reason)
+}
+
 fn Evidence.shows(self, race: Race, reason: Reason) -> Bool {
   match reason {
     :no_finish => @route.finish(race.course) is none and not @may_have_finished(race)

@@ -1,0 +1,126 @@
+// The rules in NOTES.md, as `results.validate` claims them of each runner's outcome. They use none
+// of the code that they judge.
+
+import ./misses { Miss }
+import ./race { Outage, Race, Reading }
+import ./results { Outcome }
+import ./route { Crossing, Route, Segment }
+import ./standard { Standard }
+
+// The crossing is a real reading of this runner's chip, at that checkpoint's mat.
+pub spec fn is_genuine(race: Race, readings: [Reading], bib: Text, crossing: Crossing) -> Bool {
+  readings.get(crossing.reading) is some(reading)
+    and race.course.get(crossing.checkpoint) is some(checkpoint)
+    and reading.bib == bib
+    and reading.mat == checkpoint.mat
+    and reading.time == crossing.time
+}
+
+pub spec fn shares_no_reading(outcomes: [Outcome]) -> Bool {
+  every i, one in outcomes {
+    every j, other in outcomes {
+      every a, first in one.evidence.route.crossings {
+        every b, second in other.evidence.route.crossings {
+          if first.reading == second.reading { i == j and a == b }
+        }
+      }
+    }
+  }
+}
+
+// Two runners' readings differ in their bibs, and one runner's differ in their times.
+pub proof fn genuine_crossings_differ(race: Race, readings: [Reading], outcomes: [Outcome]) {
+  require every i in 0..outcomes.size {
+    every j in 0..i { outcomes[i].runner.bib != outcomes[j].runner.bib }
+  }
+
+  require every outcome in outcomes {
+    every crossing in outcome.evidence.route.crossings {
+      is_genuine(race, readings, outcome.runner.bib, crossing)
+    }
+  }
+
+  claim shares_no_reading(outcomes)
+}
+
+pub spec fn covers(outage: Outage, time: Moment) -> Bool {
+  (outage.from else time) <= time <= (outage.until else time)
+}
+
+// Nothing in the route rules out that the runner passed the checkpoint at this time.
+pub spec fn could_have_passed(route: Route, gun: Moment, checkpoint: Int, time: Moment) -> Bool {
+  gun <= time and every crossing in route.crossings {
+    if crossing.checkpoint < checkpoint { crossing.time <= time } else { time <= crossing.time }
+  }
+}
+
+pub spec fn is_excused_if_down(race: Race, route: Route, gun: Moment, miss: Miss) -> Bool {
+  miss.checkpoint < race.course.size and every outage in race.outages {
+    every time: Moment {
+      if outage.mat == race.course[miss.checkpoint].mat
+          and covers(outage, time)
+          and could_have_passed(route, gun, miss.checkpoint, time) {
+        miss.cause is :outage(_)
+      }
+    }
+  }
+}
+
+pub spec fn was_read_at(route: Route, checkpoint: Int) -> Bool {
+  any crossing in route.crossings { crossing.checkpoint == checkpoint }
+}
+
+// Only a checkpoint with no crossing is called a miss, and it's put down to an outage if the mat
+// was down at any time when the runner could have been there.
+pub spec fn explains_misses(race: Race, outcome: Outcome) -> Bool {
+  evidence = outcome.evidence
+  every miss in evidence.misses {
+    not was_read_at(evidence.route, miss.checkpoint)
+      and is_excused_if_down(race, evidence.route, evidence.gun, miss)
+  }
+}
+
+pub spec fn forgives_outages(race: Race, outcome: Outcome) -> Bool {
+  evidence = outcome.evidence
+  if any miss in evidence.misses { miss.cause is not :outage(_) } { return true }
+
+  is_otherwise_clean = was_read_at(evidence.route, race.course.size - 1)
+    and evidence.fast.size == 0
+    and every crossing in evidence.route.crossings { crossing.time > evidence.gun }
+  if is_otherwise_clean { outcome.status == :valid } else { outcome.status != :incomplete }
+}
+
+pub spec fn adds_up(outcome: Outcome) -> Bool {
+  times = outcome.times else return true
+  outcome.segments.sum(segment => segment.time.micros()) == times.chip.micros()
+}
+
+pub spec fn needs_more_than_pace(race: Race, outcome: Outcome) -> Bool {
+  outcome.status != :incomplete
+    or not was_read_at(outcome.evidence.route, race.course.size - 1)
+    or any miss in outcome.evidence.misses { miss.cause is :working_mat(_) }
+}
+
+pub spec fn is_believable_if_valid(race: Race, outcome: Outcome) -> Bool {
+  if outcome.status != :valid { return true }
+
+  was_read_at(outcome.evidence.route, race.course.size - 1)
+    and outcome.times is not none
+    and every segment in outcome.segments { is_humanly_possible(race, segment) }
+}
+
+pub spec fn is_humanly_possible(race: Race, segment: Segment) -> Bool {
+  race.course.get(segment.from) is some(from)
+    and race.course.get(segment.to) is some(to)
+    and segment.time.micros() * 1000
+      >= race.criteria.fastest_km.duration.micros() * (to.meters - from.meters)
+}
+
+pub spec fn qualifies_fairly(standard: Standard?, outcome: Outcome) -> Bool {
+  has_earned_it = outcome.status == :valid
+    and standard is some(supplied)
+    and outcome.times is some(times)
+    and supplied.limits.get(outcome.runner.division) is some(limit)
+    and (if supplied.basis == :gun { times.gun } else { times.chip }) <= limit.duration
+  (outcome.qualification == :meets) == has_earned_it
+}
