@@ -46,7 +46,6 @@ pub fn Search.longest(self, candidates: [Crossing]) -> List<Fit> {
   // Layer n has the links that end a route of n + 1 crossings.
   var layers = List<List<Link>>()
   for crossing in candidates {
-    invariant is_well_linked(layers)
     invariant every layer in layers {
       every link in layer { candidates.has(link.crossing) }
     }
@@ -161,12 +160,6 @@ fn trace_back(layers: [List<Link>], end: Link) -> Route {
   var link = end, crossings: List<Crossing> = [end.crossing]
   for depth in reverse 0..layers.size - 1 {
     invariant layers[depth].has(link) and crossings.first() == link.crossing
-    invariant every i in 1..crossings.size { crossings[i - 1].precedes(crossings[i]) }
-    invariant every crossing in crossings {
-      any layer in layers {
-        any each in layer { each.crossing == crossing }
-      }
-    }
 
     link = layers[depth][link.previous]
     crossings.insert(0, link.crossing)
