@@ -1,8 +1,7 @@
 // Explains each missed reading, by the crew's notes or else by what the mat did for those nearby.
 
-import ./field { Field }
+import ./field { Field, Tally }
 import ./race { Criteria, Race }
-import ./route { Crossing, Route }
 import ./rules
 
 pub data Miss { checkpoint: Size, cause: Cause }
@@ -12,9 +11,6 @@ pub type Cause =
   | failed_mat(Tally)   // There's no note, but the mat missed those nearby too.
   | working_mat(Tally)  // The mat read those nearby, so it was the chip or a shortcut.
   | unknown(Tally)      // Too few were nearby to tell.
-
-// How many nearby runners came to the checkpoint, and how many of those it missed.
-pub data Tally { nearby: Size, missed: Size }
 
 pub fn Miss.counts_against_runner(self) -> Bool { @cause is :working_mat(_) | :unknown(_) }
 
@@ -56,21 +52,8 @@ fn find_cause(race: Race, field: Field, runner: Size, checkpoint: Size) -> Cause
 
   closest = record.route.before(checkpoint) else record.route.after(checkpoint)
   anchor = closest else return :unknown(Tally { nearby: 0, missed: 0 })
-  weigh(tally(race, field, runner, anchor, checkpoint), race.criteria)
-}
-
-fn tally(race: Race, field: Field, runner: Size, anchor: Crossing, checkpoint: Size) -> Tally {
-  // Those who dropped out say nothing about a mat. Nothing follows the finish, so anyone who
-  // reached the checkpoint before it is taken to have come to it.
-  needed = min(checkpoint, race.course.size - 2)
-  var others = field.nearby(runner, anchor, race.criteria.nearby_window.duration)
-  others.retain(other => has_reached(field.records[other].route, needed))
-  missed = others.count(other => field.records[other].route.at(checkpoint) is none)
-  Tally { nearby: others.size, missed }
-}
-
-fn has_reached(route: Route, checkpoint: Size) -> Bool {
-  route.crossings.last() is some(last) and last.checkpoint >= checkpoint
+  tally = field.tally(runner, anchor, race.criteria.nearby_window.duration, checkpoint)
+  weigh(tally, race.criteria)
 }
 
 fn weigh(tally: Tally, criteria: Criteria) -> Cause {
