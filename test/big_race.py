@@ -55,7 +55,7 @@ def check(name, course, outages, runners):
     assert len(results) == len(runners)
     for result, (_, times, reasons) in zip(results, runners):
         assert result["reasons"] == reasons, (result, reasons)
-        if times[-1] is not None:
+        if reasons not in ("no_finish", "finish_mat_down"):
             hours, minutes, seconds = map(float, result["chip_time"].split(":"))
             # The start is the last of its two reads.
             assert hours * 3600 + minutes * 60 + seconds == times[-1] - times[0] - 0.25, result
@@ -93,6 +93,15 @@ def track_marathon():
         times = true_times(course, 1)
         runners.append((0, times, "") if bib % 10 else (0, times[:70] + [None] * 37, "no_finish"))
     check("track", course, [("line", 3000, 3400)], runners)
+
+    # A second, long outage hides some of the finishes. The first one leaves each lap count
+    # uncertain, so a last reading within two laps' time of the second might not be the finish either.
+    runs = [true_times(course, 1) for _ in range(40)]
+    runners = []
+    for times in runs:
+        two_laps = times[-1] * 800 / 42195
+        runners.append((0, times, "finish_mat_down" if 12000 - two_laps <= times[-1] <= 14000 else ""))
+    check("track, lost finishes", course, [("line", 3000, 4800), ("line", 12000, 14000)], runners)
 
 
 city_marathon()

@@ -126,24 +126,36 @@ fn most_even(search: Search, candidates: [Crossing], fits: [Fit]) -> Fit? {
   claim if result is some(fit) { fit.route.is_drawn_from(candidates) }
 
   soonest = try fits.min_by(fit => (fit.misfit.impossible, fit.last.checkpoint))
-  meters = search.race.course[soonest.last.checkpoint].meters
-  if meters == 0 { return soonest }
-
-  even_pace = Pace { time: soonest.last.time - search.gun, meters }
+  even_pace = average_pace(search, soonest.last) else return soonest
   Search { ..search, even_pace }.longest(candidates).first_where(fit => fit.last == soonest.last)
 }
 
 // On a lap course, the last reading could be a finish after missed laps, or where someone gave up.
-// Tired runners slow down, so without an outage the finish has to fit at least twice as well.
+// Tired runners slow down, so unless the outages point only to the finish, it has to fit at least
+// twice as well.
 fn is_finish_likelier(search: Search, finished: Fit, stopped: Fit) -> Bool {
   course = search.race.course
   if course[stopped.last.checkpoint].mat != course[finished.last.checkpoint].mat { return true }
   if finished.misfit.impossible > stopped.misfit.impossible { return false }
 
-  if not finished.route.unexplained(search.race, search.gun).is_empty() {
-    return finished.misfit.unevenness * 2 < stopped.misfit.unevenness
-  }
+  is_only_story = finished.route.unexplained(search.race, search.gun).is_empty()
+    and not may_hide_finish(search, stopped)
+  is_only_story or finished.misfit.unevenness * 2 < stopped.misfit.unevenness
+}
 
-  not stopped.route.unexplained(search.race, search.gun).is_empty()
-    or finished.misfit.unevenness < stopped.misfit.unevenness
+// Whether outages could have hidden the rest of this route's run, even at half its speed so far.
+fn may_hide_finish(search: Search, stopped: Fit) -> Bool {
+  race = search.race
+  if not stopped.route.unexplained(race, search.gun).is_empty() { return false }
+
+  so_far = average_pace(search, stopped.last) else return true
+  finish = race.course[race.course.size - 1]
+  latest = stopped.last.time + so_far.time_for(finish.meters - so_far.meters) * 2
+  race.find_outage(finish.mat, stopped.last.time, latest) is not none
+}
+
+// From the gun to the crossing. There's none at the start.
+fn average_pace(search: Search, crossing: Crossing) -> Pace? {
+  meters = search.race.course[crossing.checkpoint].meters
+  if meters == 0 { none } else { Pace { time: crossing.time - search.gun, meters } }
 }

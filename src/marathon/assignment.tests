@@ -81,4 +81,5 @@ test "an outage can't hide more laps than anyone could have run" {
 
 test "a lap isn't taken for the finish when an outage could as well have hidden the finish" {
   expect assigned("LLL", "L0 L120", [down("L", 50, 70), down("L", 230, 250)]) == "0 120 -"
+  expect assigned("LLL", "L0 L120", [down("L", 50, 70), down("L", 400, 420)]) == "0 - 120"
 }
