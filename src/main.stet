@@ -2,11 +2,11 @@
 
 import cli
 import io
+import marathon
 import system
+import marathon/race { Race, Reading, Runner }
+import marathon/standard { Standard }
 import ./input
-import ./marathon/race { Race, Reading, Runner }
-import ./marathon/results
-import ./marathon/standard { Standard }
 import ./report
 
 // Decides which marathon finishes are valid, and prints each runner's result as CSV.
@@ -37,7 +37,7 @@ fn run(options: Options) -> Text {
     input.csv_file<Runner>(options.runners, if standard is none { ["division"] } else { [] })
   readings = input.csv_file<Reading>(options.readings)
 
-  validated = results.validate(race, runners, readings, standard)
+  validated = marathon.validate(race, runners, readings, standard)
   for bib in validated.unknown_bibs {
     Log.line("marathon: bib {bib} was read, but isn't among the runners")
   }
@@ -57,7 +57,7 @@ fn main() -> u8 {
   output = run(options) catch e {
     return match e {
       input.Unreadable(file) => report_error(2, file.message)
-      results.InputError(problem) => report_error(2, "{problem}")
+      marathon.InputError(problem) => report_error(2, "{problem}")
       NoSuchRunner(wanted) => report_error(2, "no runner has bib {wanted.bib}")
     }
   }

@@ -1,14 +1,14 @@
 // Puts results and their evidence into words.
 
 import csv
+import marathon { Outcome }
 import unicode
-import ./marathon/misses { Cause, Miss }
-import ./marathon/pace { Pace }
-import ./marathon/race { Race, Reading }
-import ./marathon/results { Outcome }
-import ./marathon/route { Segment }
-import ./marathon/speeding { FastSegment }
-import ./marathon/stopwatch
+import marathon/misses { Cause, Miss }
+import marathon/pace { Pace }
+import marathon/race { Race, Reading }
+import marathon/route { Segment }
+import marathon/speeding { FastSegment }
+import marathon/stopwatch
 
 const header: List<Text> = [
   "bib", "status", "chip_time", "gun_time", "qualification", "reasons", "evidence",

@@ -1,5 +1,7 @@
 // The course, as the places where a runner should cross a mat.
 
+pub module
+
 import ./pace { Meters }
 
 // A mat that's passed more than once, on a lap or an out-and-back, has a checkpoint for each time.

@@ -1,5 +1,7 @@
 // Every runner's route, indexed so that a gap in one can be compared with the runners nearby.
 
+pub module
+
 import ./route { Crossing, Route }
 
 // `gun` is that of the runner's own wave.

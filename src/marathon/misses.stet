@@ -1,5 +1,7 @@
 // Explains each missed reading, by the crew's notes or else by what the mat did for those nearby.
 
+pub module
+
 import ./field { Field, Tally }
 import ./race { Criteria, Race }
 import ./rules

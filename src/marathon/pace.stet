@@ -1,5 +1,7 @@
 // Paces, kept as a time over a distance so that they compare exactly.
 
+pub module
+
 // These ranges are far wider than any race needs, and keep the products below within 128 bits.
 pub type Meters = Int where 0 <= it <= 1_000_000_000
 pub type Percent = Int where 0 <= it <= 100

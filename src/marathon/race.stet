@@ -1,5 +1,7 @@
 // What the organizer and the timing crew supply.
 
+pub module
+
 import csv { Csv }
 import json { Json }
 import ./course { Course }

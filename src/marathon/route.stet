@@ -1,5 +1,7 @@
 // Where and when a runner was read, and the times that follow from that.
 
+pub module
+
 import ./course { Course, meters_between }
 import ./pace { Pace }
 import ./race { Race }

@@ -1,9 +1,9 @@
-// The rules in NOTES.md, as `results.validate` claims them of each runner's outcome. They use none
+// The rules in NOTES.md, as `marathon.validate` claims them of each runner's outcome. They use none
 // of the code that they judge.
 
 import ./misses { Miss }
 import ./race { Outage, Race, Reading }
-import ./results { Outcome }
+import ./marathon { Outcome }
 import ./route { Crossing, Route, Segment }
 import ./standard { Standard }
 

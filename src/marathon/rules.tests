@@ -2,7 +2,7 @@
 
 import random
 import ./race { Outage, Race, Reading, Runner }
-import ./results { Outcome, validate }
+import ./marathon { Outcome, validate }
 import ./samples { down, gun, race_over }
 
 table Layout     | mats: Str {

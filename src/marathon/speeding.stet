@@ -1,5 +1,7 @@
 // Finds segments that were suspiciously fast.
 
+pub module
+
 import ./course { meters_between }
 import ./field { Field, Record }
 import ./pace { Pace }

@@ -1,5 +1,7 @@
 // Whether a result meets a qualifying standard.
 
+pub module
+
 import json { Json }
 import ./stopwatch { Time }
 import ./verdict { Status }

@@ -1,5 +1,7 @@
 // Lengths of time as runners write them, such as 2:59:58.4 or 4:15.
 
+pub module
+
 // A length of time that an organizer writes down, such as a qualifying time.
 pub data Time { duration: Duration } where duration >= 0s
 

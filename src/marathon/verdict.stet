@@ -1,5 +1,7 @@
 // Turns a runner's evidence into a status.
 
+pub module
+
 import ./course { counts_lap }
 import ./field { Field }
 import ./misses { Miss }

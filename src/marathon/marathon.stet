@@ -1,5 +1,7 @@
 // The library's entry point: `validate` turns a race's readings into a result for each runner.
 
+pub module
+
 import ./assignment
 import ./field { Field, Record }
 import ./passes { Pass }
