@@ -5,6 +5,7 @@
 - **What if the finish mat was down?** There's no time to call valid, so the result needs review, where the crew can find a time by other means. It's incomplete only if the runner had already vanished from more working mats than the criteria allow.
 - **What if the start mat was down?** The runner is timed from their wave's gun, and can be valid. That time may be too long, so if it's over a chip-time standard, qualifying is undecided and not refused.
 - **Is a shortened course "incomplete" or "needs review"?** It's incomplete only when two things agree: the runner missed a mat that was reading those nearby, and crossed that same gap at an impossible pace. Anything less goes to review.
+- **How many laps did an outage hide, where a lap has only one mat?** Readings can't say. The runner is credited with the missing laps unless that pace is a surge or impossible, so after a long outage, someone who stopped a lap short can be valid. A second mat on the lap removes the doubt.
 
 ## Rules that always hold
 1. A missed reading at a mat known to be down never counts against a runner.
@@ -13,3 +14,17 @@
 4. Pace alone can only send a result for review.
 5. No finish is valid without a finish reading, or with a segment at an impossible pace.
 6. Nobody qualifies without a valid finish inside their division's standard.
+
+## Other rules
+- A crossing is timed by the first read of its pass, except that the start takes the last. Someone who crosses the start twice starts at the later pass, and someone who crosses the finish twice finishes at the earlier.
+- A runner's route uses as many of their passes as fit the course in order. Ties go to the route that outage notes fully explain, then to the one with the fewest impossible segments, and then to the most even pace.
+- A reading before the runner's gun, or a return to the same mat at an impossible pace, is left unused unless it fills a gap that no outage note explains. A reading at or before the gun is never a finish.
+- When the last reading could be the finish or an earlier lap, it's the finish if that fits an even pace more than twice as well. It's also the finish if notes explain every missing lap, and the mat didn't go down again within twice the time that the rest would take.
+- A missed start reading with no outage is an ordinary miss, and the runner is timed from the gun.
+- Nearby runners are those at the crossing before a gap, or after it if there's none before. Those who dropped out before a mat don't count in judging it.
+- A mat that missed most of those nearby is treated as if it had an outage note, once the route has been chosen.
+- Pace is judged across an outage as it is anywhere else, since the time between the two readings was really run.
+- A runner who skipped a mat with no outage note isn't used for anyone's comparison of pace there.
+- An incomplete result keeps its times if it has any, as evidence. It never qualifies.
+- Times are kept to the microsecond and never rounded. Only a printed pace is, down to the second.
+- A runner with no readings is incomplete. There's no separate status for not starting.
