@@ -1,0 +1,81 @@
+// What outages do to results in a small marathon, with times as the crew would write them.
+
+import time
+import ./course { Checkpoint, Course }
+import ./marathon { Outcome, validate }
+import ./race { Outage, Race, Reading, Runner }
+import ./standard { Qualification, Standard }
+import ./stopwatch { Time }
+import ./verdict { Reason, Status }
+
+fn at(clock: Str) -> Moment { time.parse("2027-04-11T{clock}Z") else panic("a bad time") }
+
+fn down(mat: Str, from: Str, until: Str) -> Outage {
+  Outage { mat, from: at("{from}:00"), until: at("{until}:00") }
+}
+
+fn small_marathon(take outages: List<Outage> = []) -> Race {
+  course: Course = [
+    Checkpoint { name: "Start", mat: "line", meters: 0 },
+    Checkpoint { name: "Half", mat: "half", meters: 21_098 },
+    Checkpoint { name: "Finish", mat: "line", meters: 42_195 },
+  ]
+
+  Race { course, waves: Map.of_pairs([("1", at("09:00:00"))]), outages }
+}
+
+// "line@09:00:10 half@10:21:40" is two readings.
+fn reads(log: Str, bib: Str) -> List<Reading> {
+  log.words().map(word => {
+    (mat, clock) = word.cut('@')
+    Reading { bib, mat, time: at(clock else panic("no time")) }
+  })
+}
+
+// Bib 1's outcome against a three-hour standard. Five others each have the readings in `pack`.
+fn outcome_of(race: Race, log: Str, pack: Str = "") -> Outcome {
+  runners = List.filled_by(6, i => Runner { bib: "{i + 1}", wave: "1", division: "open" })
+  readings = reads(log, "1") + runners[1..].flat_map(runner => reads(pack, runner.bib))
+  limit = Standard { limits: Map.of_pairs([("open", Time(3h))]) }
+  validate(race, runners, readings, limit).outcomes[0]
+}
+
+data Answer { status: Status, reasons: List<Reason>, qualification: Qualification }
+
+fn answer(race: Race, log: Str, pack: Str = "") -> Answer {
+  outcome = outcome_of(race, log, pack)
+  Answer { status: outcome.status, reasons: outcome.reasons, qualification: outcome.qualification }
+}
+
+fn review_for(reason: Reason) -> Answer {
+  Answer { status: :needs_review, reasons: [reason], qualification: :undecided }
+}
+
+const qualified = Answer { status: :valid, reasons: [], qualification: :meets }
+
+const winner = "line@09:00:10 line@11:43:10"
+const pack_without_half = "line@09:00:20 line@13:10:20"
+const whole_pack = "line@09:00:20 half@11:05:20 line@13:10:20"
+
+test "a winner in a slow pack is valid, whether or not a mat that was down lost her only split" {
+  expect answer(small_marathon(), "{winner} half@10:21:40", whole_pack) == qualified
+
+  is_noted = each(true, false)
+  race = small_marathon(if is_noted { [down("half", "10:00", "11:30")] } else { [] })
+  expect answer(race, winner, pack_without_half) == qualified
+  expect outcome_of(race, winner, pack_without_half).times?.chip == 2h + 43m
+}
+
+test "an impossible pace past a mat that was down still needs review" {
+  race = small_marathon([down("half", "10:00", "11:30")])
+  expect answer(race, "line@09:00:10 line@10:40:10", pack_without_half) == review_for(:fast_pace)
+}
+
+test "outrunning the pack past a mat that read them still needs review" {
+  expect answer(small_marathon(), winner, whole_pack) == review_for(:fast_pace)
+}
+
+test "a lost finish doesn't make a fast first half a surge" {
+  race = small_marathon([down("line", "11:30", "11:50")])
+  expect answer(race, "line@09:00:10 half@10:21:40", whole_pack) == review_for(:finish_mat_down)
+}
