@@ -74,6 +74,7 @@ pub fn validate(
     every outcome in result.outcomes {
       rules.explains_misses(race, outcome)
         and rules.forgives_outages(race, outcome)
+        and rules.spares_fast_runners(race, outcome)
         and rules.adds_up(outcome)
         and rules.needs_more_than_pace(race, outcome)
         and rules.is_believable_if_valid(race, outcome)
@@ -189,6 +190,7 @@ fn decide(
   claim result.runner == runner and result.evidence.route == field.records[position].route
   claim rules.explains_misses(race, result)
   claim rules.forgives_outages(race, result)
+  claim rules.spares_fast_runners(race, result)
   claim rules.adds_up(result)
   claim rules.needs_more_than_pace(race, result)
   claim rules.is_believable_if_valid(race, result)

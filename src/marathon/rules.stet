@@ -90,6 +90,16 @@ pub spec fn forgives_outages(race: Race, outcome: Outcome) -> Bool {
   if is_otherwise_clean { outcome.status == :valid } else { outcome.status != :incomplete }
 }
 
+// Two crossings give a runner no pace of their own to compare. If they also missed a mat that was
+// down, pace counts against them just when it's impossible.
+pub spec fn spares_fast_runners(race: Race, outcome: Outcome) -> Bool {
+  evidence = outcome.evidence
+  has_lost_own_pace = evidence.route.crossings.size <= 2
+    and any miss in evidence.misses { miss.cause is :outage(_) | :failed_mat(_) }
+  is_possible = every segment in outcome.segments { is_humanly_possible(race, segment) }
+  if has_lost_own_pace { outcome.reasons.has(:fast_pace) == not is_possible }
+}
+
 pub spec fn adds_up(outcome: Outcome) -> Bool {
   times = outcome.times else return true
   outcome.segments.sum(segment => segment.time.micros()) == times.chip.micros()

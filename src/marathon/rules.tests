@@ -4,6 +4,7 @@ import random
 import ./race { Outage, Race, Reading, Runner }
 import ./marathon { Outcome, validate }
 import ./samples { down, gun, race_over }
+import ./verdict { Reason }
 
 table Layout     | mats: Str {
   point_to_point | "SABCF"
@@ -38,18 +39,23 @@ fn honest_run(sample: Race, bib: Str, minutes: [Int]) -> List<Reading> {
   readings
 }
 
+// A note for the moment of each crossing whose bit is set in `lost`.
+fn outages_at(layout: Layout, minutes: [Int], lost: Int) -> List<Outage> {
+  var outages = List<Outage>()
+  for i, minute in minutes {
+    if ((lost >> i) & 1) == 1 { outages.push(down(layout.mat(i), minute, minute)) }
+  }
+
+  outages
+}
+
 test "whichever readings outages take from an honest runner, the result doesn't suffer" {
   layout = each(Layout.all)
   (base, fade) = each((32, 0), (50, 2), (70, -1), (90, 4))
   count = layout.mats.size
   minutes = List.filled_by(count, i => 2 + base * i + fade * i * (i - 1) / 2)
   for lost in 0..(1 << count) - 1 {
-    var outages = List<Outage>()
-    for i in 0..count {
-      if ((lost >> i) & 1) == 1 { outages.push(down(layout.mat(i), minutes[i], minutes[i])) }
-    }
-
-    sample = race_over(layout.mats, outages)
+    sample = race_over(layout.mats, outages_at(layout, minutes, lost))
     outcome = validate(sample, entrants(1), honest_run(sample, "0", minutes)).outcomes[0]
     if (lost >> (count - 1)) == 1 {
       expect (lost, outcome.reasons) == (lost, [:finish_mat_down])
@@ -58,6 +64,27 @@ test "whichever readings outages take from an honest runner, the result doesn't 
       expect (lost, outcome.reasons) == (lost, [])
       expect outcome.times?.chip == 1m * (minutes[count - 1] - start)
     }
+  }
+}
+
+type Steady = Int where 25 <= it <= 90  // Minutes for each 10 km.
+
+test "outages never cost a steady runner their result, however slow or fast the pack is" (
+  layout: Layout,
+  own: Steady,
+  others: Steady,
+) {
+  count = layout.mats.size
+  minutes = List.filled_by(count, i => 1 + own * i)
+  pack_minutes = List.filled_by(count, i => 1 + others * i)
+  for lost in 0..(1 << count) - 1 {
+    sample = race_over(layout.mats, outages_at(layout, minutes, lost))
+    var readings = honest_run(sample, "0", minutes)
+    for bib in 1..=5 { readings += honest_run(sample, "{bib}", pack_minutes) }
+
+    reasons = validate(sample, entrants(6), readings).outcomes[0].reasons
+    expected: List<Reason> = if (lost >> (count - 1)) == 1 { [:finish_mat_down] } else { [] }
+    expect (lost, reasons) == (lost, expected)
   }
 }
 
