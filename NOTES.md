@@ -14,6 +14,7 @@
 4. Pace alone can only send a result for review.
 5. No finish is valid without a finish reading, or with a segment at an impossible pace.
 6. Nobody qualifies without a valid finish inside their division's standard.
+7. A runner isn't sent for review merely for being faster than those nearby, when a mat that was down left them no pace of their own to compare.
 
 ## Other rules
 - A crossing is timed by the first read of its pass, except that the start takes the last. Someone who crosses the start twice starts at the later pass, and someone who crosses the finish twice finishes at the earlier.
@@ -23,7 +24,7 @@
 - A missed start reading with no outage is an ordinary miss, and the runner is timed from the gun.
 - Nearby runners are those at the crossing before a gap, or after it if there's none before. Those who dropped out before a mat don't count in judging it.
 - A mat that missed most of those nearby is treated as if it had an outage note, once the route has been chosen.
-- Pace is judged across an outage as it is anywhere else, since the time between the two readings was really run.
+- Pace is judged across an outage as it is anywhere else, since the time between the two readings was really run. The one exception is rule 7's, for a runner with just two crossings.
 - A runner who skipped a mat with no outage note isn't used for anyone's comparison of pace there.
 - An incomplete result keeps its times if it has any, as evidence. It never qualifies.
 - Times are kept to the microsecond and never rounded. Only a printed pace is, down to the second.

@@ -21,7 +21,7 @@ The first run prints [a CSV row for each runner](demo/results.csv). The second p
 |-|-|-|
 | `repeat_window` | `"0:10"` | A read this soon after the last at the same mat is a repeat. |
 | `fastest_km` | `"2:30"` | A segment at a faster pace is impossible. Wheelchair racers need a run of their own, with a lower one. |
-| `surge_percent` | 75 | A segment is a surge if it takes less than this share of the time at both the runner's own pace elsewhere and nearby runners' median, or at the one that's known. |
+| `surge_percent` | 75 | A segment is a surge if it takes less than this share of the time at both the runner's own pace elsewhere and nearby runners' median, or at the one that's known. There's one exception, under [Limits](#limits). |
 | `allowed_misses` | 1 | How many readings a valid finish may lack, apart from those at mats that were down. |
 | `nearby_window` | `"1:00"` | Runners are nearby if they crossed a checkpoint this close together. |
 | `min_nearby` | 5 | Fewer nearby runners than this show nothing. |
@@ -43,6 +43,10 @@ A result is `valid` unless one of these reasons applies. The worst one decides.
 
 Its qualification is `meets`, `does_not_meet`, `no_standard`, or `undecided` if it depends on a review or on a time that the mats didn't get.
 
+## Limits
+
+- A runner who has just two crossings, and who missed any mat that was down, has no surge. Readings alone can't tell a fast runner from a cheat there, so a cheat can be valid too. An impossible pace still counts. A mat was down if a note says so, or if it missed most of those nearby.
+
 ## The library
 
 [demo/library.stet](demo/library.stet) is a whole program that calls `marathon.validate(race, runners, readings, standard)`. That returns an [`Outcome`](src/marathon/marathon.stet) for each runner, with its evidence as data. To use it in another project, run `stet add THIS_PROJECT/src/marathon timing/marathon` there, and begin the demo's imports with `timing/marathon` in place of `marathon`.
@@ -50,11 +54,12 @@ Its qualification is `meets`, `does_not_meet`, `no_standard`, or `undecided` if 
 ## What's proved, and what's tested
 
 These are proved of every result that `validate` returns ([rules.stet](src/marathon/rules.stet)):
-- A miss is put down to an outage if a note covers any time after the gun when the runner could have passed that mat. Such a miss adds no reason against a finisher. A runner with no other misses is never incomplete, and is valid if they started after the gun, were read at the finish and have no segment marked as fast.
+- A miss is put down to an outage if a note covers any time after the gun when the runner could have passed that mat. Such a miss isn't itself a reason against a finisher, though their pace is still judged. A runner with no other misses is never incomplete, and is valid if they started after the gun, were read at the finish and have no segment marked as fast.
+- A runner with just two crossings, who missed a mat that was judged to be down, gets `fast_pace` just when a segment is at an impossible pace.
 - Each crossing is a reading of that runner's chip at that checkpoint's mat, and no reading serves two crossings.
 - Segment times add up exactly to chip time.
 - Pace alone never makes a result incomplete. That takes a missing finish, or a miss at a mat that was judged to be working.
 - A valid result has a finish reading, and no segment at an impossible pace.
 - A result meets the standard just when it's valid and its time is within its division's limit.
 
-Those proofs take each runner's route as it was chosen. Choosing it is only tested: which reads are repeats, and which checkpoint or lap a pass was. So are the comparisons with nearby runners, surges, the other reasons, which moments chip and gun time run between, reading and printing files, and that nothing panics. The tests try every way that outages can take some of a runner's readings, on six kinds of course, and generated jumbles of readings. test/big_race.py, which needs Python 3, checks a made-up race of 60,000 runners against each one's true story. Its million readings take a second or two.
+Those proofs take each runner's route as it was chosen. Choosing it is only tested: which reads are repeats, and which checkpoint or lap a pass was. So are the comparisons with nearby runners, other runners' surges, the other reasons, which moments chip and gun time run between, reading and printing files, and that nothing panics. The tests try every way that outages can take some of a runner's readings, on six kinds of course, and generated jumbles of readings. test/big_race.py, which needs Python 3, checks a made-up race of 60,000 runners against each one's true story. Its million readings take a second or two.

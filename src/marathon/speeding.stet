@@ -4,6 +4,7 @@ pub module
 
 import ./course { meters_between }
 import ./field { Field, Record }
+import ./misses { Miss }
 import ./pace { Pace }
 import ./race { Race }
 import ./route { Route, Segment }
@@ -17,22 +18,36 @@ pub type Speed = impossible | surge(Surge)
 // nearby over the same stretch. At least one is known.
 pub data Surge { own: Pace?, nearby: Pace? }
 
-pub fn find(race: Race, field: Field, runner: Size) -> List<FastSegment> {
-  claim every segment in field.records[runner].route.segments(field.records[runner].gun) {
-    result.size > 0 or rules.is_humanly_possible(race, segment)
+// `missed` is the runner's own misses.
+pub fn find(race: Race, field: Field, runner: Size, missed: [Miss]) -> List<FastSegment> {
+  spec route = field.records[runner].route
+  spec is_possible = every segment in route.segments(field.records[runner].gun) {
+    rules.is_humanly_possible(race, segment)
+  }
+
+  claim result.size > 0 or is_possible
+  claim if is_possible and route.crossings.size <= 2 {
+    result.size == 0 or every miss in missed { miss.counts_against_runner() }
   }
 
   record = field.records[runner]
+  may_surge = not has_lost_own_pace(record.route, missed)
   var found = List<FastSegment>()
   for segment in record.route.segments(record.gun) {
     if race.criteria.is_impossible(segment.pace(race.course)) {
       found.push(FastSegment { segment, speed: :impossible })
-    } else if find_surge(race, field, runner, segment) is some(surge) {
+    } else if may_surge and find_surge(race, field, runner, segment) is some(surge) {
       found.push(FastSegment { segment, speed: :surge(surge) })
     }
   }
 
   found
+}
+
+// Whether a mat that was down left the runner with no pace of their own to compare. Readings can't
+// then tell a better runner from a cheat, and the outage mustn't count against them.
+fn has_lost_own_pace(route: Route, missed: [Miss]) -> Bool {
+  route.crossings.size == 2 and missed.any(miss => not miss.counts_against_runner())
 }
 
 // A surge has to beat both paces if both are known. Beating only their own is a descent or a late

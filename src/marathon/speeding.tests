@@ -1,9 +1,11 @@
+import ./misses
 import ./race { Outage }
 import ./samples { down, field_of, pack, race_over }
 
 fn speeds(log: Str, others: [Text] = [], take outages: List<Outage> = []) -> List<Speed> {
   sample = race_over("SABF", outages)
-  find(sample, field_of(sample, log, others), 0).map(fast => fast.speed)
+  field = field_of(sample, log, others)
+  find(sample, field, 0, misses.find(sample, field, 0)).map(fast => fast.speed)
 }
 
 const own_pace = Pace { time: 120m, meters: 20_000 }
@@ -41,4 +43,18 @@ test "a group that skipped a mat together can't vouch for each other" {
 test "a record with one segment is measured against those nearby alone" {
   expect speeds("S0 F90") == []
   expect speeds("S0 F90", pack(5, "S0 A60 B120 F180")) is [:surge(Surge { own: none, .. })]
+}
+
+test "a record with one segment has no surge if any mat that it missed was down" {
+  slow = pack(5, "S0 A60 B120 F180")
+  expect speeds("S0 F90", slow, [down(each("A", "B"), 40, 41)]) == []
+  expect speeds("S0 F90", pack(5, "S0 A60 F180")) == []
+  expect speeds("B120 F150", slow, [down("S", 0, 1)]) == []
+  expect speeds("S0 F74", slow, [down("A", 40, 41)]) == [:impossible]
+}
+
+test "an outage that a runner didn't meet, or that left them three crossings, excuses no surge" {
+  slow = pack(5, "S0 A60 B120 F180")
+  expect speeds("S0 F90", slow, [down("A", 91, 99), down("F", 10, 20)]) is [:surge(_)]
+  expect speeds("S0 A60 F130", slow, [down("B", 90, 91)]) is [:surge(_)]
 }

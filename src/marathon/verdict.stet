@@ -25,11 +25,12 @@ pub table Reason   | status: Status {
 pub data Evidence { gun: Moment, route: Route, misses: List<Miss>, fast: List<FastSegment> }
 
 pub fn Evidence.gather(race: Race, field: Field, runner: Size) -> Evidence {
+  missed = misses.find(race, field, runner)
   Evidence {
     gun: field.records[runner].gun,
     route: field.records[runner].route,
-    misses: misses.find(race, field, runner),
-    fast: speeding.find(race, field, runner),
+    misses: missed,
+    fast: speeding.find(race, field, runner, missed),
   }
 }
 
