@@ -79,3 +79,49 @@ test "a lost finish doesn't make a fast first half a surge" {
   race = small_marathon([down("line", "11:30", "11:50")])
   expect answer(race, "line@09:00:10 half@10:21:40", whole_pack) == review_for(:finish_mat_down)
 }
+
+const no_show = Answer { status: :incomplete, reasons: [:no_finish], qualification: :does_not_meet }
+
+test "an outage at the finish sends a starter for review, but not someone who never came" {
+  race = small_marathon([down("line", "12:20", "12:25")])
+  expect answer(race, "line@09:00:10") == review_for(:finish_mat_down)
+  expect answer(race, "") == no_show
+}
+
+test "one short outage can't hide eight laps over one mat" {
+  var race = small_marathon([down("line", "10:55", "11:00")])
+  race.course = List.filled_by(9, lap => {
+    Checkpoint { name: "Lap {lap}", mat: "line", meters: (42_195 * lap + 4) / 8 }
+  })
+
+  expect answer(race, "") == no_show
+}
+
+test "someone who was never seen needs review only if outages cover every checkpoint in turn" {
+  var race = small_marathon([down("line", "09:00", "09:05"), down("line", "12:20", "12:25")])
+  race.criteria.allowed_misses = each(0, 1, 3)
+  expect answer(race, "") == no_show
+
+  race.outages.push(down("half", "10:00", "11:30"))
+  expect answer(race, "") == review_for(:finish_mat_down)
+
+  race.waves["1"] = at("09:20:00")
+  expect answer(race, "") == no_show
+}
+
+// A start and a finish, whose mat is down from 10:00 until the given time.
+fn two_mats(until: Str) -> Race {
+  finish_down = Outage { mat: "finish", from: at("10:00:00"), until: at(until) }
+  var race = small_marathon([down("start", "09:00", "09:05"), finish_down])
+  race.course = [
+    Checkpoint { name: "Start", mat: "start", meters: 0 },
+    Checkpoint { name: "Finish", mat: "finish", meters: 42_195 },
+  ]
+
+  race
+}
+
+test "outages can hide a run at exactly the fastest pace, and no faster" {
+  expect answer(two_mats("10:45:29.25"), "") == review_for(:finish_mat_down)
+  expect answer(two_mats("10:45:29.24"), "") == no_show
+}
