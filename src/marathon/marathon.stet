@@ -69,12 +69,17 @@ pub fn validate(
     }
   }
 
+  claim if succeeds {
+    every outcome in result.outcomes { race.waves.get(outcome.runner.wave) == outcome.evidence.gun }
+  }
+
   claim if succeeds { rules.shares_no_reading(result.outcomes) }
   claim if succeeds {
     every outcome in result.outcomes {
       rules.explains_misses(race, outcome)
         and rules.forgives_outages(race, outcome)
         and rules.spares_fast_runners(race, outcome)
+        and rules.settles_no_shows(race, outcome)
         and rules.adds_up(outcome)
         and rules.needs_more_than_pace(race, outcome)
         and rules.is_believable_if_valid(race, outcome)
@@ -88,7 +93,7 @@ pub fn validate(
   var records = List<Record>(), leftovers = List<Leftovers>()
   for position, runner in runners {
     invariant records.size == position and every i, done in records {
-      every crossing in done.route.crossings {
+      race.waves.get(runners[i].wave) == done.gun and every crossing in done.route.crossings {
         rules.is_genuine(race, readings, runners[i].bib, crossing)
       }
     }
@@ -102,7 +107,9 @@ pub fn validate(
   var outcomes = List<Outcome>()
   for position, runner in runners {
     invariant outcomes.size == position and every i, done in outcomes {
-      done.runner == runners[i] and done.evidence.route == field.records[i].route
+      done.runner == runners[i]
+        and done.evidence.gun == field.records[i].gun
+        and done.evidence.route == field.records[i].route
     }
 
     outcomes.push(decide(race, standard, runner, field, position, leftovers[position]))
@@ -116,7 +123,7 @@ pub fn validate(
 fn follow(race: Race, readings: [Reading], runner: Runner, own: [Size]) -> (Record, Leftovers) {
   proved require every at in own { at < readings.size and readings[at].bib == runner.bib }
   claim if succeeds {
-    every crossing in result.0.route.crossings {
+    race.waves.get(runner.wave) == result.0.gun and every crossing in result.0.route.crossings {
       rules.is_genuine(race, readings, runner.bib, crossing)
     }
   }
@@ -188,9 +195,11 @@ fn decide(
   }
 
   claim result.runner == runner and result.evidence.route == field.records[position].route
+  claim result.evidence.gun == field.records[position].gun
   claim rules.explains_misses(race, result)
   claim rules.forgives_outages(race, result)
   claim rules.spares_fast_runners(race, result)
+  claim rules.settles_no_shows(race, result)
   claim rules.adds_up(result)
   claim rules.needs_more_than_pace(race, result)
   claim rules.is_believable_if_valid(race, result)

@@ -80,8 +80,42 @@ pub spec fn explains_misses(race: Race, outcome: Outcome) -> Bool {
   }
 }
 
+pub spec fn was_down(race: Race, mat: Text, time: Moment) -> Bool {
+  any outage in race.outages { outage.mat == mat and covers(outage, time) }
+}
+
+// Someone could have crossed the first checkpoints at these times, and been read at none of them.
+pub spec fn is_hidden_so_far(race: Race, gun: Moment, times: [Moment]) -> Bool {
+  1 <= times.size <= race.course.size
+    and gun <= times[0]
+    and every i, time in times { was_down(race, race.course[i].mat, time) }
+    and every i in 1..times.size {
+      meters = race.course[i].meters - race.course[i - 1].meters
+      times[i - 1] < times[i] and is_within_fastest_pace(race, times[i] - times[i - 1], meters)
+    }
+}
+
+pub spec fn is_hidden_run(race: Race, gun: Moment, times: [Moment]) -> Bool {
+  times.size == race.course.size and is_hidden_so_far(race, gun, times)
+}
+
+pub spec fn has_hidden_run(race: Race, gun: Moment) -> Bool {
+  any times: List<Moment> { is_hidden_run(race, gun, times) }
+}
+
+pub spec fn settles_no_shows(race: Race, outcome: Outcome) -> Bool {
+  if outcome.evidence.route.crossings.size > 0 { return true }
+
+  if has_hidden_run(race, outcome.evidence.gun) {
+    outcome.status == :needs_review and outcome.reasons == [:finish_mat_down]
+  } else {
+    outcome.status == :incomplete and outcome.reasons == [:no_finish]
+  }
+}
+
 pub spec fn forgives_outages(race: Race, outcome: Outcome) -> Bool {
   evidence = outcome.evidence
+  if evidence.route.crossings.size == 0 and not has_hidden_run(race, evidence.gun) { return true }
   if any miss in evidence.misses { miss.cause is not :outage(_) } { return true }
 
   is_otherwise_clean = was_read_at(evidence.route, race.course.size - 1)
@@ -122,8 +156,11 @@ pub spec fn is_believable_if_valid(race: Race, outcome: Outcome) -> Bool {
 pub spec fn is_humanly_possible(race: Race, segment: Segment) -> Bool {
   race.course.get(segment.from) is some(from)
     and race.course.get(segment.to) is some(to)
-    and segment.time.micros() * 1000
-      >= race.criteria.fastest_km.duration.micros() * (to.meters - from.meters)
+    and is_within_fastest_pace(race, segment.time, to.meters - from.meters)
+}
+
+pub spec fn is_within_fastest_pace(race: Race, time: Duration, meters: Int) -> Bool {
+  time.micros() * 1000 >= race.criteria.fastest_km.duration.micros() * meters
 }
 
 pub spec fn qualifies_fairly(standard: Standard?, outcome: Outcome) -> Bool {
