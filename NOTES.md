@@ -8,13 +8,14 @@
 - **How many laps did an outage hide, where a lap has only one mat?** Readings can't say. The runner is credited with the missing laps unless that pace is a surge or impossible, so after a long outage, someone who stopped a lap short can be valid. A second mat on the lap removes the doubt.
 
 ## Rules that always hold
-1. A missed reading at a mat known to be down never counts against a runner.
+1. A missed reading at a mat known to be down never counts against a runner. For one with no crossings at all, rule 8 decides instead.
 2. Each reading serves at most one crossing.
 3. Segment times add up exactly to chip time.
 4. Pace alone can only send a result for review.
 5. No finish is valid without a finish reading, or with a segment at an impossible pace.
 6. Nobody qualifies without a valid finish inside their division's standard.
 7. A runner isn't sent for review merely for being faster than those nearby, when a mat that was down left them no pace of their own to compare.
+8. A runner who was never seen is incomplete, unless noted outages could have hidden their whole run.
 
 ## Other rules
 - A crossing is timed by the first read of its pass, except that the start takes the last. Someone who crosses the start twice starts at the later pass, and someone who crosses the finish twice finishes at the earlier.
@@ -28,4 +29,4 @@
 - A runner who skipped a mat with no outage note isn't used for anyone's comparison of pace there.
 - An incomplete result keeps its times if it has any, as evidence. It never qualifies.
 - Times are kept to the microsecond and never rounded. Only a printed pace is, down to the second.
-- A runner with no readings is incomplete. There's no separate status for not starting.
+- There's no separate status for not starting. A runner whose readings serve no crossing, such as a warm-up alone, counts as never seen.

@@ -41,7 +41,9 @@ A result is `valid` unless one of these reasons applies. The worst one decides.
 | `early_start` | `needs_review` | The runner started before their wave's gun. |
 | `fast_pace` | `needs_review` | A segment is impossible, or is a surge. |
 
-Its qualification is `meets`, `does_not_meet`, `no_standard`, or `undecided` if it depends on a review or on a time that the mats didn't get.
+A runner with no crossings has the evidence "never seen on the course", and gets `no_finish` whatever `allowed_misses` is. They get `finish_mat_down` instead only if the outage notes could have hidden their whole run. That means that every checkpoint can be given a time inside a note for its mat, both ends included, with the start at or after their wave's gun, each time later than the one before, and no segment at an impossible pace.
+
+A result's qualification is `meets`, `does_not_meet`, `no_standard`, or `undecided` if it depends on a review or on a time that the mats didn't get.
 
 ## Limits
 
@@ -54,8 +56,9 @@ Its qualification is `meets`, `does_not_meet`, `no_standard`, or `undecided` if 
 ## What's proved, and what's tested
 
 These are proved of every result that `validate` returns ([rules.stet](src/marathon/rules.stet)):
-- A miss is put down to an outage if a note covers any time after the gun when the runner could have passed that mat. Such a miss isn't itself a reason against a finisher, though their pace is still judged. A runner with no other misses is never incomplete, and is valid if they started after the gun, were read at the finish and have no segment marked as fast.
+- A miss is put down to an outage if a note covers any time after the gun when the runner could have passed that mat. Such a miss isn't itself a reason against a finisher, though their pace is still judged. A runner with a crossing and no other misses is never incomplete, and is valid if they started after the gun, were read at the finish and have no segment marked as fast.
 - A runner with just two crossings, who missed a mat that was judged to be down, gets `fast_pace` just when a segment is at an impossible pace.
+- A runner with no crossings needs review for `finish_mat_down` if the notes could have hidden their whole run, and is otherwise incomplete with `no_finish`. They get no other reason.
 - Each crossing is a reading of that runner's chip at that checkpoint's mat, and no reading serves two crossings.
 - Segment times add up exactly to chip time.
 - Pace alone never makes a result incomplete. That takes a missing finish, or a miss at a mat that was judged to be working.

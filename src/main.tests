@@ -81,6 +81,24 @@ test "divisions are optional without a standard, and unknown bibs are named" wit
   })
 }
 
+test "a no-show is reported as never seen, even if outages could hide their run" with scenarios {
+  with_demo(() => {
+    write_file("runners", "bib,wave,division\n1,red,open\n2,blue,open\n")
+    write_file("readings", "bib,mat,time\n")
+    write_file("standard", `{"limits": {"open": "3:00:00"}}`)
+
+    // There's time for a run after the red wave's gun, but not after the blue's.
+    notes = ["line", "park", "bridge", "turn", "mill"].map(
+      mat => "\{\"mat\": \"{mat}\", \"until\": \"2027-04-11T11:00:00+02:00\"},"
+    )
+    write_file("race", race_json.replace(`"outages": [`, `"outages": [` + notes.join("")))
+    expect run_command(demo).stdout.lines()[1..] == [
+      "1,needs_review,,,undecided,finish_mat_down,never seen on the course",
+      "2,incomplete,,,does_not_meet,no_finish,never seen on the course",
+    ]
+  })
+}
+
 test "a mistake in a file is refused, with where it is" with scenarios {
   with_demo(() => {
     expect refusal("race", race_json, "35000", "3500")

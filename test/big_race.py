@@ -104,5 +104,15 @@ def track_marathon():
     check("track, lost finishes", course, [("line", 3000, 4800), ("line", 12000, 14000)], runners)
 
 
+def lap_marathon():
+    course = [("line", round(42195 * lap / 8)) for lap in range(9)]
+    runners = []
+    for bib in range(2000):
+        times = true_times(course, rng.randrange(300))
+        runners.append((0, times, "") if bib % 12 else (0, [None] * 9, "no_finish"))
+    check("laps, with no-shows", course, [("line", 6900, 7200)], runners)
+
+
 city_marathon()
 track_marathon()
+lap_marathon()

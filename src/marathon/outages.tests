@@ -125,3 +125,17 @@ test "outages can hide a run at exactly the fastest pace, and no faster" {
   expect answer(two_mats("10:45:29.25"), "") == review_for(:finish_mat_down)
   expect answer(two_mats("10:45:29.24"), "") == no_show
 }
+
+test "a run is hidden only from the runner's own wave's gun on" {
+  var race = two_mats("13:00:00")
+  race.waves["2"] = at("09:20:00")
+  runners = [Runner { bib: "1", wave: "1" }, Runner { bib: "2", wave: "2" }]
+  expect validate(race, runners, []).outcomes.map(outcome => outcome.status)
+    == [:needs_review, :incomplete]
+}
+
+test "a warm-up reading that serves no crossing leaves a runner unseen" {
+  race = small_marathon([down("line", "12:20", "12:25")])
+  expect outcome_of(race, "line@08:40:00").leftovers.unused == [0]
+  expect answer(race, "line@08:40:00") == no_show
+}

@@ -26,6 +26,7 @@ pub fn find(race: Race, field: Field, runner: Size, missed: [Miss]) -> List<Fast
   }
 
   claim result.size > 0 or is_possible
+  claim result.size == 0 or route.crossings.size > 0
   claim if is_possible and route.crossings.size <= 2 {
     result.size == 0 or every miss in missed { miss.counts_against_runner() }
   }

@@ -4,6 +4,7 @@ pub module
 
 import ./course { counts_lap }
 import ./field { Field }
+import ./hidden_run
 import ./misses { Miss }
 import ./race { Race }
 import ./route { Route }
@@ -72,8 +73,11 @@ fn Evidence.shows(self, race: Race, reason: Reason) -> Bool {
   }
 }
 
-// The finish mat was down, and the runner hadn't already vanished from the mats before it.
+// The finish mat was down, and the runner hadn't already vanished from the mats before it. For
+// someone who was never seen, outages have to account for the whole run.
 fn Evidence.may_have_finished(self, race: Race) -> Bool {
+  if @route.crossings.is_empty() { return hidden_run.is_possible(race, @gun) }
+
   finish = race.course.size - 1
   since_last_seen = @misses.count(miss => miss.counts_against_runner() and not @is_skipped(miss))
   @misses.any(miss => miss.checkpoint == finish and not miss.counts_against_runner())
