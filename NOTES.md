@@ -1,11 +1,7 @@
 # Notes
 
 ## Open questions
-- **When was a mat "known to be down" for a runner whom it didn't read?** Nobody knows just when they passed it. So an outage note excuses the miss if it touches any moment between the crossings on either side. An estimate would excuse fewer cheats, but could blame an honest runner.
-- **What if the finish mat was down?** There's no time to call valid, so the result needs review, where the crew can find a time by other means. It's incomplete only if the runner had already vanished from more working mats than the criteria allow.
-- **What if the start mat was down?** The runner is timed from their wave's gun, and can be valid. That time may be too long, so if it's over a chip-time standard, qualifying is undecided and not refused.
-- **Is a shortened course "incomplete" or "needs review"?** It's incomplete only when two things agree: the runner missed a mat that was reading those nearby, and crossed that same gap at an impossible pace. Anything less goes to review.
-- **How many laps did an outage hide, where a lap has only one mat?** Readings can't say. The runner is credited with the missing laps unless that pace is a surge or impossible, so after a long outage, someone who stopped a lap short can be valid. A second mat on the lap removes the doubt.
+None.
 
 ## Rules that always hold
 1. A missed reading at a mat known to be down never counts against a runner. For one with no crossings at all, rule 8 decides instead.
@@ -18,6 +14,11 @@
 8. A runner who was never seen is incomplete, unless noted outages could have hidden their whole run.
 
 ## Other rules
+- Nobody knows just when a runner passed a mat that didn't read them, so an outage note excuses the miss if it touches any moment between the crossings on either side.
+- If the finish mat was down, there's no time to call valid, so the result needs review, where the crew can find a time by other means. A runner who was seen is incomplete only if they had already vanished from more working mats than the criteria allow.
+- If the start mat was down, the runner is timed from their wave's gun, and can be valid. That time may be too long, so if it's over a chip-time standard, qualifying is undecided and not refused.
+- A shortened course is incomplete only when two things agree: the runner missed a mat that was reading those nearby, and crossed that same gap at an impossible pace. Anything less goes to review.
+- Where a lap has only one mat, a runner is credited with the laps that an outage could have hidden, unless that pace is a surge or impossible.
 - A crossing is timed by the first read of its pass, except that the start takes the last. Someone who crosses the start twice starts at the later pass, and someone who crosses the finish twice finishes at the earlier.
 - A runner's route uses as many of their passes as fit the course in order. Ties go to the route that outage notes fully explain, then to the one with the fewest impossible segments, and then to the most even pace.
 - A reading before the runner's gun, or a return to the same mat at an impossible pace, is left unused unless it fills a gap that no outage note explains. A reading at or before the gun is never a finish.
