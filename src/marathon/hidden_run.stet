@@ -39,10 +39,15 @@ fn first_time_down(race: Race, mat: Text, earliest: Moment) -> Moment? {
     }
   }
 
-  race.outages
-    .filter(outage => outage.mat == mat and earliest <= (outage.until else earliest))
-    .map(outage => max(outage.from else earliest, earliest))
-    .min()
+  var first: Moment? = none
+  for outage in race.outages {
+    time = max(outage.from else earliest, earliest)
+    if time <= (outage.until else time) and time <= (first else time) and outage.mat == mat {
+      first = time
+    }
+  }
+
+  first
 }
 
 // The first moment after `from` that's a possible pace away. There's none if it's past the last
