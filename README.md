@@ -48,6 +48,7 @@ A result's qualification is `meets`, `does_not_meet`, `no_standard`, or `undecid
 ## Limits
 
 - A runner who has just two crossings, and who missed any mat that was down, has no surge. Readings alone can't tell a fast runner from a cheat there, so a cheat can be valid too. An impossible pace still counts. A mat was down if a note says so, or if it missed most of those nearby.
+- With three or more crossings, surges are judged across an outage too. A lost reading joins two segments, which can be a surge together though neither was alone.
 - On a lap with one mat, someone who stops a lap short after a long outage can be valid, since readings can't say how many laps the outage hid. A second mat on the lap removes the doubt.
 
 ## The library
