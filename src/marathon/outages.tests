@@ -3,6 +3,7 @@
 import time
 import ./course { Checkpoint, Course }
 import ./marathon { Outcome, validate }
+import ./pace { Meters }
 import ./race { Outage, Race, Reading, Runner }
 import ./standard { Qualification, Standard }
 import ./stopwatch { Time }
@@ -13,6 +14,8 @@ fn at(clock: Str) -> Moment { time.parse("2027-04-11T{clock}Z") else panic("a ba
 fn down(mat: Str, from: Str, until: Str) -> Outage {
   Outage { mat, from: at("{from}:00"), until: at("{until}:00") }
 }
+
+fn down_all_day(mat: Str) -> Outage { Outage { mat } }
 
 fn small_marathon(take outages: List<Outage> = []) -> Race {
   course: Course = [
@@ -32,11 +35,11 @@ fn reads(log: Str, bib: Str) -> List<Reading> {
   })
 }
 
-// Bib 1's outcome against a three-hour standard. Five others each have the readings in `pack`.
-fn outcome_of(race: Race, log: Str, pack: Str = "") -> Outcome {
+// Bib 1's outcome against a standard of `slowest`. Five others each have the readings in `pack`.
+fn outcome_of(race: Race, log: Str, pack: Str = "", slowest: Duration = 3h) -> Outcome {
   runners = List.filled_by(6, i => Runner { bib: "{i + 1}", wave: "1", division: "open" })
   readings = reads(log, "1") + runners[1..].flat_map(runner => reads(pack, runner.bib))
-  limit = Standard { limits: Map.of_pairs([("open", Time(3h))]) }
+  limit = Standard { limits: Map.of_pairs([("open", Time(slowest))]) }
   validate(race, runners, readings, limit).outcomes[0]
 }
 
@@ -88,13 +91,16 @@ test "an outage at the finish sends a starter for review, but not someone who ne
   expect answer(race, "") == no_show
 }
 
-test "one short outage can't hide eight laps over one mat" {
-  var race = small_marathon([down("line", "10:55", "11:00")])
-  race.course = List.filled_by(9, lap => {
+fn eight_laps(take outages: List<Outage>) -> Race {
+  course = List.filled_by(9, lap => {
     Checkpoint { name: "Lap {lap}", mat: "line", meters: (42_195 * lap + 4) / 8 }
   })
 
-  expect answer(race, "") == no_show
+  Race { ..small_marathon(outages), course }
+}
+
+test "one short outage can't hide eight laps over one mat" {
+  expect answer(eight_laps([down("line", "10:55", "11:00")]), "") == no_show
 }
 
 test "someone who was never seen needs review only if outages cover every checkpoint in turn" {
@@ -138,4 +144,102 @@ test "a warm-up reading that serves no crossing leaves a runner unseen" {
   race = small_marathon([down("line", "12:20", "12:25")])
   expect outcome_of(race, "line@08:40:00").leftovers.unused == [0]
   expect answer(race, "line@08:40:00") == no_show
+}
+
+fn race_with(mats: [(Text, Meters)], take outages: List<Outage>) -> Race {
+  course = mats.map(((mat, meters)) => Checkpoint { name: mat, mat, meters })
+  Race { ..small_marathon(outages), course }
+}
+
+fn four_mats(take outages: List<Outage> = []) -> Race {
+  race_with([("start", 0), ("half", 21_098), ("32k", 32_000), ("finish", 42_195)], outages)
+}
+
+fn five_mats(take outages: List<Outage>) -> Race {
+  race_with(
+    [("start", 0), ("10k", 10_000), ("20k", 20_000), ("30k", 30_000), ("finish", 40_000)],
+    outages,
+  )
+}
+
+// Makes a log of a time for each checkpoint in turn, with a dash for no reading.
+fn log_of(race: Race, splits: Str) -> Text {
+  var log = ""
+  for i, clock in splits.words().list() {
+    if clock != "-" { log.add("{race.course[i].mat}@{clock} ") }
+  }
+
+  log
+}
+
+// The status, any reasons, the chip time and the qualification, against a four-hour standard.
+fn summary(race: Race, splits: Str, pack: Str = "") -> Text {
+  outcome = outcome_of(race, log_of(race, splits), log_of(race, pack), 4h)
+  chip = outcome.times.map(times => stopwatch.format(times.chip)) else "-"
+  words: List<Text> = [outcome.status.name]
+  (words + outcome.reasons.map(reason => reason.name) + [chip, outcome.qualification.name]).join(
+    " "
+  )
+}
+
+test "a runner who tired late is valid, whether or not an outage lost her start" {
+  expect summary(four_mats(), "09:00:10 10:45:10 11:41:10 12:59:10") == "valid 3:59:00 meets"
+
+  race = four_mats([down("start", "09:00", "09:05")])
+  expect summary(race, "- 10:45:10 11:41:10 12:59:10") == "valid 3:59:10 meets"
+}
+
+const tired_without_half = "09:00:10 - 11:41:10 12:59:10"
+
+test "a runner who tired late is valid if a noted outage lost her split" {
+  race = four_mats([down("half", "10:00", "11:30")])
+  expect summary(race, tired_without_half) == "valid 3:59:00 meets"
+}
+
+test "a runner who tired late is valid if the mat that missed her missed those nearby too" {
+  expect summary(four_mats(), tired_without_half, "09:00:20 - 12:40:20 13:55:20")
+    == "valid 3:59:00 meets"
+}
+
+test "a runner who tired late needs review if the mat that missed her read those nearby" {
+  expect summary(four_mats(), tired_without_half, "09:00:20 11:25:20 12:40:20 13:55:20")
+    == "needs_review fast_pace 3:59:00 undecided"
+}
+
+test "a lost finish is the only reason against a runner who tired before it" {
+  expect summary(four_mats([down_all_day("finish")]), "09:00:10 10:45:10 12:05:10 -")
+    == "needs_review finish_mat_down - undecided"
+}
+
+test "a second half in an hour still needs review, past a mat that was down" {
+  expect summary(four_mats([down_all_day("32k")]), "09:00:10 11:20:10 - 12:20:10")
+    == "needs_review fast_pace 3:20:00 undecided"
+}
+
+test "exactly the surge's share of the best average is no surge" {
+  race = five_mats([down_all_day("20k")])
+  expect summary(race, "09:01:00 10:16:00 - 11:46:00 13:01:00") == "valid 4:00:00 meets"
+  expect summary(race, "09:01:00 10:16:00 - 11:45:59 13:01:00")
+    == "needs_review fast_pace 4:00:00 undecided"
+}
+
+test "the best average takes the distance before the first crossing at the fastest pace" {
+  race = five_mats([down_all_day("start")])
+  expect summary(race, "- 10:00:00 10:45:00 12:10:00 13:35:00") == "valid 4:35:00 undecided"
+  expect summary(race, "- 10:00:00 10:44:59 12:10:00 13:35:00")
+    == "needs_review fast_pace 4:35:00 undecided"
+}
+
+test "an outage elsewhere doesn't excuse a surge past a missed mat that wasn't down" {
+  splits = "- 10:00:00 11:00:00 - 12:20:00"
+  expect summary(five_mats([down_all_day("start")]), splits)
+    == "needs_review fast_pace 3:20:00 undecided"
+  expect summary(five_mats([down_all_day("start"), down_all_day("30k")]), splits)
+    == "valid 3:20:00 meets"
+}
+
+test "a short outage doesn't excuse a runner who's a lap short" {
+  splits = "09:00:10 09:30:10 10:00:10 10:30:10 11:00:10 11:30:10 12:00:10 12:30:10"
+  expect summary(eight_laps([down("line", "10:43", "10:48")]), splits)
+    == "needs_review fast_pace 3:30:00 undecided"
 }
