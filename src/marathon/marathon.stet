@@ -79,6 +79,7 @@ pub fn validate(
       rules.explains_misses(race, outcome)
         and rules.forgives_outages(race, outcome)
         and rules.spares_fast_runners(race, outcome)
+        and rules.makes_up_no_surge(race, outcome)
         and rules.settles_no_shows(race, outcome)
         and rules.adds_up(outcome)
         and rules.needs_more_than_pace(race, outcome)
@@ -199,6 +200,7 @@ fn decide(
   claim rules.explains_misses(race, result)
   claim rules.forgives_outages(race, result)
   claim rules.spares_fast_runners(race, result)
+  claim rules.makes_up_no_surge(race, result)
   claim rules.settles_no_shows(race, result)
   claim rules.adds_up(result)
   claim rules.needs_more_than_pace(race, result)

@@ -134,6 +134,42 @@ pub spec fn spares_fast_runners(race: Race, outcome: Outcome) -> Bool {
   if has_lost_own_pace { outcome.reasons.has(:fast_pace) == not is_possible }
 }
 
+// There's a time for every checkpoint, which is the crossing's wherever there is one.
+pub spec fn fills_in(race: Race, route: Route, times: [Moment]) -> Bool {
+  times.size == race.course.size
+    and every crossing in route.crossings { times.get(crossing.checkpoint) == crossing.time }
+}
+
+// With a time at every checkpoint, the leg that ends at `to` is impossible, or takes less than
+// `surge_percent` of the time at the runner's own pace elsewhere.
+pub spec fn is_fast_leg(race: Race, times: [Moment], to: Int) -> Bool {
+  if not (1 <= to < times.size == race.course.size) { return false }
+
+  time = times[to] - times[to - 1]
+  meters = race.course[to].meters - race.course[to - 1].meters
+  other_micros = (times[times.size - 1] - times[0]).micros() - time.micros()
+  other_meters = race.course[times.size - 1].meters - meters
+  not is_within_fastest_pace(race, time, meters)
+    or time.micros() * other_meters * 100 < other_micros * meters * race.criteria.surge_percent
+}
+
+pub spec fn is_fast_whatever_was_lost(race: Race, route: Route) -> Bool {
+  every times: List<Moment> {
+    if fills_in(race, route, times) {
+      any to in 1..times.size { is_fast_leg(race, times, to) }
+    }
+  }
+}
+
+// Mats that were down never give a runner a surge, if the lost readings might have cleared them.
+pub spec fn makes_up_no_surge(race: Race, outcome: Outcome) -> Bool {
+  evidence = outcome.evidence
+  missed_only_down_mats = evidence.misses.size > 0
+    and every miss in evidence.misses { miss.cause is :outage(_) | :failed_mat(_) }
+  has_surge = any fast in evidence.fast { fast.speed is :surge(_) }
+  if missed_only_down_mats and has_surge { is_fast_whatever_was_lost(race, evidence.route) }
+}
+
 pub spec fn adds_up(outcome: Outcome) -> Bool {
   times = outcome.times else return true
   outcome.segments.sum(segment => segment.time.micros()) == times.chip.micros()

@@ -88,6 +88,21 @@ test "outages never cost a steady runner their result, however slow or fast the 
   }
 }
 
+type Uneven = Int where 50 <= it <= 80  // Minutes for one 10 km.
+
+test "outages never cost a runner their result, however unevenly they ran" (legs: [Uneven; 4]) {
+  layout = Layout.point_to_point
+  minutes = List.filled_by(5, i => 1 + legs[..i].sum())
+  for lost in 0..31 {
+    sample = race_over(layout.mats, outages_at(layout, minutes, lost))
+    reasons = validate(sample, entrants(1), honest_run(sample, "0", minutes)).outcomes[0].reasons
+    if lost == 0 and reasons == [:fast_pace] { return }  // They surged with every reading in.
+
+    expected: List<Reason> = if (lost >> 4) == 1 { [:finish_mat_down] } else { [] }
+    expect (lost, reasons) == (lost, expected)
+  }
+}
+
 type Leg = Int where 1 <= it <= 200
 
 test "a runner who's read everywhere is never incomplete, at any pace" (
