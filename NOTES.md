@@ -12,6 +12,8 @@ None.
 6. Nobody qualifies without a valid finish inside their division's standard.
 7. A runner isn't sent for review merely for being faster than those nearby, when a mat that was down left them no pace of their own to compare.
 8. A runner who was never seen is incomplete, unless noted outages could have hidden their whole run.
+9. A runner who missed only mats that were down has a surge only if, whatever times the lost readings had, some segment would have been impossible or would have beaten their own pace by that much.
+10. The best average (README.md) plays no part for a runner who missed no mat that was down.
 
 ## Other rules
 - Nobody knows just when a runner passed a mat that didn't read them, so an outage note excuses the miss if it touches any moment between the crossings on either side.
@@ -26,7 +28,9 @@ None.
 - A missed start reading with no outage is an ordinary miss, and the runner is timed from the gun.
 - Nearby runners are those at the crossing before a gap, or after it if there's none before. Those who dropped out before a mat don't count in judging it.
 - A mat that missed most of those nearby is treated as if it had an outage note, once the route has been chosen.
-- Pace is judged across an outage as it is anywhere else, since the time between the two readings was really run. The one exception is rule 7's, for a runner with just two crossings.
+- An impossible pace counts across an outage as it does anywhere else, since the time between the two readings was really run.
+- A surge's evidence gives the runner's pace elsewhere and that of those nearby, and never their best average.
+- A runner who dropped out is held to their best average too, if a mat further on was down after they were last seen.
 - A runner who skipped a mat with no outage note isn't used for anyone's comparison of pace there.
 - An incomplete result keeps its times if it has any, as evidence. It never qualifies.
 - Times are kept to the microsecond and never rounded. Only a printed pace is, down to the second.

@@ -21,7 +21,7 @@ The first run prints [a CSV row for each runner](demo/results.csv). The second p
 |-|-|-|
 | `repeat_window` | `"0:10"` | A read this soon after the last at the same mat is a repeat. |
 | `fastest_km` | `"2:30"` | A segment at a faster pace is impossible. Wheelchair racers need a run of their own, with a lower one. |
-| `surge_percent` | 75 | A segment is a surge if it takes less than this share of the time at both the runner's own pace elsewhere and nearby runners' median, or at the one that's known. There's one exception, under [Limits](#limits). |
+| `surge_percent` | 75 | A segment is a surge if it takes less than this share of the time at both the runner's own pace elsewhere and nearby runners' median, or at the one that's known. It takes more for a runner who [missed a mat that was down](#surges-after-an-outage). |
 | `allowed_misses` | 1 | How many readings a valid finish may lack, apart from those at mats that were down. |
 | `nearby_window` | `"1:00"` | Runners are nearby if they crossed a checkpoint this close together. |
 | `min_nearby` | 5 | Fewer nearby runners than this show nothing. |
@@ -45,10 +45,14 @@ A runner with no crossings has the evidence "never seen on the course", and gets
 
 A result's qualification is `meets`, `does_not_meet`, `no_standard`, or `undecided` if it depends on a review or on a time that the mats didn't get.
 
+### Surges after an outage
+
+A mat was down if a note says so, or if it missed most of those nearby. For a runner who missed any such mat, a surge also has to take less than `surge_percent` of the time at their *best average*. That's their pace over the whole course, with the time between their first and last crossings as read, and any distance before the first or after the last at `fastest_km`. Exactly that share is no surge, and nothing is rounded. A segment that passes a missed mat which wasn't down is judged without the best average.
+
 ## Limits
 
-- A runner who has just two crossings, and who missed any mat that was down, has no surge. Readings alone can't tell a fast runner from a cheat there, so a cheat can be valid too. An impossible pace still counts. A mat was down if a note says so, or if it missed most of those nearby.
-- With three or more crossings, surges are judged across an outage too. A lost reading joins two segments, which can be a surge together though neither was alone.
+- A runner who has just two crossings, and who missed any mat that was down, has no surge. Readings alone can't tell a fast runner from a cheat there, so a cheat can be valid too. An impossible pace still counts.
+- With three or more crossings, a cheat needs a bigger surge to be noticed after an outage, since it has to beat their best average too. That includes a group who all skip a mat and so make it look down. Lost readings can also still change the comparison with those nearby, so a segment that the others' times would have cleared can be a surge.
 - On a lap with one mat, someone who stops a lap short after a long outage can be valid, since readings can't say how many laps the outage hid. A second mat on the lap removes the doubt.
 
 ## The library
@@ -60,6 +64,7 @@ A result's qualification is `meets`, `does_not_meet`, `no_standard`, or `undecid
 These are proved of every result that `validate` returns ([rules.stet](src/marathon/rules.stet)):
 - A miss is put down to an outage if a note covers any time after the gun when the runner could have passed that mat. Such a miss isn't itself a reason against a finisher, though their pace is still judged. A runner with a crossing and no other misses is never incomplete, and is valid if they started after the gun, were read at the finish and have no segment marked as fast.
 - A runner with just two crossings, who missed a mat that was judged to be down, gets `fast_pace` just when a segment is at an impossible pace.
+- A runner who missed only mats that were judged to be down has a surge only if, whatever times the lost readings had, some segment would have been impossible or would have beaten their own pace elsewhere by `surge_percent`.
 - A runner with no crossings needs review for `finish_mat_down` if the notes could have hidden their whole run, and is otherwise incomplete with `no_finish`. They get no other reason.
 - Each crossing is a reading of that runner's chip at that checkpoint's mat, and no reading serves two crossings.
 - Segment times add up exactly to chip time.
@@ -67,4 +72,4 @@ These are proved of every result that `validate` returns ([rules.stet](src/marat
 - A valid result has a finish reading, and no segment at an impossible pace.
 - A result meets the standard just when it's valid and its time is within its division's limit.
 
-Those proofs take each runner's route as it was chosen. Choosing it is only tested: which reads are repeats, and which checkpoint or lap a pass was. So are the comparisons with nearby runners, other runners' surges, the other reasons, which moments chip and gun time run between, reading and printing files, and that nothing panics. The tests try every way that outages can take some of a runner's readings, on six kinds of course, and generated jumbles of readings. test/big_race.py, which needs Python 3, checks a made-up race of 60,000 runners against each one's true story. Its million readings take a second or two.
+Those proofs take each runner's route as it was chosen. Choosing it is only tested: which reads are repeats, and which checkpoint or lap a pass was. So are the comparisons with nearby runners, that a real surge is found, the surges of other runners, the other reasons, which moments chip and gun time run between, reading and printing files, and that nothing panics. The tests try every way that outages can take some of a runner's readings, on six kinds of course, and generated jumbles of readings. test/big_race.py, which needs Python 3, checks a made-up race of 60,000 runners against each one's true story. Its million readings take a second or two.

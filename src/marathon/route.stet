@@ -83,7 +83,15 @@ pub fn Route.chip_time(self, course: Course, gun: Moment) -> Duration? {
   (try @finish(course)) - (try @start(gun))
 }
 
+// The segment was timed between two of the crossings, and not from the gun.
+pub spec fn Route.has_segment(self, segment: Segment) -> Bool {
+  @at(segment.from) is some(from)
+    and @at(segment.to) is some(to)
+    and segment.time == to.time - from.time
+}
+
 pub fn Route.segments(self, gun: Moment) -> List<Segment> {
+  claim every segment in result { @at(segment.from) is none or @has_segment(segment) }
   claim if @start(gun) is some(start) and @crossings.last() is some(last) {
     result.sum(segment => segment.time.micros()) == (last.time - start).micros()
   }

@@ -2,6 +2,7 @@
 
 pub module
 
+import ./best_average
 import ./course { meters_between }
 import ./field { Field, Record }
 import ./misses { Miss }
@@ -31,13 +32,19 @@ pub fn find(race: Race, field: Field, runner: Size, missed: [Miss]) -> List<Fast
     result.size == 0 or every miss in missed { miss.counts_against_runner() }
   }
 
+  claim if missed.size > 0 and every miss in missed { not miss.counts_against_runner() } {
+    every fast in result {
+      if fast.speed is :surge(_) { rules.is_fast_whatever_was_lost(race, route) }
+    }
+  }
+
   record = field.records[runner]
-  may_surge = not has_lost_own_pace(record.route, missed)
   var found = List<FastSegment>()
   for segment in record.route.segments(record.gun) {
     if race.criteria.is_impossible(segment.pace(race.course)) {
       found.push(FastSegment { segment, speed: :impossible })
-    } else if may_surge and find_surge(race, field, runner, segment) is some(surge) {
+    } else if may_surge(race, record.route, missed, segment)
+        and find_surge(race, field, runner, segment) is some(surge) {
       found.push(FastSegment { segment, speed: :surge(surge) })
     }
   }
@@ -45,10 +52,23 @@ pub fn find(race: Race, field: Field, runner: Size, missed: [Miss]) -> List<Fast
   found
 }
 
-// Whether a mat that was down left the runner with no pace of their own to compare. Readings can't
-// then tell a better runner from a cheat, and the outage mustn't count against them.
-fn has_lost_own_pace(route: Route, missed: [Miss]) -> Bool {
-  route.crossings.size == 2 and missed.any(miss => not miss.counts_against_runner())
+// A mat that was down mustn't count against the runner, and it leaves less of their own pace to
+// compare. So a segment then has to beat their best average too, unless it passes a mat that they
+// missed and that wasn't down.
+fn may_surge(race: Race, route: Route, missed: [Miss], segment: Segment) -> Bool {
+  claim if result
+      and missed.size > 0
+      and route.has_segment(segment)
+      and every miss in missed { not miss.counts_against_runner() } {
+    rules.is_fast_whatever_was_lost(race, route)
+  }
+
+  if missed.all(miss => miss.counts_against_runner()) { return true }
+
+  // Two crossings leave no pace of their own, so readings can't tell a better runner from a cheat.
+  if route.crossings.size <= 2 { return false }
+  missed.any(miss => miss.counts_against_runner() and segment.from < miss.checkpoint < segment.to)
+    or best_average.is_beaten_by(race, route, segment)
 }
 
 // A surge has to beat both paces if both are known. Beating only their own is a descent or a late

@@ -1,4 +1,5 @@
 import ./misses
+import ./pace { Percent }
 import ./race { Outage }
 import ./samples { down, field_of, pack, race_over }
 
@@ -36,7 +37,12 @@ test "a fast runner in a slow crowd isn't surging" {
 }
 
 test "a group that skipped a mat together can't vouch for each other" {
-  expect speeds("S0 A60 F130", pack(9, "S0 A60 F130")) is [:surge(_)]
+  expect speeds("S0 A60 F112", pack(9, "S0 A60 F112")) is [:surge(_)]
+  expect speeds("S0 A60 F112", pack(9, "S0 A60 F112"), [down("B", 0, 999)]) == []
+}
+
+test "a mat that missed a whole group was down, so they're held to their best average" {
+  expect speeds("S0 A60 F130", pack(9, "S0 A60 F130")) == []
   expect speeds("S0 A60 F130", pack(9, "S0 A60 F130"), [down("B", 0, 999)]) == []
 }
 
@@ -53,8 +59,63 @@ test "a record with one segment has no surge if any mat that it missed was down"
   expect speeds("S0 F74", slow, [down("A", 40, 41)]) == [:impossible]
 }
 
-test "an outage that a runner didn't meet, or that left them three crossings, excuses no surge" {
+test "an outage that a runner didn't meet excuses no surge" {
   slow = pack(5, "S0 A60 B120 F180")
   expect speeds("S0 F90", slow, [down("A", 91, 99), down("F", 10, 20)]) is [:surge(_)]
-  expect speeds("S0 A60 F130", slow, [down("B", 90, 91)]) is [:surge(_)]
+  expect speeds("S0 A60 F130", slow, [down("B", 10, 20)]) is [:surge(_)]
+}
+
+test "a surge that beats the best average too is kept, with the same evidence" {
+  slow = pack(5, "S0 A60 B120 F180")
+  expect speeds("S0 A60 F130", slow, [down("B", 90, 91)]) == []
+
+  own = Pace { time: 60m, meters: 10_000 }
+  nearby = Pace { time: 120m, meters: 20_000 }
+  expect speeds("S0 A60 F112", slow, [down("B", 90, 91)]) == [:surge(Surge { own, nearby })]
+}
+
+type Minutes = Int where 25 <= it <= 100
+type Fate = seen | lost_to_outage | skipped
+
+// The rule in plain words, for a lone runner whose checkpoints are 10 km apart.
+fn is_surge(times: [Int], fates: [Fate], percent: Int, from: Size, to: Size) -> Bool {
+  first = fates.find(:seen) else panic("never seen")
+  last = fates.find_last_where(fate => fate == :seen) else panic("never seen")
+  (time, legs) = (times[to] - times[from], to - from)
+  (read_time, read_legs) = (times[last] - times[first], last - first)
+  all_legs = fates.size - 1
+
+  beats_own = time * (read_legs - legs) * 100 < (read_time - time) * legs * percent
+  if not fates.has(:lost_to_outage) or fates[from..to].has(:skipped) { return beats_own }
+
+  best_time = read_time + 25 * (all_legs - read_legs)
+  beats_own and time * all_legs * 100 < best_time * legs * percent
+}
+
+test "a lone runner has just the surges that the rule gives, whichever mats were down or skipped" (
+  legs: [Minutes; 5],
+  fates: [Fate; 6],
+  percent: Percent,
+) {
+  var sample = race_over("SABCDF"), log = "", seen = List<Size>()
+  sample.criteria.surge_percent = percent
+  times = List.filled_by(6, i => 1 + legs[..i].sum())
+  for i, fate in fates {
+    mat = copy sample.course[i].mat
+    if fate == :lost_to_outage { sample.outages.push(Outage { mat }) }
+    if fate == :seen {
+      log.add("{mat}{times[i]} ")
+      seen.push(i)
+    }
+  }
+
+  var expected = List<(Size, Size)>()
+  for i in 1..seen.size {
+    (from, to) = (seen[i - 1], seen[i])
+    if is_surge(times, fates, percent, from, to) { expected.push((from, to)) }
+  }
+
+  field = field_of(sample, log, [])
+  found = find(sample, field, 0, misses.find(sample, field, 0))
+  expect found.map(fast => (fast.segment.from, fast.segment.to)) == expected
 }
