@@ -64,7 +64,7 @@ A mat was down if a note says so, or if it missed most of those nearby. For a ru
 These are proved of every result that `validate` returns ([rules.stet](src/marathon/rules.stet)):
 - A miss is put down to an outage if a note covers any time after the gun when the runner could have passed that mat. Such a miss isn't itself a reason against a finisher, though their pace is still judged. A runner with a crossing and no other misses is never incomplete, and is valid if they started after the gun, were read at the finish and have no segment marked as fast.
 - A runner with just two crossings, who missed a mat that was judged to be down, gets `fast_pace` just when a segment is at an impossible pace.
-- A runner who missed only mats that were judged to be down has a surge only if, whatever times the lost readings had, some segment would have been impossible or would have beaten their own pace elsewhere by `surge_percent`.
+- A runner who missed one or more mats, all judged to be down, has a surge only if, whatever times the lost readings had, some segment would have been impossible or would have beaten their own pace elsewhere by `surge_percent`.
 - A runner with no crossings needs review for `finish_mat_down` if the notes could have hidden their whole run, and is otherwise incomplete with `no_finish`. They get no other reason.
 - Each crossing is a reading of that runner's chip at that checkpoint's mat, and no reading serves two crossings.
 - Segment times add up exactly to chip time.
@@ -72,4 +72,4 @@ These are proved of every result that `validate` returns ([rules.stet](src/marat
 - A valid result has a finish reading, and no segment at an impossible pace.
 - A result meets the standard just when it's valid and its time is within its division's limit.
 
-Those proofs take each runner's route as it was chosen. Choosing it is only tested: which reads are repeats, and which checkpoint or lap a pass was. So are the comparisons with nearby runners, that a real surge is found, the surges of other runners, the other reasons, which moments chip and gun time run between, reading and printing files, and that nothing panics. The tests try every way that outages can take some of a runner's readings, on six kinds of course, and generated jumbles of readings. test/big_race.py, which needs Python 3, checks a made-up race of 60,000 runners against each one's true story. Its million readings take a second or two.
+Those proofs take each runner's route as it was chosen. Choosing it is only tested: which reads are repeats, and which checkpoint or lap a pass was. So are the comparisons with nearby runners, the best average's exact value, that a real surge is found, other runners' surges, the other reasons, which moments chip and gun time run between, reading and printing files, and that nothing panics. The tests try every way that outages can take some of a runner's readings, on six kinds of course, and generated jumbles of readings. test/big_race.py, which needs Python 3, checks a made-up race of 60,000 runners against each one's true story. Its million readings take a second or two.
