@@ -81,6 +81,7 @@ pub fn validate(
         and rules.spares_fast_runners(race, outcome)
         and rules.makes_up_no_surge(race, outcome)
         and rules.settles_no_shows(race, outcome)
+        and rules.keeps_true_times(race, outcome)
         and rules.adds_up(outcome)
         and rules.needs_more_than_pace(race, outcome)
         and rules.is_believable_if_valid(race, outcome)
@@ -202,6 +203,7 @@ fn decide(
   claim rules.spares_fast_runners(race, result)
   claim rules.makes_up_no_surge(race, result)
   claim rules.settles_no_shows(race, result)
+  claim rules.keeps_true_times(race, result)
   claim rules.adds_up(result)
   claim rules.needs_more_than_pace(race, result)
   claim rules.is_believable_if_valid(race, result)
@@ -224,6 +226,8 @@ fn decide(
 }
 
 fn finish_times(race: Race, gun: Moment, route: Route) -> Times? {
+  claim rules.is_timed_by_crossings(race, route, gun, result)
+
   Times {
     chip: try route.chip_time(race.course, gun),
     gun: (try route.finish(race.course)) - gun,

@@ -5,6 +5,7 @@ pub module
 import ./course { Course, meters_between }
 import ./pace { Pace }
 import ./race { Race }
+import ./rules
 
 pub data Crossing { checkpoint: Size, reading: Size, time: Moment }
 
@@ -91,6 +92,7 @@ pub spec fn Route.has_segment(self, segment: Segment) -> Bool {
 }
 
 pub fn Route.segments(self, gun: Moment) -> List<Segment> {
+  claim rules.is_split_by_crossings(self, gun, result)
   claim every segment in result { @at(segment.from) is none or @has_segment(segment) }
   claim if @start(gun) is some(start) and @crossings.last() is some(last) {
     result.sum(segment => segment.time.micros()) == (last.time - start).micros()

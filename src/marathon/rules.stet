@@ -5,7 +5,7 @@ import ./misses { Miss }
 import ./race { Outage, Race, Reading }
 import ./marathon { Outcome }
 import ./route { Crossing, Route, Segment }
-import ./standard { Standard }
+import ./standard { Standard, Times }
 
 // The crossing is a real reading of this runner's chip, at that checkpoint's mat.
 pub spec fn is_genuine(race: Race, readings: [Reading], bib: Text, crossing: Crossing) -> Bool {
@@ -168,6 +168,48 @@ pub spec fn makes_up_no_surge(race: Race, outcome: Outcome) -> Bool {
     and every miss in evidence.misses { miss.cause is :outage(_) | :failed_mat(_) }
   has_surge = any fast in evidence.fast { fast.speed is :surge(_) }
   if missed_only_down_mats and has_surge { is_fast_whatever_was_lost(race, evidence.route) }
+}
+
+// Chip time runs to the finish crossing from the start crossing, or from the gun if there's none,
+// and gun time runs from the gun. The only finisher without times is one who has no start crossing
+// and was already on the course at the gun.
+pub spec fn is_timed_by_crossings(race: Race, route: Route, gun: Moment, times: Times?) -> Bool {
+  first = route.crossings.first() else return times is none
+  last = route.crossings[route.crossings.size - 1]
+  has_start = first.checkpoint == 0
+  is_timed = last.checkpoint == race.course.size - 1 and (has_start or gun < first.time)
+  known = times else return not is_timed
+  is_timed
+    and known.chip == last.time - (if has_start { first.time } else { gun })
+    and known.gun == last.time - gun
+    and known.has_start_reading == has_start
+}
+
+pub spec fn joins(segment: Segment, from: Crossing, to: Crossing) -> Bool {
+  segment.from == from.checkpoint
+    and segment.to == to.checkpoint
+    and segment.time == to.time - from.time
+}
+
+// One segment joins each crossing to the next. If the clock ran from the gun, one from the gun to
+// the first crossing comes before those.
+pub spec fn is_split_by_crossings(route: Route, gun: Moment, segments: [Segment]) -> Bool {
+  crossings = route.crossings
+  first = crossings.first() else return segments.size == 0
+  lead = if first.checkpoint > 0 and gun < first.time { 1 } else { 0 }
+  segments.size == lead + crossings.size - 1 and every i, segment in segments {
+    if i < lead {
+      segment.from == 0 and segment.to == first.checkpoint and segment.time == first.time - gun
+    } else {
+      joins(segment, crossings[i - lead], crossings[i - lead + 1])
+    }
+  }
+}
+
+pub spec fn keeps_true_times(race: Race, outcome: Outcome) -> Bool {
+  evidence = outcome.evidence
+  is_timed_by_crossings(race, evidence.route, evidence.gun, outcome.times)
+    and is_split_by_crossings(evidence.route, evidence.gun, outcome.segments)
 }
 
 pub spec fn adds_up(outcome: Outcome) -> Bool {
