@@ -61,6 +61,7 @@ pub fn validate(
   readings: [Reading],
   standard: Standard? = none,
 ) -> Results fails InputError {
+  claim succeeds == rules.is_sound(race, runners, readings)
   claim if succeeds {
     result.outcomes.size == runners.size and every i, outcome in result.outcomes {
       outcome.runner == runners[i] and every crossing in outcome.evidence.route.crossings {
@@ -124,13 +125,13 @@ pub fn validate(
 // Works out one runner's route from their own readings.
 fn follow(race: Race, readings: [Reading], runner: Runner, own: [Size]) -> (Record, Leftovers) {
   proved require every at in own { at < readings.size and readings[at].bib == runner.bib }
-  claim if succeeds {
-    race.waves.get(runner.wave) == result.0.gun and every crossing in result.0.route.crossings {
-      rules.is_genuine(race, readings, runner.bib, crossing)
-    }
+  proved require race.waves.has(runner.wave)
+  claim race.waves.get(runner.wave) == result.0.gun
+  claim every crossing in result.0.route.crossings {
+    rules.is_genuine(race, readings, runner.bib, crossing)
   }
 
-  gun = race.waves.get(runner.wave) else fail InputError.unknown_wave(runner)
+  gun = race.waves[runner.wave]
   found = passes.find(readings, own, race.criteria.repeat_window.duration)
   route = assignment.assign(race, gun, readings, found)
   leftovers = Leftovers { repeats: own.size - found.size, unused: unused_passes(found, route) }
@@ -143,11 +144,7 @@ fn unknown_bibs(runners: [Runner], seen: [Text]) -> List<Text> {
 }
 
 fn check_input(race: Race, runners: [Runner], readings: [Reading]) {
-  claim if succeeds {
-    every i in 0..runners.size {
-      every j in 0..i { runners[i].bib != runners[j].bib }
-    }
-  }
+  claim succeeds == rules.is_sound(race, runners, readings)
 
   mats = Set.of(race.course.map(checkpoint => checkpoint.mat))
   for outage in race.outages {
@@ -159,9 +156,17 @@ fn check_input(race: Race, runners: [Runner], readings: [Reading]) {
   }
 
   var bibs = Set<Text>()
-  for runner in runners {
+  for position, runner in runners {
+    invariant every bib in bibs {
+      any i in 0..position { runners[i].bib == bib }
+    }
+
     if bibs.has(runner.bib) { fail InputError.repeated_bib(runner.bib) }
     bibs.add(runner.bib)
+  }
+
+  for runner in runners {
+    if not race.waves.has(runner.wave) { fail InputError.unknown_wave(runner) }
   }
 }
 

@@ -2,10 +2,23 @@
 // of the code that they judge.
 
 import ./misses { Miss }
-import ./race { Outage, Race, Reading }
+import ./race { Outage, Race, Reading, Runner }
 import ./marathon { Outcome }
 import ./route { Crossing, Route, Segment }
 import ./standard { Standard, Times }
+
+pub spec fn is_on_course(race: Race, mat: Text) -> Bool {
+  any checkpoint in race.course { checkpoint.mat == mat }
+}
+
+pub spec fn is_sound(race: Race, runners: [Runner], readings: [Reading]) -> Bool {
+  every outage in race.outages { is_on_course(race, outage.mat) }
+    and every reading in readings { is_on_course(race, reading.mat) }
+    and every runner in runners { race.waves.has(runner.wave) }
+    and every i in 0..runners.size {
+      every j in 0..i { runners[i].bib != runners[j].bib }
+    }
+}
 
 // The crossing is a real reading of this runner's chip, at that checkpoint's mat.
 pub spec fn is_genuine(race: Race, readings: [Reading], bib: Text, crossing: Crossing) -> Bool {
