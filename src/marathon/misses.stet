@@ -20,14 +20,10 @@ pub fn Miss.counts_against_runner(self) -> Bool { @cause is :working_mat(_) | :u
 pub fn find(race: Race, field: Field, runner: Size) -> List<Miss> {
   require runner < field.records.size
   spec record = field.records[runner]
+  claim rules.are_the_misses(race, record.route, result)
   claim every miss in result {
-    not rules.was_read_at(record.route, miss.checkpoint)
-      and rules.is_excused_if_down(race, record.route, record.gun, miss)
-  }
-
-  claim every checkpoint in 0..race.course.size {
-    rules.was_read_at(record.route, checkpoint)
-      or any miss in result { miss.checkpoint == checkpoint }
+    rules.is_excused_if_down(race, record.route, record.gun, miss)
+      and rules.cites_true_note(race, record.route, record.gun, miss)
   }
 
   var misses = List<Miss>()
@@ -42,12 +38,11 @@ pub fn find(race: Race, field: Field, runner: Size) -> List<Miss> {
 
 fn find_cause(race: Race, field: Field, runner: Size, checkpoint: Size) -> Cause {
   require runner < field.records.size
-  claim rules.is_excused_if_down(
-    race,
-    field.records[runner].route,
-    field.records[runner].gun,
-    Miss { checkpoint, cause: result },
-  )
+  spec route = field.records[runner].route
+  spec gun = field.records[runner].gun
+  proved require not rules.was_read_at(route, checkpoint)
+  claim rules.is_excused_if_down(race, route, gun, Miss { checkpoint, cause: result })
+  claim rules.cites_true_note(race, route, gun, Miss { checkpoint, cause: result })
 
   record = field.records[runner]
   if record.route.find_outage(race, record.gun, checkpoint) is some(note) { return :outage(note) }

@@ -83,13 +83,41 @@ pub spec fn was_read_at(route: Route, checkpoint: Int) -> Bool {
   any crossing in route.crossings { crossing.checkpoint == checkpoint }
 }
 
-// Only a checkpoint with no crossing is called a miss, and it's put down to an outage if the mat
-// was down at any time when the runner could have been there.
+// There's one miss for each checkpoint that has no crossing, in the course's order, and no other.
+pub spec fn are_the_misses(race: Race, route: Route, missed: [Miss]) -> Bool {
+  every miss in missed {
+    miss.checkpoint < race.course.size and not was_read_at(route, miss.checkpoint)
+  }
+    and every checkpoint in 0..race.course.size {
+      was_read_at(route, checkpoint) or any miss in missed { miss.checkpoint == checkpoint }
+    }
+    and every i in 1..missed.size { missed[i - 1].checkpoint < missed[i].checkpoint }
+}
+
+// A note that excuses a miss is for that mat, and reaches the time between the crossings on either
+// side. One that ended before the gun can only excuse a runner who was read before the gun.
+pub spec fn cites_true_note(race: Race, route: Route, gun: Moment, miss: Miss) -> Bool {
+  :outage(note) = miss.cause else return true
+  race.outages.get(note) is some(outage)
+    and race.course.get(miss.checkpoint) is some(checkpoint)
+    and outage.mat == checkpoint.mat
+    and (gun <= (outage.until else gun) or any crossing in route.crossings { crossing.time < gun })
+    and every crossing in route.crossings {
+      if crossing.checkpoint < miss.checkpoint {
+        crossing.time <= (outage.until else crossing.time)
+      } else {
+        (outage.from else crossing.time) <= crossing.time
+      }
+    }
+}
+
+// A miss is put down to an outage if the mat was down at any time when the runner could have been
+// there, and never to a note about another mat or another time.
 pub spec fn explains_misses(race: Race, outcome: Outcome) -> Bool {
   evidence = outcome.evidence
-  every miss in evidence.misses {
-    not was_read_at(evidence.route, miss.checkpoint)
-      and is_excused_if_down(race, evidence.route, evidence.gun, miss)
+  are_the_misses(race, evidence.route, evidence.misses) and every miss in evidence.misses {
+    is_excused_if_down(race, evidence.route, evidence.gun, miss)
+      and cites_true_note(race, evidence.route, evidence.gun, miss)
   }
 }
 
