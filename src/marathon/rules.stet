@@ -5,6 +5,7 @@ import ./misses { Miss }
 import ./race { Outage, Race, Reading, Runner }
 import ./marathon { Outcome }
 import ./route { Crossing, Route, Segment }
+import ./speeding { FastSegment }
 import ./standard { Standard, Times }
 
 pub spec fn is_on_course(race: Race, mat: Text) -> Bool {
@@ -163,6 +164,48 @@ pub spec fn forgives_outages(race: Race, outcome: Outcome) -> Bool {
     and evidence.fast.size == 0
     and every crossing in evidence.route.crossings { crossing.time > evidence.gun }
   if is_otherwise_clean { outcome.status == :valid } else { outcome.status != :incomplete }
+}
+
+// The segment runs between two crossings, and takes less than `surge_percent` of the time at the
+// runner's own pace over the rest of their crossings, if they have any more.
+pub spec fn may_be_surge(race: Race, route: Route, segment: Segment) -> Bool {
+  if not was_read_at(route, segment.from) { return false }
+  [first, _, .., last] = route.crossings else return true
+  time = segment.time.micros()
+  meters = meters_at(race, segment.to) - meters_at(race, segment.from)
+  other_time = (last.time - first.time).micros() - time
+  other_meters = meters_at(race, last.checkpoint) - meters_at(race, first.checkpoint) - meters
+  time * other_meters * 100 < other_time * meters * race.criteria.surge_percent
+}
+
+pub spec fn meters_at(race: Race, checkpoint: Int) -> Int {
+  race.course.get(checkpoint)?.meters else 0
+}
+
+pub spec fn is_marked_truly(race: Race, route: Route, fast: FastSegment) -> Bool {
+  match fast.speed {
+    :impossible => not is_humanly_possible(race, fast.segment)
+    :surge(_) => is_humanly_possible(race, fast.segment) and may_be_surge(race, route, fast.segment)
+  }
+}
+
+// Only the runner's own segments are marked as fast, and every impossible one is.
+pub spec fn are_the_fast_segments(
+  race: Race,
+  route: Route,
+  segments: [Segment],
+  marked: [FastSegment],
+) -> Bool {
+  every fast in marked {
+    segments.has(fast.segment) and is_marked_truly(race, route, fast)
+  }
+    and every segment in segments {
+      is_humanly_possible(race, segment) or any fast in marked { fast.segment == segment }
+    }
+}
+
+pub spec fn marks_fast_segments(race: Race, outcome: Outcome) -> Bool {
+  are_the_fast_segments(race, outcome.evidence.route, outcome.segments, outcome.evidence.fast)
 }
 
 // Two crossings give a runner no pace of their own to compare. If they also missed a mat that was

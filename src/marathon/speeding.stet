@@ -22,11 +22,10 @@ pub data Surge { own: Pace?, nearby: Pace? }
 // `missed` is the runner's own misses.
 pub fn find(race: Race, field: Field, runner: Size, missed: [Miss]) -> List<FastSegment> {
   spec route = field.records[runner].route
-  spec is_possible = every segment in route.segments(field.records[runner].gun) {
-    rules.is_humanly_possible(race, segment)
-  }
+  spec segments = route.segments(field.records[runner].gun)
+  spec is_possible = every segment in segments { rules.is_humanly_possible(race, segment) }
 
-  claim result.size > 0 or is_possible
+  claim rules.are_the_fast_segments(race, route, segments, result)
   claim result.size == 0 or route.crossings.size > 0
   claim if is_possible and route.crossings.size <= 2 {
     result.size == 0 or every miss in missed { miss.counts_against_runner() }
@@ -74,6 +73,10 @@ fn may_surge(race: Race, route: Route, missed: [Miss], segment: Segment) -> Bool
 // A surge has to beat both paces if both are known. Beating only their own is a descent or a late
 // collapse, and beating only the others' is being a better runner.
 fn find_surge(race: Race, field: Field, runner: Size, segment: Segment) -> Surge? {
+  claim if result is not none {
+    rules.may_be_surge(race, field.records[runner].route, segment)
+  }
+
   route = field.records[runner].route
   entry = try route.at(segment.from)  // A segment that's timed from the gun has no known pace.
   pace = segment.pace(race.course)
