@@ -80,6 +80,7 @@ pub fn validate(
       rules.explains_misses(race, outcome)
         and rules.forgives_outages(race, outcome)
         and rules.marks_fast_segments(race, outcome)
+        and rules.gives_true_reasons(race, outcome)
         and rules.spares_fast_runners(race, outcome)
         and rules.makes_up_no_surge(race, outcome)
         and rules.settles_no_shows(race, outcome)
@@ -207,6 +208,7 @@ fn decide(
   claim rules.explains_misses(race, result)
   claim rules.forgives_outages(race, result)
   claim rules.marks_fast_segments(race, result)
+  claim rules.gives_true_reasons(race, result)
   claim rules.spares_fast_runners(race, result)
   claim rules.makes_up_no_surge(race, result)
   claim rules.settles_no_shows(race, result)

@@ -7,6 +7,7 @@ import ./marathon { Outcome }
 import ./route { Crossing, Route, Segment }
 import ./speeding { FastSegment }
 import ./standard { Standard, Times }
+import ./verdict { Evidence, Reason }
 
 pub spec fn is_on_course(race: Race, mat: Text) -> Bool {
   any checkpoint in race.course { checkpoint.mat == mat }
@@ -155,6 +156,78 @@ pub spec fn settles_no_shows(race: Race, outcome: Outcome) -> Bool {
   }
 }
 
+// The mat was down, by a note or by missing most of those nearby.
+pub spec fn is_excused(miss: Miss) -> Bool { miss.cause is :outage(_) | :failed_mat(_) }
+
+pub spec fn was_read_after(route: Route, checkpoint: Int) -> Bool {
+  any crossing in route.crossings { crossing.checkpoint > checkpoint }
+}
+
+// The finish mat was down, and the runner hadn't vanished from too many other mats before it.
+pub spec fn may_have_lost_finish(race: Race, evidence: Evidence) -> Bool {
+  if evidence.route.crossings.size == 0 { return has_hidden_run(race, evidence.gun) }
+
+  vanished = evidence.misses.count(
+    miss => not is_excused(miss) and not was_read_after(evidence.route, miss.checkpoint)
+  )
+  vanished <= race.criteria.allowed_misses
+    and any miss in evidence.misses { miss.checkpoint == race.course.size - 1 and is_excused(miss) }
+}
+
+// The checkpoint begins a lap that has no mat but the finish's.
+pub spec fn begins_bare_lap(race: Race, checkpoint: Int) -> Bool {
+  finish = race.course[race.course.size - 1]
+  race.course.get(checkpoint)?.mat == finish.mat
+    and race.course.get(checkpoint + 1)?.mat == finish.mat
+}
+
+pub spec fn started_on_time(route: Route, gun: Moment) -> Bool {
+  every crossing in route.crossings {
+    if crossing.checkpoint == 0 { gun <= crossing.time } else { gun < crossing.time }
+  }
+}
+
+// The segment runs between two crossings, past a missed mat that was reading others.
+pub spec fn skips_working_mat(evidence: Evidence, segment: Segment) -> Bool {
+  was_read_at(evidence.route, segment.from) and any miss in evidence.misses {
+    miss.cause is :working_mat(_) and segment.from < miss.checkpoint < segment.to
+  }
+}
+
+// The table of reasons in README.md.
+pub spec fn calls_for(race: Race, evidence: Evidence, reason: Reason) -> Bool {
+  route = evidence.route
+  has_finished = was_read_at(route, race.course.size - 1)
+  match reason {
+    :no_finish => not has_finished and not may_have_lost_finish(race, evidence)
+    :finish_mat_down => not has_finished and may_have_lost_finish(race, evidence)
+    :shortened_course => any fast in evidence.fast {
+      fast.speed is :impossible and skips_working_mat(evidence, fast.segment)
+    }
+    :too_many_misses => race.criteria.allowed_misses < evidence.misses.count(
+      miss => not is_excused(miss) and was_read_after(route, miss.checkpoint)
+    )
+    :unseen_lap => any miss in evidence.misses {
+      not is_excused(miss)
+        and was_read_after(route, miss.checkpoint)
+        and begins_bare_lap(race, miss.checkpoint)
+    }
+    :early_start => not started_on_time(route, evidence.gun)
+    :fast_pace => evidence.fast.size > 0
+  }
+}
+
+// A result has just the reasons that its evidence calls for, and the worst one decides.
+pub spec fn gives_true_reasons(race: Race, outcome: Outcome) -> Bool {
+  reasons = outcome.reasons
+  every reason: Reason {
+    reasons.has(reason) == calls_for(race, outcome.evidence, reason)
+  }
+    and (outcome.status == :valid) == (reasons.size == 0)
+    and (outcome.status == :incomplete)
+      == (reasons.has(:no_finish) or reasons.has(:shortened_course))
+}
+
 pub spec fn forgives_outages(race: Race, outcome: Outcome) -> Bool {
   evidence = outcome.evidence
   if evidence.route.crossings.size == 0 and not has_hidden_run(race, evidence.gun) { return true }
@@ -213,7 +286,7 @@ pub spec fn marks_fast_segments(race: Race, outcome: Outcome) -> Bool {
 pub spec fn spares_fast_runners(race: Race, outcome: Outcome) -> Bool {
   evidence = outcome.evidence
   has_lost_own_pace = evidence.route.crossings.size <= 2
-    and any miss in evidence.misses { miss.cause is :outage(_) | :failed_mat(_) }
+    and any miss in evidence.misses { is_excused(miss) }
   is_possible = every segment in outcome.segments { is_humanly_possible(race, segment) }
   if has_lost_own_pace { outcome.reasons.has(:fast_pace) == not is_possible }
 }
@@ -249,7 +322,7 @@ pub spec fn is_fast_whatever_was_lost(race: Race, route: Route) -> Bool {
 pub spec fn makes_up_no_surge(race: Race, outcome: Outcome) -> Bool {
   evidence = outcome.evidence
   missed_only_down_mats = evidence.misses.size > 0
-    and every miss in evidence.misses { miss.cause is :outage(_) | :failed_mat(_) }
+    and every miss in evidence.misses { is_excused(miss) }
   has_surge = any fast in evidence.fast { fast.speed is :surge(_) }
   if missed_only_down_mats and has_surge { is_fast_whatever_was_lost(race, evidence.route) }
 }

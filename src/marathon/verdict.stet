@@ -8,6 +8,7 @@ import ./hidden_run
 import ./misses { Miss }
 import ./race { Race }
 import ./route { Route }
+import ./rules
 import ./speeding { FastSegment }
 
 pub type Status = valid | needs_review | incomplete
@@ -61,6 +62,10 @@ pub proof fn outages_add_no_reason(
 }
 
 fn Evidence.shows(self, race: Race, reason: Reason) -> Bool {
+  claim if every crossing in @route.crossings { crossing.checkpoint < race.course.size } {
+    result == rules.calls_for(race, self, reason)
+  }
+
   match reason {
     :no_finish => @route.finish(race.course) is none and not @may_have_finished(race)
     :finish_mat_down => @route.finish(race.course) is none and @may_have_finished(race)
