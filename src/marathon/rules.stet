@@ -374,10 +374,16 @@ pub spec fn adds_up(outcome: Outcome) -> Bool {
   outcome.segments.sum(segment => segment.time.micros()) == times.chip.micros()
 }
 
+// A finisher is incomplete just when one and the same gap has both an impossible pace and a missed
+// mat that was reading others. Nobody else is said to have shortened the course.
 pub spec fn needs_more_than_pace(race: Race, outcome: Outcome) -> Bool {
-  outcome.status != :incomplete
-    or not was_read_at(outcome.evidence.route, race.course.size - 1)
-    or any miss in outcome.evidence.misses { miss.cause is :working_mat(_) }
+  has_finished = was_read_at(outcome.evidence.route, race.course.size - 1)
+  has_shortcut = any segment in outcome.segments {
+    not is_humanly_possible(race, segment) and skips_working_mat(outcome.evidence, segment)
+  }
+
+  outcome.reasons.has(:shortened_course) == has_shortcut
+    and (not has_finished or (outcome.status == :incomplete) == has_shortcut)
 }
 
 pub spec fn is_believable_if_valid(race: Race, outcome: Outcome) -> Bool {
