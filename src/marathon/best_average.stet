@@ -23,7 +23,7 @@ pub fn is_beaten_by(race: Race, route: Route, segment: Segment) -> Bool {
   // A run with no fast leg takes at least that long, and no stretch of it beats its own average.
   prove every times: List<Moment> {
     if rules.fills_in(race, route, times)
-        and has_no_fast_leg(race, times)
+        and rules.has_no_fast_leg(race, times)
         and route.has_segment(segment) {
       not beats(
         race,
@@ -33,8 +33,8 @@ pub fn is_beaten_by(race: Race, route: Route, segment: Segment) -> Bool {
       )
     }
   } by {
-    stretch_is_possible(race, times, 0, first.checkpoint)
-    stretch_is_possible(race, times, last.checkpoint, times.size - 1)
+    rules.stretch_is_possible(race, times, 0, first.checkpoint)
+    rules.stretch_is_possible(race, times, last.checkpoint, times.size - 1)
     prove best_nanos <= (times[times.size - 1] - times[0]).micros() * 1000
     prove segment.time == times[segment.to] - times[segment.from]
     stretch_is_no_surge(race, times, segment.from, segment.to, best_nanos)
@@ -51,27 +51,8 @@ spec fn beats(race: Race, micros: Int, meters: Int, course_nanos: Int) -> Bool {
     < course_nanos * meters * race.criteria.surge_percent
 }
 
-spec fn has_no_fast_leg(race: Race, times: [Moment]) -> Bool {
-  times.size == race.course.size
-    and every to in 1..times.size { not rules.is_fast_leg(race, times, to) }
-}
-
-proof fn stretch_is_possible(race: Race, times: [Moment], from: Int, to: Int) {
-  require has_no_fast_leg(race, times), 0 <= from <= to < times.size
-  claim rules.is_within_fastest_pace(
-    race,
-    times[to] - times[from],
-    race.course[to].meters - race.course[from].meters,
-  )
-
-  if from < to {
-    stretch_is_possible(race, times, from, to - 1)
-    prove not rules.is_fast_leg(race, times, to)
-  }
-}
-
 proof fn stretch_is_no_surge(race: Race, times: [Moment], from: Int, to: Int, best_nanos: Int) {
-  require has_no_fast_leg(race, times), 0 <= from <= to < times.size
+  require rules.has_no_fast_leg(race, times), 0 <= from <= to < times.size
   require best_nanos <= (times[times.size - 1] - times[0]).micros() * 1000
   claim not beats(
     race,

@@ -79,6 +79,7 @@ pub fn validate(
     every outcome in result.outcomes {
       rules.explains_misses(race, outcome)
         and rules.forgives_outages(race, outcome)
+        and rules.clears_honest_runs(race, outcome)
         and rules.marks_fast_segments(race, outcome)
         and rules.gives_true_reasons(race, outcome)
         and rules.spares_fast_runners(race, outcome)
@@ -207,6 +208,7 @@ fn decide(
   claim result.evidence.gun == field.records[position].gun
   claim rules.explains_misses(race, result)
   claim rules.forgives_outages(race, result)
+  claim rules.clears_honest_runs(race, result) by { rules.honest_runs_are_cleared(race, result) }
   claim rules.marks_fast_segments(race, result)
   claim rules.gives_true_reasons(race, result)
   claim rules.spares_fast_runners(race, result)

@@ -7,7 +7,7 @@ import ./marathon { Outcome }
 import ./route { Crossing, Route, Segment }
 import ./speeding { FastSegment }
 import ./standard { Standard, Times }
-import ./verdict { Evidence, Reason }
+import ./verdict { Evidence, Reason, Status }
 
 pub spec fn is_on_course(race: Race, mat: Text) -> Bool {
   any checkpoint in race.course { checkpoint.mat == mat }
@@ -228,14 +228,15 @@ pub spec fn gives_true_reasons(race: Race, outcome: Outcome) -> Bool {
       == (reasons.has(:no_finish) or reasons.has(:shortened_course))
 }
 
+// Misses at mats that were down, with a note or without, never stand between a runner and a result.
 pub spec fn forgives_outages(race: Race, outcome: Outcome) -> Bool {
   evidence = outcome.evidence
   if evidence.route.crossings.size == 0 and not has_hidden_run(race, evidence.gun) { return true }
-  if any miss in evidence.misses { miss.cause is not :outage(_) } { return true }
+  if any miss in evidence.misses { not is_excused(miss) } { return true }
 
   is_otherwise_clean = was_read_at(evidence.route, race.course.size - 1)
     and evidence.fast.size == 0
-    and every crossing in evidence.route.crossings { crossing.time > evidence.gun }
+    and started_on_time(evidence.route, evidence.gun)
   if is_otherwise_clean { outcome.status == :valid } else { outcome.status != :incomplete }
 }
 
@@ -310,6 +311,24 @@ pub spec fn is_fast_leg(race: Race, times: [Moment], to: Int) -> Bool {
     or time.micros() * other_meters * 100 < other_micros * meters * race.criteria.surge_percent
 }
 
+pub spec fn has_no_fast_leg(race: Race, times: [Moment]) -> Bool {
+  times.size == race.course.size and every to in 1..times.size { not is_fast_leg(race, times, to) }
+}
+
+pub proof fn stretch_is_possible(race: Race, times: [Moment], from: Int, to: Int) {
+  require has_no_fast_leg(race, times), 0 <= from <= to < times.size
+  claim is_within_fastest_pace(
+    race,
+    times[to] - times[from],
+    race.course[to].meters - race.course[from].meters,
+  )
+
+  if from < to {
+    stretch_is_possible(race, times, from, to - 1)
+    prove not is_fast_leg(race, times, to)
+  }
+}
+
 pub spec fn is_fast_whatever_was_lost(race: Race, route: Route) -> Bool {
   every times: List<Moment> {
     if fills_in(race, route, times) {
@@ -325,6 +344,52 @@ pub spec fn makes_up_no_surge(race: Race, outcome: Outcome) -> Bool {
     and every miss in evidence.misses { is_excused(miss) }
   has_surge = any fast in evidence.fast { fast.speed is :surge(_) }
   if missed_only_down_mats and has_surge { is_fast_whatever_was_lost(race, evidence.route) }
+}
+
+// The runner could really have run these times: from the gun on, and with no fast leg.
+pub spec fn is_honest_run(race: Race, route: Route, gun: Moment, times: [Moment]) -> Bool {
+  fills_in(race, route, times)
+    and has_no_fast_leg(race, times)
+    and gun <= times[0]
+    and every to in 1..times.size {
+      every from in 0..to { times[from] < times[to] }
+    }
+}
+
+// The harm that an outage must never do. Whichever readings it took from an honest run, the runner
+// is valid, or else needs review only for a lost finish.
+pub spec fn clears_honest_runs(race: Race, outcome: Outcome) -> Bool {
+  evidence = outcome.evidence
+  lost_only_to_down_mats = evidence.route.crossings.size > 0
+    and evidence.misses.size > 0
+    and every miss in evidence.misses { is_excused(miss) }
+  may_be_honest = any times: List<Moment> {
+    is_honest_run(race, evidence.route, evidence.gun, times)
+  }
+
+  if not (lost_only_to_down_mats and may_be_honest) { return true }
+
+  has_finished = was_read_at(evidence.route, race.course.size - 1)
+  outcome.status == (if has_finished { Status.valid } else { :needs_review })
+    and every reason in outcome.reasons { reason == :finish_mat_down }
+}
+
+pub proof fn honest_runs_are_cleared(race: Race, outcome: Outcome) {
+  require explains_misses(race, outcome), keeps_true_times(race, outcome)
+  require marks_fast_segments(race, outcome), makes_up_no_surge(race, outcome)
+  require gives_true_reasons(race, outcome)
+  claim clears_honest_runs(race, outcome)
+
+  evidence = outcome.evidence
+  prove every times: List<Moment> {
+    if is_honest_run(race, evidence.route, evidence.gun, times) {
+      every segment in outcome.segments { is_humanly_possible(race, segment) }
+    }
+  } by {
+    prove every segment in outcome.segments { is_humanly_possible(race, segment) } by {
+      stretch_is_possible(race, times, segment.from, segment.to)
+    }
+  }
 }
 
 // Chip time runs to the finish crossing from the start crossing, or from the gun if there's none,

@@ -45,8 +45,8 @@ pub fn Evidence.reasons(self, race: Race) -> List<Reason> {
   Reason.all.filter(reason => @shows(race, reason))
 }
 
-// Where a reading was lost to an outage, a finisher's reasons are just what they'd be if that miss
-// were struck from the evidence, whatever else is in it.
+// Where a reading was lost to a mat that was down, a finisher's reasons are just what they'd be if
+// that miss were struck from the evidence, whatever else is in it.
 pub proof fn outages_add_no_reason(
   race: Race,
   evidence: Evidence,
@@ -57,7 +57,7 @@ pub proof fn outages_add_no_reason(
   require struck.gun == evidence.gun
     and struck.route == evidence.route
     and struck.fast == evidence.fast
-  require struck.misses == evidence.misses.filter(miss => miss.cause is not :outage(_))
+  require struck.misses == evidence.misses.filter(miss => not rules.is_excused(miss))
   claim struck.shows(race, reason) == evidence.shows(race, reason)
 }
 
