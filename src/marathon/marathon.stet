@@ -90,6 +90,7 @@ pub fn validate(
         and rules.needs_more_than_pace(race, outcome)
         and rules.is_believable_if_valid(race, outcome)
         and rules.qualifies_fairly(standard, outcome)
+        and rules.refuses_fairly(standard, outcome)
     }
   }
 
@@ -219,6 +220,7 @@ fn decide(
   claim rules.needs_more_than_pace(race, result)
   claim rules.is_believable_if_valid(race, result)
   claim rules.qualifies_fairly(standard, result)
+  claim rules.refuses_fairly(standard, result)
 
   evidence = Evidence.gather(race, field, position)
   reasons = evidence.reasons(race)

@@ -477,3 +477,18 @@ pub spec fn qualifies_fairly(standard: Standard?, outcome: Outcome) -> Bool {
     and (if supplied.basis == :gun { times.gun } else { times.chip }) <= limit.duration
   (outcome.qualification == :meets) == has_earned_it
 }
+
+// Only an incomplete result is refused without a time that's known to be too slow. So a lost start
+// or finish reading can leave qualifying undecided, and can't cost the runner more than that.
+pub spec fn refuses_fairly(standard: Standard?, outcome: Outcome) -> Bool {
+  supplied = standard else return outcome.qualification == :no_standard
+  limit =
+    supplied.limits.get(outcome.runner.division) else return outcome.qualification == :no_standard
+  is_too_slow = outcome.times is some(times) and match supplied.basis {
+    :gun => times.gun > limit.duration
+    :chip => times.chip > limit.duration and was_read_at(outcome.evidence.route, 0)
+  }
+
+  outcome.qualification != :no_standard
+    and (outcome.qualification == :does_not_meet) == (outcome.status == :incomplete or is_too_slow)
+}
