@@ -1,0 +1,98 @@
+// Which readings were missed, and when a mat was down.
+
+part of rules
+
+pub spec fn was_read_at(route: Route, checkpoint: Int) -> Bool {
+  any crossing in route.crossings { crossing.checkpoint == checkpoint }
+}
+
+pub spec fn was_read_after(route: Route, checkpoint: Int) -> Bool {
+  any crossing in route.crossings { crossing.checkpoint > checkpoint }
+}
+
+pub spec fn covers(outage: Outage, time: Moment) -> Bool {
+  (outage.from else time) <= time <= (outage.until else time)
+}
+
+// Nothing in the route rules out that the runner passed the checkpoint at this time.
+pub spec fn could_have_passed(route: Route, gun: Moment, checkpoint: Int, time: Moment) -> Bool {
+  gun <= time and every crossing in route.crossings {
+    if crossing.checkpoint < checkpoint { crossing.time <= time } else { time <= crossing.time }
+  }
+}
+
+// The mat was down, by a note or by missing most of those nearby.
+pub spec fn is_excused(miss: Miss) -> Bool { miss.cause is :outage(_) | :failed_mat(_) }
+
+pub spec fn is_excused_if_down(race: Race, route: Route, gun: Moment, miss: Miss) -> Bool {
+  miss.checkpoint < race.course.size and every outage in race.outages {
+    every time: Moment {
+      if outage.mat == race.course[miss.checkpoint].mat
+          and covers(outage, time)
+          and could_have_passed(route, gun, miss.checkpoint, time) {
+        miss.cause is :outage(_)
+      }
+    }
+  }
+}
+
+// There's one miss for each checkpoint that has no crossing, in the course's order, and no other.
+pub spec fn are_the_misses(race: Race, route: Route, missed: [Miss]) -> Bool {
+  every miss in missed {
+    miss.checkpoint < race.course.size and not was_read_at(route, miss.checkpoint)
+  }
+    and every checkpoint in 0..race.course.size {
+      was_read_at(route, checkpoint) or any miss in missed { miss.checkpoint == checkpoint }
+    }
+    and every i in 1..missed.size { missed[i - 1].checkpoint < missed[i].checkpoint }
+}
+
+// A note that excuses a miss is for that mat, and reaches the time between the crossings on either
+// side. One that ended before the gun can only excuse a runner who was read before the gun.
+pub spec fn cites_true_note(race: Race, route: Route, gun: Moment, miss: Miss) -> Bool {
+  :outage(note) = miss.cause else return true
+  race.outages.get(note) is some(outage)
+    and race.course.get(miss.checkpoint) is some(checkpoint)
+    and outage.mat == checkpoint.mat
+    and (gun <= (outage.until else gun) or any crossing in route.crossings { crossing.time < gun })
+    and every crossing in route.crossings {
+      if crossing.checkpoint < miss.checkpoint {
+        crossing.time <= (outage.until else crossing.time)
+      } else {
+        (outage.from else crossing.time) <= crossing.time
+      }
+    }
+}
+
+// A miss is put down to an outage if the mat was down at any time when the runner could have been
+// there, and never to a note about another mat or another time.
+pub spec fn explains_misses(race: Race, outcome: Outcome) -> Bool {
+  evidence = outcome.evidence
+  are_the_misses(race, evidence.route, evidence.misses) and every miss in evidence.misses {
+    is_excused_if_down(race, evidence.route, evidence.gun, miss)
+      and cites_true_note(race, evidence.route, evidence.gun, miss)
+  }
+}
+
+pub spec fn was_down(race: Race, mat: Text, time: Moment) -> Bool {
+  any outage in race.outages { outage.mat == mat and covers(outage, time) }
+}
+
+// Someone could have crossed the first checkpoints at these times, and been read at none of them.
+pub spec fn is_hidden_so_far(race: Race, gun: Moment, times: [Moment]) -> Bool {
+  1 <= times.size <= race.course.size
+    and gun <= times[0]
+    and every i, time in times { was_down(race, race.course[i].mat, time) }
+    and every i in 1..times.size {
+      meters = race.course[i].meters - race.course[i - 1].meters
+      times[i - 1] < times[i] and is_within_fastest_pace(race, times[i] - times[i - 1], meters)
+    }
+}
+
+pub spec fn is_hidden_run(race: Race, gun: Moment, times: [Moment]) -> Bool {
+  times.size == race.course.size and is_hidden_so_far(race, gun, times)
+}
+
+pub spec fn has_hidden_run(race: Race, gun: Moment) -> Bool {
+  any times: List<Moment> { is_hidden_run(race, gun, times) }
+}

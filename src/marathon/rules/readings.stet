@@ -1,0 +1,52 @@
+// Which input is accepted, and how its readings become crossings.
+
+part of rules
+
+pub spec fn is_on_course(race: Race, mat: Text) -> Bool {
+  any checkpoint in race.course { checkpoint.mat == mat }
+}
+
+pub spec fn is_sound(race: Race, runners: [Runner], readings: [Reading]) -> Bool {
+  every outage in race.outages { is_on_course(race, outage.mat) }
+    and every reading in readings { is_on_course(race, reading.mat) }
+    and every runner in runners { race.waves.has(runner.wave) }
+    and every i in 0..runners.size {
+      every j in 0..i { runners[i].bib != runners[j].bib }
+    }
+}
+
+// The crossing is a real reading of this runner's chip, at that checkpoint's mat.
+pub spec fn is_genuine(race: Race, readings: [Reading], bib: Text, crossing: Crossing) -> Bool {
+  readings.get(crossing.reading) is some(reading)
+    and race.course.get(crossing.checkpoint) is some(checkpoint)
+    and reading.bib == bib
+    and reading.mat == checkpoint.mat
+    and reading.time == crossing.time
+}
+
+pub spec fn shares_no_reading(outcomes: [Outcome]) -> Bool {
+  every i, one in outcomes {
+    every j, other in outcomes {
+      every a, first in one.evidence.route.crossings {
+        every b, second in other.evidence.route.crossings {
+          if first.reading == second.reading { i == j and a == b }
+        }
+      }
+    }
+  }
+}
+
+// Two runners' readings differ in their bibs, and one runner's differ in their times.
+pub proof fn genuine_crossings_differ(race: Race, readings: [Reading], outcomes: [Outcome]) {
+  require every i in 0..outcomes.size {
+    every j in 0..i { outcomes[i].runner.bib != outcomes[j].runner.bib }
+  }
+
+  require every outcome in outcomes {
+    every crossing in outcome.evidence.route.crossings {
+      is_genuine(race, readings, outcome.runner.bib, crossing)
+    }
+  }
+
+  claim shares_no_reading(outcomes)
+}
