@@ -2,7 +2,10 @@
 
 pub module
 
+part proofs/field
+
 import ./route { Crossing, Route }
+import ./rules
 
 // `gun` is that of the runner's own wave.
 pub data Record { gun: Moment, route: Route }
@@ -20,15 +23,43 @@ pub type Field {
   was_read: List<List<Bool>>,     // By checkpoint, and then by runner.
   furthest: List<Size>,           // Each runner's last checkpoint.
 }
+  claim every record in @records { rules.is_within(record.route, @arrivals.size) }
+  claim @was_read.size == @arrivals.size and are_the_furthest(@records, @records.size, @furthest)
+  claim every checkpoint, flags in @was_read {
+    are_the_flags(@records, @records.size, checkpoint, flags)
+  }
+  claim every checkpoint, list in @arrivals {
+    are_the_arrivals(@records, @records.size, checkpoint, list) and is_in_order(list)
+  }
+
+pub spec fn Field.checkpoint_count(self) -> Int { @arrivals.size }
 
 pub fn Field.new(take records: List<Record>, checkpoint_count: Size) -> Field {
-  claim result.records == old records
+  claim result.records == old records and result.checkpoint_count() == checkpoint_count
 
   var arrivals = List.filled(checkpoint_count, List<Arrival>())
   var was_read = List.filled(checkpoint_count, List.filled(records.size, false))
   var furthest = List.filled(records.size, Size(0))
   for runner, record in records {
-    for crossing in record.route.crossings {
+    invariant every done in records[..runner] { rules.is_within(done.route, checkpoint_count) }
+    invariant are_the_furthest(records, runner, furthest)
+    invariant every checkpoint in 0..checkpoint_count {
+      are_the_arrivals(records, runner, checkpoint, arrivals[checkpoint])
+        and are_the_flags(records, runner, checkpoint, was_read[checkpoint])
+    }
+
+    for at, crossing in record.route.crossings {
+      spec reached = record.route.crossings[..at].last()?.checkpoint
+
+      invariant (reached else -1) < checkpoint_count
+      invariant are_the_furthest(records, runner, furthest.with_item_at(runner, 0))
+        and furthest[runner] == (reached else 0)
+      invariant every checkpoint in 0..checkpoint_count {
+        count = if checkpoint <= (reached else -1) { runner + 1 } else { runner }
+        are_the_arrivals(records, count, checkpoint, arrivals[checkpoint])
+          and are_the_flags(records, count, checkpoint, was_read[checkpoint])
+      }
+
       arrivals[crossing.checkpoint].push(Arrival { time: crossing.time, runner })
       was_read[crossing.checkpoint][runner] = true
       furthest[runner] = crossing.checkpoint
@@ -54,21 +85,44 @@ pub fn Field.tally(
   window: Duration,
   checkpoint: Size,
 ) -> Tally {
+  claim rules.is_true_tally(
+    @records,
+    @checkpoint_count(),
+    runner,
+    anchor,
+    window,
+    checkpoint,
+    result,
+  )
+
   // Those who dropped out say nothing about a mat. Nothing follows the finish, so anyone who
   // reached the checkpoint before it is taken to have come to it.
   needed = min(checkpoint, @arrivals.size - 2)
   was_read = @was_read[checkpoint]
   var nearby = 0, missed = 0
-  for arrival in @arrivals_around(anchor, window) {
+  around = @arrivals_around(anchor, window)
+  for at, arrival in around {
+    invariant nearby == around[..at].count(seen => @is_witness(runner, checkpoint, seen.runner))
+    invariant missed
+      == around[..at].count(seen => @is_missed_witness(runner, checkpoint, seen.runner))
+
     if arrival.runner == runner or @furthest[arrival.runner] < needed { continue }
     nearby += 1
     if not was_read[arrival.runner] { missed += 1 }
   }
 
+  proof count_by_runner(around, @records.size, other => @is_witness(runner, checkpoint, other))
+  proof count_by_runner(
+    around,
+    @records.size,
+    other => @is_missed_witness(runner, checkpoint, other),
+  )
   Tally { nearby, missed }
 }
 
 fn Field.arrivals_around(self, crossing: Crossing, window: Duration) -> [Arrival] {
+  claim are_those_near(@records, crossing, window, result)
+
   arrivals = @arrivals[crossing.checkpoint]
   from = arrivals.partition_point(arrival => crossing.time - arrival.time > window)
   to = arrivals.partition_point(arrival => arrival.time - crossing.time <= window)

@@ -75,6 +75,7 @@ pub fn validate(
   }
 
   claim if succeeds { rules.shares_no_reading(result.outcomes) }
+  claim if succeeds { rules.weighs_misses(race, result.outcomes) }
   claim if succeeds {
     every outcome in result.outcomes {
       rules.explains_misses(race, outcome)
@@ -117,11 +118,15 @@ pub fn validate(
       done.runner == runners[i]
         and done.evidence.gun == field.records[i].gun
         and done.evidence.route == field.records[i].route
+        and every miss in done.evidence.misses {
+          rules.is_weighed_truly(race, field.records, i, miss)
+        }
     }
 
     outcomes.push(decide(race, standard, runner, field, position, leftovers[position]))
   }
 
+  prove identical(rules.records_of(outcomes), field.records)
   proof rules.genuine_crossings_differ(race, readings, outcomes)
   Results { outcomes, unknown_bibs: unknown_bibs(runners, by_bib.keys()) }
 }
@@ -201,12 +206,14 @@ fn decide(
   leftovers: Leftovers,
 ) -> Outcome {
   require position < field.records.size
-  proved require every crossing in field.records[position].route.crossings {
-    crossing.checkpoint < race.course.size
-  }
+  proved require field.checkpoint_count() == race.course.size
 
   claim result.runner == runner and result.evidence.route == field.records[position].route
   claim result.evidence.gun == field.records[position].gun
+  claim every miss in result.evidence.misses {
+    rules.is_weighed_truly(race, field.records, position, miss)
+  }
+
   claim rules.explains_misses(race, result)
   claim rules.forgives_outages(race, result)
   claim rules.clears_honest_runs(race, result) by { rules.honest_runs_are_cleared(race, result) }

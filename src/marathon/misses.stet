@@ -26,6 +26,10 @@ pub fn find(race: Race, field: Field, runner: Size) -> List<Miss> {
       and rules.cites_true_note(race, record.route, record.gun, miss)
   }
 
+  claim if field.checkpoint_count() == race.course.size {
+    every miss in result { rules.is_weighed_truly(race, field.records, runner, miss) }
+  }
+
   var misses = List<Miss>()
   for checkpoint in 0..race.course.size {
     if field.records[runner].route.at(checkpoint) is none {
@@ -43,6 +47,9 @@ fn find_cause(race: Race, field: Field, runner: Size, checkpoint: Size) -> Cause
   proved require not rules.was_read_at(route, checkpoint)
   claim rules.is_excused_if_down(race, route, gun, Miss { checkpoint, cause: result })
   claim rules.cites_true_note(race, route, gun, Miss { checkpoint, cause: result })
+  claim if field.checkpoint_count() == race.course.size {
+    rules.is_weighed_truly(race, field.records, runner, Miss { checkpoint, cause: result })
+  }
 
   record = field.records[runner]
   if record.route.find_outage(race, record.gun, checkpoint) is some(note) { return :outage(note) }

@@ -1,8 +1,9 @@
 // The rules in NOTES.md, as `marathon.validate` claims them of each runner's outcome. They use none
 // of the code that they judge. This file has those about the verdict, and its parts have the rest.
 
-part rules/readings, rules/times, rules/outages, rules/speed
+part rules/readings, rules/times, rules/outages, rules/nearby, rules/speed
 
+import ./field { Record, Tally }
 import ./misses { Miss }
 import ./race { Outage, Race, Reading, Runner }
 import ./marathon { Outcome }

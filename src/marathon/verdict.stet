@@ -62,7 +62,7 @@ pub proof fn outages_add_no_reason(
 }
 
 fn Evidence.shows(self, race: Race, reason: Reason) -> Bool {
-  claim if every crossing in @route.crossings { crossing.checkpoint < race.course.size } {
+  claim if rules.is_within(@route, race.course.size) {
     result == rules.calls_for(race, self, reason)
   }
 

@@ -24,6 +24,10 @@ pub spec fn is_genuine(race: Race, readings: [Reading], bib: Text, crossing: Cro
     and reading.time == crossing.time
 }
 
+pub spec fn is_within(route: Route, checkpoint_count: Int) -> Bool {
+  every crossing in route.crossings { crossing.checkpoint < checkpoint_count }
+}
+
 pub spec fn shares_no_reading(outcomes: [Outcome]) -> Bool {
   every i, one in outcomes {
     every j, other in outcomes {

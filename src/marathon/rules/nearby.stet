@@ -1,0 +1,76 @@
+// What the runners nearby show about a mat, counted one by one over the whole race.
+
+part of rules
+
+pub spec fn records_of(outcomes: [Outcome]) -> [Record] {
+  outcomes.map(outcome => Record { gun: outcome.evidence.gun, route: outcome.evidence.route })
+}
+
+// The route crosses the anchor's checkpoint within `window` of it.
+pub spec fn is_near(route: Route, anchor: Crossing, window: Duration) -> Bool {
+  any crossing in route.crossings {
+    crossing.checkpoint == anchor.checkpoint
+      and crossing.time - anchor.time <= window
+      and anchor.time - crossing.time <= window
+  }
+}
+
+// The runner didn't drop out before the checkpoint. For the finish, the one before it is enough.
+pub spec fn came_to(route: Route, checkpoint: Int, checkpoint_count: Int) -> Bool {
+  was_read_after(route, min(checkpoint, checkpoint_count - 2) - 1)
+}
+
+// The tally counts the others who were near the anchor and came to the checkpoint.
+pub spec fn is_true_tally(
+  records: [Record],
+  checkpoint_count: Int,
+  runner: Int,
+  anchor: Crossing,
+  window: Duration,
+  checkpoint: Int,
+  tally: Tally,
+) -> Bool {
+  everyone = range_list(0, records.size)
+  tally.nearby == everyone.count(other => {
+    other != runner
+      and records.get(other)?.route is some(route)
+      and is_near(route, anchor, window)
+      and came_to(route, checkpoint, checkpoint_count)
+  })
+    and tally.missed == everyone.count(other => {
+      other != runner
+        and records.get(other)?.route is some(route)
+        and is_near(route, anchor, window)
+        and came_to(route, checkpoint, checkpoint_count)
+        and not was_read_at(route, checkpoint)
+    })
+}
+
+// With no note, a mat has failed just when it missed most of enough runners nearby, and is working
+// just when it didn't. They're those at the crossing before the gap, or else the one after it.
+pub spec fn is_weighed_truly(race: Race, records: [Record], runner: Int, miss: Miss) -> Bool {
+  tally = match miss.cause {
+    :outage(_) => return true
+    :failed_mat(counted) | :working_mat(counted) | :unknown(counted) => counted
+  }
+
+  crossings = records.get(runner)?.route.crossings else return false
+  closest =
+    crossings.last_where(crossing => crossing.checkpoint < miss.checkpoint) else crossings.first()
+  anchor = closest else return miss.cause is :unknown(_) and tally.nearby == 0 and tally.missed == 0
+  criteria = race.criteria
+  are_enough = tally.nearby >= criteria.min_nearby
+  missed_most = tally.missed * 100 > tally.nearby * criteria.failed_mat_percent
+  window = criteria.nearby_window.duration
+  is_true_tally(records, race.course.size, runner, anchor, window, miss.checkpoint, tally)
+    and (miss.cause is :failed_mat(_)) == (are_enough and missed_most)
+    and (miss.cause is :working_mat(_)) == (are_enough and not missed_most)
+}
+
+pub spec fn weighs_misses(race: Race, outcomes: [Outcome]) -> Bool {
+  every runner, outcome in outcomes {
+    every miss in outcome.evidence.misses {
+      is_weighed_truly(race, records_of(outcomes), runner, miss)
+    }
+  }
+}
