@@ -8,9 +8,10 @@ import ./race { Race, Reading }
 import ./route { Crossing, Route }
 import ./search { Fit, Search }
 
-// The crossing is an end of one of the passes, and is at its checkpoint's mat.
+// The crossing is the right end of one of the passes, and is at its checkpoint's mat.
 pub spec fn is_possible(
   race: Race,
+  gun: Moment,
   readings: [Reading],
   passes: [Pass],
   crossing: Crossing,
@@ -19,13 +20,14 @@ pub spec fn is_possible(
     and race.course.get(crossing.checkpoint) is some(checkpoint)
     and reading.mat == checkpoint.mat
     and reading.time == crossing.time
+    and (crossing.checkpoint < race.course.size - 1 or gun < crossing.time)
     and any pass in passes {
-      crossing.reading == pass.first or crossing.reading == pass.last
+      crossing.reading == if crossing.checkpoint == 0 { pass.last } else { pass.first }
     }
 }
 
 pub fn assign(race: Race, gun: Moment, readings: [Reading], passes: [Pass]) -> Route {
-  claim every crossing in result.crossings { is_possible(race, readings, passes, crossing) }
+  claim every crossing in result.crossings { is_possible(race, gun, readings, passes, crossing) }
 
   candidates = possible_crossings(race, gun, readings, passes)
   after_gun = candidates.filter(crossing => crossing.time >= gun)
@@ -65,7 +67,7 @@ fn possible_crossings(
   readings: [Reading],
   passes: [Pass],
 ) -> List<Crossing> {
-  claim every crossing in result { is_possible(race, readings, passes, crossing) }
+  claim every crossing in result { is_possible(race, gun, readings, passes, crossing) }
 
   var crossings = List<Crossing>()
   for checkpoint, place in race.course {

@@ -64,14 +64,11 @@ pub fn validate(
   claim succeeds == rules.is_sound(race, runners, readings)
   claim if succeeds {
     result.outcomes.size == runners.size and every i, outcome in result.outcomes {
-      outcome.runner == runners[i] and every crossing in outcome.evidence.route.crossings {
-        rules.is_genuine(race, readings, runners[i].bib, crossing)
-      }
+      evidence = outcome.evidence
+      outcome.runner == runners[i]
+        and race.waves.get(runners[i].wave) == evidence.gun
+        and rules.is_true_route(race, readings, runners[i].bib, evidence.gun, evidence.route)
     }
-  }
-
-  claim if succeeds {
-    every outcome in result.outcomes { race.waves.get(outcome.runner.wave) == outcome.evidence.gun }
   }
 
   claim if succeeds { rules.shares_no_reading(result.outcomes) }
@@ -101,9 +98,8 @@ pub fn validate(
   var records = List<Record>(), leftovers = List<Leftovers>()
   for position, runner in runners {
     invariant records.size == position and every i, done in records {
-      race.waves.get(runners[i].wave) == done.gun and every crossing in done.route.crossings {
-        rules.is_genuine(race, readings, runners[i].bib, crossing)
-      }
+      race.waves.get(runners[i].wave) == done.gun
+        and rules.is_true_route(race, readings, runners[i].bib, done.gun, done.route)
     }
 
     (record, left) = follow(race, readings, runner, by_bib.get(runner.bib) else [])
@@ -134,11 +130,10 @@ pub fn validate(
 // Works out one runner's route from their own readings.
 fn follow(race: Race, readings: [Reading], runner: Runner, own: [Size]) -> (Record, Leftovers) {
   proved require every at in own { at < readings.size and readings[at].bib == runner.bib }
+  proved require every at, reading in readings { reading.bib != runner.bib or own.has(at) }
   proved require race.waves.has(runner.wave)
   claim race.waves.get(runner.wave) == result.0.gun
-  claim every crossing in result.0.route.crossings {
-    rules.is_genuine(race, readings, runner.bib, crossing)
-  }
+  claim rules.is_true_route(race, readings, runner.bib, result.0.gun, result.0.route)
 
   gun = race.waves[runner.wave]
   found = passes.find(readings, own, race.criteria.repeat_window.duration)
@@ -182,6 +177,10 @@ fn check_input(race: Race, runners: [Runner], readings: [Reading]) {
 fn positions_by_bib(readings: [Reading]) -> Map<Text, List<Size>> {
   claim every bib, positions in result {
     every at in positions { at < readings.size and readings[at].bib == bib }
+  }
+
+  claim every at, reading in readings {
+    result.get(reading.bib) is some(positions) and positions.has(at)
   }
 
   var by_bib = Map<Text, List<Size>>()

@@ -24,6 +24,51 @@ pub spec fn is_genuine(race: Race, readings: [Reading], bib: Text, crossing: Cro
     and reading.time == crossing.time
 }
 
+// The chip wasn't read at that mat in the `repeat_window` before this reading.
+pub spec fn begins_pass(race: Race, readings: [Reading], reading: Reading) -> Bool {
+  every other in readings {
+    if other.bib == reading.bib and other.mat == reading.mat and other.time < reading.time {
+      reading.time - other.time > race.criteria.repeat_window.duration
+    }
+  }
+}
+
+pub spec fn ends_pass(race: Race, readings: [Reading], reading: Reading) -> Bool {
+  every other in readings {
+    if other.bib == reading.bib and other.mat == reading.mat and other.time > reading.time {
+      other.time - reading.time > race.criteria.repeat_window.duration
+    }
+  }
+}
+
+// The crossing is a real reading and no repeat: the last of its pass at the start, and the first
+// anywhere else. A finish has to come after the gun.
+pub spec fn may_serve(
+  race: Race,
+  readings: [Reading],
+  bib: Text,
+  gun: Moment,
+  crossing: Crossing,
+) -> Bool {
+  if not is_genuine(race, readings, bib, crossing) { return false }
+
+  reading = readings[crossing.reading]
+  if crossing.checkpoint == 0 { return ends_pass(race, readings, reading) }
+  begins_pass(race, readings, reading)
+    and (crossing.checkpoint < race.course.size - 1 or gun < crossing.time)
+}
+
+// The route is a true account of the runner's readings.
+pub spec fn is_true_route(
+  race: Race,
+  readings: [Reading],
+  bib: Text,
+  gun: Moment,
+  route: Route,
+) -> Bool {
+  every crossing in route.crossings { may_serve(race, readings, bib, gun, crossing) }
+}
+
 pub spec fn is_within(route: Route, checkpoint_count: Int) -> Bool {
   every crossing in route.crossings { crossing.checkpoint < checkpoint_count }
 }
