@@ -6,7 +6,8 @@ import ./pace { Pace }
 import ./passes { Pass }
 import ./race { Race, Reading }
 import ./route { Crossing, Route }
-import ./search { Fit, Search }
+import ./rules
+import ./search { Fit, Search, is_chain, is_in_time_order, is_twin, is_unbeaten }
 
 // The crossing is the right end of one of the passes, and is at its checkpoint's mat.
 pub spec fn is_possible(
@@ -26,12 +27,49 @@ pub spec fn is_possible(
     }
 }
 
+// One of the passes is at the crossing's mat and time.
+pub spec fn is_offered(
+  race: Race,
+  gun: Moment,
+  readings: [Reading],
+  passes: [Pass],
+  crossing: Crossing,
+) -> Bool {
+  any pass in passes {
+    reading = if crossing.checkpoint == 0 { pass.last } else { pass.first }
+    is_possible(race, gun, readings, passes, Crossing { ..crossing, reading })
+  }
+}
+
+pub spec fn is_offered_run(
+  race: Race,
+  gun: Moment,
+  readings: [Reading],
+  passes: [Pass],
+  run: [Crossing],
+) -> Bool {
+  every crossing in run { is_offered(race, gun, readings, passes, crossing) }
+    and every i in 1..run.size { rules.goes_forward(run[i - 1], run[i]) }
+}
+
 pub fn assign(race: Race, gun: Moment, readings: [Reading], passes: [Pass]) -> Route {
   claim every crossing in result.crossings { is_possible(race, gun, readings, passes, crossing) }
+  claim every run: List<Crossing> {
+    if is_offered_run(race, gun, readings, passes, run) and rules.is_beyond_doubt(race, gun, run) {
+      run.size <= result.crossings.size
+    }
+  }
 
   candidates = possible_crossings(race, gun, readings, passes)
   after_gun = candidates.filter(crossing => crossing.time >= gun)
   cautious = best_route(Search { race, gun, stance: :cautious }, after_gun)
+  prove every run: List<Crossing> {
+    if is_offered_run(race, gun, readings, passes, run) {
+      is_chain(race, :literal, candidates, run)
+        and (not rules.is_beyond_doubt(race, gun, run) or is_chain(race, :cautious, after_gun, run))
+    }
+  }
+
   if cautious.crossings.size == race.course.size { return cautious }
 
   // Pace alone can put a gap in the wrong place, as when a runner stops for a while. So a route is
@@ -68,11 +106,28 @@ fn possible_crossings(
   passes: [Pass],
 ) -> List<Crossing> {
   claim every crossing in result { is_possible(race, gun, readings, passes, crossing) }
+  claim is_in_time_order(result)
+  claim every crossing: Crossing {
+    if is_possible(race, gun, readings, passes, crossing) { result.has(crossing) }
+  }
 
   var crossings = List<Crossing>()
   for checkpoint, place in race.course {
+    invariant every crossing: Crossing {
+      if crossing.checkpoint < checkpoint and is_possible(race, gun, readings, passes, crossing) {
+        crossings.has(crossing)
+      }
+    }
+
     is_finish = checkpoint == race.course.size - 1
-    for pass in passes {
+    for done, pass in passes {
+      invariant every crossing: Crossing {
+        tried = if crossing.checkpoint < checkpoint { passes } else { passes[..done] }
+        if crossing.checkpoint <= checkpoint and is_possible(race, gun, readings, tried, crossing) {
+          crossings.has(crossing)
+        }
+      }
+
       reading = if checkpoint == 0 { pass.last } else { pass.first }
       time = readings[reading].time
       if readings[reading].mat == place.mat and (time > gun or not is_finish) {
@@ -88,7 +143,10 @@ fn possible_crossings(
 // Of the longest routes, only two are in question: the first to reach the finish, and the likeliest
 // of those that stop short of it.
 fn best_route(search: Search, candidates: [Crossing]) -> Route {
+  proved require is_in_time_order(candidates)
   claim result.is_drawn_from(candidates)
+  claim search.stance == :outages_only
+    or is_unbeaten(search.race, search.stance, candidates, result.crossings.size)
 
   fits = search.longest(candidates)
   finish = search.race.course.size - 1
@@ -107,8 +165,10 @@ fn best_route(search: Search, candidates: [Crossing]) -> Route {
 
 // Someone who stopped is given no more laps than their readings need, unless outages hid some.
 fn likeliest_stop(search: Search, candidates: [Crossing], fits: [Fit]) -> Fit? {
-  proved require every fit in fits { fit.route.is_drawn_from(candidates) }
-  claim if result is some(fit) { fit.route.is_drawn_from(candidates) }
+  proved require is_in_time_order(candidates)
+  proved require every fit in fits { search.has_found(candidates, fit) }
+  claim if result is some(fit) { search.has_found(candidates, fit) }
+  claim result is not none or fits.size == 0 or search.stance == :outages_only
 
   if search.stance != :outages_only { return most_even(search, candidates, fits) }
 
@@ -124,8 +184,10 @@ fn likeliest_stop(search: Search, candidates: [Crossing], fits: [Fit]) -> Fit? {
 // Takes the soonest end among the fits, and searches again for the route to it that's closest to
 // the average pace which that end implies.
 fn most_even(search: Search, candidates: [Crossing], fits: [Fit]) -> Fit? {
-  proved require every fit in fits { fit.route.is_drawn_from(candidates) }
-  claim if result is some(fit) { fit.route.is_drawn_from(candidates) }
+  proved require is_in_time_order(candidates)
+  proved require every fit in fits { search.has_found(candidates, fit) }
+  claim if result is some(fit) { search.has_found(candidates, fit) }
+  claim result is not none or fits.size == 0 or search.stance == :outages_only
 
   soonest = try fits.min_by(fit => (fit.misfit.impossible, fit.last.checkpoint))
   even_pace = average_pace(search, soonest.last) else return soonest

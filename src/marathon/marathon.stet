@@ -6,7 +6,7 @@ import ./assignment
 import ./field { Field, Record }
 import ./passes { Pass }
 import ./race { Race, Reading, Runner }
-import ./route { Route, Segment }
+import ./route { Crossing, Route, Segment }
 import ./rules
 import ./standard { Qualification, Standard, Times }
 import ./verdict { Evidence, Reason, Status }
@@ -137,6 +137,12 @@ fn follow(race: Race, readings: [Reading], runner: Runner, own: [Size]) -> (Reco
 
   gun = race.waves[runner.wave]
   found = passes.find(readings, own, race.criteria.repeat_window.duration)
+  prove every crossing: Crossing {
+    if rules.may_serve(race, readings, runner.bib, gun, crossing) {
+      assignment.is_offered(race, gun, readings, found, crossing)
+    }
+  }
+
   route = assignment.assign(race, gun, readings, found)
   leftovers = Leftovers { repeats: own.size - found.size, unused: unused_passes(found, route) }
   (Record { gun, route }, leftovers)

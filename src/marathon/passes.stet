@@ -46,11 +46,33 @@ spec fn are_bursts(readings: [Reading], among: [Size], window: Duration, passes:
   }
 }
 
+// If the reading begins or ends a burst, then one of the passes begins or ends at that mat and
+// time.
+pub spec fn is_accounted_for(
+  readings: [Reading],
+  own: [Size],
+  window: Duration,
+  passes: [Pass],
+  reading: Reading,
+) -> Bool {
+  (not is_first(readings, own, window, reading)
+      or any pass in passes { is_like(readings, pass.first, reading) })
+    and (not is_last(readings, own, window, reading)
+      or any pass in passes { is_like(readings, pass.last, reading) })
+}
+
+pub spec fn is_like(readings: [Reading], at: Size, reading: Reading) -> Bool {
+  readings.get(at) is some(other) and other.mat == reading.mat and other.time == reading.time
+}
+
 // `own` has the positions of one runner's readings, in any order. The passes are in the order in
 // which they began.
 pub fn find(readings: [Reading], own: [Size], window: Duration) -> List<Pass> {
   proved require window >= 0s and every at in own { at < readings.size }
   claim are_bursts(readings, own, window, result)
+  claim every at in own {
+    is_accounted_for(readings, own, window, result, readings[at])
+  }
 
   var passes = List<Pass>()
   in_order = own.sorted_by(at => (readings[at].time, readings[at].mat[..]))
@@ -60,6 +82,10 @@ pub fn find(readings: [Reading], own: [Size], window: Duration) -> List<Pass> {
 
   for done, position in in_order {
     invariant are_bursts(readings, in_order[..done], window, passes)
+    invariant every at in in_order[..done] {
+      is_accounted_for(readings, own, window, passes, readings[at])
+    }
+
     invariant every at in in_order[..done] {
       any pass in passes {
         readings[pass.last].mat == readings[at].mat

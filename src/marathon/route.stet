@@ -59,7 +59,13 @@ pub fn Route.is_unexplained(self, race: Race, gun: Moment, checkpoint: Size) -> 
   @at(checkpoint) is none and @find_outage(race, gun, checkpoint) is none
 }
 
+pub spec fn Route.is_explained(self, race: Race, gun: Moment) -> Bool {
+  every checkpoint in 0..race.course.size { not @is_unexplained(race, gun, checkpoint) }
+}
+
 pub fn Route.unexplained(self, race: Race, gun: Moment) -> List<Size> {
+  claim result.is_empty() == @is_explained(race, gun)
+
   var missed = List<Size>()
   for checkpoint in 0..race.course.size {
     if @is_unexplained(race, gun, checkpoint) { missed.push(checkpoint) }

@@ -1,9 +1,12 @@
 // Finds the longest routes that can be made from a runner's possible crossings. It's a longest
 // increasing subsequence, in which pace breaks the ties.
 
+part proofs/search
+
 import ./pace { Pace }
 import ./race { Race }
 import ./route { Crossing, Route }
+import ./rules
 
 // How badly a route fits: first its impossible segments, and then its distance from an even pace.
 pub data Misfit { impossible: Int, unevenness: Duration }
@@ -29,34 +32,49 @@ pub data Search {
 // The best route that ends at a crossing. `previous` is a position in the layer below.
 data Link { crossing: Crossing, previous: Size, misfit: Misfit }
 
-spec fn follows(link: Link, below: [Link]) -> Bool {
-  below.get(link.previous) is some(before) and before.crossing.precedes(link.crossing)
-}
-
-spec fn is_well_linked(layers: [List<Link>]) -> Bool {
-  every depth in 1..layers.size {
-    every link in layers[depth] { follows(link, layers[depth - 1]) }
-  }
-}
-
-// `candidates` has to be in order of time, and the result is in order of its last crossings.
+// The result is in order of its last crossings.
 pub fn Search.longest(self, candidates: [Crossing]) -> List<Fit> {
-  claim every fit in result { fit.route.is_drawn_from(candidates) }
+  proved require is_in_time_order(candidates)
+  claim every fit in result { @has_found(candidates, fit) }
+  claim @stance == :outages_only or candidates.size == 0 or result.size > 0
+  claim @stance == :outages_only or every run: List<Crossing> {
+    if is_chain(@race, @stance, candidates, run)
+        and run.last() is some(last)
+        and candidates.has(last)
+        and is_unbeaten(@race, @stance, candidates, run.size) {
+      any fit in result { fit.last == last }
+    }
+  }
 
   // Layer n has the links that end a route of n + 1 crossings.
   var layers = List<List<Link>>()
-  for crossing in candidates {
-    invariant every layer in layers {
-      every link in layer { candidates.has(link.crossing) }
+  for done, crossing in candidates {
+    invariant every depth, layer in layers {
+      layer.size > 0 and every link in layer {
+        candidates[..done].has(link.crossing) and depth <= link.crossing.checkpoint
+      }
     }
+
+    invariant @is_well_linked(layers)
+    invariant @stance == :outages_only or is_ranked(@race, @stance, candidates[..done], layers)
 
     (depth, link) = @best_link(layers, crossing) else continue
     if depth == layers.size { layers.push([link]) } else { layers[depth].push(link) }
   }
 
+  prove every run: List<Crossing> {
+    if @stance != :outages_only and is_chain(@race, @stance, candidates, run) {
+      run.size <= layers.size and every depth, layer in layers {
+        if run.last() is some(last) and has_crossing(layer, last) { run.size <= depth + 1 }
+      }
+    }
+  } by {
+    chain_climbs(@race, @stance, candidates, layers, run)
+  }
+
   ends = layers.last() else return []
   var fits =
-    ends.map(end => Fit { route: trace_back(layers, end), last: end.crossing, misfit: end.misfit })
+    ends.map(end => Fit { route: @trace_back(layers, end), last: end.crossing, misfit: end.misfit })
   if @stance == :outages_only {
     fits.retain(fit => fit.route.unexplained(@race, @gun).is_empty())
   }
@@ -68,8 +86,14 @@ fn Search.best_link(self, layers: [List<Link>], crossing: Crossing) -> (Size, Li
   claim if result is some((depth, link)) {
     link.crossing == crossing
       and depth <= layers.size
-      and (depth == 0 or follows(link, layers[depth - 1]))
+      and (depth == 0 or @follows(link, layers[depth - 1]))
+      and depth <= crossing.checkpoint
   }
+
+  claim @stance == :outages_only
+    or result is some((depth, _)) and every above in depth..min(layers.size, crossing.checkpoint) {
+      every link in layers[above] { not may_follow(@race, @stance, link.crossing, crossing) }
+    }
 
   for depth in reverse 0..min(layers.size, crossing.checkpoint) {
     if @extend_best(layers[depth], crossing) is some(link) { return (depth + 1, link) }
@@ -96,7 +120,10 @@ fn Search.opening_misfit(self, first: Crossing) -> Misfit {
 // Pace chooses the checkpoint that came before. If several passes could serve it, custom chooses
 // among them: the last at the start, and the first anywhere else.
 fn Search.extend_best(self, layer: [Link], crossing: Crossing) -> Link? {
-  claim if result is some(link) { link.crossing == crossing and follows(link, layer) }
+  claim if result is some(link) { link.crossing == crossing and @follows(link, layer) }
+  claim result is not none
+    or @stance == :outages_only
+    or every link in layer { not may_follow(@race, @stance, link.crossing, crossing) }
 
   var links = List<Link>()
   for previous, link in layer {
@@ -116,6 +143,9 @@ fn Search.extend_best(self, layer: [Link], crossing: Crossing) -> Link? {
 }
 
 fn Search.extended_misfit(self, link: Link, next: Crossing) -> Misfit? {
+  claim @stance == :outages_only
+    or (result is not none) == may_follow(@race, @stance, link.crossing, next)
+
   course = @race.course
   segment = link.crossing.segment_to(next)
   is_impossible = @race.criteria.is_impossible(segment.pace(course))
@@ -149,17 +179,25 @@ fn Search.unevenness(self, from: Size, to: Size, taken: Duration) -> Duration {
   (taken - pace.time_for(@race.course[to].meters - @race.course[from].meters)).abs()
 }
 
-fn trace_back(layers: [List<Link>], end: Link) -> Route {
-  proved require is_well_linked(layers) and layers.size > 0 and layers[layers.size - 1].has(end)
+fn Search.trace_back(self, layers: [List<Link>], end: Link) -> Route {
+  proved require @is_well_linked(layers) and layers.size > 0 and layers[layers.size - 1].has(end)
   claim every crossing in result.crossings {
     any layer in layers {
       any link in layer { link.crossing == crossing }
     }
   }
 
+  claim result.crossings.size == layers.size and result.crossings.last() == end.crossing
+  claim @stance == :outages_only or every i in 1..layers.size {
+    may_follow(@race, @stance, result.crossings[i - 1], result.crossings[i])
+  }
+
   var link = end, crossings: List<Crossing> = [end.crossing]
   for depth in reverse 0..layers.size - 1 {
     invariant layers[depth].has(link) and crossings.first() == link.crossing
+    invariant crossings.size == layers.size - depth and crossings.last() == end.crossing
+    invariant @stance == :outages_only
+      or every i in 1..crossings.size { may_follow(@race, @stance, crossings[i - 1], crossings[i]) }
 
     link = layers[depth][link.previous]
     crossings.insert(0, link.crossing)

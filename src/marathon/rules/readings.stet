@@ -58,7 +58,38 @@ pub spec fn may_serve(
     and (crossing.checkpoint < race.course.size - 1 or gun < crossing.time)
 }
 
-// The route is a true account of the runner's readings.
+pub spec fn goes_forward(from: Crossing, to: Crossing) -> Bool {
+  from.checkpoint < to.checkpoint and from.time < to.time
+}
+
+// The same mat twice in a row, at an impossible pace.
+pub spec fn is_quick_return(race: Race, from: Crossing, to: Crossing) -> Bool {
+  race.course.get(from.checkpoint) is some(left)
+    and race.course.get(to.checkpoint) is some(reached)
+    and left.mat == reached.mat
+    and not is_within_fastest_pace(race, to.time - from.time, reached.meters - left.meters)
+}
+
+// The runner's passes fit the course in this order.
+pub spec fn is_run(
+  race: Race,
+  readings: [Reading],
+  bib: Text,
+  gun: Moment,
+  run: [Crossing],
+) -> Bool {
+  every crossing in run { may_serve(race, readings, bib, gun, crossing) }
+    and every i in 1..run.size { goes_forward(run[i - 1], run[i]) }
+}
+
+// A warm-up and a quick return are the only passes that a route may doubt.
+pub spec fn is_beyond_doubt(race: Race, gun: Moment, run: [Crossing]) -> Bool {
+  every crossing in run { gun <= crossing.time }
+    and every i in 1..run.size { not is_quick_return(race, run[i - 1], run[i]) }
+}
+
+// The route is a true account of the runner's readings, and drops no good one: there's no way to
+// fit more of them to the course.
 pub spec fn is_true_route(
   race: Race,
   readings: [Reading],
@@ -66,7 +97,11 @@ pub spec fn is_true_route(
   gun: Moment,
   route: Route,
 ) -> Bool {
-  every crossing in route.crossings { may_serve(race, readings, bib, gun, crossing) }
+  is_run(race, readings, bib, gun, route.crossings) and every run: List<Crossing> {
+    if is_run(race, readings, bib, gun, run) and is_beyond_doubt(race, gun, run) {
+      run.size <= route.crossings.size
+    }
+  }
 }
 
 pub spec fn is_within(route: Route, checkpoint_count: Int) -> Bool {
