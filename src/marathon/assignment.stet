@@ -60,6 +60,12 @@ pub fn assign(race: Race, gun: Moment, readings: [Reading], passes: [Pass]) -> R
     }
   }
 
+  claim every run: List<Crossing> {
+    if is_offered_run(race, gun, readings, passes, run) and run.size == race.course.size {
+      result.has_no_gap(race, gun)
+    }
+  }
+
   candidates = possible_crossings(race, gun, readings, passes)
   after_gun = candidates.filter(crossing => crossing.time >= gun)
   cautious = best_route(Search { race, gun, stance: :cautious }, after_gun)
@@ -70,6 +76,7 @@ pub fn assign(race: Race, gun: Moment, readings: [Reading], passes: [Pass]) -> R
     }
   }
 
+  proof cautious.fills_course(race)
   if cautious.crossings.size == race.course.size { return cautious }
 
   // Pace alone can put a gap in the wrong place, as when a runner stops for a while. So a route is
@@ -85,6 +92,16 @@ pub fn assign(race: Race, gun: Moment, readings: [Reading], passes: [Pass]) -> R
   // A reading before the gun is usually a warm-up, and a quick return is usually someone standing
   // about. They're believed only if they fill a gap that no outage note explains.
   literal = best_route(Search { race, gun, stance: :literal }, candidates)
+  proof literal.fills_course(race)
+  prove every run: List<Crossing> {
+    if is_offered_run(race, gun, readings, passes, run) and run.size == race.course.size {
+      cautious.crossings.size > 0
+    }
+  } by {
+    prove every i in 0..run.size { run[i].checkpoint >= i }
+    prove is_chain(race, :cautious, after_gun, run[run.size - 1..])
+  }
+
   if literal.unexplained(race, gun).size < unexplained.size { literal } else { cautious }
 }
 
@@ -147,6 +164,9 @@ fn best_route(search: Search, candidates: [Crossing]) -> Route {
   claim result.is_drawn_from(candidates)
   claim search.stance == :outages_only
     or is_unbeaten(search.race, search.stance, candidates, result.crossings.size)
+  claim search.stance != :outages_only
+    or result.crossings.size == 0
+    or result.is_explained(search.race, search.gun)
 
   fits = search.longest(candidates)
   finish = search.race.course.size - 1

@@ -86,6 +86,7 @@ pub fn validate(
         and rules.keeps_true_times(race, outcome)
         and rules.adds_up(outcome)
         and rules.needs_more_than_pace(race, outcome)
+        and rules.keeps_whole_runs(race, readings, outcome)
         and rules.is_believable_if_valid(race, outcome)
         and rules.qualifies_fairly(standard, outcome)
         and rules.refuses_fairly(standard, outcome)
@@ -100,6 +101,8 @@ pub fn validate(
     invariant records.size == position and every i, done in records {
       race.waves.get(runners[i].wave) == done.gun
         and rules.is_true_route(race, readings, runners[i].bib, done.gun, done.route)
+        and (done.route.has_no_gap(race, done.gun)
+          or not rules.was_read_everywhere(race, readings, runners[i].bib, done.gun))
     }
 
     (record, left) = follow(race, readings, runner, by_bib.get(runner.bib) else [])
@@ -134,6 +137,9 @@ fn follow(race: Race, readings: [Reading], runner: Runner, own: [Size]) -> (Reco
   proved require race.waves.has(runner.wave)
   claim race.waves.get(runner.wave) == result.0.gun
   claim rules.is_true_route(race, readings, runner.bib, result.0.gun, result.0.route)
+  claim if rules.was_read_everywhere(race, readings, runner.bib, result.0.gun) {
+    result.0.route.has_no_gap(race, result.0.gun)
+  }
 
   gun = race.waves[runner.wave]
   found = passes.find(readings, own, race.criteria.repeat_window.duration)
@@ -230,6 +236,10 @@ fn decide(
   claim rules.keeps_true_times(race, result)
   claim rules.adds_up(result)
   claim rules.needs_more_than_pace(race, result)
+  claim if result.evidence.route.has_no_gap(race, result.evidence.gun) {
+    result.status != :incomplete
+  }
+
   claim rules.is_believable_if_valid(race, result)
   claim rules.qualifies_fairly(standard, result)
   claim rules.refuses_fairly(standard, result)

@@ -26,6 +26,10 @@ pub fn find(race: Race, field: Field, runner: Size) -> List<Miss> {
       and rules.cites_true_note(race, record.route, record.gun, miss)
   }
 
+  claim if record.route.is_explained(race, record.gun) {
+    every miss in result { miss.cause is :outage(_) }
+  }
+
   claim if field.checkpoint_count() == race.course.size {
     every miss in result { rules.is_weighed_truly(race, field.records, runner, miss) }
   }

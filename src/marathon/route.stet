@@ -63,6 +63,11 @@ pub spec fn Route.is_explained(self, race: Race, gun: Moment) -> Bool {
   every checkpoint in 0..race.course.size { not @is_unexplained(race, gun, checkpoint) }
 }
 
+// The runner was seen, and notes explain whatever they missed.
+pub spec fn Route.has_no_gap(self, race: Race, gun: Moment) -> Bool {
+  @crossings.size > 0 and @is_explained(race, gun)
+}
+
 pub fn Route.unexplained(self, race: Race, gun: Moment) -> List<Size> {
   claim result.is_empty() == @is_explained(race, gun)
 
@@ -72,6 +77,19 @@ pub fn Route.unexplained(self, race: Race, gun: Moment) -> List<Size> {
   }
 
   missed
+}
+
+// A route with as many crossings as there are checkpoints has one at each.
+pub proof fn Route.fills_course(self, race: Race) {
+  require rules.is_within(self, race.course.size)
+  claim if @crossings.size >= race.course.size {
+    every checkpoint in 0..race.course.size { @crossings[checkpoint].checkpoint == checkpoint }
+  }
+
+  prove every i in 0..@crossings.size { @crossings[i].checkpoint >= i }
+  prove every i in 0..@crossings.size {
+    @crossings[@crossings.size - 1 - i].checkpoint < race.course.size - i
+  }
 }
 
 // When the runner's clock started: at the start mat, or else at the gun, unless they were already

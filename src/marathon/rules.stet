@@ -157,6 +157,13 @@ pub spec fn needs_more_than_pace(race: Race, outcome: Outcome) -> Bool {
     and (not has_finished or (outcome.status == :incomplete) == has_shortcut)
 }
 
+// The harm that pace must never do, even by swaying the choice of a route. A runner whose chip was
+// read at every checkpoint in turn is never incomplete, however fast they went.
+pub spec fn keeps_whole_runs(race: Race, readings: [Reading], outcome: Outcome) -> Bool {
+  outcome.status != :incomplete
+    or not was_read_everywhere(race, readings, outcome.runner.bib, outcome.evidence.gun)
+}
+
 pub spec fn is_believable_if_valid(race: Race, outcome: Outcome) -> Bool {
   if outcome.status != :valid { return true }
 

@@ -104,6 +104,12 @@ pub spec fn is_true_route(
   }
 }
 
+pub spec fn was_read_everywhere(race: Race, readings: [Reading], bib: Text, gun: Moment) -> Bool {
+  any run: List<Crossing> {
+    run.size == race.course.size and is_run(race, readings, bib, gun, run)
+  }
+}
+
 pub spec fn is_within(route: Route, checkpoint_count: Int) -> Bool {
   every crossing in route.crossings { crossing.checkpoint < checkpoint_count }
 }
