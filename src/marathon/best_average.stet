@@ -10,6 +10,7 @@ import ./rules
 pub fn is_beaten_by(race: Race, route: Route, segment: Segment) -> Bool {
   require route.crossings.size > 0
   claim if result and route.has_segment(segment) { rules.is_fast_whatever_was_lost(race, route) }
+  claim if route.crossings.size > 2 { result == rules.beats_best_average(race, route, segment) }
 
   first = route.crossings[0]
   last = route.crossings[route.crossings.size - 1]

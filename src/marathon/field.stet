@@ -72,6 +72,8 @@ pub fn Field.new(take records: List<Record>, checkpoint_count: Size) -> Field {
 
 // The others who crossed the same checkpoint within `window` of this runner's crossing.
 pub fn Field.nearby(self, runner: Size, crossing: Crossing, window: Duration) -> List<Size> {
+  claim lists_those_near(@records, runner, crossing, window, result) and not result.has(runner)
+
   var others = @arrivals_around(crossing, window).map(arrival => arrival.runner)
   others.retain(other => other != runner)
   others
@@ -101,21 +103,36 @@ pub fn Field.tally(
   was_read = @was_read[checkpoint]
   var nearby = 0, missed = 0
   around = @arrivals_around(anchor, window)
+  spec runners = around.map(arrival => arrival.runner)
   for at, arrival in around {
-    invariant nearby == around[..at].count(seen => @is_witness(runner, checkpoint, seen.runner))
-    invariant missed
-      == around[..at].count(seen => @is_missed_witness(runner, checkpoint, seen.runner))
+    invariant nearby == runners[..at].count(
+      other => other != runner and rules.came_to(@records[other].route, checkpoint, @arrivals.size)
+    )
+    invariant missed == runners[..at].count(
+      other => other != runner
+        and rules.came_unread(@records[other].route, checkpoint, @arrivals.size)
+    )
 
     if arrival.runner == runner or @furthest[arrival.runner] < needed { continue }
     nearby += 1
     if not was_read[arrival.runner] { missed += 1 }
   }
 
-  proof count_by_runner(around, @records.size, other => @is_witness(runner, checkpoint, other))
-  proof count_by_runner(
-    around,
-    @records.size,
-    other => @is_missed_witness(runner, checkpoint, other),
+  proof count_listed(
+    @records,
+    runner,
+    anchor,
+    window,
+    runners,
+    other => rules.came_to(other.route, checkpoint, @arrivals.size),
+  )
+  proof count_listed(
+    @records,
+    runner,
+    anchor,
+    window,
+    runners,
+    other => rules.came_unread(other.route, checkpoint, @arrivals.size),
   )
   Tally { nearby, missed }
 }

@@ -72,7 +72,11 @@ pub fn validate(
   }
 
   claim if succeeds { rules.shares_no_reading(result.outcomes) }
-  claim if succeeds { rules.weighs_misses(race, result.outcomes) }
+  claim if succeeds {
+    records = rules.records_of(result.outcomes)
+    every i, outcome in result.outcomes { rules.compares_truly(race, records, i, outcome) }
+  }
+
   claim if succeeds {
     every outcome in result.outcomes {
       rules.explains_misses(race, outcome)
@@ -117,9 +121,7 @@ pub fn validate(
       done.runner == runners[i]
         and done.evidence.gun == field.records[i].gun
         and done.evidence.route == field.records[i].route
-        and every miss in done.evidence.misses {
-          rules.is_weighed_truly(race, field.records, i, miss)
-        }
+        and rules.compares_truly(race, field.records, i, done)
     }
 
     outcomes.push(decide(race, standard, runner, field, position, leftovers[position]))
@@ -221,10 +223,7 @@ fn decide(
 
   claim result.runner == runner and result.evidence.route == field.records[position].route
   claim result.evidence.gun == field.records[position].gun
-  claim every miss in result.evidence.misses {
-    rules.is_weighed_truly(race, field.records, position, miss)
-  }
-
+  claim rules.compares_truly(race, field.records, position, result)
   claim rules.explains_misses(race, result)
   claim rules.forgives_outages(race, result)
   claim rules.clears_honest_runs(race, result) by { rules.honest_runs_are_cleared(race, result) }

@@ -51,6 +51,7 @@ fn find_cause(race: Race, field: Field, runner: Size, checkpoint: Size) -> Cause
   proved require not rules.was_read_at(route, checkpoint)
   claim rules.is_excused_if_down(race, route, gun, Miss { checkpoint, cause: result })
   claim rules.cites_true_note(race, route, gun, Miss { checkpoint, cause: result })
+  claim result is :outage(_) or not rules.is_read_or_noted(race, route, gun, checkpoint)
   claim if field.checkpoint_count() == race.course.size {
     rules.is_weighed_truly(race, field.records, runner, Miss { checkpoint, cause: result })
   }

@@ -56,11 +56,13 @@ pub fn Route.find_outage(self, race: Race, gun: Moment, checkpoint: Size) -> Siz
 
 // Whether the checkpoint has neither a crossing nor an outage note.
 pub fn Route.is_unexplained(self, race: Race, gun: Moment, checkpoint: Size) -> Bool {
+  claim result == not rules.is_read_or_noted(race, self, gun, checkpoint)
+
   @at(checkpoint) is none and @find_outage(race, gun, checkpoint) is none
 }
 
 pub spec fn Route.is_explained(self, race: Race, gun: Moment) -> Bool {
-  every checkpoint in 0..race.course.size { not @is_unexplained(race, gun, checkpoint) }
+  every checkpoint in 0..race.course.size { rules.is_read_or_noted(race, self, gun, checkpoint) }
 }
 
 // The runner was seen, and notes explain whatever they missed.

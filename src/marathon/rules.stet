@@ -1,7 +1,7 @@
 // The rules in NOTES.md, as `marathon.validate` claims them of each runner's outcome. They use none
 // of the code that they judge. This file has those about the verdict, and its parts have the rest.
 
-part rules/readings, rules/times, rules/outages, rules/nearby, rules/speed
+part rules/readings, rules/times, rules/outages, rules/nearby, rules/speed, rules/surges
 
 import ./field { Record, Tally }
 import ./misses { Miss }

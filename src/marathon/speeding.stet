@@ -2,13 +2,15 @@
 
 pub module
 
+part proofs/speeding
+
 import ./best_average
 import ./course { meters_between }
-import ./field { Field, Record }
+import ./field { Field, Record, count_listed }
 import ./misses { Miss }
 import ./pace { Pace }
 import ./race { Race }
-import ./route { Route, Segment }
+import ./route { Crossing, Route, Segment }
 import ./rules
 
 pub data FastSegment { segment: Segment, speed: Speed }
@@ -26,6 +28,7 @@ pub fn find(race: Race, field: Field, runner: Size, missed: [Miss]) -> List<Fast
   spec is_possible = every segment in segments { rules.is_humanly_possible(race, segment) }
 
   claim rules.are_the_fast_segments(race, route, segments, result)
+  claim rules.are_the_surges(race, field.records, runner, missed, segments, result)
   claim result.size == 0 or route.crossings.size > 0
   claim if is_possible and route.crossings.size <= 2 {
     result.size == 0 or every miss in missed { miss.counts_against_runner() }
@@ -55,6 +58,7 @@ pub fn find(race: Race, field: Field, runner: Size, missed: [Miss]) -> List<Fast
 // compare. So a segment then has to beat their best average too, unless it passes a mat that they
 // missed and that wasn't down.
 fn may_surge(race: Race, route: Route, missed: [Miss], segment: Segment) -> Bool {
+  claim result == rules.is_fast_despite_outages(race, route, missed, segment)
   claim if result
       and missed.size > 0
       and route.has_segment(segment)
@@ -73,9 +77,7 @@ fn may_surge(race: Race, route: Route, missed: [Miss], segment: Segment) -> Bool
 // A surge has to beat both paces if both are known. Beating only their own is a descent or a late
 // collapse, and beating only the others' is being a better runner.
 fn find_surge(race: Race, field: Field, runner: Size, segment: Segment) -> Surge? {
-  claim if result is not none {
-    rules.may_be_surge(race, field.records[runner].route, segment)
-  }
+  claim (result is not none) == rules.beats_known_paces(race, field.records, runner, segment)
 
   route = field.records[runner].route
   entry = try route.at(segment.from)  // A segment that's timed from the gun has no known pace.
@@ -85,12 +87,54 @@ fn find_surge(race: Race, field: Field, runner: Size, segment: Segment) -> Surge
   own = pace_elsewhere(race, route, pace)
   if own is some(usual) and not pace.beats(usual, criteria.surge_percent) { return none }
 
-  others = field.nearby(runner, entry, criteria.nearby_window.duration)
-  times = others.filter_map(other => time_over(race, field.records[other], segment)).sorted()
-  if times.size < criteria.min_nearby { return Surge { own: try own, nearby: none } }
-
-  nearby = Pace { time: times[(times.size - 1) / 2], meters: pace.meters }
+  median = nearby_median(race, field, runner, entry, segment)
+    else return Surge { own: try own, nearby: none }
+  nearby = Pace { time: median, meters: pace.meters }
   if pace.beats(nearby, criteria.surge_percent) { Surge { own, nearby } } else { none }
+}
+
+// The median time over the segment of those who began it nearby, unless they're too few.
+fn nearby_median(
+  race: Race,
+  field: Field,
+  runner: Size,
+  entry: Crossing,
+  segment: Segment,
+) -> Duration? {
+  spec outruns_most = rules.outruns_nearby(race, field.records, runner, entry, segment)
+  claim (result is none) == (outruns_most is none)
+  claim if result is some(median) { outruns_most == rules.outruns(race, segment, median) }
+
+  window = race.criteria.nearby_window.duration
+  others = field.nearby(runner, entry, window)
+  times = others.filter_map(other => time_over(race, field.records[other], segment)).sorted()
+  proof count_listed(
+    field.records,
+    runner,
+    entry,
+    window,
+    others,
+    other => rules.time_over(race, other, segment) is not none,
+  )
+  proof count_listed(
+    field.records,
+    runner,
+    entry,
+    window,
+    others,
+    other => rules.outruns(race, segment, rules.time_over(race, other, segment)),
+  )
+  prove times.size == others.count(
+    other => other != runner and rules.time_over(race, field.records[other], segment) is not none
+  )
+  prove times.count(time => rules.outruns(race, segment, time)) == others.count(
+    other => other != runner
+      and rules.outruns(race, segment, rules.time_over(race, field.records[other], segment))
+  )
+  if times.size < race.criteria.min_nearby { return none }
+
+  proof median_decides(race, segment, times)
+  times[(times.size - 1) / 2]
 }
 
 // The pace between the runner's first and last crossings, leaving out one segment.
@@ -105,6 +149,8 @@ fn pace_elsewhere(race: Race, route: Route, segment: Pace) -> Pace? {
 // Another runner's time over the same stretch. One who missed a working mat there isn't used, so
 // that a group who took a shortcut together can't vouch for each other.
 fn time_over(race: Race, other: Record, segment: Segment) -> Duration? {
+  claim result == rules.time_over(race, other, segment)
+
   time = (try other.route.at(segment.to)).time - (try other.route.at(segment.from)).time
   for checkpoint in segment.from + 1..segment.to {
     if other.route.is_unexplained(race, other.gun, checkpoint) { return none }

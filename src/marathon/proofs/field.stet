@@ -60,29 +60,56 @@ spec fn are_those_near(
     }
 }
 
-spec fn Field.is_witness(self, runner: Int, checkpoint: Int, other: Int) -> Bool {
-  other != runner
-    and @records.get(other) is some(record)
-    and rules.came_to(record.route, checkpoint, @arrivals.size)
+spec fn are_distinct(runners: [Size], runner_count: Int) -> Bool {
+  every i, runner in runners {
+    runner < runner_count and every j in 0..i { runners[j] != runner }
+  }
 }
 
-spec fn Field.is_missed_witness(self, runner: Int, checkpoint: Int, other: Int) -> Bool {
-  @is_witness(runner, checkpoint, other)
-    and not rules.was_read_at(@records[other].route, checkpoint)
-}
+proof fn count_runners(runners: [Size], runner_count: Int, test: fn(Int) -> Bool) {
+  require are_distinct(runners, runner_count)
+  claim runners.count(runner => test(runner)) == range_list(0, runner_count)
+    .count(runner => runners.any(listed => listed == runner) and test(runner))
 
-proof fn count_by_runner(list: [Arrival], runner_count: Int, test: fn(Int) -> Bool) {
-  require has_no_runner_twice(list), every arrival in list { arrival.runner < runner_count }
-  claim list.count(arrival => test(arrival.runner))
-    == range_list(0, runner_count).count(runner => has_runner(list, runner) and test(runner))
-
-  last = list.last() else return
-  rest = list[..list.size - 1]
-  count_by_runner(rest, runner_count, test)
+  last = runners.last() else return
+  rest = runners[..runners.size - 1]
+  count_runners(rest, runner_count, test)
   count_differs_at(
     range_list(0, runner_count),
-    last.runner,
-    runner => has_runner(list, runner) and test(runner),
-    runner => has_runner(rest, runner) and test(runner),
+    last,
+    runner => runners.any(listed => listed == runner) and test(runner),
+    runner => rest.any(listed => listed == runner) and test(runner),
+  )
+}
+
+// The list has each other runner who's near the anchor, once. It may have the runner too.
+pub spec fn lists_those_near(
+  records: [Record],
+  runner: Int,
+  anchor: Crossing,
+  window: Duration,
+  listed: [Size],
+) -> Bool {
+  are_distinct(listed, records.size) and every other, record in records {
+    other == runner or listed.has(other) == rules.is_near(record.route, anchor, window)
+  }
+}
+
+pub proof fn count_listed(
+  records: [Record],
+  runner: Int,
+  anchor: Crossing,
+  window: Duration,
+  listed: [Size],
+  test: fn(Record) -> Bool,
+) {
+  require lists_those_near(records, runner, anchor, window, listed)
+  claim listed.count(other => other != runner and test(records[other]))
+    == rules.count_near(records, runner, anchor, window, test)
+
+  count_runners(
+    listed,
+    records.size,
+    other => other != runner and records.get(other) is some(record) and test(record),
   )
 }

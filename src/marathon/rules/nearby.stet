@@ -15,9 +15,29 @@ pub spec fn is_near(route: Route, anchor: Crossing, window: Duration) -> Bool {
   }
 }
 
+// How many of the other runners are near the anchor, and pass the test.
+pub spec fn count_near(
+  records: [Record],
+  runner: Int,
+  anchor: Crossing,
+  window: Duration,
+  test: fn(Record) -> Bool,
+) -> Int {
+  range_list(0, records.size).count(other => {
+    other != runner
+      and records.get(other) is some(record)
+      and is_near(record.route, anchor, window)
+      and test(record)
+  })
+}
+
 // The runner didn't drop out before the checkpoint. For the finish, the one before it is enough.
 pub spec fn came_to(route: Route, checkpoint: Int, checkpoint_count: Int) -> Bool {
   was_read_after(route, min(checkpoint, checkpoint_count - 2) - 1)
+}
+
+pub spec fn came_unread(route: Route, checkpoint: Int, checkpoint_count: Int) -> Bool {
+  came_to(route, checkpoint, checkpoint_count) and not was_read_at(route, checkpoint)
 }
 
 // The tally counts the others who were near the anchor and came to the checkpoint.
@@ -30,20 +50,21 @@ pub spec fn is_true_tally(
   checkpoint: Int,
   tally: Tally,
 ) -> Bool {
-  everyone = range_list(0, records.size)
-  tally.nearby == everyone.count(other => {
-    other != runner
-      and records.get(other)?.route is some(route)
-      and is_near(route, anchor, window)
-      and came_to(route, checkpoint, checkpoint_count)
-  })
-    and tally.missed == everyone.count(other => {
-      other != runner
-        and records.get(other)?.route is some(route)
-        and is_near(route, anchor, window)
-        and came_to(route, checkpoint, checkpoint_count)
-        and not was_read_at(route, checkpoint)
-    })
+  nearby = count_near(
+    records,
+    runner,
+    anchor,
+    window,
+    other => came_to(other.route, checkpoint, checkpoint_count),
+  )
+  missed = count_near(
+    records,
+    runner,
+    anchor,
+    window,
+    other => came_unread(other.route, checkpoint, checkpoint_count),
+  )
+  tally.nearby == nearby and tally.missed == missed
 }
 
 // With no note, a mat has failed just when it missed most of enough runners nearby, and is working
@@ -65,12 +86,4 @@ pub spec fn is_weighed_truly(race: Race, records: [Record], runner: Int, miss: M
   is_true_tally(records, race.course.size, runner, anchor, window, miss.checkpoint, tally)
     and (miss.cause is :failed_mat(_)) == (are_enough and missed_most)
     and (miss.cause is :working_mat(_)) == (are_enough and not missed_most)
-}
-
-pub spec fn weighs_misses(race: Race, outcomes: [Outcome]) -> Bool {
-  every runner, outcome in outcomes {
-    every miss in outcome.evidence.misses {
-      is_weighed_truly(race, records_of(outcomes), runner, miss)
-    }
-  }
 }

@@ -47,21 +47,36 @@ pub spec fn are_the_misses(race: Race, route: Route, missed: [Miss]) -> Bool {
     and every i in 1..missed.size { missed[i - 1].checkpoint < missed[i].checkpoint }
 }
 
-// A note that excuses a miss is for that mat, and reaches the time between the crossings on either
-// side. One that ended before the gun can only excuse a runner who was read before the gun.
-pub spec fn cites_true_note(race: Race, route: Route, gun: Moment, miss: Miss) -> Bool {
-  :outage(note) = miss.cause else return true
-  race.outages.get(note) is some(outage)
-    and race.course.get(miss.checkpoint) is some(checkpoint)
-    and outage.mat == checkpoint.mat
-    and (gun <= (outage.until else gun) or any crossing in route.crossings { crossing.time < gun })
+// The note is for the checkpoint's mat, and reaches the time between the crossings on either side.
+// One that ended before the gun counts only if the runner had been read by then.
+pub spec fn fits_gap(
+  race: Race,
+  route: Route,
+  gun: Moment,
+  checkpoint: Int,
+  outage: Outage,
+) -> Bool {
+  race.course.get(checkpoint)?.mat == outage.mat
+    and (outage.until is not some(until)
+      or gun <= until
+      or any crossing in route.crossings { crossing.time <= until })
     and every crossing in route.crossings {
-      if crossing.checkpoint < miss.checkpoint {
+      if crossing.checkpoint < checkpoint {
         crossing.time <= (outage.until else crossing.time)
       } else {
         (outage.from else crossing.time) <= crossing.time
       }
     }
+}
+
+pub spec fn cites_true_note(race: Race, route: Route, gun: Moment, miss: Miss) -> Bool {
+  :outage(note) = miss.cause else return true
+  race.outages.get(note) is some(outage) and fits_gap(race, route, gun, miss.checkpoint, outage)
+}
+
+pub spec fn is_read_or_noted(race: Race, route: Route, gun: Moment, checkpoint: Int) -> Bool {
+  was_read_at(route, checkpoint)
+    or any outage in race.outages { fits_gap(race, route, gun, checkpoint, outage) }
 }
 
 // A miss is put down to an outage if the mat was down at any time when the runner could have been
