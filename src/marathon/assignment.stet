@@ -7,7 +7,7 @@ import ./passes { Pass }
 import ./race { Race, Reading }
 import ./route { Crossing, Route }
 import ./rules
-import ./search { Fit, Search, is_chain, is_in_time_order, is_twin, is_unbeaten }
+import ./search { Fit, Search, are_on_course, is_chain, is_in_time_order, is_twin, is_unbeaten }
 
 // The crossing is the right end of one of the passes, and is at its checkpoint's mat.
 pub spec fn is_possible(
@@ -53,6 +53,7 @@ pub spec fn is_offered_run(
 }
 
 pub fn assign(race: Race, gun: Moment, readings: [Reading], passes: [Pass]) -> Route {
+  proved require every pass in passes { pass.first < readings.size and pass.last < readings.size }
   claim every crossing in result.crossings { is_possible(race, gun, readings, passes, crossing) }
   claim every run: List<Crossing> {
     if is_offered_run(race, gun, readings, passes, run) and rules.is_beyond_doubt(race, gun, run) {
@@ -122,6 +123,7 @@ fn possible_crossings(
   readings: [Reading],
   passes: [Pass],
 ) -> List<Crossing> {
+  proved require every pass in passes { pass.first < readings.size and pass.last < readings.size }
   claim every crossing in result { is_possible(race, gun, readings, passes, crossing) }
   claim is_in_time_order(result)
   claim every crossing: Crossing {
@@ -160,7 +162,7 @@ fn possible_crossings(
 // Of the longest routes, only two are in question: the first to reach the finish, and the likeliest
 // of those that stop short of it.
 fn best_route(search: Search, candidates: [Crossing]) -> Route {
-  proved require is_in_time_order(candidates)
+  proved require is_in_time_order(candidates) and are_on_course(search.race, candidates)
   claim result.is_drawn_from(candidates)
   claim search.stance == :outages_only
     or is_unbeaten(search.race, search.stance, candidates, result.crossings.size)
@@ -185,7 +187,7 @@ fn best_route(search: Search, candidates: [Crossing]) -> Route {
 
 // Someone who stopped is given no more laps than their readings need, unless outages hid some.
 fn likeliest_stop(search: Search, candidates: [Crossing], fits: [Fit]) -> Fit? {
-  proved require is_in_time_order(candidates)
+  proved require is_in_time_order(candidates) and are_on_course(search.race, candidates)
   proved require every fit in fits { search.has_found(candidates, fit) }
   claim if result is some(fit) { search.has_found(candidates, fit) }
   claim result is not none or fits.size == 0 or search.stance == :outages_only
@@ -204,7 +206,7 @@ fn likeliest_stop(search: Search, candidates: [Crossing], fits: [Fit]) -> Fit? {
 // Takes the soonest end among the fits, and searches again for the route to it that's closest to
 // the average pace which that end implies.
 fn most_even(search: Search, candidates: [Crossing], fits: [Fit]) -> Fit? {
-  proved require is_in_time_order(candidates)
+  proved require is_in_time_order(candidates) and are_on_course(search.race, candidates)
   proved require every fit in fits { search.has_found(candidates, fit) }
   claim if result is some(fit) { search.has_found(candidates, fit) }
   claim result is not none or fits.size == 0 or search.stance == :outages_only
@@ -218,6 +220,8 @@ fn most_even(search: Search, candidates: [Crossing], fits: [Fit]) -> Fit? {
 // Tired runners slow down, so unless the outages point only to the finish, it has to fit at least
 // twice as well.
 fn is_finish_likelier(search: Search, finished: Fit, stopped: Fit) -> Bool {
+  require max(finished.last.checkpoint, stopped.last.checkpoint) < search.race.course.size
+
   course = search.race.course
   if course[stopped.last.checkpoint].mat != course[finished.last.checkpoint].mat { return true }
   if finished.misfit.impossible > stopped.misfit.impossible { return false }
@@ -229,6 +233,8 @@ fn is_finish_likelier(search: Search, finished: Fit, stopped: Fit) -> Bool {
 
 // Whether outages could have hidden the rest of this route's run, even at half its speed so far.
 fn may_hide_finish(search: Search, stopped: Fit) -> Bool {
+  require stopped.last.checkpoint < search.race.course.size
+
   race = search.race
   if not stopped.route.unexplained(race, search.gun).is_empty() { return false }
 
@@ -240,6 +246,8 @@ fn may_hide_finish(search: Search, stopped: Fit) -> Bool {
 
 // From the gun to the crossing. There's none at the start.
 fn average_pace(search: Search, crossing: Crossing) -> Pace? {
+  require crossing.checkpoint < search.race.course.size
+
   meters = search.race.course[crossing.checkpoint].meters
   if meters == 0 { none } else { Pace { time: crossing.time - search.gun, meters } }
 }

@@ -8,6 +8,7 @@ import ./rules
 // Whether the segment takes less than `surge_percent` of the time at the best average. That takes
 // the time from the first crossing to the last as read, and the rest of the course at `fastest_km`.
 pub fn is_beaten_by(race: Race, route: Route, segment: Segment) -> Bool {
+  proved require rules.is_within(route, race.course.size) and segment.to < race.course.size
   require route.crossings.size > 0
   claim if result and route.has_segment(segment) { rules.is_fast_whatever_was_lost(race, route) }
   claim if route.crossings.size > 2 { result == rules.beats_best_average(race, route, segment) }
@@ -42,6 +43,9 @@ pub fn is_beaten_by(race: Race, route: Route, segment: Segment) -> Bool {
   }
 
   pace = segment.pace(race.course)
+  prove 0 <= read_meters <= course_meters
+  prove 0 <= best_nanos <= (1 << 60) * 1_000_001_000
+  prove 0 <= best_nanos * pace.meters <= (1 << 60) * 1_000_001_000 * 1_000_000_000
   nanos = i128(pace.time.micros()) * 1000
   nanos * course_meters * 100 < best_nanos * pace.meters * race.criteria.surge_percent
 }

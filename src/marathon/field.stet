@@ -32,9 +32,10 @@ pub type Field {
     are_the_arrivals(@records, @records.size, checkpoint, list) and is_in_order(list)
   }
 
-pub spec fn Field.checkpoint_count(self) -> Int { @arrivals.size }
+pub fn Field.checkpoint_count(self) -> Size { @arrivals.size }
 
 pub fn Field.new(take records: List<Record>, checkpoint_count: Size) -> Field {
+  proved require every record in records { rules.is_within(record.route, checkpoint_count) }
   claim result.records == old records and result.checkpoint_count() == checkpoint_count
 
   var arrivals = List.filled(checkpoint_count, List<Arrival>())
@@ -138,6 +139,7 @@ pub fn Field.tally(
 }
 
 fn Field.arrivals_around(self, crossing: Crossing, window: Duration) -> [Arrival] {
+  require crossing.checkpoint < @arrivals.size, window >= 0s
   claim are_those_near(@records, crossing, window, result)
 
   arrivals = @arrivals[crossing.checkpoint]

@@ -61,6 +61,7 @@ pub fn validate(
   readings: [Reading],
   standard: Standard? = none,
 ) -> Results fails InputError {
+  claim never panics
   claim succeeds == rules.is_sound(race, runners, readings)
   claim if succeeds {
     result.outcomes.size == runners.size and every i, outcome in result.outcomes {
@@ -218,8 +219,7 @@ fn decide(
   position: Size,
   leftovers: Leftovers,
 ) -> Outcome {
-  require position < field.records.size
-  proved require field.checkpoint_count() == race.course.size
+  require position < field.records.size, field.checkpoint_count() == race.course.size
 
   claim result.runner == runner and result.evidence.route == field.records[position].route
   claim result.evidence.gun == field.records[position].gun

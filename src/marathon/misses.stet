@@ -18,7 +18,7 @@ pub fn Miss.counts_against_runner(self) -> Bool { @cause is :working_mat(_) | :u
 
 // One for each checkpoint that the runner has no crossing at, in the course's order.
 pub fn find(race: Race, field: Field, runner: Size) -> List<Miss> {
-  require runner < field.records.size
+  require runner < field.records.size, field.checkpoint_count() == race.course.size
   spec record = field.records[runner]
   claim rules.are_the_misses(race, record.route, result)
   claim every miss in result {
@@ -30,9 +30,7 @@ pub fn find(race: Race, field: Field, runner: Size) -> List<Miss> {
     every miss in result { miss.cause is :outage(_) }
   }
 
-  claim if field.checkpoint_count() == race.course.size {
-    every miss in result { rules.is_weighed_truly(race, field.records, runner, miss) }
-  }
+  claim every miss in result { rules.is_weighed_truly(race, field.records, runner, miss) }
 
   var misses = List<Miss>()
   for checkpoint in 0..race.course.size {
@@ -45,16 +43,14 @@ pub fn find(race: Race, field: Field, runner: Size) -> List<Miss> {
 }
 
 fn find_cause(race: Race, field: Field, runner: Size, checkpoint: Size) -> Cause {
-  require runner < field.records.size
+  require runner < field.records.size, field.checkpoint_count() == race.course.size
   spec route = field.records[runner].route
   spec gun = field.records[runner].gun
   proved require not rules.was_read_at(route, checkpoint)
   claim rules.is_excused_if_down(race, route, gun, Miss { checkpoint, cause: result })
   claim rules.cites_true_note(race, route, gun, Miss { checkpoint, cause: result })
   claim result is :outage(_) or not rules.is_read_or_noted(race, route, gun, checkpoint)
-  claim if field.checkpoint_count() == race.course.size {
-    rules.is_weighed_truly(race, field.records, runner, Miss { checkpoint, cause: result })
-  }
+  claim rules.is_weighed_truly(race, field.records, runner, Miss { checkpoint, cause: result })
 
   record = field.records[runner]
   if record.route.find_outage(race, record.gun, checkpoint) is some(note) { return :outage(note) }

@@ -69,7 +69,7 @@ pub spec fn is_like(readings: [Reading], at: Size, reading: Reading) -> Bool {
 // which they began.
 pub fn find(readings: [Reading], own: [Size], window: Duration) -> List<Pass> {
   proved require window >= 0s and every at in own { at < readings.size }
-  claim are_bursts(readings, own, window, result)
+  claim result.size <= own.size and are_bursts(readings, own, window, result)
   claim every at in own {
     is_accounted_for(readings, own, window, result, readings[at])
   }
@@ -81,7 +81,7 @@ pub fn find(readings: [Reading], own: [Size], window: Duration) -> List<Pass> {
   }
 
   for done, position in in_order {
-    invariant are_bursts(readings, in_order[..done], window, passes)
+    invariant passes.size <= done and are_bursts(readings, in_order[..done], window, passes)
     invariant every at in in_order[..done] {
       is_accounted_for(readings, own, window, passes, readings[at])
     }

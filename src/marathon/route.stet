@@ -25,6 +25,8 @@ pub spec fn Route.is_drawn_from(self, candidates: [Crossing]) -> Bool {
 pub data Segment { from: Size, to: Size, time: Duration } where from < to and time > 0s
 
 pub fn Segment.pace(self, course: Course) -> Pace {
+  require @to < course.size
+
   Pace { time: @time, meters: meters_between(course, @from, @to) }
 }
 
@@ -49,6 +51,8 @@ pub fn Route.after(self, checkpoint: Size) -> Crossing? {
 // Finds an outage note that explains a missed checkpoint. The runner could have passed it at any
 // time between the crossings on either side.
 pub fn Route.find_outage(self, race: Race, gun: Moment, checkpoint: Size) -> Size? {
+  require checkpoint < race.course.size
+
   latest = @after(checkpoint)?.time
   earliest = @before(checkpoint)?.time else min(gun, latest else gun)
   race.find_outage(race.course[checkpoint].mat, earliest, latest)
@@ -117,7 +121,14 @@ pub spec fn Route.has_segment(self, segment: Segment) -> Bool {
     and segment.time == to.time - from.time
 }
 
+// The segment ends at a crossing, and there's no other crossing inside it.
+pub spec fn Route.is_leg(self, segment: Segment) -> Bool {
+  rules.was_read_at(self, segment.to)
+    and every crossing in @crossings { not (segment.from < crossing.checkpoint < segment.to) }
+}
+
 pub fn Route.segments(self, gun: Moment) -> List<Segment> {
+  claim every segment in result { @is_leg(segment) }
   claim rules.is_split_by_crossings(self, gun, result)
   claim every segment in result { @at(segment.from) is none or @has_segment(segment) }
   claim if @start(gun) is some(start) and @crossings.last() is some(last) {

@@ -31,10 +31,11 @@ pub data Search {
 
 // The best route that ends at a crossing. `previous` is a position in the layer below.
 data Link { crossing: Crossing, previous: Size, misfit: Misfit }
+  where misfit.impossible <= crossing.checkpoint
 
 // The result is in order of its last crossings.
 pub fn Search.longest(self, candidates: [Crossing]) -> List<Fit> {
-  proved require is_in_time_order(candidates)
+  proved require is_in_time_order(candidates) and are_on_course(@race, candidates)
   claim every fit in result { @has_found(candidates, fit) }
   claim @stance == :outages_only or candidates.size == 0 or result.size > 0
   claim @stance == :outages_only or every run: List<Crossing> {
@@ -83,6 +84,7 @@ pub fn Search.longest(self, candidates: [Crossing]) -> List<Fit> {
 }
 
 fn Search.best_link(self, layers: [List<Link>], crossing: Crossing) -> (Size, Link)? {
+  require crossing.checkpoint < @race.course.size
   claim if result is some((depth, link)) {
     link.crossing == crossing
       and depth <= layers.size
@@ -120,6 +122,7 @@ fn Search.opening_misfit(self, first: Crossing) -> Misfit {
 // Pace chooses the checkpoint that came before. If several passes could serve it, custom chooses
 // among them: the last at the start, and the first anywhere else.
 fn Search.extend_best(self, layer: [Link], crossing: Crossing) -> Link? {
+  require crossing.checkpoint < @race.course.size
   claim if result is some(link) { link.crossing == crossing and @follows(link, layer) }
   claim result is not none
     or @stance == :outages_only
@@ -143,6 +146,7 @@ fn Search.extend_best(self, layer: [Link], crossing: Crossing) -> Link? {
 }
 
 fn Search.extended_misfit(self, link: Link, next: Crossing) -> Misfit? {
+  require link.crossing.precedes(next), next.checkpoint < @race.course.size
   claim @stance == :outages_only
     or (result is not none) == may_follow(@race, @stance, link.crossing, next)
 
@@ -158,6 +162,8 @@ fn Search.extended_misfit(self, link: Link, next: Crossing) -> Misfit? {
 }
 
 fn Search.permits(self, from: Crossing, to: Crossing, is_impossible: Bool) -> Bool {
+  require from.checkpoint < to.checkpoint < @race.course.size
+
   if @stance == :literal { return true }
   if is_impossible and @race.course[from.checkpoint].mat == @race.course[to.checkpoint].mat {
     return false
@@ -170,11 +176,15 @@ fn Search.permits(self, from: Crossing, to: Crossing, is_impossible: Bool) -> Bo
 
 // Whether each checkpoint from `first` up to the crossing has an outage note for the time `since`.
 fn Search.were_down(self, first: Size, crossing: Crossing, since: Moment) -> Bool {
+  require first <= crossing.checkpoint < @race.course.size
+
   skipped = @race.course[first..crossing.checkpoint]
   skipped.all(checkpoint => @race.find_outage(checkpoint.mat, since, crossing.time) is not none)
 }
 
 fn Search.unevenness(self, from: Size, to: Size, taken: Duration) -> Duration {
+  require from <= to < @race.course.size
+
   pace = @even_pace else return 0s
   (taken - pace.time_for(@race.course[to].meters - @race.course[from].meters)).abs()
 }

@@ -23,6 +23,7 @@ pub data Surge { own: Pace?, nearby: Pace? }
 
 // `missed` is the runner's own misses.
 pub fn find(race: Race, field: Field, runner: Size, missed: [Miss]) -> List<FastSegment> {
+  require runner < field.records.size, field.checkpoint_count() == race.course.size
   spec route = field.records[runner].route
   spec segments = route.segments(field.records[runner].gun)
   spec is_possible = every segment in segments { rules.is_humanly_possible(race, segment) }
@@ -58,6 +59,7 @@ pub fn find(race: Race, field: Field, runner: Size, missed: [Miss]) -> List<Fast
 // compare. So a segment then has to beat their best average too, unless it passes a mat that they
 // missed and that wasn't down.
 fn may_surge(race: Race, route: Route, missed: [Miss], segment: Segment) -> Bool {
+  proved require rules.is_within(route, race.course.size) and segment.to < race.course.size
   claim result == rules.is_fast_despite_outages(race, route, missed, segment)
   claim if result
       and missed.size > 0
@@ -77,6 +79,9 @@ fn may_surge(race: Race, route: Route, missed: [Miss], segment: Segment) -> Bool
 // A surge has to beat both paces if both are known. Beating only their own is a descent or a late
 // collapse, and beating only the others' is being a better runner.
 fn find_surge(race: Race, field: Field, runner: Size, segment: Segment) -> Surge? {
+  require runner < field.records.size, field.checkpoint_count() == race.course.size
+  require segment.to < race.course.size
+  proved require field.records[runner].route.is_leg(segment)
   claim (result is not none) == rules.beats_known_paces(race, field.records, runner, segment)
 
   route = field.records[runner].route
@@ -84,7 +89,7 @@ fn find_surge(race: Race, field: Field, runner: Size, segment: Segment) -> Surge
   pace = segment.pace(race.course)
   criteria = race.criteria
 
-  own = pace_elsewhere(race, route, pace)
+  own = pace_elsewhere(race, route, segment)
   if own is some(usual) and not pace.beats(usual, criteria.surge_percent) { return none }
 
   median = nearby_median(race, field, runner, entry, segment)
@@ -101,6 +106,8 @@ fn nearby_median(
   entry: Crossing,
   segment: Segment,
 ) -> Duration? {
+  require runner < field.records.size, field.checkpoint_count() == race.course.size
+  require entry.checkpoint < segment.to < race.course.size
   spec outruns_most = rules.outruns_nearby(race, field.records, runner, entry, segment)
   claim (result is none) == (outruns_most is none)
   claim if result is some(median) { outruns_most == rules.outruns(race, segment, median) }
@@ -138,11 +145,16 @@ fn nearby_median(
 }
 
 // The pace between the runner's first and last crossings, leaving out one segment.
-fn pace_elsewhere(race: Race, route: Route, segment: Pace) -> Pace? {
+fn pace_elsewhere(race: Race, route: Route, segment: Segment) -> Pace? {
+  proved require rules.is_within(route, race.course.size)
+    and route.is_leg(segment)
+    and rules.was_read_at(route, segment.from)
+
   [first, _, .., last] = route.crossings else return none
   Pace {
     time: last.time - first.time - segment.time,
-    meters: meters_between(race.course, first.checkpoint, last.checkpoint) - segment.meters,
+    meters: meters_between(race.course, first.checkpoint, last.checkpoint)
+      - meters_between(race.course, segment.from, segment.to),
   }
 }
 

@@ -27,6 +27,8 @@ pub table Reason   | status: Status {
 pub data Evidence { gun: Moment, route: Route, misses: List<Miss>, fast: List<FastSegment> }
 
 pub fn Evidence.gather(race: Race, field: Field, runner: Size) -> Evidence {
+  require runner < field.records.size, field.checkpoint_count() == race.course.size
+
   missed = misses.find(race, field, runner)
   Evidence {
     gun: field.records[runner].gun,

@@ -8,6 +8,10 @@ pub spec fn is_in_time_order(candidates: [Crossing]) -> Bool {
   }
 }
 
+pub spec fn are_on_course(race: Race, candidates: [Crossing]) -> Bool {
+  every candidate in candidates { candidate.checkpoint < race.course.size }
+}
+
 // A repeated reading can stand in for its twin, so only the place and the time have to match.
 pub spec fn is_twin(one: Crossing, other: Crossing) -> Bool {
   one.checkpoint == other.checkpoint and one.time == other.time
