@@ -103,7 +103,15 @@ pub fn assign(race: Race, gun: Moment, readings: [Reading], passes: [Pass]) -> R
     prove is_chain(race, :cautious, after_gun, run[run.size - 1..])
   }
 
-  if literal.unexplained(race, gun).size < unexplained.size { literal } else { cautious }
+  still_unexplained = literal.unexplained(race, gun).size
+  if still_unexplained >= unexplained.size { return cautious }
+
+  // The literal route may only have put the later passes in better places. Then it doesn't need a
+  // warm-up, which would make an early start out of a start that an outage lost.
+  on_time = literal.since(gun)
+  is_as_good = on_time.crossings.size >= cautious.crossings.size
+    and on_time.unexplained(race, gun).size <= still_unexplained
+  if is_as_good { on_time } else { literal }
 }
 
 // Whether these are a few missed chip reads that cost the runner nothing. Moving those into an

@@ -65,6 +65,12 @@ test "a doubtful reading doesn't stand in for one that an outage lost" {
   expect assigned("LLLLL", "L0 L60 L180 L240 L243", [down("L", 110, 130)]) == "0 60 - 180 240"
 }
 
+test "a warm-up doesn't stand in for a lost start when outages took the finish too" {
+  outages: List<Outage> = [down("L", 1, 1), down("B", 51, 51), down("L", 201, 201)]
+  expect assigned("LBLBL", "L-30 L101 B151", outages) == "- - 101 151 -"
+  expect assigned("LBLBL", "L-30 L101 B151", outages[1..]) == "-30 - 101 151 -"
+}
+
 test "laps that an outage hid are still counted" {
   expect assigned("LLL", "L0 L120", [down("L", 50, 70)]) == "0 - 120"
 }

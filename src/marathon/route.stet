@@ -48,6 +48,12 @@ pub fn Route.after(self, checkpoint: Size) -> Crossing? {
   @crossings.first_where(crossing => crossing.checkpoint > checkpoint)
 }
 
+// The part of the route from that moment on.
+pub fn Route.since(self, moment: Moment) -> Route {
+  first = @crossings.find_where(crossing => crossing.time >= moment) else @crossings.size
+  Route { crossings: @crossings[first..] }
+}
+
 // Finds an outage note that explains a missed checkpoint. The runner could have passed it at any
 // time between the crossings on either side.
 pub fn Route.find_outage(self, race: Race, gun: Moment, checkpoint: Size) -> Size? {

@@ -39,11 +39,19 @@ fn honest_run(sample: Race, bib: Str, minutes: [Int]) -> List<Reading> {
   readings
 }
 
-// A note for the moment of each crossing whose bit is set in `lost`.
-fn outages_at(layout: Layout, minutes: [Int], lost: Int) -> List<Outage> {
+// A note for the moment of each crossing whose bit is set in `lost`, and some minutes around it.
+fn outages_at(
+  layout: Layout,
+  minutes: [Int],
+  lost: Int,
+  before: Int = 0,
+  after: Int = 0,
+) -> List<Outage> {
   var outages = List<Outage>()
   for i, minute in minutes {
-    if ((lost >> i) & 1) == 1 { outages.push(down(layout.mat(i), minute, minute)) }
+    if ((lost >> i) & 1) == 1 {
+      outages.push(down(layout.mat(i), minute - before, minute + after))
+    }
   }
 
   outages
@@ -100,6 +108,32 @@ test "outages never cost a runner their result, however unevenly they ran" (legs
 
     expected: List<Reason> = if (lost >> 4) == 1 { [:finish_mat_down] } else { [] }
     expect (lost, reasons) == (lost, expected)
+  }
+}
+
+// How many minutes each outage began before the crossing that it lost, and went on after it.
+type Margin = Int where 0 <= it <= 15
+
+test "outages never cost an uneven runner their result on any course, warm-up or not" (
+  layout: Layout,
+  legs: [Uneven; 6],
+  before: Margin,
+  after: Margin,
+) {
+  count = layout.mats.size
+  minutes = List.filled_by(count, i => 1 + legs[..i].sum())
+  warm_up = Reading { bib: "0", mat: layout.mat(0), time: gun - 30m }
+  for lost in 0..(1 << count) - 1 {
+    sample = race_over(layout.mats, outages_at(layout, minutes, lost, before, after))
+    readings = honest_run(sample, "0", minutes)
+    outcome = validate(sample, entrants(1), readings).outcomes[0]
+
+    // They surged with every reading in.
+    if lost == 0 and outcome.reasons == [:fast_pace] { return }
+
+    warmed_up = validate(sample, entrants(1), readings + [warm_up]).outcomes[0]
+    expect (lost, warmed_up.reasons) == (lost, outcome.reasons)
+    expect (lost, outcome.reasons) is (_, [] | [:finish_mat_down])
   }
 }
 
