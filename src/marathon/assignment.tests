@@ -1,14 +1,19 @@
+import ./course { Checkpoint }
 import ./race { Outage }
 import ./samples { down, gun, positions, race_over, reads }
 
 // The minute of the crossing at each checkpoint, or a dash. 10 km in under 25 minutes is
 // impossible.
 fn assigned(mats: Str, log: Str, take outages: List<Outage> = []) -> Text {
+  assigned_in(race_over(mats, outages), log)
+}
+
+fn assigned_in(race: Race, log: Str) -> Text {
   readings = reads(log)
   found = passes.find(readings, positions(readings), 10s)
-  chosen = assign(race_over(mats, outages), gun, readings, found)
+  chosen = assign(race, gun, readings, found)
   List
-    .filled_by(mats.size, checkpoint => {
+    .filled_by(race.course.size, checkpoint => {
       crossing = chosen.at(checkpoint) else return "-"
       "{(crossing.time - gun).float_seconds() / 60.0}"
     })
@@ -88,4 +93,115 @@ test "an outage can't hide more laps than anyone could have run" {
 test "a lap isn't taken for the finish when an outage could as well have hidden the finish" {
   expect assigned("LLL", "L0 L120", [down("L", 50, 70), down("L", 230, 250)]) == "0 120 -"
   expect assigned("LLL", "L0 L120", [down("L", 50, 70), down("L", 400, 420)]) == "0 - 120"
+}
+
+test "a start on the gun is used, and one just before it isn't, if the start mat was down" {
+  expect assigned("SAF", "S0 A50 F100", [down("S", 1, 5)]) == "0 50 100"
+  expect assigned("SAF", "S-0.001 A50 F100", [down("S", 1, 5)]) == "- 50 100"
+}
+
+test "a miss that's allowed stays where pace puts it, and one that isn't moves into an outage" {
+  var race = race_over("SATAF", [down("A", 30, 31), down("T", 0, 999)])
+  expect assigned_in(race, "S0 A80 F320") == "0 80 - - 320"
+
+  race.criteria.allowed_misses = 0
+  expect assigned_in(race, "S0 A80 F320") == "0 - - 80 320"
+}
+
+test "a gap isn't moved into an outage at an impossible pace" {
+  outages: List<Outage> = [down("A", 20, 21), down("T", 30, 31)]
+  expect assigned("SATAF", "S0 A74 F300", outages) == "0 74 - - 300"
+  expect assigned("SATAF", "S0 A75 F300", outages) == "0 - - 75 300"
+}
+
+test "a last reading is the finish only if that fits an even pace more than twice as well" {
+  expect assigned("LBLBL", "L0 B160 L240") == "0 160 240 - -"
+  expect assigned("LBLBL", "L0 B161 L240") == "0 - - 161 240"
+}
+
+test "a last reading isn't the finish if that takes an impossible pace, however even" {
+  expect assigned("LBLBL", "L0 B60 L85") == "0 60 85 - -"
+}
+
+test "a later outage could have hidden the finish up to twice the time that the rest would take" {
+  expect assigned("LLL", "L0 L120", [down("L", 50, 70), down("L", 360, 370)]) == "0 120 -"
+  expect assigned("LLL", "L0 L120", [down("L", 50, 70), down("L", 361, 370)]) == "0 - 120"
+}
+
+test "a later outage can't have hidden the finish, if another mat would have read the last lap" {
+  outages: List<Outage> = [down("B", 50, 150), down("L", 100, 100), down("L", 300, 300)]
+  expect assigned("LBLBL", "L0 L200", outages) == "0 - - - 200"
+}
+
+test "someone who stopped gets the fewest laps that fit, if the outages allow any number" {
+  expect assigned("LLLLL", "L0 L120 L240", [down("L", 1, 999)]) == "0 120 240 - -"
+}
+
+test "of two passes at a checkpoint, one that makes a segment impossible gives way" {
+  expect assigned("SAF", "S0 A10 A50 F100") == "0 50 100"
+  expect assigned("SAF", "S0 S40 A50 F100") == "0 50 100"
+}
+
+fn race_at(mats: Str, kilometers: [Int]) -> Race {
+  even = race_over(mats)
+  course =
+    List.filled_by(mats.size, i => Checkpoint { ..even.course[i], meters: 1000 * kilometers[i] })
+  Race { ..even, course }
+}
+
+test "someone who stopped is given a later lap, if an earlier one would be impossible" {
+  race = race_at("SABABF", [0, 10, 20, 30, 31, 40])
+  expect assigned_in(race, "S0 A150 B175") == "0 150 175 - - -"
+  expect assigned_in(race, "S0 A150 B174") == "0 - - 150 174 -"
+}
+
+// A finisher's impossible segments and distance from an even pace, if their readings were at these
+// checkpoints. It's none if a reading is at the wrong mat, or is a quick return.
+fn misfit_of(race: Race, readings: [Reading], places: [Size]) -> (Int, Duration)? {
+  total_time = readings[readings.size - 1].time - gun
+  total_meters = race.course[race.course.size - 1].meters
+  var impossible = 0, unevenness = 0s, from = race.course[0], since = gun
+  for i, reading in readings {
+    to = race.course[places[i]]
+    (time, meters) = (reading.time - since, to.meters - from.meters)
+    is_impossible = time < 150ms * meters
+    if to.mat != reading.mat or (is_impossible and to.mat == from.mat) { return none }
+
+    if is_impossible { impossible += 1 }
+    unevenness += (time - total_time * meters / total_meters).abs()
+    from = to
+    since = reading.time
+  }
+
+  (impossible, unevenness)
+}
+
+data Stretch { kilometers: Int, minutes: Int, is_read: Bool }
+  where 1 <= kilometers <= 12 and 1 <= minutes <= 60
+
+test "a finisher's route has the fewest impossible segments, and then the most even pace" (
+  stretches: [Stretch; 7],
+  has_start: Bool,
+) {
+  mats = each("SABABABF", "SAAAAAAF", "SABCBABF")
+  race = race_at(mats, List.filled_by(8, i => stretches[..i].sum(leg => leg.kilometers)))
+  var log: Text = if has_start { "S1" } else { "" }
+  for i in 1..8 {
+    minute = 1 + stretches[..i].sum(leg => leg.minutes)
+    if stretches[i - 1].is_read or i == 7 { log.add(" {mats[i..i + 1]}{minute}") }
+  }
+
+  readings = reads(log)
+  var misfits = List<(Int, Duration)>()
+  for used in 0..256 {
+    places = List.filled_by(8, i => Size(i)).filter(i => ((used >> i) & 1) == 1)
+    if places.size == readings.size and misfit_of(race, readings, places) is some(misfit) {
+      misfits.push(misfit)
+    }
+  }
+
+  best = misfits.min() else return  // Every way to use all of the readings has a quick return.
+  chosen = assign(race, gun, readings, passes.find(readings, positions(readings), 10s))
+  expect chosen.crossings.size == readings.size
+  expect misfit_of(race, readings, chosen.crossings.map(crossing => crossing.checkpoint)) == best
 }
