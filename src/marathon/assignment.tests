@@ -135,6 +135,7 @@ test "a later outage can't have hidden the finish, if another mat would have rea
 
 test "someone who stopped gets the fewest laps that fit, if the outages allow any number" {
   expect assigned("LLLLL", "L0 L120 L240", [down("L", 1, 999)]) == "0 120 240 - -"
+  expect assigned("LLLLL", "L0 L120", [down("L", 1, 999)]) == "0 120 - - -"
 }
 
 test "of two passes at a checkpoint, one that makes a segment impossible gives way" {

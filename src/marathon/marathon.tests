@@ -24,6 +24,11 @@ test "repeats, unused passes and unknown bibs are all reported" {
   expect results.unknown_bibs == ["y", "z"]
 }
 
+test "an unused pass is reported by its first reading" {
+  results = validate(race_over("SAF"), [entrant("1")], reads("S1 A50 F100 F110 F110.1"))
+  expect results.outcomes[0].leftovers == Leftovers { repeats: 1, unused: [3] }
+}
+
 test "a race with nobody in it has no results" {
   expect validate(race_over("SF"), [], []) == Results { outcomes: [], unknown_bibs: [] }
 }

@@ -13,3 +13,16 @@ test "an outage is found if it touches the span, even just at one end" {
 test "an outage with no ends lasts the whole race" (earliest: Moment, latest: Moment?) {
   expect race_over("SAF", [Outage { mat: "A" }]).find_outage("A", earliest, latest) == 0
 }
+
+// The proofs hold for any criteria, so they can't notice a wrong default.
+test "the default criteria are those in README.md" {
+  expect Criteria {} == Criteria {
+    repeat_window: Time(10s),
+    fastest_km: Time(150s),
+    surge_percent: 75,
+    allowed_misses: 1,
+    nearby_window: Time(60s),
+    min_nearby: 5,
+    failed_mat_percent: 50,
+  }
+}
