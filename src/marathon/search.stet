@@ -130,6 +130,9 @@ fn Search.extend_best(self, layer: [Link], crossing: Crossing) -> Link? {
 
   var links = List<Link>()
   for previous, link in layer {
+    // Without this, the proof only just passes.
+    invariant every found in links { found.crossing == crossing and @follows(found, layer) }
+
     if link.crossing.precedes(crossing) and @extended_misfit(link, crossing) is some(misfit) {
       links.push(Link { crossing, previous, misfit })
     }
