@@ -99,7 +99,6 @@ pub fn assign(race: Race, gun: Moment, readings: [Reading], passes: [Pass]) -> R
       cautious.crossings.size > 0
     }
   } by {
-    prove every i in 0..run.size { run[i].checkpoint >= i }
     prove is_chain(race, :cautious, after_gun, run[run.size - 1..])
   }
 
@@ -147,14 +146,7 @@ fn possible_crossings(
     }
 
     is_finish = checkpoint == race.course.size - 1
-    for done, pass in passes {
-      invariant every crossing: Crossing {
-        tried = if crossing.checkpoint < checkpoint { passes } else { passes[..done] }
-        if crossing.checkpoint <= checkpoint and is_possible(race, gun, readings, tried, crossing) {
-          crossings.has(crossing)
-        }
-      }
-
+    for pass in passes {
       reading = if checkpoint == 0 { pass.last } else { pass.first }
       time = readings[reading].time
       if readings[reading].mat == place.mat and (time > gun or not is_finish) {

@@ -52,9 +52,6 @@ pub fn Field.new(take records: List<Record>, checkpoint_count: Size) -> Field {
     for at, crossing in record.route.crossings {
       spec reached = record.route.crossings[..at].last()?.checkpoint
 
-      invariant (reached else -1) < checkpoint_count
-      invariant are_the_furthest(records, runner, furthest.with_item_at(runner, 0))
-        and furthest[runner] == (reached else 0)
       invariant every checkpoint in 0..checkpoint_count {
         count = if checkpoint <= (reached else -1) { runner + 1 } else { runner }
         are_the_arrivals(records, count, checkpoint, arrivals[checkpoint])

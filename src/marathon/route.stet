@@ -97,11 +97,6 @@ pub proof fn Route.fills_course(self, race: Race) {
   claim if @crossings.size >= race.course.size {
     every checkpoint in 0..race.course.size { @crossings[checkpoint].checkpoint == checkpoint }
   }
-
-  prove every i in 0..@crossings.size { @crossings[i].checkpoint >= i }
-  prove every i in 0..@crossings.size {
-    @crossings[@crossings.size - 1 - i].checkpoint < race.course.size - i
-  }
 }
 
 // When the runner's clock started: at the start mat, or else at the gun, unless they were already

@@ -208,7 +208,6 @@ fn Search.trace_back(self, layers: [List<Link>], end: Link) -> Route {
   var link = end, crossings: List<Crossing> = [end.crossing]
   for depth in reverse 0..layers.size - 1 {
     invariant layers[depth].has(link) and crossings.first() == link.crossing
-    invariant crossings.size == layers.size - depth and crossings.last() == end.crossing
     invariant @stance == :outages_only
       or every i in 1..crossings.size { may_follow(@race, @stance, crossings[i - 1], crossings[i]) }
 

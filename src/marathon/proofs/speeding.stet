@@ -12,11 +12,11 @@ proof fn median_decides(race: Race, segment: Segment, times: [Duration]) {
     == (times.count(time => rules.outruns(race, segment, time)) * 2 > times.size)
 
   middle = (times.size - 1) / 2
+
+  // The times that are outrun are the longest ones, so they begin either side of the middle.
   if rules.outruns(race, segment, times[middle]) {
     prove every time in times[middle..] { rules.outruns(race, segment, time) }
-    count_join(times[..middle], times[middle..], time => rules.outruns(race, segment, time))
   } else {
     prove every time in times[..middle + 1] { not rules.outruns(race, segment, time) }
-    count_join(times[..middle + 1], times[middle + 1..], time => rules.outruns(race, segment, time))
   }
 }
