@@ -1,7 +1,7 @@
 # Notes
 
 ## Open questions
-None.
+- Should a last reading that could be either a lap or the finish need review, when a mat on the lap was down? Take two laps, with the far mat down all day, and a finisher whose chip the line missed at halfway. Their two readings are also those of someone who stopped after one lap, so today they're incomplete, though they'd be valid had the far mat worked. That strains rule 1, but a review for them would mean one for everyone who dropped out there.
 
 ## Rules that always hold
 1. A missed reading at a mat known to be down never counts against a runner. For one with no crossings at all, rule 8 decides instead.
@@ -22,7 +22,7 @@ None.
 - A shortened course is incomplete only when two things agree: the runner missed a mat that was reading those nearby, and crossed that same gap at an impossible pace. Anything less goes to review.
 - Where a lap has only one mat, a runner is credited with the laps that an outage could have hidden, unless that pace is a surge or impossible.
 - A crossing is timed by the first read of its pass, except that the start takes the last. Someone who crosses the start twice starts at the later pass, and someone who crosses the finish twice finishes at the earlier.
-- A runner's route uses as many of their passes as fit the course in order. Ties go to the route that outage notes fully explain, then to the one with the fewest impossible segments, and then to the most even pace.
+- A runner's route uses as many of their passes as fit the course in order. Ties go to the route that outage notes fully explain, then to the one with the fewest impossible segments, and then to the most even pace. But misses that the criteria allow stay where pace puts them and aren't moved into an outage, unless one is the finish or hides a lap.
 - A reading before the runner's gun, or a return to the same mat at an impossible pace, is left unused unless it fills a gap that no outage note explains. A reading at or before the gun is never a finish.
 - When the last reading could be the finish or an earlier lap, it's the finish if that fits an even pace more than twice as well. It's also the finish if notes explain every missing lap, and the mat didn't go down again within twice the time that the rest would take.
 - A missed start reading with no outage is an ordinary miss, and the runner is timed from the gun.

@@ -54,6 +54,7 @@ A mat was down if a note says so, or if it missed most of those nearby. For a ru
 - A runner who has just two crossings, and who missed any mat that was down, has no surge. Readings alone can't tell a fast runner from a cheat there, so a cheat can be valid too. An impossible pace still counts.
 - With three or more crossings, a cheat needs a bigger surge to be noticed after an outage, since it has to beat their best average too. That includes a group who all skip a mat and so make it look down. Lost readings can also still change the comparison with those nearby, so a segment that the others' times would have cleared can be a surge.
 - On a lap with one mat, someone who stops a lap short after a long outage can be valid, since readings can't say how many laps the outage hid. A second mat on the lap removes the doubt.
+- Where a mat is passed more than once, an outage together with a missed chip read can leave a finisher with just the readings of someone who stopped sooner. They can then be incomplete.
 
 ## The library
 
@@ -61,15 +62,37 @@ A mat was down if a note says so, or if it missed most of those nearby. For a ru
 
 ## What's proved, and what's tested
 
-These are proved of every result that `validate` returns ([rules.stet](src/marathon/rules.stet)):
-- A miss is put down to an outage if a note covers any time after the gun when the runner could have passed that mat. Such a miss isn't itself a reason against a finisher, though their pace is still judged. A runner with a crossing and no other misses is never incomplete, and is valid if they started after the gun, were read at the finish and have no segment marked as fast.
-- A runner with just two crossings, who missed a mat that was judged to be down, gets `fast_pace` just when a segment is at an impossible pace.
-- A runner who missed one or more mats, all judged to be down, has a surge only if, whatever times the lost readings had, some segment would have been impossible or would have beaten their own pace elsewhere by `surge_percent`.
-- A runner with no crossings needs review for `finish_mat_down` if the notes could have hidden their whole run, and is otherwise incomplete with `no_finish`. They get no other reason.
-- Each crossing is a reading of that runner's chip at that checkpoint's mat, and no reading serves two crossings.
-- Segment times add up exactly to chip time.
-- Pace alone never makes a result incomplete. That takes a missing finish, or a miss at a mat that was judged to be working.
-- A valid result has a finish reading, and no segment at an impossible pace.
-- A result meets the standard just when it's valid and its time is within its division's limit.
+These are proved of `validate`, for every input. [rules.stet](src/marathon/rules.stet) and [its parts](src/marathon/rules) state them.
 
-Those proofs take each runner's route as it was chosen. Choosing it is only tested: which reads are repeats, and which checkpoint or lap a pass was. So are the comparisons with nearby runners, the best average's exact value, that a real surge is found, other runners' surges, the other reasons, which moments chip and gun time run between, reading and printing files, and that nothing panics. The tests try every way that outages can take some of a runner's readings, on six kinds of course, and generated jumbles of readings. test/big_race.py, which needs Python 3, checks a made-up race of 60,000 runners against each one's true story. Its million readings take a second or two.
+**Input**
+- It never panics, given enough memory. It returns a result for each runner, unless a bib is listed twice, a wave has no gun, or a reading or a note names a mat that isn't on the course.
+
+**Routes and times**
+- Each crossing is a reading of that runner's chip at that checkpoint's mat, and no reading serves two crossings. None is a repeat: it's the first read of its pass, or the last at the start.
+- No good reading is dropped. There's no way to fit more of a runner's passes to the course in order, without using one before the gun, a finish on the gun, or a return to the same mat at an impossible pace.
+- Chip time runs to the finish crossing from the start crossing, or from the gun if there's none, and gun time runs from the gun. The segments join each crossing to the next, and add up exactly to chip time.
+
+**Misses**
+- Each checkpoint without a crossing is a miss, and nothing else is.
+- A miss is put down to an outage if a note covers any time after the gun when the runner could have passed that mat, and never to a note about another mat or another gap. Any other miss is judged by an exact count of those nearby, as the criteria say.
+- A miss at a mat that was down, with a note or without, isn't itself a reason against a finisher, though their pace is still judged. A runner with a crossing and no other misses is never incomplete, and is valid if they didn't start early, were read at the finish and have no fast segment.
+- If a runner with a crossing missed one or more mats, all down, and the lost readings can be given times that make a run from the gun on with no impossible segment and none that beats their own pace elsewhere by `surge_percent`, then they're valid, or need review only for a lost finish.
+- A runner with no crossings needs review for `finish_mat_down` if the notes could have hidden their whole run, and is otherwise incomplete with `no_finish`. They get no other reason.
+
+**Pace**
+- A segment is marked impossible just when it is, and as a surge just when the rules above say so, including the median of those nearby and the best average.
+- A runner with just two crossings, who missed a mat that was down, gets `fast_pace` just when a segment is at an impossible pace.
+- A runner who missed one or more mats, all down, has a surge only if, whatever times the lost readings had, some segment would have been impossible or would have beaten their own pace elsewhere by `surge_percent`.
+- A finisher is incomplete just when one gap between two crossings has both an impossible pace and a missed mat that was reading those nearby.
+- A runner whose passes fit every checkpoint in turn, with the finish after the gun, is never incomplete, at any pace.
+
+**Results**
+- A result has just the reasons in the table that apply, and the worst one decides.
+- A valid result has a finish reading, and no segment at an impossible pace.
+- A result meets the standard just when it's valid and its time is within its division's limit. It fails its division's standard just when it's incomplete or is known to be too slow, which a chip time with no start reading never is.
+
+The proofs say how long a route is, but not which is chosen among those that are long enough. So these are only tested: which lap or checkpoint a pass was when several fit, whether a last reading was the finish, and when a reading before the gun or a quick return is believed. What's proved about misses, pace and results holds for the route that was chosen, except where it speaks of passes.
+
+Also only tested are the default criteria, the paces quoted in a surge's evidence, the lists of unused readings and unknown bibs, the count of repeats, which error bad input gets, and reading and printing files. A course's order and an outage's ends are checked at run time, as they're read or built.
+
+The tests try every way that outages can take some of a runner's readings, on six kinds of course, and generated jumbles of readings. They compare a finisher's route with every placement of their readings. test/big_race.py, which needs Python 3, checks a made-up race of 60,000 runners against each one's true story. Its million readings take a second or two.

@@ -59,3 +59,9 @@ test "a lap that no mat saw needs review, unless the mat was down" {
   expect judged("LLLLL", "L0 L60 L180 L240", [down("L", 110, 130)]) == []
   expect judged("LBLBL", "L0 B60 B180 L240") == []
 }
+
+// This is the open question in NOTES.md. Someone who stopped after one lap has the same readings.
+test "a finisher is taken to have stopped, if an outage and a missed chip read hid a whole lap" {
+  expect judged("LBLBL", "L0 B50 B150 L200") == []
+  expect judged("LBLBL", "L0 L200", [down("B", 0, 999)]) == [:no_finish]
+}
