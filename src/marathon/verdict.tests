@@ -43,6 +43,11 @@ test "a pace that's timed from the gun can't show a shortened course" {
   expect judged("SABCF", "B20 C80 F140") == [:too_many_misses, :fast_pace]
 }
 
+test "skipping the start mat doesn't hide a surge to the first crossing" {
+  expect judged("SABCF", each("S0 A26 B86 C146 F206", "A26 B86 C146 F206")) == [:fast_pace]
+  expect judged("SAF", each("S0 A26 F86", "A26 F86"), others: 0) == [:fast_pace]
+}
+
 test "no finish is incomplete, unless the finish mat could have lost it" {
   expect judged("SABCF", each("", "S0", "S0 A60 B120 C180")) == [:no_finish]
   outages: List<Outage> = [down("F", 230, 250)]
