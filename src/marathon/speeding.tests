@@ -119,3 +119,19 @@ test "a lone runner has just the surges that the rule gives, whichever mats were
   found = find(sample, field, 0, misses.find(sample, field, 0))
   expect found.map(fast => (fast.segment.from, fast.segment.to)) == expected
 }
+
+fn first_speed(log: Str, others: [Text]) -> Speed? {
+  sample = race_over("SABF")
+  field = field_of(sample, log, others)
+  found = find(sample, field, 0, misses.find(sample, field, 0))
+  found.first_where(fast => fast.segment.from == 0)?.speed
+}
+
+test "skipping the start mat does no more for the first segment than starting on the gun" (
+  legs: [Minutes; 3],
+  others: Minutes,
+) {
+  crowd = pack(each(0, 5), "S0 A{others} B{2 * others} F{3 * others}")
+  rest = "A{legs[0]} B{legs[..2].sum()} F{legs.sum()}"
+  expect first_speed(rest, crowd) == first_speed("S0 {rest}", crowd)
+}

@@ -16,15 +16,25 @@ pub spec fn is_humanly_possible(race: Race, segment: Segment) -> Bool {
     and is_within_fastest_pace(race, segment.time, to.meters - from.meters)
 }
 
-// The segment runs between two crossings, and takes less than `surge_percent` of the time at the
-// runner's own pace over the rest of their crossings, if they have any more.
+// The runner has a stretch between two crossings, apart from this segment.
+pub spec fn has_pace_elsewhere(route: Route, segment: Segment) -> Bool {
+  route.crossings.size > if was_read_at(route, segment.from) { 2 } else { 1 }
+}
+
+// The segment takes less than `surge_percent` of the time at the runner's own pace between the rest
+// of their crossings, if they have such a pace.
 pub spec fn may_be_surge(race: Race, route: Route, segment: Segment) -> Bool {
-  if not was_read_at(route, segment.from) { return false }
-  [first, _, .., last] = route.crossings else return true
+  if not has_pace_elsewhere(route, segment) { return true }
+
+  first = route.crossings[0]
+  last = route.crossings[route.crossings.size - 1]
   time = segment.time.micros()
   meters = meters_at(race, segment.to) - meters_at(race, segment.from)
-  other_time = (last.time - first.time).micros() - time
-  other_meters = meters_at(race, last.checkpoint) - meters_at(race, first.checkpoint) - meters
+  is_inside = was_read_at(route, segment.from)
+  other_time = (last.time - first.time).micros() - if is_inside { time } else { 0 }
+  other_meters = meters_at(race, last.checkpoint)
+    - meters_at(race, first.checkpoint)
+    - if is_inside { meters } else { 0 }
   time * other_meters * 100 < other_time * meters * race.criteria.surge_percent
 }
 

@@ -43,17 +43,21 @@ pub spec fn outruns_nearby(
   if compared < race.criteria.min_nearby { none } else { outrun * 2 > compared }
 }
 
-// It beats the runner's own pace elsewhere and that of those nearby, or the one that's known.
+// It beats the runner's own pace elsewhere and that of those nearby, or the one that's known. A
+// segment that's timed from the gun began at the start, on the gun.
 pub spec fn beats_known_paces(
   race: Race,
   records: [Record],
   runner: Int,
   segment: Segment,
 ) -> Bool {
-  route = records.get(runner)?.route else return false
-  entry = crossing_at(route, segment.from) else return false
+  record = records.get(runner) else return false
+  route = record.route
+  entry = crossing_at(route, segment.from)
+    else Crossing { checkpoint: 0, reading: 0, time: record.gun }
   may_be_surge(race, route, segment)
-    and (outruns_nearby(race, records, runner, entry, segment) else (route.crossings.size > 2))
+    and (outruns_nearby(race, records, runner, entry, segment)
+      else has_pace_elsewhere(route, segment))
 }
 
 pub spec fn beats_best_average(race: Race, route: Route, segment: Segment) -> Bool {
@@ -68,13 +72,16 @@ pub spec fn beats_best_average(race: Race, route: Route, segment: Segment) -> Bo
     < best_nanos * meters * race.criteria.surge_percent
 }
 
-// The best average plays no part for a runner who missed no mat that was down.
+// The best average plays no part for a runner who missed no mat that was down. A segment that's
+// timed from the gun is no surge if the start mat was down.
 pub spec fn is_fast_despite_outages(
   race: Race,
   route: Route,
   missed: [Miss],
   segment: Segment,
 ) -> Bool {
+  skips_start = any miss in missed { miss.checkpoint == 0 and not is_excused(miss) }
+  if not (was_read_at(route, segment.from) or skips_start) { return false }
   if every miss in missed { not is_excused(miss) } { return true }
 
   skips_other_mat = any miss in missed {
