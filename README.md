@@ -47,7 +47,7 @@ A result's qualification is `meets`, `does_not_meet`, `no_standard`, or `undecid
 
 ### Surges after an outage
 
-A mat was down if a note says so, or if it missed most of those nearby. For a runner who missed any such mat, a surge also has to take less than `surge_percent` of the time at their *best average*. That's their pace over the whole course, with the time between their first and last crossings as read, and any distance before the first or after the last at `fastest_km`. Exactly that share is no surge, and nothing is rounded. A segment that passes a missed mat which wasn't down is judged without the best average.
+A mat was down if a note says so, or if it missed most of those nearby. For a runner who missed any such mat, a surge also has to take less than `surge_percent` of the time at their *best average*. That's their pace over the whole course, with the time between their first and last crossings as read, and any distance before the first or after the last at `fastest_km`. Exactly that share is no surge, and nothing is rounded. A segment that passes a missed mat which wasn't down is judged without the best average. A first segment that's timed from the gun is no surge if the start mat was down.
 
 ## Limits
 

@@ -122,9 +122,10 @@ pub spec fn Route.has_segment(self, segment: Segment) -> Bool {
     and segment.time == to.time - from.time
 }
 
-// The segment ends at a crossing, and there's no other crossing inside it.
+// The segment runs to a crossing from another or from the start, and has no crossing inside it.
 pub spec fn Route.is_leg(self, segment: Segment) -> Bool {
   rules.was_read_at(self, segment.to)
+    and (segment.from == 0 or rules.was_read_at(self, segment.from))
     and every crossing in @crossings { not (segment.from < crossing.checkpoint < segment.to) }
 }
 

@@ -63,11 +63,14 @@ fn may_surge(race: Race, route: Route, missed: [Miss], segment: Segment) -> Bool
   claim result == rules.is_fast_despite_outages(race, route, missed, segment)
   claim if result
       and missed.size > 0
-      and route.has_segment(segment)
+      and (route.at(segment.from) is none or route.has_segment(segment))
       and every miss in missed { not miss.counts_against_runner() } {
     rules.is_fast_whatever_was_lost(race, route)
   }
 
+  // The time from the gun is held only against someone who missed a start mat that wasn't down.
+  skips_start = missed.any(miss => miss.checkpoint == 0 and miss.counts_against_runner())
+  if route.at(segment.from) is none and not skips_start { return false }
   if missed.all(miss => miss.counts_against_runner()) { return true }
 
   // Two crossings leave no pace of their own, so readings can't tell a better runner from a cheat.
@@ -84,12 +87,15 @@ fn find_surge(race: Race, field: Field, runner: Size, segment: Segment) -> Surge
   proved require field.records[runner].route.is_leg(segment)
   claim (result is not none) == rules.beats_known_paces(race, field.records, runner, segment)
 
-  route = field.records[runner].route
-  entry = try route.at(segment.from)  // A segment that's timed from the gun has no known pace.
+  record = field.records[runner]
+
+  // With no start crossing, those nearby are the ones who started with the gun.
+  entry = record.route.at(segment.from)
+    else Crossing { checkpoint: 0, reading: 0, time: record.gun }
   pace = segment.pace(race.course)
   criteria = race.criteria
 
-  own = pace_elsewhere(race, route, segment)
+  own = pace_elsewhere(race, record.route, segment)
   if own is some(usual) and not pace.beats(usual, criteria.surge_percent) { return none }
 
   median = nearby_median(race, field, runner, entry, segment)
@@ -146,15 +152,22 @@ fn nearby_median(
 
 // The pace between the runner's first and last crossings, leaving out one segment.
 fn pace_elsewhere(race: Race, route: Route, segment: Segment) -> Pace? {
-  proved require rules.is_within(route, race.course.size)
-    and route.is_leg(segment)
-    and rules.was_read_at(route, segment.from)
+  proved require rules.is_within(route, race.course.size) and route.is_leg(segment)
+  proved require segment.to < race.course.size
+  claim (result is not none) == rules.has_pace_elsewhere(route, segment)
+  claim if result is some(usual) {
+    segment.pace(race.course).beats(usual, race.criteria.surge_percent)
+      == rules.may_be_surge(race, route, segment)
+  }
 
-  [first, _, .., last] = route.crossings else return none
+  [first, .., last] = route.crossings else return none
+  whole = first.segment_to(last).pace(race.course)
+  if segment.from < first.checkpoint { return whole }  // The segment was timed from the gun.
+  if route.crossings.size == 2 { return none }
+
   Pace {
-    time: last.time - first.time - segment.time,
-    meters: meters_between(race.course, first.checkpoint, last.checkpoint)
-      - meters_between(race.course, segment.from, segment.to),
+    time: whole.time - segment.time,
+    meters: whole.meters - meters_between(race.course, segment.from, segment.to),
   }
 }
 

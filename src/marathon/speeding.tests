@@ -81,12 +81,21 @@ type Fate = seen | lost_to_outage | skipped
 fn is_surge(times: [Int], fates: [Fate], percent: Int, from: Size, to: Size) -> Bool {
   first = fates.find(:seen) else panic("never seen")
   last = fates.find_last_where(fate => fate == :seen) else panic("never seen")
-  (time, legs) = (times[to] - times[from], to - from)
+  is_from_gun = from < first
+  (time, legs) = (times[to] - if is_from_gun { 0 } else { times[from] }, to - from)
   (read_time, read_legs) = (times[last] - times[first], last - first)
+  (other_time, other_legs) = if is_from_gun {
+    (read_time, read_legs)
+  } else {
+    (read_time - time, read_legs - legs)
+  }
+
   all_legs = fates.size - 1
 
-  beats_own = time * (read_legs - legs) * 100 < (read_time - time) * legs * percent
-  if not fates.has(:lost_to_outage) or fates[from..to].has(:skipped) { return beats_own }
+  beats_own = time * other_legs * 100 < other_time * legs * percent
+  if not fates.has(:lost_to_outage) { return beats_own }
+  if fates.count(fate => fate == :seen) <= 2 { return false }
+  if fates[from + 1..to].has(:skipped) { return beats_own }
 
   best_time = read_time + 25 * (all_legs - read_legs)
   beats_own and time * all_legs * 100 < best_time * legs * percent
@@ -108,6 +117,8 @@ test "a lone runner has just the surges that the rule gives, whichever mats were
       seen.push(i)
     }
   }
+
+  if fates[0] == :skipped { seen.insert(0, 0) }  // Their first segment is timed from the gun.
 
   var expected = List<(Size, Size)>()
   for i in 1..seen.size {
