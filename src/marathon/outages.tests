@@ -243,3 +243,9 @@ test "a short outage doesn't excuse a runner who's a lap short" {
   expect summary(eight_laps([down("line", "10:43", "10:48")]), splits)
     == "needs_review fast_pace 3:30:00 undecided"
 }
+
+test "a warm-up that's taken for the start can't cost a runner the standard" {
+  pack = "- 10:55:20 11:55:20 12:50:20"
+  expect summary(four_mats(), "08:40:00 10:55:10 11:55:10 12:50:10", pack)
+    == "needs_review early_start 4:10:10 undecided"
+}
