@@ -182,14 +182,17 @@ pub spec fn qualifies_fairly(standard: Standard?, outcome: Outcome) -> Bool {
 }
 
 // Only an incomplete result is refused without a time that's known to be too slow. So a lost start
-// or finish reading can leave qualifying undecided, and can't cost the runner more than that.
+// or finish reading can leave qualifying undecided, and can't cost the runner more than that. Nor
+// can a start before the gun, which may have been a warm-up.
 pub spec fn refuses_fairly(standard: Standard?, outcome: Outcome) -> Bool {
   supplied = standard else return outcome.qualification == :no_standard
   limit =
     supplied.limits.get(outcome.runner.division) else return outcome.qualification == :no_standard
   is_too_slow = outcome.times is some(times) and match supplied.basis {
     :gun => times.gun > limit.duration
-    :chip => times.chip > limit.duration and was_read_at(outcome.evidence.route, 0)
+    :chip => times.chip > limit.duration
+      and crossing_at(outcome.evidence.route, 0) is some(start)
+      and outcome.evidence.gun <= start.time
   }
 
   outcome.qualification != :no_standard

@@ -28,6 +28,14 @@ pub fn Standard.judge(self, division: Str, status: Status, times: Times?) -> Qua
       and @limits.get(division) is some(slowest)
       and (if @basis == :gun { run.gun } else { run.chip }) <= slowest.duration)
 
+  // Nobody is refused for being too slow when they finished within the limit of their gun.
+  claim if status != :incomplete
+      and times is some(run)
+      and @limits.get(division) is some(slowest)
+      and run.gun <= slowest.duration {
+    result != :does_not_meet
+  }
+
   limit = @limits.get(division) else return :no_standard
   if status == :incomplete { return :does_not_meet }
   known = times else return :undecided
