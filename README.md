@@ -89,7 +89,7 @@ These are proved of `validate`, for every input. [rules.stet](src/marathon/rules
 **Results**
 - A result has just the reasons in the table that apply, and the worst one decides.
 - A valid result has a finish reading, and no segment at an impossible pace.
-- A result meets the standard just when it's valid and its time is within its division's limit. It fails its division's standard just when it's incomplete or is known to be too slow, which a chip time with no start reading never is.
+- A result meets the standard just when it's valid and its time is within its division's limit. It fails its division's standard just when it's incomplete or is known to be too slow, which a chip time never is if the start is missing or came before the gun.
 
 The proofs say how long a route is, but not which is chosen among those that are long enough. So these are only tested: which lap or checkpoint a pass was when several fit, whether a last reading was the finish, and when a reading before the gun or a quick return is believed. What's proved about misses, pace and results holds for the route that was chosen, except where it speaks of passes.
 

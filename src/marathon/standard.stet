@@ -40,7 +40,8 @@ pub fn Standard.judge(self, division: Str, status: Status, times: Times?) -> Qua
   if status == :incomplete { return :does_not_meet }
   known = times else return :undecided
   (time, is_exact) = match @basis {
-    :chip => (known.chip, known.has_start_reading)
+    // A start before the gun may have been a warm-up, which is for the review to say.
+    :chip => (known.chip, known.has_start_reading and known.chip <= known.gun)
     :gun => (known.gun, true)
   }
 
