@@ -51,6 +51,12 @@ test "someone who stops early on a lap course isn't given a finish" {
   expect assigned("LBLBL", "L0 B60 L150") == "0 60 150 - -"
 }
 
+test "a missed read doesn't cost a finish to someone who tired over many laps, or started late" {
+  log = "L0 L50 L102 L156 L212 L330 L392 L456 L522 L590 L660 L732"
+  expect assigned("L".repeat(13), log) == "0 50 102 156 212 - 330 392 456 522 590 660 732"
+  expect assigned("LLLLL", "L30 L90 L210 L270") == "30 90 - 210 270"
+}
+
 test "crossing the road on an out-and-back shows as two crossings" {
   expect assigned("SATAF", "S0 A50 A55 F105") == "0 50 - 55 105"
 }
