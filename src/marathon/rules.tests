@@ -235,3 +235,34 @@ test "neither the order of the readings nor a second copy of them changes a resu
   rng.shuffle(edit shuffled)
   expect summaries(sample, shuffled) == summaries(sample, readings)
 }
+
+type Laps = Int where 5 <= it <= 24
+type Wobble = Int where -2 <= it <= 2  // Minutes either way on a lap of about an hour.
+type Fade = Int where 0 <= it <= 10    // How many minutes slower the last lap is than the first.
+type Delay = Int where 0 <= it <= 30   // Minutes from the gun to the start.
+
+// The minute of the start, and of the end of each lap.
+fn lap_minutes(laps: Laps, wobbles: [Wobble], fade: Fade, delay: Delay) -> List<Int> {
+  lap_times = List.filled_by(laps, i => 55 + fade * i / (laps - 1) + wobbles[i])
+  List.filled_by(laps + 1, i => delay + lap_times[..i].sum())
+}
+
+test "on any number of laps, missed reads send a finisher for review, and a dropout is incomplete" (
+  laps: Laps,
+  wobbles: [Wobble; 24],
+  fade: Fade,
+  delay: Delay,
+  place: u8,
+) {
+  sample = race_over("L".repeat(laps + 1))
+  readings = honest_run(sample, "0", lap_minutes(laps, wobbles, fade, delay))
+  lost = each(1, 2)
+  from = 1 + place % (laps - lost)
+
+  finisher = validate(sample, entrants(1), readings[..from] + readings[from + lost..]).outcomes[0]
+  expect finisher.status == :needs_review and finisher.reasons.has(:unseen_lap)
+  expect finisher.times?.gun == readings[laps].time - gun
+
+  dropout = validate(sample, entrants(1), readings[..laps + 1 - lost]).outcomes[0]
+  expect dropout.reasons == [:no_finish]
+}
