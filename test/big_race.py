@@ -94,6 +94,12 @@ def track_marathon():
         runners.append((0, times, "") if bib % 10 else (0, times[:70] + [None] * 37, "no_finish"))
     check("track", course, [("line", 3000, 3400)], runners)
 
+    # One lap of each runner's wasn't read, and there's no note.
+    runs = [true_times(course, 1) for _ in range(10)]
+    for i, times in enumerate(runs):
+        times[5 + 10 * i] = None
+    check("track, missed reads", course, [], [(0, times, "unseen_lap") for times in runs])
+
     # A second, long outage hides some of the finishes. The first one leaves each lap count
     # uncertain, so a last reading within two laps' time of the second might not be the finish either.
     runs = [true_times(course, 1) for _ in range(40)]

@@ -221,6 +221,8 @@ fn most_even(search: Search, candidates: [Crossing], fits: [Fit]) -> Fit? {
 // twice as well.
 fn is_finish_likelier(search: Search, finished: Fit, stopped: Fit) -> Bool {
   require max(finished.last.checkpoint, stopped.last.checkpoint) < search.race.course.size
+  proved require rules.is_within(finished.route, search.race.course.size)
+    and rules.is_within(stopped.route, search.race.course.size)
 
   course = search.race.course
   if course[stopped.last.checkpoint].mat != course[finished.last.checkpoint].mat { return true }
@@ -228,7 +230,40 @@ fn is_finish_likelier(search: Search, finished: Fit, stopped: Fit) -> Bool {
 
   is_only_story = finished.route.unexplained(search.race, search.gun).is_empty()
     and not may_hide_finish(search, stopped)
-  is_only_story or finished.misfit.unevenness * 2 < stopped.misfit.unevenness
+  is_only_story
+    or disputed_unevenness(search, finished, stopped) * 2
+      < disputed_unevenness(search, stopped, finished)
+}
+
+// How far the route is from its own even pace, over just the stretches to which its rival gives
+// another number of checkpoints. The rest say nothing about which is right, and would drown these.
+fn disputed_unevenness(search: Search, fit: Fit, rival: Fit) -> Duration {
+  require fit.last.checkpoint < search.race.course.size
+  proved require rules.is_within(fit.route, search.race.course.size)
+
+  course = search.race.course
+  meters = course[fit.last.checkpoint].meters
+  if meters == 0 { return 0s }  // They got no further than the start.
+
+  even_pace = Pace { time: fit.last.time - (fit.route.start(search.gun) else search.gun), meters }
+  var unevenness = 0s, from = 0, since = search.gun
+  for i, crossing in fit.route.crossings {
+    if checkpoints_gained(fit.route, i) != checkpoints_gained(rival.route, i) {
+      expected = even_pace.time_for(course[crossing.checkpoint].meters - course[from].meters)
+      unevenness += (crossing.time - since - expected).abs()
+    }
+
+    from = crossing.checkpoint
+    since = crossing.time
+  }
+
+  unevenness
+}
+
+// How many checkpoints a crossing is past the one before it, or past the start if it's the first.
+fn checkpoints_gained(route: Route, position: Size) -> Int? {
+  reached = (try route.crossings.get(position)).checkpoint
+  reached - (route.crossings.get(position - 1)?.checkpoint else 0)
 }
 
 // Whether outages could have hidden the rest of this route's run, even at half its speed so far.
