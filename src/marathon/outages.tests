@@ -83,12 +83,16 @@ test "a lost finish doesn't make a fast first half a surge" {
   expect answer(race, "line@09:00:10 half@10:21:40", whole_pack) == review_for(:finish_mat_down)
 }
 
-const no_show = Answer { status: :incomplete, reasons: [:no_finish], qualification: :does_not_meet }
+const unfinished = Answer {
+  status: :incomplete,
+  reasons: [:no_finish],
+  qualification: :does_not_meet,
+}
 
 test "an outage at the finish sends a starter for review, but not someone who never came" {
   race = small_marathon([down("line", "12:20", "12:25")])
   expect answer(race, "line@09:00:10") == review_for(:finish_mat_down)
-  expect answer(race, "") == no_show
+  expect answer(race, "") == unfinished
 }
 
 fn eight_laps(take outages: List<Outage>) -> Race {
@@ -100,19 +104,19 @@ fn eight_laps(take outages: List<Outage>) -> Race {
 }
 
 test "one short outage can't hide eight laps over one mat" {
-  expect answer(eight_laps([down("line", "10:55", "11:00")]), "") == no_show
+  expect answer(eight_laps([down("line", "10:55", "11:00")]), "") == unfinished
 }
 
 test "someone who was never seen needs review only if outages cover every checkpoint in turn" {
   var race = small_marathon([down("line", "09:00", "09:05"), down("line", "12:20", "12:25")])
   race.criteria.allowed_misses = each(0, 1, 3)
-  expect answer(race, "") == no_show
+  expect answer(race, "") == unfinished
 
   race.outages.push(down("half", "10:00", "11:30"))
   expect answer(race, "") == review_for(:finish_mat_down)
 
   race.waves["1"] = at("09:20:00")
-  expect answer(race, "") == no_show
+  expect answer(race, "") == unfinished
 }
 
 // A start and a finish, whose mat is down from 10:00 until the given time.
@@ -129,7 +133,7 @@ fn two_mats(until: Str) -> Race {
 
 test "outages can hide a run at exactly the fastest pace, and no faster" {
   expect answer(two_mats("10:45:29.25"), "") == review_for(:finish_mat_down)
-  expect answer(two_mats("10:45:29.24"), "") == no_show
+  expect answer(two_mats("10:45:29.24"), "") == unfinished
 }
 
 test "a run is hidden only from the runner's own wave's gun on" {
@@ -143,7 +147,7 @@ test "a run is hidden only from the runner's own wave's gun on" {
 test "a warm-up reading that serves no crossing leaves a runner unseen" {
   race = small_marathon([down("line", "12:20", "12:25")])
   expect outcome_of(race, "line@08:40:00").leftovers.unused == [0]
-  expect answer(race, "line@08:40:00") == no_show
+  expect answer(race, "line@08:40:00") == unfinished
 }
 
 fn race_with(mats: [(Text, Meters)], take outages: List<Outage>) -> Race {
@@ -248,4 +252,11 @@ test "a warm-up that's taken for the start can't cost a runner the standard" {
   pack = "- 10:55:20 11:55:20 12:50:20"
   expect summary(four_mats(), "08:40:00 10:55:10 11:55:10 12:50:10", pack)
     == "needs_review early_start 4:10:10 undecided"
+}
+
+test "someone who stops after one lap of two isn't given a second by an outage at the start" {
+  laps: List<(Text, Meters)> = [("line", 0), ("line", 21_098), ("line", 42_195)]
+  expect answer(race_with(laps, [down("line", "09:00", "09:05")]), "line@11:00:00") == unfinished
+  expect answer(race_with(laps, [down("line", "09:03", "09:05")]), "line@09:01:00 line@11:00:00")
+    == unfinished
 }
