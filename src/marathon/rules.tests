@@ -3,6 +3,7 @@
 import random
 import ./race { Outage, Race, Reading, Runner }
 import ./marathon { Outcome, validate }
+import ./route { Crossing }
 import ./samples { down, gun, race_over }
 import ./verdict { Reason }
 
@@ -24,16 +25,19 @@ fn entrants(count: Size) -> List<Runner> {
   List.filled_by(count, i => Runner { bib: "{i}", wave: "1" })
 }
 
+fn is_down(sample: Race, checkpoint: Size, time: Moment) -> Bool {
+  sample.outages.any(outage => {
+    outage.mat == sample.course[checkpoint].mat
+      and (outage.from else time) <= time <= (outage.until else time)
+  })
+}
+
 // A runner who crosses every checkpoint, and is read at each whose mat isn't down.
 fn honest_run(sample: Race, bib: Str, minutes: [Int]) -> List<Reading> {
   var readings = List<Reading>()
   for i, checkpoint in sample.course {
     time = gun + 1m * minutes[i]
-    is_down = sample.outages.any(outage => {
-      outage.mat == checkpoint.mat and (outage.from else time) <= time <= (outage.until else time)
-    })
-
-    if not is_down { readings.push(Reading { bib, mat: checkpoint.mat, time }) }
+    if not is_down(sample, i, time) { readings.push(Reading { bib, mat: checkpoint.mat, time }) }
   }
 
   readings
@@ -265,4 +269,41 @@ test "on any number of laps, missed reads send a finisher for review, and a drop
 
   dropout = validate(sample, entrants(1), readings[..laps + 1 - lost]).outcomes[0]
   expect dropout.reasons == [:no_finish]
+}
+
+// Whether someone could be at each of the route's crossings, and pass every other checkpoint inside
+// a note. It tries every minute, and 10 km takes at least 25 of them.
+fn fits_notes(sample: Race, crossings: [Crossing]) -> Bool {
+  moments = List.filled_by(500, minute => gun + 1m * minute)
+  var reachable: List<Moment> = [gun - 25m]
+  for i in 0..sample.course.size {
+    crossing = crossings.first_where(found => found.checkpoint == i)
+    soonest = reachable.first() else return false
+    reachable = moments.filter(time => {
+      is_there = if crossing is some(found) { found.time == time } else { is_down(sample, i, time) }
+      is_there and time >= soonest + 25m
+    })
+  }
+
+  not reachable.is_empty()
+}
+
+type Minute = Int where 0 <= it <= 360
+
+test "a steady dropout is only given the laps that outages could have hidden" (
+  own: Steady,
+  notes: [(u8, Minute, Margin); 3],
+) {
+  mats = each("LLL", "LLLLL", "LBLBL")
+  sample = race_over(mats, notes.map(((mat, from, length)) => {
+    at = mat % mats.size
+    down(mats[at..at + 1], from, from + length)
+  }))
+
+  whole_run = honest_run(sample, "0", List.filled_by(mats.size, i => 1 + own * i))
+  for reached in 1..mats.size - 1 {
+    readings = whole_run.filter(reading => reading.time <= gun + 1m * (1 + own * reached))
+    outcome = validate(sample, entrants(1), readings).outcomes[0]
+    if outcome.status == :valid { expect fits_notes(sample, outcome.evidence.route.crossings) }
+  }
 }
