@@ -1,6 +1,7 @@
 // Decides which checkpoint each of a runner's passes was, on a course that may pass a mat more than
 // once.
 
+import ./approach { Approach }
 import ./course { counts_lap }
 import ./pace { Pace }
 import ./passes { Pass }
@@ -163,6 +164,7 @@ fn possible_crossings(
 // of those that stop short of it.
 fn best_route(search: Search, candidates: [Crossing]) -> Route {
   proved require is_in_time_order(candidates) and are_on_course(search.race, candidates)
+  proved require not search.may_drop_out
   claim result.is_drawn_from(candidates)
   claim search.stance == :outages_only
     or is_unbeaten(search.race, search.stance, candidates, result.crossings.size)
@@ -175,7 +177,7 @@ fn best_route(search: Search, candidates: [Crossing]) -> Route {
   finishing = most_even(search, candidates, fits.filter(fit => fit.last.checkpoint == finish))
   stopping = likeliest_stop(search, candidates, fits.filter(fit => fit.last.checkpoint != finish))
   if finishing is some(finished) and stopping is some(stopped) {
-    return if is_finish_likelier(search, finished, stopped) {
+    return if is_finish_likelier(search, candidates, finished, stopped) {
       finished.route
     } else {
       stopped.route
@@ -196,6 +198,8 @@ fn likeliest_stop(search: Search, candidates: [Crossing], fits: [Fit]) -> Fit? {
 
   var stops = List<Fit>()
   for checkpoint in 0..search.race.course.size {
+    invariant every stop in stops { search.has_found(candidates, stop) }
+
     ending_here = fits.filter(fit => fit.last.checkpoint == checkpoint)
     if most_even(search, candidates, ending_here) is some(stop) { stops.push(stop) }
   }
@@ -217,22 +221,48 @@ fn most_even(search: Search, candidates: [Crossing], fits: [Fit]) -> Fit? {
 }
 
 // On a lap course, the last reading could be a finish after missed laps, or where someone gave up.
-// Tired runners slow down, so unless the outages point only to the finish, it has to fit at least
-// twice as well.
-fn is_finish_likelier(search: Search, finished: Fit, stopped: Fit) -> Bool {
-  require max(finished.last.checkpoint, stopped.last.checkpoint) < search.race.course.size
-  proved require rules.is_within(finished.route, search.race.course.size)
-    and rules.is_within(stopped.route, search.race.course.size)
+// Pace decides, unless the outages point only to the finish.
+fn is_finish_likelier(search: Search, candidates: [Crossing], finished: Fit, stopped: Fit) -> Bool {
+  proved require is_in_time_order(candidates) and are_on_course(search.race, candidates)
+  proved require search.has_found(candidates, finished) and search.has_found(candidates, stopped)
 
   course = search.race.course
   if course[stopped.last.checkpoint].mat != course[finished.last.checkpoint].mat { return true }
   if finished.misfit.impossible > stopped.misfit.impossible { return false }
+  if may_hide_gaps(search, finished.route) {
+    return not may_hide_finish(search, stopped) or is_far_more_even(search, finished, stopped)
+  }
 
-  is_only_story = finished.route.unexplained(search.race, search.gun).is_empty()
-    and not may_hide_finish(search, stopped)
-  is_only_story
-    or disputed_unevenness(search, finished, stopped) * 2
-      < disputed_unevenness(search, stopped, finished)
+  if not is_far_more_even(search, finished, stopped) { return false }
+
+  // The stop may only look uneven because it lacks laps that outages did hide.
+  even_pace = usual_pace(search, stopped.route)
+  excusing = Search { ..search, stance: :outages_only, even_pace, may_drop_out: true }
+  stops = excusing.longest(candidates).filter(fit => {
+    fit.last.checkpoint < finished.last.checkpoint
+      and fit.route.crossings.size == finished.route.crossings.size
+  })
+
+  later_stop = stops.min_by(fit => fit.misfit) else return true
+  is_far_more_even(search, finished, later_stop)
+}
+
+// The median pace of the route's segments, which a few hidden laps don't sway.
+fn usual_pace(search: Search, route: Route) -> Pace? {
+  proved require rules.is_within(route, search.race.course.size)
+
+  paces = route.segments(search.gun).map(segment => segment.pace(search.race.course))
+  paces.sorted_by(pace => pace.time_for(1000)).get((paces.size - 1) / 2)
+}
+
+// Tired runners slow down, so a finish has to fit more than twice as well as a stop.
+fn is_far_more_even(search: Search, finished: Fit, stopped: Fit) -> Bool {
+  require max(finished.last.checkpoint, stopped.last.checkpoint) < search.race.course.size
+  proved require rules.is_within(finished.route, search.race.course.size)
+    and rules.is_within(stopped.route, search.race.course.size)
+
+  disputed_unevenness(search, finished, stopped) * 2
+    < disputed_unevenness(search, stopped, finished)
 }
 
 // How far the route is from its own even pace, over just the stretches to which its rival gives
@@ -264,6 +294,19 @@ fn disputed_unevenness(search: Search, fit: Fit, rival: Fit) -> Duration {
 fn checkpoints_gained(route: Route, position: Size) -> Int? {
   reached = (try route.crossings.get(position)).checkpoint
   reached - (route.crossings.get(position - 1)?.checkpoint else 0)
+}
+
+// Whether outages could have hidden every checkpoint that the route skips. A note that only touches
+// a gap excuses a miss, but is no reason to think that the runner went that far.
+fn may_hide_gaps(search: Search, route: Route) -> Bool {
+  proved require rules.is_within(route, search.race.course.size)
+
+  for i, crossing in route.crossings {
+    before = route.crossings.get(i - 1)
+    if not Approach(search.race, crossing).is_hidden_since(before, search.gun) { return false }
+  }
+
+  true
 }
 
 // Whether outages could have hidden the rest of this route's run, even at half its speed so far.

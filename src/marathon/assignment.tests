@@ -115,9 +115,23 @@ test "a miss that's allowed stays where pace puts it, and one that isn't moves i
 }
 
 test "a gap isn't moved into an outage at an impossible pace" {
-  outages: List<Outage> = [down("A", 20, 21), down("T", 30, 31)]
+  outages: List<Outage> = [down("A", 20, 25), down("T", 30, 50)]
   expect assigned("SATAF", "S0 A74 F300", outages) == "0 74 - - 300"
   expect assigned("SATAF", "S0 A75 F300", outages) == "0 - - 75 300"
+}
+
+test "a gap isn't moved into an outage that ended before anyone could have got there" {
+  outages: List<Outage> = [down("A", 20, 21), down("T", 30, 31)]
+  expect assigned("SATAF", "S0 A75 F300", outages) == "0 75 - - 300"
+}
+
+test "laps that an outage did hide don't make a stop look like a finish" {
+  expect assigned("LLLLL", "L50 L99 L148", [down("L", 0, 1)]).ends_with("-")
+  expect assigned("LLLLLLL", "L0 L60 L240", [down("L", 120, 180)]).ends_with("-")
+}
+
+test "a note that couldn't have hidden a lap doesn't take it from someone whose pace shows it" {
+  expect assigned("LLLLL", "L0 L60 L180 L240", [down("L", 61, 62)]) == "0 60 - 180 240"
 }
 
 test "a last reading is the finish only if that fits an even pace more than twice as well" {

@@ -58,6 +58,5 @@ fn soonest_arrival(race: Race, from: Moment, meters: Meters) -> Moment? {
       == (from < time and rules.is_within_fastest_pace(race, time - from, meters))
   }
 
-  least_micros = (i128(race.criteria.fastest_km.duration.micros()) * meters + 999) / 1000
-  Moment.checked_from_micros(try Int.of(from.micros() + max(least_micros, 1)))
+  Moment.checked_from_micros(try Int.of(from.micros() + race.criteria.least_micros(meters)))
 }

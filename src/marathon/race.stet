@@ -5,7 +5,7 @@ pub module
 import csv { Csv }
 import json { Json }
 import ./course { Course }
-import ./pace { Pace, Percent }
+import ./pace { Meters, Pace, Percent }
 import ./stopwatch { Time }
 
 pub data Race is Json {
@@ -45,6 +45,11 @@ pub data Reading is Csv { bib: Text, mat: Text, time: Moment }
 
 pub fn Criteria.is_impossible(self, pace: Pace) -> Bool {
   pace.beats(Pace.of_km(@fastest_km.duration))
+}
+
+// The least time that a distance can take. A segment takes some time, whatever pace is allowed.
+pub fn Criteria.least_micros(self, meters: Meters) -> i128 {
+  max((i128(@fastest_km.duration.micros()) * meters + 999) / 1000, 1)
 }
 
 // Finds a note that says the mat was down at any moment from `earliest` to `latest`, or from

@@ -3,6 +3,7 @@
 
 part proofs/search
 
+import ./approach { Approach }
 import ./pace { Pace }
 import ./race { Race }
 import ./route { Crossing, Route }
@@ -19,7 +20,7 @@ pub data Fit { route: Route, last: Crossing, misfit: Misfit }
 pub type Stance =
   | literal       // Any route.
   | cautious      // Those with no quick return.
-  | outages_only  // Of those, the ones whose gaps all have outage notes and possible paces.
+  | outages_only  // Of those, the ones whose gaps the noted outages could all have hidden.
 
 pub data Search {
   race: read Race,
@@ -27,6 +28,8 @@ pub data Search {
   stance: Stance,
   // What unevenness is measured from. With none, it's always 0.
   even_pace: Pace? = none,
+  // Whether an `outages_only` route may stop short of checkpoints that have no note.
+  may_drop_out: Bool = false,
 }
 
 // The best route that ends at a crossing. `previous` is a position in the layer below.
@@ -76,7 +79,7 @@ pub fn Search.longest(self, candidates: [Crossing]) -> List<Fit> {
   ends = layers.last() else return []
   var fits =
     ends.map(end => Fit { route: @trace_back(layers, end), last: end.crossing, misfit: end.misfit })
-  if @stance == :outages_only {
+  if @stance == :outages_only and not @may_drop_out {
     fits.retain(fit => fit.route.unexplained(@race, @gun).is_empty())
   }
 
@@ -97,14 +100,12 @@ fn Search.best_link(self, layers: [List<Link>], crossing: Crossing) -> (Size, Li
       every link in layers[above] { not may_follow(@race, @stance, link.crossing, crossing) }
     }
 
+  approach = if @stance == :outages_only { some(Approach(@race, crossing)) } else { none }
   for depth in reverse 0..min(layers.size, crossing.checkpoint) {
-    if @extend_best(layers[depth], crossing) is some(link) { return (depth + 1, link) }
+    if @extend_best(layers[depth], crossing, approach) is some(link) { return (depth + 1, link) }
   }
 
-  if @stance == :outages_only and not @were_down(0, crossing, min(@gun, crossing.time)) {
-    return none
-  }
-
+  if approach is some(gap) and not gap.is_hidden_since(none, @gun) { return none }
   (0, Link { crossing, previous: 0, misfit: @opening_misfit(crossing) })
 }
 
@@ -120,12 +121,13 @@ fn Search.opening_misfit(self, first: Crossing) -> Misfit {
 }
 
 // Pace chooses the checkpoint that came before. If several passes could serve it, custom chooses
-// among them: the last at the start, and the first anywhere else.
-fn Search.extend_best(self, layer: [Link], crossing: Crossing) -> Link? {
+// among them: the last at the start, and the first anywhere else. `approach` is the crossing's,
+// if outages have to have hidden any gap before it.
+fn Search.extend_best(self, layer: [Link], crossing: Crossing, approach: Approach?) -> Link? {
   require crossing.checkpoint < @race.course.size
   claim if result is some(link) { link.crossing == crossing and @follows(link, layer) }
   claim result is not none
-    or @stance == :outages_only
+    or approach is not none
     or every link in layer { not may_follow(@race, @stance, link.crossing, crossing) }
 
   var links = List<Link>()
@@ -133,7 +135,9 @@ fn Search.extend_best(self, layer: [Link], crossing: Crossing) -> Link? {
     // Without this, the proof only just passes.
     invariant every found in links { found.crossing == crossing and @follows(found, layer) }
 
-    if link.crossing.precedes(crossing) and @extended_misfit(link, crossing) is some(misfit) {
+    if not link.crossing.precedes(crossing) { continue }
+    if approach is some(gap) and not gap.is_hidden_since(link.crossing, @gun) { continue }
+    if @extended_misfit(link, crossing) is some(misfit) {
       links.push(Link { crossing, previous, misfit })
     }
   }
@@ -150,39 +154,18 @@ fn Search.extend_best(self, layer: [Link], crossing: Crossing) -> Link? {
 
 fn Search.extended_misfit(self, link: Link, next: Crossing) -> Misfit? {
   require link.crossing.precedes(next), next.checkpoint < @race.course.size
-  claim @stance == :outages_only
-    or (result is not none) == may_follow(@race, @stance, link.crossing, next)
+  claim (result is not none) == may_follow(@race, @stance, link.crossing, next)
 
   course = @race.course
   segment = link.crossing.segment_to(next)
   is_impossible = @race.criteria.is_impossible(segment.pace(course))
-  if not @permits(link.crossing, next, is_impossible) { return none }
+  is_quick_return = is_impossible and course[segment.from].mat == course[segment.to].mat
+  if is_quick_return and @stance != :literal { return none }
 
   Misfit {
     impossible: link.misfit.impossible + if is_impossible { 1 } else { 0 },
     unevenness: link.misfit.unevenness + @unevenness(segment.from, segment.to, segment.time),
   }
-}
-
-fn Search.permits(self, from: Crossing, to: Crossing, is_impossible: Bool) -> Bool {
-  require from.checkpoint < to.checkpoint < @race.course.size
-
-  if @stance == :literal { return true }
-  if is_impossible and @race.course[from.checkpoint].mat == @race.course[to.checkpoint].mat {
-    return false
-  }
-
-  @stance == :cautious
-    or to.checkpoint == from.checkpoint + 1
-    or (not is_impossible and @were_down(from.checkpoint + 1, to, from.time))
-}
-
-// Whether each checkpoint from `first` up to the crossing has an outage note for the time `since`.
-fn Search.were_down(self, first: Size, crossing: Crossing, since: Moment) -> Bool {
-  require first <= crossing.checkpoint < @race.course.size
-
-  skipped = @race.course[first..crossing.checkpoint]
-  skipped.all(checkpoint => @race.find_outage(checkpoint.mat, since, crossing.time) is not none)
 }
 
 fn Search.unevenness(self, from: Size, to: Size, taken: Duration) -> Duration {

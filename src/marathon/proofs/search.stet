@@ -40,7 +40,7 @@ pub spec fn Search.has_found(self, candidates: [Crossing], fit: Fit) -> Bool {
   fit.route.is_drawn_from(candidates)
     and crossings.last() == fit.last
     and if @stance == :outages_only {
-      fit.route.is_explained(@race, @gun)
+      @may_drop_out or fit.route.is_explained(@race, @gun)
     } else {
       is_chain(@race, @stance, candidates, crossings)
         and is_unbeaten(@race, @stance, candidates, crossings.size)
