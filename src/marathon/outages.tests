@@ -260,3 +260,14 @@ test "someone who stops after one lap of two isn't given a second by an outage a
   expect answer(race_with(laps, [down("line", "09:03", "09:05")]), "line@09:01:00 line@11:00:00")
     == unfinished
 }
+
+test "a cool-down back over the last mats isn't the finish, whether or not an outage hit one" {
+  mats: List<(Text, Meters)> = [("start", 0), ("half", 21_098), ("41k", 41_000), ("finish", 42_195)]
+  cool_down = "41k@13:00:00 finish@13:10:00"
+  run = "start@09:01:00 half@10:50:00 finish@12:42:00 {cool_down}"
+  outcome = each(
+    outcome_of(race_with(mats, []), "{run} 41k@12:35:00", slowest: 4h),
+    outcome_of(race_with(mats, [down("41k", "12:30", "12:40")]), run, slowest: 4h),
+  )
+  expect (outcome.times?.chip, outcome.qualification) == (some(3h + 41m), :meets)
+}
