@@ -141,6 +141,30 @@ test "outages never cost an uneven runner their result on any course, warm-up or
   }
 }
 
+type Jog = Int where 1 <= it <= 30  // Minutes from one mat to the next, after the finish.
+
+test "whichever readings outages take, a cool-down changes nothing for a finisher" (
+  legs: [Uneven; 6],
+  cool_down: [(u8, Jog); 4],
+) {
+  layout = each(Layout.point_to_point, :out_and_back, :home_again, :spur_then_laps)
+  count = layout.mats.size
+  minutes = List.filled_by(count, i => 1 + legs[..i].sum())
+  afterward = List.filled_by(4, i => Reading {
+    bib: "0",
+    mat: layout.mat(cool_down[i].0),
+    time: gun + 1m * (minutes[count - 1] + cool_down[..=i].sum(stop => stop.1)),
+  })
+
+  for lost in 0..1 << (count - 1) {
+    sample = race_over(layout.mats, outages_at(layout, minutes, lost))
+    readings = honest_run(sample, "0", minutes)
+    outcome = validate(sample, entrants(1), readings).outcomes[0]
+    cooled = validate(sample, entrants(1), readings + afterward).outcomes[0]
+    expect (lost, cooled.reasons, cooled.times) == (lost, outcome.reasons, outcome.times)
+  }
+}
+
 type Leg = Int where 1 <= it <= 200
 
 test "a runner who's read everywhere is never incomplete, at any pace" (
