@@ -25,6 +25,7 @@
 - A crossing is timed by the first read of its pass, except that the start takes the last. Someone who crosses the start twice starts at the later pass, and someone who crosses the finish twice finishes at the earlier.
 - A runner's route uses as many of their passes as fit the course in order. Ties go to the route whose gaps the noted outages could all have hidden, then to the one with the fewest impossible segments, and then to the most even pace. But misses that the criteria allow stay where pace puts them and aren't moved into an outage, unless one is the finish or hides a lap.
 - A reading before the runner's gun, or a return to the same mat at an impossible pace, is left unused unless it fills a gap that no outage note explains. A reading at or before the gun is never a finish.
+- Passes after a finish are a cool-down, if outages could have hidden any checkpoints just before that finish. They're left unused unless they fill a gap that no outage note explains. This doesn't apply on laps, where the earlier pass could be someone resting by the line.
 - When the last reading could be the finish or an earlier lap, it's the finish if that fits the runner's even pace more than twice as well, over just the stretches that would then have another length. It's also the finish if noted outages could have hidden every missing lap, and the mat didn't go down again within twice the time that the rest would take.
 - A missed start reading with no outage is an ordinary miss, and the runner is timed from the gun. Their first segment can be a surge, and is compared with those who started with the gun.
 - Nearby runners are those at the crossing before a gap, or after it if there's none before. Those who dropped out before a mat don't count in judging it.

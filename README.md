@@ -69,7 +69,7 @@ These are proved of `validate`, for every input. [rules.stet](src/marathon/rules
 
 **Routes and times**
 - Each crossing is a reading of that runner's chip at that checkpoint's mat, and no reading serves two crossings. None is a repeat: it's the first read of its pass, or the last at the start.
-- No good reading is dropped. There's no way to fit more of a runner's passes to the course in order, without using one before the gun, a finish on the gun, or a return to the same mat at an impossible pace.
+- No good reading is dropped. There's no way to fit more of a runner's passes to the course in order, without using one before the gun, a finish on the gun, or a return to the same mat at an impossible pace. On a course without laps, passes after the finish may be left out too, but only if outage notes make up for as many checkpoints as they'd add.
 - Chip time runs to the finish crossing from the start crossing, or from the gun if there's none, and gun time runs from the gun. The segments join each crossing to the next, and add up exactly to chip time.
 
 **Misses**
@@ -91,7 +91,7 @@ These are proved of `validate`, for every input. [rules.stet](src/marathon/rules
 - A valid result has a finish reading, and no segment at an impossible pace.
 - A result meets the standard just when it's valid and its time is within its division's limit. It fails its division's standard just when it's incomplete or is known to be too slow, which a chip time never is if the start is missing or came before the gun.
 
-The proofs say how long a route is, but not which is chosen among those that are long enough. So these are only tested: which lap or checkpoint a pass was when several fit, whether a last reading was the finish, and when a reading before the gun or a quick return is believed. What's proved about misses, pace and results holds for the route that was chosen, except where it speaks of passes.
+The proofs say how long a route is, but not which is chosen among those that are long enough. So these are only tested: which lap or checkpoint a pass was when several fit, whether a last reading was the finish, whether outages could have hidden a gap, and when a reading before the gun, a quick return or a cool-down is believed. What's proved about misses, pace and results holds for the route that was chosen, except where it speaks of passes.
 
 Also only tested are the default criteria, the paces quoted in a surge's evidence, the lists of unused readings and unknown bibs, the count of repeats, which error bad input gets, and reading and printing files. A course's order and an outage's ends are checked at run time, as they're read or built.
 

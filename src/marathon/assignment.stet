@@ -2,7 +2,7 @@
 // once.
 
 import ./approach { Approach }
-import ./course { counts_lap }
+import ./course { counts_lap, has_laps }
 import ./pace { Pace }
 import ./passes { Pass }
 import ./race { Race, Reading }
@@ -58,7 +58,7 @@ pub fn assign(race: Race, gun: Moment, readings: [Reading], passes: [Pass]) -> R
   claim every crossing in result.crossings { is_possible(race, gun, readings, passes, crossing) }
   claim every run: List<Crossing> {
     if is_offered_run(race, gun, readings, passes, run) and rules.is_beyond_doubt(race, gun, run) {
-      run.size <= result.crossings.size
+      run.size <= result.crossings.size or rules.adds_only_cool_down(race, gun, result, run)
     }
   }
 
@@ -69,12 +69,78 @@ pub fn assign(race: Race, gun: Moment, readings: [Reading], passes: [Pass]) -> R
   }
 
   candidates = possible_crossings(race, gun, readings, passes)
-  after_gun = candidates.filter(crossing => crossing.time >= gun)
-  cautious = best_route(Search { race, gun, stance: :cautious }, after_gun)
   prove every run: List<Crossing> {
     if is_offered_run(race, gun, readings, passes, run) {
       is_chain(race, :literal, candidates, run)
-        and (not rules.is_beyond_doubt(race, gun, run) or is_chain(race, :cautious, after_gun, run))
+    }
+  }
+
+  longest = longest_route(race, gun, candidates)
+
+  // Passes after a finish are usually a cool-down. Like other doubtful ones, they're believed only
+  // if they fill a gap that no outage note explains.
+  finish = first_finish(race, gun, candidates) else return longest
+  so_far = candidates.filter(crossing => crossing.time <= finish.time)
+  if so_far.size == candidates.size { return longest }
+
+  prove every run: List<Crossing> {
+    if is_chain(race, :literal, candidates, run)
+        and every crossing in run { crossing.time <= finish.time } {
+      is_chain(race, :literal, so_far, run)
+    }
+  }
+
+  sooner = longest_route(race, gun, so_far)
+  proof longest.counts_crossings(race, gun, longest.crossings.size, race.course.size)
+  is_as_good = sooner.finish(race.course) is not none
+    and sooner.unexplained(race, gun).size <= longest.unexplained(race, gun).size
+  if is_as_good and sooner.crossings.size < longest.crossings.size { sooner } else { longest }
+}
+
+// The first pass over the finish that follows the last checkpoint, or a gap that outages could have
+// hidden. There's none on laps, where a pass could as well be someone who rested by the mat.
+fn first_finish(race: Race, gun: Moment, candidates: [Crossing]) -> Crossing? {
+  claim result is none or not rules.passes_finish_on_the_way(race)
+
+  if has_laps(race.course) { return none }
+
+  after_gun = candidates.filter(crossing => crossing.time >= gun)
+  after_gun.first_where(crossing => {
+    if crossing.checkpoint != race.course.size - 1 { return false }
+
+    approach = Approach(race, crossing)
+    approach.is_hidden_since(none, gun)
+      or after_gun.any(
+        before => before.precedes(crossing) and approach.is_hidden_since(before, gun)
+      )
+  })
+}
+
+// The likeliest of the routes that use as many passes as they can, leaving aside doubtful ones.
+fn longest_route(race: Race, gun: Moment, candidates: [Crossing]) -> Route {
+  proved require is_in_time_order(candidates) and are_on_course(race, candidates)
+  proved require every crossing in candidates {
+    crossing.checkpoint < race.course.size - 1 or gun < crossing.time
+  }
+
+  claim result.is_drawn_from(candidates)
+  claim every run: List<Crossing> {
+    if is_chain(race, :literal, candidates, run) and rules.is_beyond_doubt(race, gun, run) {
+      run.size <= result.crossings.size
+    }
+  }
+
+  claim every run: List<Crossing> {
+    if is_chain(race, :literal, candidates, run) and run.size == race.course.size {
+      result.has_no_gap(race, gun)
+    }
+  }
+
+  after_gun = candidates.filter(crossing => crossing.time >= gun)
+  cautious = best_route(Search { race, gun, stance: :cautious }, after_gun)
+  prove every run: List<Crossing> {
+    if is_chain(race, :literal, candidates, run) and rules.is_beyond_doubt(race, gun, run) {
+      is_chain(race, :cautious, after_gun, run)
     }
   }
 
@@ -96,10 +162,12 @@ pub fn assign(race: Race, gun: Moment, readings: [Reading], passes: [Pass]) -> R
   literal = best_route(Search { race, gun, stance: :literal }, candidates)
   proof literal.fills_course(race)
   prove every run: List<Crossing> {
-    if is_offered_run(race, gun, readings, passes, run) and run.size == race.course.size {
+    if is_chain(race, :literal, candidates, run) and run.size == race.course.size {
       cautious.crossings.size > 0
     }
   } by {
+    prove every i in 0..run.size { i <= run[i].checkpoint }
+    prove gun < run[run.size - 1].time
     prove is_chain(race, :cautious, after_gun, run[run.size - 1..])
   }
 

@@ -67,6 +67,19 @@ test "a warm-up and a walk back along the course are left out" {
   expect assigned("SABF", each("", "F-30")) == "- - - -"
 }
 
+test "passes after a finish are used only if they fill a gap that no outage explains" {
+  log = "S1 A50 F150 B180 F210"
+  expect assigned("SABF", log, [down("B", 90, 110)]) == "1 50 - 150"
+  expect assigned("SABF", log) == "1 50 180 210"
+  expect assigned("SABF", log, [down("B", 50, 74)]) == "1 50 180 210"
+  expect assigned("SABCF", "S1 B100 F200 C230 F260", [down("C", 140, 160)]) == "1 - 100 - 200"
+}
+
+test "a rest by the line on laps isn't taken for the finish" {
+  expect assigned("LBLBL", "L0 B50 L100 L160 B210 L260", [down("B", 120, 140)])
+    == "0 50 100 210 260"
+}
+
 test "readings before the gun are used if there's no other start" {
   expect assigned("SABF", "S-60 A-10 B40 F90") == "-60 -10 40 90"
 }

@@ -21,6 +21,12 @@ pub fn meters_between(course: Course, from: Size, to: Size) -> Meters {
   course[to].meters - course[from].meters
 }
 
+// Whether the course passes the finish mat on the way, between the start and the finish.
+pub fn has_laps(course: Course) -> Bool {
+  finish = course.size - 1
+  course[1..finish].any(checkpoint => checkpoint.mat == course[finish].mat)
+}
+
 // Whether this checkpoint begins a lap that has no mat but the finish's. Without a reading here,
 // only pace says how many laps were run.
 pub fn counts_lap(course: Course, checkpoint: Size) -> Bool {

@@ -82,13 +82,31 @@ pub spec fn Route.has_no_gap(self, race: Race, gun: Moment) -> Bool {
 
 pub fn Route.unexplained(self, race: Race, gun: Moment) -> List<Size> {
   claim result.is_empty() == @is_explained(race, gun)
+  claim result.size == race.course.size - rules.count_read_or_noted(race, self, gun)
 
   var missed = List<Size>()
   for checkpoint in 0..race.course.size {
+    invariant missed.size
+      == checkpoint
+        - range_list(0, checkpoint).count(done => rules.is_read_or_noted(race, self, gun, done))
+
     if @is_unexplained(race, gun, checkpoint) { missed.push(checkpoint) }
   }
 
   missed
+}
+
+// Each of the first `count` crossings has a checkpoint to itself.
+pub proof fn Route.counts_crossings(self, race: Race, gun: Moment, count: Int, end: Int) {
+  require 0 <= count <= @crossings.size, 0 <= end
+  require count == 0 or @crossings[count - 1].checkpoint < end
+  claim count
+    <= range_list(0, end).count(checkpoint => rules.is_read_or_noted(race, self, gun, checkpoint))
+
+  if count > 0 {
+    is_read = @crossings[count - 1].checkpoint == end - 1
+    @counts_crossings(race, gun, if is_read { count - 1 } else { count }, end - 1)
+  }
 }
 
 // A route with as many crossings as there are checkpoints has one at each.

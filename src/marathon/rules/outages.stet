@@ -79,6 +79,11 @@ pub spec fn is_read_or_noted(race: Race, route: Route, gun: Moment, checkpoint: 
     or any outage in race.outages { fits_gap(race, route, gun, checkpoint, outage) }
 }
 
+pub spec fn count_read_or_noted(race: Race, route: Route, gun: Moment) -> Int {
+  range_list(0, race.course.size)
+    .count(checkpoint => is_read_or_noted(race, route, gun, checkpoint))
+}
+
 // A miss is put down to an outage if the mat was down at any time when the runner could have been
 // there, and never to a note about another mat or another time.
 pub spec fn explains_misses(race: Race, outcome: Outcome) -> Bool {

@@ -82,14 +82,28 @@ pub spec fn is_run(
     and every i in 1..run.size { goes_forward(run[i - 1], run[i]) }
 }
 
-// A warm-up and a quick return are the only passes that a route may doubt.
+// Before its finish, a warm-up and a quick return are the only passes that a route may doubt.
 pub spec fn is_beyond_doubt(race: Race, gun: Moment, run: [Crossing]) -> Bool {
   every crossing in run { gun <= crossing.time }
     and every i in 1..run.size { not is_quick_return(race, run[i - 1], run[i]) }
 }
 
+pub spec fn passes_finish_on_the_way(race: Race) -> Bool {
+  finish = race.course.size - 1
+  any checkpoint in 1..finish { race.course[checkpoint].mat == race.course[finish].mat }
+}
+
+// On a course without laps, the run goes on after the route's finish, and has no more crossings
+// than the route has crossings and noted outages.
+pub spec fn adds_only_cool_down(race: Race, gun: Moment, route: Route, run: [Crossing]) -> Bool {
+  not passes_finish_on_the_way(race)
+    and crossing_at(route, race.course.size - 1) is some(finish)
+    and any crossing in run { crossing.time > finish.time }
+    and run.size <= count_read_or_noted(race, route, gun)
+}
+
 // The route is a true account of the runner's readings, and drops no good one: there's no way to
-// fit more of them to the course.
+// fit more of them to the course, unless a cool-down stands in for what outages lost.
 pub spec fn is_true_route(
   race: Race,
   readings: [Reading],
@@ -99,7 +113,7 @@ pub spec fn is_true_route(
 ) -> Bool {
   is_run(race, readings, bib, gun, route.crossings) and every run: List<Crossing> {
     if is_run(race, readings, bib, gun, run) and is_beyond_doubt(race, gun, run) {
-      run.size <= route.crossings.size
+      run.size <= route.crossings.size or adds_only_cool_down(race, gun, route, run)
     }
   }
 }
