@@ -271,3 +271,23 @@ test "a cool-down back over the last mats isn't the finish, whether or not an ou
   )
   expect (outcome.times?.chip, outcome.qualification) == (some(3h + 41m), :meets)
 }
+
+test "a finish mat that missed everyone is found to have failed, even if the mat before was down" {
+  lost_finish = "needs_review finish_mat_down - undecided"
+  splits = "09:00:10 10:45:10 11:41:10 -"
+  expect summary(four_mats(), splits, splits) == lost_finish
+
+  splits_without_32k = "09:00:10 10:45:10 - -"
+  expect summary(four_mats([down("32k", "11:30", "12:00")]), splits_without_32k, splits_without_32k)
+    == lost_finish
+}
+
+test "mats that missed everyone are found to have failed, even if the finish was down" {
+  splits = "09:01:00 10:01:00 - - 13:01:00"
+  expect summary(five_mats([]), splits, splits) == "valid 4:00:00 meets"
+
+  splits_without_finish = "09:01:00 10:01:00 - - -"
+  race = five_mats([down("finish", "12:50", "13:10")])
+  expect summary(race, splits_without_finish, splits_without_finish)
+    == "needs_review finish_mat_down - undecided"
+}
