@@ -100,6 +100,28 @@ test "outages never cost a steady runner their result, however slow or fast the 
   }
 }
 
+// Six run together past mats that are down, which are given as bits. Only some have a note.
+fn pack_outcome(unnoted: Int, noted: Int) -> Outcome {
+  layout = Layout.point_to_point
+  minutes = List.filled_by(5, i => 1 + 60 * i)
+  as_run = race_over(layout.mats, outages_at(layout, minutes, unnoted | noted))
+  as_noted = race_over(layout.mats, outages_at(layout, minutes, noted))
+  readings = entrants(6).flat_map(runner => honest_run(as_run, runner.bib, minutes))
+  validate(as_noted, entrants(6), readings).outcomes[0]
+}
+
+test "whichever mats failed with no note, a noted outage never makes a pack incomplete" {
+  unnoted = each(0..32)
+  if pack_outcome(unnoted, 0).status == :incomplete { return }
+
+  for noted in 1..32 {
+    was_seen = (unnoted | noted) != 31
+    if was_seen {
+      expect (noted, pack_outcome(unnoted, noted).status) is not (_, :incomplete)
+    }
+  }
+}
+
 type Uneven = Int where 50 <= it <= 80  // Minutes for one 10 km.
 
 test "outages never cost a runner their result, however unevenly they ran" (legs: [Uneven; 4]) {
