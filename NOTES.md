@@ -28,7 +28,7 @@
 - Passes after a finish are a cool-down, if outages could have hidden any checkpoints just before that finish. They're left unused unless they fill a gap that no outage note explains. This doesn't apply on laps, where the earlier pass could be someone resting by the line.
 - When the last reading could be the finish or an earlier lap, it's the finish if that fits the runner's even pace more than twice as well, over just the stretches that would then have another length. It's also the finish if noted outages could have hidden every missing lap, and the mat didn't go down again within twice the time that the rest would take.
 - A missed start reading with no outage is an ordinary miss, and the runner is timed from the gun. Their first segment can be a surge, and is compared with those who started with the gun.
-- Nearby runners are those at the crossing before a gap, or after it if there's none before. Those who dropped out before a mat don't count in judging it.
+- Nearby runners are those at the crossing before a gap, or after it if there's none before. Those who dropped out before a mat don't count in judging it. But for a miss after the runner was last seen, nobody is taken to have dropped out if a noted outage could have lost their later readings.
 - A mat that missed most of those nearby is treated as if it had an outage note, once the route has been chosen.
 - An impossible pace counts across an outage as it does anywhere else, since the time between the two readings was really run.
 - A surge's evidence gives the runner's pace elsewhere and that of those nearby, and never their best average.

@@ -4,6 +4,7 @@ pub module
 
 part proofs/field
 
+import ./race { Outage }
 import ./route { Crossing, Route }
 import ./rules
 
@@ -77,13 +78,15 @@ pub fn Field.nearby(self, runner: Size, crossing: Crossing, window: Duration) ->
   others
 }
 
-// What the mat at `checkpoint` did for those who were near the runner at `anchor`.
+// What the mat at `checkpoint` did for those who were near the runner at `anchor`. Nobody is
+// taken to have dropped out who was last seen before one of the `notes` ended.
 pub fn Field.tally(
   self,
   runner: Size,
   anchor: Crossing,
   window: Duration,
   checkpoint: Size,
+  notes: [Outage],
 ) -> Tally {
   claim rules.is_true_tally(
     @records,
@@ -92,6 +95,7 @@ pub fn Field.tally(
     anchor,
     window,
     checkpoint,
+    notes,
     result,
   )
 
@@ -104,14 +108,19 @@ pub fn Field.tally(
   spec runners = around.map(arrival => arrival.runner)
   for at, arrival in around {
     invariant nearby == runners[..at].count(
-      other => other != runner and rules.came_to(@records[other].route, checkpoint, @arrivals.size)
+      other => other != runner
+        and rules.came_to(@records[other].route, checkpoint, @arrivals.size, notes)
     )
     invariant missed == runners[..at].count(
       other => other != runner
-        and rules.came_unread(@records[other].route, checkpoint, @arrivals.size)
+        and rules.came_unread(@records[other].route, checkpoint, @arrivals.size, notes)
     )
 
-    if arrival.runner == runner or @furthest[arrival.runner] < needed { continue }
+    if arrival.runner == runner { continue }
+    has_come = @furthest[arrival.runner] >= needed
+      or notes.any(note => @records[arrival.runner].route.ends_by(note.until))
+    if not has_come { continue }
+
     nearby += 1
     if not was_read[arrival.runner] { missed += 1 }
   }
@@ -122,7 +131,7 @@ pub fn Field.tally(
     anchor,
     window,
     runners,
-    other => rules.came_to(other.route, checkpoint, @arrivals.size),
+    other => rules.came_to(other.route, checkpoint, @arrivals.size, notes),
   )
   proof count_listed(
     @records,
@@ -130,7 +139,7 @@ pub fn Field.tally(
     anchor,
     window,
     runners,
-    other => rules.came_unread(other.route, checkpoint, @arrivals.size),
+    other => rules.came_unread(other.route, checkpoint, @arrivals.size, notes),
   )
   Tally { nearby, missed }
 }

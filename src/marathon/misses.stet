@@ -3,7 +3,8 @@
 pub module
 
 import ./field { Field, Tally }
-import ./race { Criteria, Race }
+import ./race { Criteria, Outage, Race }
+import ./route { Route }
 import ./rules
 
 pub data Miss { checkpoint: Size, cause: Cause }
@@ -57,8 +58,21 @@ fn find_cause(race: Race, field: Field, runner: Size, checkpoint: Size) -> Cause
 
   closest = record.route.before(checkpoint) else record.route.after(checkpoint)
   anchor = closest else return :unknown(Tally { nearby: 0, missed: 0 })
-  tally = field.tally(runner, anchor, race.criteria.nearby_window.duration, checkpoint)
-  weigh(tally, race.criteria)
+  window = race.criteria.nearby_window.duration
+  notes = notes_ahead(race, record.route, checkpoint)
+  weigh(field.tally(runner, anchor, window, checkpoint, notes), race.criteria)
+}
+
+// The outages that could make those who came to the checkpoint look like dropouts. They matter only
+// if this runner looks like one too, and mustn't let real ones excuse a mat that a finisher
+// skipped.
+fn notes_ahead(race: Race, route: Route, checkpoint: Size) -> List<Outage> {
+  claim result == rules.notes_ahead(race, route, checkpoint)
+
+  if route.after(checkpoint) is not none { return [] }
+
+  ahead = race.course[min(checkpoint, race.course.size - 2)..]
+  race.outages.filter(outage => ahead.any(later => later.mat == outage.mat))
 }
 
 fn weigh(tally: Tally, criteria: Criteria) -> Cause {

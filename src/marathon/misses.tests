@@ -40,3 +40,13 @@ test "a start or finish mat can be found to have failed" {
   log: Text = each("A50 B100 F150", "S0 A50 B100")
   expect causes(log, pack(5, log)) == [:failed_mat(Tally { nearby: 5, missed: 5 })]
 }
+
+test "dropouts count where an outage could have lost their later readings, but not for a finisher" {
+  dropouts = pack(5, "S0 A50")
+  expect causes("S0 A50", dropouts, [down("F", 50, 50)])
+    == [:failed_mat(Tally { nearby: 5, missed: 5 }), :outage(0)]
+  expect causes("S0 A50", dropouts, [down("F", 49, 49)])
+    == List.filled(2, Cause.unknown(Tally { nearby: 0, missed: 0 }))
+  expect causes(lacks_b, dropouts, [down("F", 50, 50)])
+    == [:unknown(Tally { nearby: 0, missed: 0 })]
+}

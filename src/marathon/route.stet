@@ -48,6 +48,13 @@ pub fn Route.after(self, checkpoint: Size) -> Crossing? {
   @crossings.first_where(crossing => crossing.checkpoint > checkpoint)
 }
 
+// Whether there's no crossing after that moment. With none given, there isn't.
+pub fn Route.ends_by(self, moment: Moment?) -> Bool {
+  claim result == every crossing in @crossings { crossing.time <= (moment else crossing.time) }
+
+  not (moment is some(end) and @crossings.last() is some(last) and last.time > end)
+}
+
 // The part of the route from that moment on.
 pub fn Route.since(self, moment: Moment) -> Route {
   first = @crossings.find_where(crossing => crossing.time >= moment) else @crossings.size

@@ -31,13 +31,32 @@ pub spec fn count_near(
   })
 }
 
-// The runner didn't drop out before the checkpoint. For the finish, the one before it is enough.
-pub spec fn came_to(route: Route, checkpoint: Int, checkpoint_count: Int) -> Bool {
-  was_read_after(route, min(checkpoint, checkpoint_count - 2) - 1)
+// The runner didn't drop out before the checkpoint, or one of the notes could have lost the reading
+// that would show it. For the finish, the one before it is enough.
+pub spec fn came_to(route: Route, checkpoint: Int, checkpoint_count: Int, notes: [Outage]) -> Bool {
+  was_read_after(route, min(checkpoint, checkpoint_count - 2) - 1) or any note in notes {
+    every crossing in route.crossings { crossing.time <= (note.until else crossing.time) }
+  }
 }
 
-pub spec fn came_unread(route: Route, checkpoint: Int, checkpoint_count: Int) -> Bool {
-  came_to(route, checkpoint, checkpoint_count) and not was_read_at(route, checkpoint)
+pub spec fn came_unread(
+  route: Route,
+  checkpoint: Int,
+  checkpoint_count: Int,
+  notes: [Outage],
+) -> Bool {
+  came_to(route, checkpoint, checkpoint_count, notes) and not was_read_at(route, checkpoint)
+}
+
+// The notes for the mats that would show who came to the checkpoint. They only count in judging a
+// miss after the runner was last seen, so dropouts never excuse a mat that a finisher skipped.
+pub spec fn notes_ahead(race: Race, route: Route, checkpoint: Int) -> [Outage] {
+  race.outages.filter(outage => {
+    not was_read_after(route, checkpoint)
+      and any later in max(0, min(checkpoint, race.course.size - 2))..race.course.size {
+        race.course[later].mat == outage.mat
+      }
+  })
 }
 
 // The tally counts the others who were near the anchor and came to the checkpoint.
@@ -48,6 +67,7 @@ pub spec fn is_true_tally(
   anchor: Crossing,
   window: Duration,
   checkpoint: Int,
+  notes: [Outage],
   tally: Tally,
 ) -> Bool {
   nearby = count_near(
@@ -55,14 +75,14 @@ pub spec fn is_true_tally(
     runner,
     anchor,
     window,
-    other => came_to(other.route, checkpoint, checkpoint_count),
+    other => came_to(other.route, checkpoint, checkpoint_count, notes),
   )
   missed = count_near(
     records,
     runner,
     anchor,
     window,
-    other => came_unread(other.route, checkpoint, checkpoint_count),
+    other => came_unread(other.route, checkpoint, checkpoint_count, notes),
   )
   tally.nearby == nearby and tally.missed == missed
 }
@@ -83,7 +103,8 @@ pub spec fn is_weighed_truly(race: Race, records: [Record], runner: Int, miss: M
   are_enough = tally.nearby >= criteria.min_nearby
   missed_most = tally.missed * 100 > tally.nearby * criteria.failed_mat_percent
   window = criteria.nearby_window.duration
-  is_true_tally(records, race.course.size, runner, anchor, window, miss.checkpoint, tally)
+  notes = notes_ahead(race, records[runner].route, miss.checkpoint)
+  is_true_tally(records, race.course.size, runner, anchor, window, miss.checkpoint, notes, tally)
     and (miss.cause is :failed_mat(_)) == (are_enough and missed_most)
     and (miss.cause is :working_mat(_)) == (are_enough and not missed_most)
 }
