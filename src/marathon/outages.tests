@@ -291,3 +291,16 @@ test "mats that missed everyone are found to have failed, even if the finish was
   expect summary(race, splits_without_finish, splits_without_finish)
     == "needs_review finish_mat_down - undecided"
 }
+
+test "someone who stops after any number of exactly even laps is incomplete" {
+  first = at(each("09:00:00", "09:00:10", "09:01:00"))
+  lap_time = 1m * each(20, 30, 45, 60)
+  readings = List.filled_by(each(2..9), lap => Reading {
+    bib: "1",
+    mat: "line",
+    time: first + lap_time * lap,
+  })
+
+  outcome = validate(eight_laps([]), [Runner { bib: "1", wave: "1" }], readings).outcomes[0]
+  expect outcome.reasons == [:no_finish]
+}
