@@ -348,7 +348,9 @@ fn disputed_unevenness(search: Search, fit: Fit, rival: Fit) -> Duration {
   for i, crossing in fit.route.crossings {
     if checkpoints_gained(fit.route, i) != checkpoints_gained(rival.route, i) {
       expected = even_pace.time_for(course[crossing.checkpoint].meters - course[from].meters)
-      unevenness += (crossing.time - since - expected).abs()
+
+      // Distances are rounded to the meter, so no stretch is known to fit better than a second.
+      unevenness += max((crossing.time - since - expected).abs(), 1s)
     }
 
     from = crossing.checkpoint
