@@ -2,6 +2,14 @@
 
 ## Open questions
 - Should a last reading that could be either a lap or the finish need review, when a mat on the lap was down? Take two laps, with the far mat down all day, and a finisher whose chip the line missed at halfway. Their two readings are also those of someone who stopped after one lap, so today they're incomplete, though they'd be valid had the far mat worked. That strains rule 1, but a review for them would mean one for everyone who dropped out there.
+- Should a finish that rests on several hidden laps need review? On eight laps over one mat, someone who stopped after six can be valid if the mat was down for 80 minutes, since the best average then clears their pace. A lap whose other mat is down has the same weakness. Review would catch them, but also every honest finisher in that outage.
+- Should a first segment that's timed from the gun be a surge when the start mat was down? Today it can only be impossible, so 10 km at 2:40 a kilometer and the rest at 6:00 is valid. It can't have taken longer than it shows, but rule 9 allows for any start time.
+- Should an impossible gap still be a shortened course, if it takes in both a missed working mat and a mat that was down? Today it is. Had the down mat worked, it might have put the fast stretch and the miss in different gaps, which only needs review.
+- Should a cool-down be left out when it fills a plain missed read? Today someone whose chip was missed at 41K, and who jogs back over that mat and the line, is timed to their second finish. So is someone who was sent back to run a part that they'd missed. The alternative is a review for both.
+- Should a warm-up be left out when the start mat failed with no note? Today it's taken for the start, and needs review as `early_start` until the crew adds a note.
+- Should someone who crosses a shared start and finish mat twice, and reaches no other mat, be a dropout? Today their second pass is a finish at an impossible pace, which can be `shortened_course`.
+- Should a pack that vanishes together need review? If the last two mats both fail with no note, everyone looks like a dropout and is incomplete. And a mat with too few runners nearby to judge counts as working, when the finish was down.
+- Should a standard that nobody could run be refused? `"3:25"` means 3 minutes 25 seconds, so today its whole division quietly fails.
 
 ## Rules that always hold
 1. A missed reading at a mat known to be down never counts against a runner. For one with no crossings at all, rule 8 decides instead.
