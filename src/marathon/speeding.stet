@@ -43,7 +43,11 @@ pub fn find(race: Race, field: Field, runner: Size, missed: [Miss]) -> List<Fast
 
   record = field.records[runner]
   var found = List<FastSegment>()
-  for segment in record.route.segments(record.gun) {
+  for done, segment in record.route.segments(record.gun) {
+    // Without these, the proof needs the longer search.
+    invariant rules.are_the_fast_segments(race, route, segments[..done], found)
+    invariant rules.are_the_surges(race, field.records, runner, missed, segments[..done], found)
+
     if race.criteria.is_impossible(segment.pace(race.course)) {
       found.push(FastSegment { segment, speed: :impossible })
     } else if may_surge(race, record.route, missed, segment)
