@@ -83,13 +83,6 @@ pub fn assign(race: Race, gun: Moment, readings: [Reading], passes: [Pass]) -> R
   so_far = candidates.filter(crossing => crossing.time <= finish.time)
   if so_far.size == candidates.size { return longest }
 
-  prove every run: List<Crossing> {
-    if is_chain(race, :literal, candidates, run)
-        and every crossing in run { crossing.time <= finish.time } {
-      is_chain(race, :literal, so_far, run)
-    }
-  }
-
   sooner = longest_route(race, gun, so_far)
   proof longest.counts_crossings(race, gun, longest.crossings.size, race.course.size)
   is_as_good = sooner.finish(race.course) is not none
@@ -167,7 +160,6 @@ fn longest_route(race: Race, gun: Moment, candidates: [Crossing]) -> Route {
     }
   } by {
     prove every i in 0..run.size { i <= run[i].checkpoint }
-    prove gun < run[run.size - 1].time
     prove is_chain(race, :cautious, after_gun, run[run.size - 1..])
   }
 

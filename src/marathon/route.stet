@@ -93,10 +93,6 @@ pub fn Route.unexplained(self, race: Race, gun: Moment) -> List<Size> {
 
   var missed = List<Size>()
   for checkpoint in 0..race.course.size {
-    invariant missed.size
-      == checkpoint
-        - range_list(0, checkpoint).count(done => rules.is_read_or_noted(race, self, gun, done))
-
     if @is_unexplained(race, gun, checkpoint) { missed.push(checkpoint) }
   }
 
