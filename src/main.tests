@@ -117,6 +117,75 @@ test "a mistake in a file is refused, with where it is" with scenarios {
   })
 }
 
+// Mats "line" and "far" on two laps, with the gun at 9:00. `extras` has any more of the race's
+// JSON.
+fn write_two_laps(extras: Str = "") {
+  fields = `
+    "course": [
+      {"name": "Start", "mat": "line", "meters": 0},
+      {"name": "Far 1", "mat": "far", "meters": 10549},
+      {"name": "Half", "mat": "line", "meters": 21098},
+      {"name": "Far 2", "mat": "far", "meters": 31646},
+      {"name": "Finish", "mat": "line", "meters": 42195}
+    ],
+    "waves": {"1": "2027-04-11T09:00:00Z"}
+    `
+  write_file("race", "\{{fields}{extras}}")
+  write_file("runners", "bib,wave,division\n1,1,open\n")
+}
+
+// "line@09:00:10 far@09:45:00" is two readings of bib 1.
+fn write_readings(log: Str) {
+  rows = log.words().map(word => "1,{word.replace("@", ",2027-04-11T")}Z\n")
+  write_file("readings", "bib,mat,time\n" + rows.join(""))
+}
+
+// `limits` is the inside of a JSON object.
+fn run_with_limits(limits: Str, basis: Str = "chip") -> CommandResult {
+  write_file("standard", "\{\"basis\": \"{basis}\", \"limits\": \{{limits}}}")
+  run_command(demo)
+}
+
+fn printed(row: Str) -> CommandResult {
+  CommandResult { stdout: "{results_csv.lines()[0]}\n{row}\n" }
+}
+
+fn refused_limit(division: Str, limit: Str) -> CommandResult {
+  problem = "division \"{division}\" has a limit of {limit}, which is impossibly fast"
+  CommandResult { exit_code: 2, stderr: "marathon: {problem}; write hours in full, as h:mm:ss\n" }
+}
+
+const three_hours = "line@09:00:10 far@09:45:00 line@10:30:00 far@11:15:00 line@12:00:10"
+
+test "a limit is refused if it's less than the course takes at the fastest pace" with scenarios {
+  basis = each("chip", "gun")
+  with_demo(() => {
+    write_two_laps()
+    write_readings(three_hours)
+    expect run_with_limits(`"open": "3:25"`, basis) == refused_limit("open", "3:25")
+    expect run_with_limits(`"open": "1:45:29.24"`, basis) == refused_limit("open", "1:45:29.24")
+    expect run_with_limits(`"open": "1:45:29.25"`, basis)
+      == printed("1,valid,3:00:00,3:00:10,does_not_meet,,")
+    expect run_with_limits(`"open": "3:25:00"`, basis) == printed("1,valid,3:00:00,3:00:10,meets,,")
+
+    write_two_laps(`, "criteria": {"fastest_km": "2:00"}`)
+    expect run_with_limits(`"open": "1:30:00"`, basis)
+      == printed("1,valid,3:00:00,3:00:10,does_not_meet,,")
+  })
+}
+
+test "an impossible limit is refused only once a runner is listed in its division" with scenarios {
+  with_demo(() => {
+    write_two_laps()
+    write_readings(three_hours)
+    limits = `"open": "3:25:00", "masters": "3:25"`
+    expect run_with_limits(limits) == printed("1,valid,3:00:00,3:00:10,meets,,")
+
+    write_file("runners", "bib,wave,division\n1,1,open\n2,1,masters\n")
+    expect run_with_limits(limits) == refused_limit("masters", "3:25")
+  })
+}
+
 test "a missing file is refused" with scenarios {
   with_demo(() => {
     expect run_command("race runners x")
