@@ -62,7 +62,8 @@ pub fn validate(
   standard: Standard? = none,
 ) -> Results fails InputError {
   claim never panics
-  claim succeeds == rules.is_sound(race, runners, readings)
+  claim succeeds
+    == (rules.is_sound(race, runners, readings) and rules.has_fair_limits(race, runners, standard))
   claim if succeeds {
     result.outcomes.size == runners.size and every i, outcome in result.outcomes {
       evidence = outcome.evidence

@@ -15,6 +15,17 @@ pub spec fn is_sound(race: Race, runners: [Runner], readings: [Reading]) -> Bool
     }
 }
 
+// Each runner's limit leaves time to run the whole course. Any finish takes some time.
+pub spec fn has_fair_limits(race: Race, runners: [Runner], standard: Standard?) -> Bool {
+  supplied = standard else return true
+  every runner in runners {
+    if supplied.limits.get(runner.division) is some(limit) {
+      limit.duration > 0s
+        and is_within_fastest_pace(race, limit.duration, meters_at(race, race.course.size - 1))
+    }
+  }
+}
+
 // The crossing is a real reading of this runner's chip, at that checkpoint's mat.
 pub spec fn is_genuine(race: Race, readings: [Reading], bib: Text, crossing: Crossing) -> Bool {
   readings.get(crossing.reading) is some(reading)
