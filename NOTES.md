@@ -9,7 +9,6 @@
 - Should a warm-up be left out when the start mat failed with no note? Today it's taken for the start, and needs review as `early_start` until the crew adds a note.
 - Should someone who crosses a shared start and finish mat twice, and reaches no other mat, be a dropout? Today their second pass is a finish at an impossible pace, which can be `shortened_course`.
 - Should a pack that vanishes together need review? If the last two mats both fail with no note, everyone looks like a dropout and is incomplete. And a mat with too few runners nearby to judge counts as working, when the finish was down.
-- Should a standard that nobody could run be refused? `"3:25"` means 3 minutes 25 seconds, so today its whole division quietly fails.
 
 ## Rules that always hold
 1. A missed reading at a mat known to be down never counts against a runner. For one with no crossings at all, rule 8 decides instead.
@@ -22,8 +21,10 @@
 8. A runner who was never seen is incomplete, unless noted outages could have hidden their whole run.
 9. A runner who missed only mats that were down has a surge only if, whatever times the lost readings had, some segment would have been impossible or would have beaten their own pace by that much.
 10. The best average (README.md) plays no part for a runner who missed no mat that was down.
+11. Nobody is judged against a limit that no valid finish could meet.
 
 ## Other rules
+- A limit of `"0:00"` is refused even if `fastest_km` is `"0:00"` too, since any finish takes some time. If several limits are impossible, the error names that of the first such runner listed.
 - Nobody knows just when a runner passed a mat that didn't read them, so an outage note excuses the miss if it touches any moment between the crossings on either side.
 - If the finish mat was down, there's no time to call valid, so the result needs review, where the crew can find a time by other means. A runner who was seen is incomplete only if they had already vanished from more working mats than the criteria allow.
 - If the start mat was down, the runner is timed from their wave's gun, and can be valid. That time may be too long, so if it's over a chip-time standard, qualifying is undecided and not refused.

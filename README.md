@@ -15,7 +15,7 @@ The first run prints [a CSV row for each runner](demo/results.csv). The second p
 | [race.json](demo/race.json) | The checkpoints from start to finish, with a mat listed each time it's passed, and each wave's gun. Outage notes and criteria are optional, and so is either end of an outage. |
 | [runners.csv](demo/runners.csv) | `bib`, `wave` and, if there's a standard, `division`. |
 | [readings.csv](demo/readings.csv) | `bib`, `mat` and `time`, in any order of rows. Times are RFC 3339, with an offset. |
-| [standard.json](demo/standard.json) | The slowest qualifying time in each division, by `chip` or `gun` time. Write hours in full, as in `"3:25:00"`, since `"3:25"` is minutes and seconds. |
+| [standard.json](demo/standard.json) | The slowest qualifying time in each division, by `chip` or `gun` time. Write hours in full, as in `"3:25:00"`, since `"3:25"` is minutes and seconds. A limit is bad input if it's less than the whole course takes at `fastest_km`, and a listed runner is in its division. |
 
 | Criterion | Default | Meaning |
 |-|-|-|
@@ -67,7 +67,7 @@ A mat was down if a note says so, or if it missed most of those nearby. For a ru
 These are proved of `validate`, for every input. [rules.stet](src/marathon/rules.stet) and [its parts](src/marathon/rules) state them.
 
 **Input**
-- It never panics, given enough memory. It returns a result for each runner, unless a bib is listed twice, a wave has no gun, or a reading or a note names a mat that isn't on the course.
+- It never panics, given enough memory. It returns a result for each runner, unless a bib is listed twice, a wave has no gun, a reading or a note names a mat that isn't on the course, or a runner's division has a limit that's zero or less than the whole course takes at `fastest_km`.
 
 **Routes and times**
 - Each crossing is a reading of that runner's chip at that checkpoint's mat, and no reading serves two crossings. None is a repeat: it's the first read of its pass, or the last at the start.

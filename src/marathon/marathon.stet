@@ -9,6 +9,7 @@ import ./race { Race, Reading, Runner }
 import ./route { Crossing, Route, Segment }
 import ./rules
 import ./standard { Qualification, Standard, Times }
+import ./stopwatch { Time }
 import ./verdict { Evidence, Reason, Status }
 
 pub data Results {
@@ -40,6 +41,7 @@ pub type InputError =
   | unknown_wave(Runner)
   | unknown_reading_mat(Reading)
   | unknown_outage_mat(Text)
+  | impossible_limit(division: Text, limit: Time)
 
 pub InputError is Shown {
   fn text(self) -> Text {
@@ -50,6 +52,9 @@ pub InputError is Shown {
       :unknown_reading_mat(reading) =>
         "bib {reading.bib} was read at mat \"{reading.mat}\", which isn't on the course"
       :unknown_outage_mat(mat) => "an outage names mat \"{mat}\", which isn't on the course"
+      :impossible_limit(division, limit) =>
+        "division \"{division}\" has a limit of {limit}, which is impossibly fast; "
+          + "write hours in full, as h:mm:ss"
     }
   }
 }
@@ -100,6 +105,7 @@ pub fn validate(
   }
 
   check_input(race, runners, readings)
+  if standard is some(supplied) { check_limits(race, runners, supplied) }
 
   by_bib = positions_by_bib(readings)
   var records = List<Record>(), leftovers = List<Leftovers>()
@@ -187,6 +193,18 @@ fn check_input(race: Race, runners: [Runner], readings: [Reading]) {
 
   for runner in runners {
     if not race.waves.has(runner.wave) { fail InputError.unknown_wave(runner) }
+  }
+}
+
+// A published standard may have divisions that this race doesn't, so only those in use are checked.
+fn check_limits(race: Race, runners: [Runner], standard: Standard) {
+  claim succeeds == rules.has_fair_limits(race, runners, standard)
+
+  least = race.criteria.least_micros(race.course[race.course.size - 1].meters)
+  for runner in runners {
+    if standard.limits.get(runner.division) is some(limit) and limit.duration.micros() < least {
+      fail InputError.impossible_limit(runner.division, limit)
+    }
   }
 }
 

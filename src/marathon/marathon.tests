@@ -33,6 +33,11 @@ test "a race with nobody in it has no results" {
   expect validate(race_over("SF"), [], []) == Results { outcomes: [], unknown_bibs: [] }
 }
 
+test "a limit that nobody could run is refused, with its division" {
+  limit = Standard { limits: Map.of_pairs([("open", Time(50m - 1us))]) }
+  expect validate(race_over("SAF"), [entrant("1")], [], limit) fails :impossible_limit("open", _)
+}
+
 test "input that contradicts itself is refused" {
   sample = race_over("SAF")
   expect validate(sample, [entrant("1"), entrant("1")], []) fails :repeated_bib("1")
