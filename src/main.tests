@@ -186,6 +186,17 @@ test "an impossible limit is refused only once a runner is listed in its divisio
   })
 }
 
+test "a possible finish is reported with the gun time that it would give" with scenarios {
+  with_demo(() => {
+    write_two_laps(`, "outages": [{"mat": "far"}]`)
+    write_readings("line@09:00:10 line@12:55:00")
+    evidence = "missed Far 1: mat known to be down; last seen at Half; "
+      + "the last reading could be the finish in a gun time of 3:55:00"
+    expect run_with_limits(`"open": "4:00:00"`)
+      == printed("1,needs_review,,,undecided,possible_finish,\"{evidence}\"")
+  })
+}
+
 test "a missing file is refused" with scenarios {
   with_demo(() => {
     expect run_command("race runners x")

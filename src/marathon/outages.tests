@@ -304,3 +304,64 @@ test "someone who stops after any number of exactly even laps is incomplete" {
   outcome = validate(eight_laps([]), [Runner { bib: "1", wave: "1" }], readings).outcomes[0]
   expect outcome.reasons == [:no_finish]
 }
+
+fn two_laps(take outages: List<Outage>) -> Race {
+  race_with(
+    [("line", 0), ("far", 10_549), ("line", 21_098), ("far", 31_646), ("line", 42_195)],
+    outages,
+  )
+}
+
+const maybe_finished = "needs_review possible_finish - undecided"
+const dropped_out = "incomplete no_finish - does_not_meet"
+const missed_at_halfway = "09:00:10 - - - 12:55:00"
+
+test "a finisher needs review if an outage and a missed chip read hid a whole lap" {
+  race = two_laps([down_all_day("far")])
+  expect summary(race, missed_at_halfway) == maybe_finished
+  expect summary(race, "09:00:10 - 10:55:00 - 12:55:00") == "valid 3:54:50 meets"
+}
+
+test "a last reading can be the finish at exactly the fastest pace, and no faster" {
+  race = two_laps([down_all_day("far")])
+  expect summary(race, "09:00:10 - - - 10:45:39.25") == maybe_finished
+  expect summary(race, "09:00:10 - - - 10:45:39.24") == dropped_out
+}
+
+test "a possible finish needs a note on its gap, and no more other misses than are allowed" {
+  var strict = two_laps([down_all_day("far")])
+  strict.criteria.allowed_misses = 0
+  expect summary(strict, missed_at_halfway) == dropped_out
+
+  var lenient = two_laps(if each(true, false) { [down("far", "13:00", "14:00")] } else { [] })
+  lenient.criteria.allowed_misses = 3
+  expect summary(lenient, missed_at_halfway) == dropped_out
+}
+
+test "the pace to a possible finish is measured from the crossing before it" {
+  race = two_laps([Outage { mat: "far", from: at("10:30:00") }])
+  expect summary(race, "09:00:10 10:00:00 11:00:00 - -") == dropped_out
+}
+
+test "on three laps, each pass of the line that a possible finish skips is a miss" {
+  mats: List<(Text, Meters)> =
+    List.filled_by(7, i => (if i % 2 == 0 { "line" } else { "far" }, 7000 * i))
+  var race = race_with(mats, [down_all_day("far")])
+  expect summary(race, "09:00:10 - 10:20:10 - 11:40:10 - -") == maybe_finished
+  expect summary(race, "09:00:10 - 10:50:10 - - - -") == dropped_out
+
+  race.criteria.allowed_misses = 2
+  expect summary(race, "09:00:10 - 10:50:10 - - - -") == maybe_finished
+}
+
+test "a runner's only reading can be the finish, with the start as one more miss" {
+  race = two_laps([down_all_day("far"), down("line", "09:00", "09:05")])
+  expect summary(race, "- - - - 12:55:00") == maybe_finished
+  expect summary(two_laps([down_all_day("far")]), "- - - - 12:55:00") == dropped_out
+}
+
+test "a note for the finish's own mat doesn't make a possible finish" {
+  laps: List<(Text, Meters)> = [("line", 0), ("line", 21_098), ("line", 42_195)]
+  race = race_with(laps, [down("line", "09:01", "09:05")])
+  expect summary(race, "09:00:10 11:00:00 -") == dropped_out
+}
