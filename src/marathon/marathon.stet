@@ -94,6 +94,7 @@ pub fn validate(
         and rules.spares_fast_runners(race, outcome)
         and rules.makes_up_no_surge(race, outcome)
         and rules.settles_no_shows(race, outcome)
+        and rules.spares_possible_finishers(race, outcome)
         and rules.keeps_true_times(race, outcome)
         and rules.adds_up(outcome)
         and rules.needs_more_than_pace(race, outcome)
@@ -251,6 +252,7 @@ fn decide(
   claim rules.spares_fast_runners(race, result)
   claim rules.makes_up_no_surge(race, result)
   claim rules.settles_no_shows(race, result)
+  claim rules.spares_possible_finishers(race, result)
   claim rules.keeps_true_times(race, result)
   claim rules.adds_up(result)
   claim rules.needs_more_than_pace(race, result)

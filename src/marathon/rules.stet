@@ -23,6 +23,28 @@ pub spec fn may_have_lost_finish(race: Race, evidence: Evidence) -> Bool {
     and any miss in evidence.misses { miss.checkpoint == race.course.size - 1 and is_excused(miss) }
 }
 
+// The last crossing is at the finish's mat, after the gun. Were it the finish, the gap before it
+// would have a possible pace, a noted miss at another mat, and no more misses without a note than
+// are allowed.
+pub spec fn last_could_be_finish(race: Race, route: Route, gun: Moment) -> Bool {
+  last = route.crossings.last() else return false
+  finish = race.course.size - 1
+  line = race.course[finish].mat
+  before = route.crossings.get(route.crossings.size - 2)
+  since = before?.time else gun
+  meters = meters_at(race, finish) - meters_at(race, before?.checkpoint else 0)
+  first_skipped = if before is some(crossing) { crossing.checkpoint + 1 } else { 0 }
+  unnoted = range_list(first_skipped, finish)
+    .count(skipped => not is_noted_during(race, skipped, since, last.time))
+  race.course.get(last.checkpoint)?.mat == line
+    and gun < last.time
+    and is_within_fastest_pace(race, last.time - since, meters)
+    and unnoted <= race.criteria.allowed_misses
+    and any skipped in first_skipped..finish {
+      race.course[skipped].mat != line and is_noted_during(race, skipped, since, last.time)
+    }
+}
+
 // The checkpoint begins a lap that has no mat but the finish's.
 pub spec fn begins_bare_lap(race: Race, checkpoint: Int) -> Bool {
   finish = race.course[race.course.size - 1]
@@ -85,6 +107,12 @@ pub spec fn settles_no_shows(race: Race, outcome: Outcome) -> Bool {
   } else {
     outcome.status == :incomplete and outcome.reasons == [:no_finish]
   }
+}
+
+// Nobody is taken for a dropout whose last reading could be their finish.
+pub spec fn spares_possible_finishers(race: Race, outcome: Outcome) -> Bool {
+  evidence = outcome.evidence
+  not (outcome.reasons.has(:no_finish) and last_could_be_finish(race, evidence.route, evidence.gun))
 }
 
 // Misses at mats that were down, with a note or without, never stand between a runner and a result.

@@ -319,6 +319,24 @@ test "on any number of laps, missed reads send a finisher for review, and a drop
   expect dropout.reasons == [:no_finish]
 }
 
+test "on laps whose other mats are down, one missed read never makes a finisher incomplete" (
+  own: Steady,
+  wobbles: [Wobble; 12],
+  delay: Delay,
+) {
+  mats = each("LBL", "LABL", "SLBL", "LBLBL", "LABLABL", "SLBLBL", "LBLBLBL", "LBLBLBLBLBLBL")
+  sample = race_over(
+    mats,
+    [Outage { mat: "A" }, Outage { mat: "B" }].filter(note => mats.contains(note.mat)),
+  )
+  minutes = List.filled_by(mats.size, i => delay + (own + 2) * i + wobbles[..i].sum())
+  readings = honest_run(sample, "0", minutes)
+  for missed in 0..readings.size - 1 {
+    outcome = validate(sample, entrants(1), readings[..missed] + readings[missed + 1..]).outcomes[0]
+    expect (missed, outcome.status) is not (_, :incomplete)
+  }
+}
+
 // Whether someone could be at each of the route's crossings, and pass every other checkpoint inside
 // a note. It tries every minute, and 10 km takes at least 25 of them.
 fn fits_notes(sample: Race, crossings: [Crossing]) -> Bool {

@@ -98,6 +98,15 @@ pub spec fn was_down(race: Race, mat: Text, time: Moment) -> Bool {
   any outage in race.outages { outage.mat == mat and covers(outage, time) }
 }
 
+// A note for the checkpoint's mat touches some moment from `since` to `until`.
+pub spec fn is_noted_during(race: Race, checkpoint: Int, since: Moment, until: Moment) -> Bool {
+  any outage in race.outages {
+    race.course.get(checkpoint)?.mat == outage.mat
+      and since <= (outage.until else since)
+      and (outage.from else until) <= until
+  }
+}
+
 // Someone could have crossed the first checkpoints at these times, and been read at none of them.
 pub spec fn is_hidden_so_far(race: Race, gun: Moment, times: [Moment]) -> Bool {
   1 <= times.size <= race.course.size
