@@ -1,7 +1,6 @@
 # Notes
 
 ## Open questions
-- Should a last reading that could be either a lap or the finish need review, when a mat on the lap was down? Take two laps, with the far mat down all day, and a finisher whose chip the line missed at halfway. Their two readings are also those of someone who stopped after one lap, so today they're incomplete, though they'd be valid had the far mat worked. That strains rule 1, but a review for them would mean one for everyone who dropped out there.
 - Should a finish that rests on several hidden laps need review? On eight laps over one mat, someone who stopped after six can be valid if the mat was down for 80 minutes, since the best average then clears their pace. A lap whose other mat is down has the same weakness. Review would catch them, but also every honest finisher in that outage.
 - Should a first segment that's timed from the gun be a surge when the start mat was down? Today it can only be impossible, so 10 km at 2:40 a kilometer and the rest at 6:00 is valid. It can't have taken longer than it shows, but rule 9 allows for any start time.
 - Should an impossible gap still be a shortened course, if it takes in both a missed working mat and a mat that was down? Today it is. Had the down mat worked, it might have put the fast stretch and the miss in different gaps, which only needs review.
@@ -22,6 +21,8 @@
 9. A runner who missed only mats that were down has a surge only if, whatever times the lost readings had, some segment would have been impossible or would have beaten their own pace by that much.
 10. The best average (README.md) plays no part for a runner who missed no mat that was down.
 11. Nobody is judged against a limit that no valid finish could meet.
+12. A runner whose last reading could be their finish, by the rule in README.md, never gets `no_finish`.
+13. A possible finish is never valid and never qualifies, and changes no other runner's result.
 
 ## Other rules
 - A limit of `"0:00"` is refused even if `fastest_km` is `"0:00"` too, since any finish takes some time. If several limits are impossible, the error names that of the first such runner listed.
@@ -33,9 +34,11 @@
 - In choosing a route, outages could have hidden a gap only if each of its checkpoints can be given a time inside a note for its mat, in order and at a possible pace. A note that merely touches the gap excuses the miss, but adds no lap.
 - A crossing is timed by the first read of its pass, except that the start takes the last. Someone who crosses the start twice starts at the later pass, and someone who crosses the finish twice finishes at the earlier.
 - A runner's route uses as many of their passes as fit the course in order. Ties go to the route whose gaps the noted outages could all have hidden, then to the one with the fewest impossible segments, and then to the most even pace. But misses that the criteria allow stay where pace puts them and aren't moved into an outage, unless one is the finish or hides a lap.
-- A reading before the runner's gun, or a return to the same mat at an impossible pace, is left unused unless it fills a gap that no outage note explains. A reading at or before the gun is never a finish.
+- A reading before the runner's gun, or a return to the same mat at an impossible pace, is left unused unless it fills a gap that no outage note explains. A reading at or before the gun is never a finish, or a possible one.
 - Passes after a finish are a cool-down, if outages could have hidden any checkpoints just before that finish. They're left unused unless they fill a gap that no outage note explains. This doesn't apply on laps, where the earlier pass could be someone resting by the line.
 - When the last reading could be the finish or an earlier lap, it's the finish if that fits the runner's even pace more than twice as well, over just the stretches that would then have another length. It's also the finish if noted outages could have hidden every missing lap, and the mat didn't go down again within twice the time that the rest would take.
+- A possible finish is timed by the crossing as it stands. So if a runner's only pass was taken for the start, the gun time in their evidence runs to its last read.
+- A runner with `possible_finish` is still incomplete if they also have `shortened_course`.
 - A missed start reading with no outage is an ordinary miss, and the runner is timed from the gun. Their first segment can be a surge, and is compared with those who started with the gun.
 - Nearby runners are those at the crossing before a gap, or after it if there's none before. Those who dropped out before a mat don't count in judging it. But for a miss after the runner was last seen, nobody is taken to have dropped out if a noted outage could have lost their later readings.
 - A mat that missed most of those nearby is treated as if it had an outage note, once the route has been chosen.

@@ -36,6 +36,7 @@ A result is `valid` unless one of these reasons applies. The worst one decides.
 | `no_finish` | `incomplete` | There's no finish reading. |
 | `shortened_course` | `incomplete` | The runner missed a mat that was reading those nearby, and crossed that gap at an impossible pace. |
 | `finish_mat_down` | `needs_review` | There's no finish reading, but the mat could have lost it. |
+| `possible_finish` | `needs_review` | In place of `no_finish`, when [the last reading could be the finish](#a-possible-finish). |
 | `too_many_misses` | `needs_review` | More readings are missing than are allowed. |
 | `unseen_lap` | `needs_review` | A reading is missing on a lap that has no other mat. |
 | `early_start` | `needs_review` | The runner started before their wave's gun. |
@@ -44,6 +45,16 @@ A result is `valid` unless one of these reasons applies. The worst one decides.
 A runner with no crossings has the evidence "never seen on the course", and gets `no_finish` whatever `allowed_misses` is. They get `finish_mat_down` instead only if the outage notes could have hidden their whole run. That means that every checkpoint can be given a time inside a note for its mat, both ends included, with the start at or after their wave's gun, each time later than the one before, and no segment at an impossible pace.
 
 A result's qualification is `meets`, `does_not_meet`, `no_standard`, or `undecided` if it depends on a review or on a time that the mats didn't get.
+
+### A possible finish
+
+Take a runner who'd get `no_finish`, and whose last crossing is at the finish's mat, after their gun. Were that crossing the finish, there'd be a gap from their crossing before it, or from the gun if there's none, which skips the start too. They get `possible_finish` instead if all of these hold:
+
+- The gap's pace isn't impossible.
+- An outage note excuses a skipped checkpoint at a mat other than the finish's. It does so if it touches any moment of the gap.
+- No more than `allowed_misses` of the skipped checkpoints lack such a note, at any mat.
+
+Only notes count, and not mats that missed most of those nearby. The runner keeps their crossings and other reasons, and has no chip or gun time. Their evidence adds the gun time that the last reading would give.
 
 ### Surges after an outage
 
@@ -90,6 +101,7 @@ These are proved of `validate`, for every input. [rules.stet](src/marathon/rules
 
 **Results**
 - A result has just the reasons in the table that apply, and the worst one decides.
+- A runner whose last crossing could be their finish, by the rule above, never gets `no_finish`. A possible finish is never valid, has no times and never qualifies.
 - A valid result has a finish reading, and no segment at an impossible pace.
 - A result meets the standard just when it's valid and its time is within its division's limit. It fails its division's standard just when it's incomplete or is known to be too slow, which a chip time never is if the start is missing or came before the gun.
 

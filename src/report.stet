@@ -81,16 +81,22 @@ fn findings(race: Race, outcome: Outcome) -> List<Text> {
   }
 
   // Someone who dropped out didn't miss the mats that they never reached.
-  has_dropped_out = outcome.reasons.has(:no_finish)
+  is_possible_finish = outcome.reasons.has(:possible_finish)
+  seems_to_stop = outcome.reasons.has(:no_finish) or is_possible_finish
   for miss in evidence.misses {
-    if miss.checkpoint < last.checkpoint or not has_dropped_out {
+    if miss.checkpoint < last.checkpoint or not seems_to_stop {
       lines.push(describe_miss(race, miss))
     }
   }
 
   for fast in evidence.fast { lines.push(describe_fast(race, fast)) }
-  if has_dropped_out {
+  if seems_to_stop {
     lines.push("last seen at {race.course[last.checkpoint].name}")
+  }
+
+  if is_possible_finish {
+    gun_time = stopwatch.format(last.time - evidence.gun)
+    lines.push("the last reading could be the finish in a gun time of {gun_time}")
   }
 
   lines

@@ -95,6 +95,7 @@ pub fn validate(
         and rules.makes_up_no_surge(race, outcome)
         and rules.settles_no_shows(race, outcome)
         and rules.spares_possible_finishers(race, outcome)
+        and rules.leaves_possible_finishes_open(outcome)
         and rules.keeps_true_times(race, outcome)
         and rules.adds_up(outcome)
         and rules.needs_more_than_pace(race, outcome)
@@ -253,6 +254,7 @@ fn decide(
   claim rules.makes_up_no_surge(race, result)
   claim rules.settles_no_shows(race, result)
   claim rules.spares_possible_finishers(race, result)
+  claim rules.leaves_possible_finishes_open(result)
   claim rules.keeps_true_times(race, result)
   claim rules.adds_up(result)
   claim rules.needs_more_than_pace(race, result)

@@ -69,9 +69,11 @@ pub spec fn skips_working_mat(evidence: Evidence, segment: Segment) -> Bool {
 pub spec fn calls_for(race: Race, evidence: Evidence, reason: Reason) -> Bool {
   route = evidence.route
   has_finished = was_read_at(route, race.course.size - 1)
+  seems_unfinished = not has_finished and not may_have_lost_finish(race, evidence)
   match reason {
-    :no_finish => not has_finished and not may_have_lost_finish(race, evidence)
+    :no_finish => seems_unfinished and not last_could_be_finish(race, route, evidence.gun)
     :finish_mat_down => not has_finished and may_have_lost_finish(race, evidence)
+    :possible_finish => seems_unfinished and last_could_be_finish(race, route, evidence.gun)
     :shortened_course => any fast in evidence.fast {
       fast.speed is :impossible and skips_working_mat(evidence, fast.segment)
     }
@@ -113,6 +115,13 @@ pub spec fn settles_no_shows(race: Race, outcome: Outcome) -> Bool {
 pub spec fn spares_possible_finishers(race: Race, outcome: Outcome) -> Bool {
   evidence = outcome.evidence
   not (outcome.reasons.has(:no_finish) and last_could_be_finish(race, evidence.route, evidence.gun))
+}
+
+// A possible finish is for the crew to decide. It's never valid, has no times and never qualifies.
+pub spec fn leaves_possible_finishes_open(outcome: Outcome) -> Bool {
+  if outcome.reasons.has(:possible_finish) {
+    outcome.status != :valid and outcome.times is none and outcome.qualification != :meets
+  }
 }
 
 // Misses at mats that were down, with a note or without, never stand between a runner and a result.

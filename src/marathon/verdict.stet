@@ -5,6 +5,7 @@ pub module
 import ./course { counts_lap }
 import ./field { Field }
 import ./hidden_run
+import ./last_reading
 import ./misses { Miss }
 import ./race { Race }
 import ./route { Route }
@@ -18,6 +19,7 @@ pub table Reason   | status: Status {
   no_finish        | :incomplete
   shortened_course | :incomplete
   finish_mat_down  | :needs_review
+  possible_finish  | :needs_review
   too_many_misses  | :needs_review
   unseen_lap       | :needs_review
   early_start      | :needs_review
@@ -69,8 +71,9 @@ fn Evidence.shows(self, race: Race, reason: Reason) -> Bool {
   }
 
   match reason {
-    :no_finish => @route.finish(race.course) is none and not @may_have_finished(race)
+    :no_finish => @seems_unfinished(race) and not last_reading.could_be_finish(race, @route, @gun)
     :finish_mat_down => @route.finish(race.course) is none and @may_have_finished(race)
+    :possible_finish => @seems_unfinished(race) and last_reading.could_be_finish(race, @route, @gun)
     :shortened_course => @fast.any(fast => @is_shortcut(fast))
     :too_many_misses => @misses.count(miss => @is_skipped(miss)) > race.criteria.allowed_misses
     :unseen_lap =>
@@ -78,6 +81,11 @@ fn Evidence.shows(self, race: Race, reason: Reason) -> Bool {
     :early_start => @started_early()
     :fast_pace => not @fast.is_empty()
   }
+}
+
+// There's no finish crossing, and the finish mat couldn't have lost it.
+fn Evidence.seems_unfinished(self, race: Race) -> Bool {
+  @route.finish(race.course) is none and not @may_have_finished(race)
 }
 
 // The finish mat was down, and the runner hadn't already vanished from the mats before it. For

@@ -65,8 +65,37 @@ test "a lap that no mat saw needs review, unless the mat was down" {
   expect judged("LBLBL", "L0 B60 B180 L240") == []
 }
 
-// This is the open question in NOTES.md. Someone who stopped after one lap has the same readings.
-test "a finisher is taken to have stopped, if an outage and a missed chip read hid a whole lap" {
+// Someone who stopped after one lap has the same readings.
+test "a last reading could be the finish, if an outage and a missed chip read hid a whole lap" {
   expect judged("LBLBL", "L0 B50 B150 L200") == []
-  expect judged("LBLBL", "L0 L200", [down("B", 0, 999)]) == [:no_finish]
+  expect judged("LBLBL", "L0 L200", [down("B", 0, 999)]) == [:possible_finish]
+}
+
+test "a note makes a possible finish if it touches any moment of the gap" {
+  log = "L0 B50 L100 L210"
+  expect judged("LBLBLBL", log, [each(down("B", 90, 100), down("B", 210, 220))])
+    == [:possible_finish]
+  expect judged("LBLBLBL", log, [each(down("B", 90, 99), down("B", 211, 220))]) == [:no_finish]
+}
+
+test "a possible finish replaces only no_finish, and leaves the other reasons" {
+  far_down: List<Outage> = [down("B", 0, 999)]
+  expect judged("LBLBL", "L0 L200", far_down + [down("L", 390, 410)]) == [:finish_mat_down]
+  expect judged("SLBLBL", "S-1 L59 L179", far_down) == [:possible_finish, :early_start]
+  expect judged("SALBLBL", "S0 L10 L210", far_down)
+    == [:shortened_course, :possible_finish, :fast_pace]
+}
+
+test "a mat that missed everyone makes no possible finish without a note" {
+  var sample = race_over("LBLBL")
+  sample.criteria.allowed_misses = 3
+  evidence = Evidence.gather(sample, field_of(sample, "L0 L200", pack(5, "L0 L100 L200")), 0)
+  expect evidence.misses[0].cause is :failed_mat(_)
+  expect evidence.reasons(sample) == [:no_finish]
+}
+
+test "a reading at or before the gun is never a possible finish" {
+  far_down: List<Outage> = [Outage { mat: "B" }]
+  expect judged("LBLBL", each("L-210 L-10", "L-200 L0"), far_down) == [:no_finish, :early_start]
+  expect judged("LBLBL", "L-200 L1", far_down) == [:possible_finish, :early_start]
 }
