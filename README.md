@@ -65,7 +65,8 @@ A mat was down if a note says so, or if it missed most of those nearby. For a ru
 - A runner who has just two crossings, and who missed any mat that was down, has no surge. Readings alone can't tell a fast runner from a cheat there, so a cheat can be valid too. An impossible pace still counts.
 - With three or more crossings, a cheat needs a bigger surge to be noticed after an outage, since it has to beat their best average too. That includes a group who all skip a mat and so make it look down. Lost readings can also still change the comparison with those nearby, so a segment that the others' times would have cleared can be a surge.
 - On a lap with one mat, someone who stops a lap short after a long outage can be valid, and so can someone further short, since readings can't say how many laps the outage hid. A second mat on the lap removes the doubt.
-- Where a mat is passed more than once, an outage together with a missed chip read can leave a finisher with just the readings of someone who stopped sooner. They can then be incomplete.
+- Readings can't tell a possible finish from someone who stopped by the line, so some real dropouts go to review. With the far mat down on two laps, that's everyone who stopped at halfway after a time in which the whole course could be run.
+- A finisher can still be taken for a dropout, and be incomplete, when their readings are those of someone who stopped sooner and aren't a possible finish. That happens if the only notes on the gap are for the finish's own mat, as on a lap with one mat, or if more than `allowed_misses` of its checkpoints have no note. It also happens if an earlier reading was put a lap too soon, which can make the last gap impossible. If another mat on the lap failed with no note, adding one can send them for review.
 - On a lap with one mat, only pace shows a lap whose read was missed. A finisher with no other lap to compare, or who started more than a lap's time after the gun, can be incomplete.
 - If the start mat was down, a shortcut before the first crossing shows only as an impossible pace.
 
@@ -109,4 +110,4 @@ The proofs say how long a route is, but not which is chosen among those that are
 
 Also only tested are the default criteria, the paces quoted in a surge's evidence, the lists of unused readings and unknown bibs, the count of repeats, which error bad input gets, and reading and printing files. A course's order and an outage's ends are checked at run time, as they're read or built.
 
-The tests try every way that outages can take some of a runner's readings, on six kinds of course, and generated jumbles of readings. They compare a finisher's route with every placement of their readings, and try cool-downs, dropouts and missed reads on laps, and mats that failed with no note. test/big_race.py, which needs Python 3, checks a made-up race of 60,000 runners against each one's true story. Its million readings take a second or two.
+The tests try every way that outages can take some of a runner's readings, on six kinds of course, and generated jumbles of readings. They compare a finisher's route with every placement of their readings, and try cool-downs, dropouts and missed reads on laps, and mats that failed with no note. They try a missed read on laps whose other mats are down, and limits on either side of the fastest valid finish. test/big_race.py, which needs Python 3, checks a made-up race of 60,000 runners against each one's true story. Its million readings take a second or two.

@@ -55,7 +55,7 @@ def check(name, course, outages, runners):
     assert len(results) == len(runners)
     for result, (_, times, reasons) in zip(results, runners):
         assert result["reasons"] == reasons, (result, reasons)
-        if reasons not in ("no_finish", "finish_mat_down"):
+        if reasons not in ("no_finish", "finish_mat_down", "possible_finish"):
             hours, minutes, seconds = map(float, result["chip_time"].split(":"))
             # The start is the last of its two reads.
             assert hours * 3600 + minutes * 60 + seconds == times[-1] - times[0] - 0.25, result
@@ -119,6 +119,21 @@ def lap_marathon():
     check("laps, with no-shows", course, [("line", 6900, 7200)], runners)
 
 
+def two_lap_marathon():
+    course = [("line", 0), ("far", 10549), ("line", 21098), ("far", 31646), ("line", 42195)]
+    runners = []
+    for bib in range(20_000):
+        times, reasons = true_times(course, rng.randrange(600)), ""
+        if bib % 100 == 1:  # A missed chip at halfway.
+            times[2], reasons = None, "possible_finish"
+        elif bib % 100 == 2:  # Stopped at halfway, too soon to have run it all or not.
+            is_too_soon = times[2] - times[0] - 0.25 < 42.195 * 150
+            times, reasons = times[:3] + [None] * 2, "no_finish" if is_too_soon else "possible_finish"
+        runners.append((0, times, reasons))
+    check("two laps, far mat down", course, [("far", 0, 86400)], runners)
+
+
 city_marathon()
 track_marathon()
 lap_marathon()
+two_lap_marathon()

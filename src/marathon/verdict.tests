@@ -94,6 +94,12 @@ test "a mat that missed everyone makes no possible finish without a note" {
   expect evidence.reasons(sample) == [:no_finish]
 }
 
+// Two laps in 110 minutes and a third in 80 look like two slow laps, which leave no time for more.
+test "a finisher is taken to have stopped, if an earlier reading was put a lap too soon" {
+  expect judged("LBLBLBL", "L0 L55 L110 L190", [down("B", 0, 999)]) == []
+  expect judged("LBLBLBL", "L0 L110 L190", [down("B", 0, 999)]) == [:no_finish]
+}
+
 test "a reading at or before the gun is never a possible finish" {
   far_down: List<Outage> = [Outage { mat: "B" }]
   expect judged("LBLBL", each("L-210 L-10", "L-200 L0"), far_down) == [:no_finish, :early_start]
