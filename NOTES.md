@@ -1,13 +1,9 @@
 # Notes
 
 ## Open questions
-- Should a finish that rests on several hidden laps need review? On eight laps over one mat, someone who stopped after six can be valid if the mat was down for 80 minutes, since the best average then clears their pace. A lap whose other mat is down has the same weakness. Review would catch them, but also every honest finisher in that outage.
-- Should a first segment that's timed from the gun be a surge when the start mat was down? Today it can only be impossible, so 10 km at 2:40 a kilometer and the rest at 6:00 is valid. It can't have taken longer than it shows, but rule 9 allows for any start time.
-- Should an impossible gap still be a shortened course, if it takes in both a missed working mat and a mat that was down? Today it is. Had the down mat worked, it might have put the fast stretch and the miss in different gaps, which only needs review.
-- Should a cool-down be left out when it fills a plain missed read? Today someone whose chip was missed at 41K, and who jogs back over that mat and the line, is timed to their second finish. So is someone who was sent back to run a part that they'd missed. The alternative is a review for both.
-- Should a warm-up be left out when the start mat failed with no note? Today it's taken for the start, and needs review as `early_start` until the crew adds a note.
-- Should someone who crosses a shared start and finish mat twice, and reaches no other mat, be a dropout? Today their second pass is a finish at an impossible pace, which can be `shortened_course`.
-- Should a pack that vanishes together need review? If the last two mats both fail with no note, everyone looks like a dropout and is incomplete. And a mat with too few runners nearby to judge counts as working, when the finish was down.
+- Should a last crossing at or before the runner's gun be a possible finish? The ticket's three conditions can hold for someone who ran with an earlier wave. Today it's `no_finish`, since such a reading is never a finish and has no gun time.
+- Which read should time a possible finish, when a runner's only pass was taken for the start? Today the crossing keeps its time, which is the pass's last read, so the gun time in their evidence can be a few seconds longer than a finish's would be.
+- Should a limit of `"0:00"` be allowed when `fastest_km` is `"0:00"` too? It's exactly the course's time, but no valid finish could meet it, so today it's refused under rule 11.
 
 ## Rules that always hold
 1. A missed reading at a mat known to be down never counts against a runner. For one with no crossings at all, rule 8 decides instead.
@@ -25,7 +21,7 @@
 13. A possible finish is never valid and never qualifies, and changes no other runner's result.
 
 ## Other rules
-- A limit of `"0:00"` is refused even if `fastest_km` is `"0:00"` too, since any finish takes some time. If several limits are impossible, the error names that of the first such runner listed.
+- If several limits are impossible, the error names that of the first such runner listed.
 - Nobody knows just when a runner passed a mat that didn't read them, so an outage note excuses the miss if it touches any moment between the crossings on either side.
 - If the finish mat was down, there's no time to call valid, so the result needs review, where the crew can find a time by other means. A runner who was seen is incomplete only if they had already vanished from more working mats than the criteria allow.
 - If the start mat was down, the runner is timed from their wave's gun, and can be valid. That time may be too long, so if it's over a chip-time standard, qualifying is undecided and not refused.
@@ -37,7 +33,6 @@
 - A reading before the runner's gun, or a return to the same mat at an impossible pace, is left unused unless it fills a gap that no outage note explains. A reading at or before the gun is never a finish, or a possible one.
 - Passes after a finish are a cool-down, if outages could have hidden any checkpoints just before that finish. They're left unused unless they fill a gap that no outage note explains. This doesn't apply on laps, where the earlier pass could be someone resting by the line.
 - When the last reading could be the finish or an earlier lap, it's the finish if that fits the runner's even pace more than twice as well, over just the stretches that would then have another length. It's also the finish if noted outages could have hidden every missing lap, and the mat didn't go down again within twice the time that the rest would take.
-- A possible finish is timed by the crossing as it stands. So if a runner's only pass was taken for the start, the gun time in their evidence runs to its last read.
 - A runner with `possible_finish` is still incomplete if they also have `shortened_course`.
 - A missed start reading with no outage is an ordinary miss, and the runner is timed from the gun. Their first segment can be a surge, and is compared with those who started with the gun.
 - Nearby runners are those at the crossing before a gap, or after it if there's none before. Those who dropped out before a mat don't count in judging it. But for a miss after the runner was last seen, nobody is taken to have dropped out if a noted outage could have lost their later readings.

@@ -63,12 +63,21 @@ A mat was down if a note says so, or if it missed most of those nearby. For a ru
 ## Limits
 
 - A runner who has just two crossings, and who missed any mat that was down, has no surge. Readings alone can't tell a fast runner from a cheat there, so a cheat can be valid too. An impossible pace still counts.
-- With three or more crossings, a cheat needs a bigger surge to be noticed after an outage, since it has to beat their best average too. That includes a group who all skip a mat and so make it look down. Lost readings can also still change the comparison with those nearby, so a segment that the others' times would have cleared can be a surge.
-- On a lap with one mat, someone who stops a lap short after a long outage can be valid, and so can someone further short, since readings can't say how many laps the outage hid. A second mat on the lap removes the doubt.
-- Readings can't tell a possible finish from someone who stopped by the line, so some real dropouts go to review. With the far mat down on two laps, that's everyone who stopped at halfway after a time in which the whole course could be run.
+- With three or more crossings, a cheat needs a bigger surge to be noticed after an outage, since it has to beat their best average too. Lost readings can also still change the comparison with those nearby, so a segment that the others' times would have cleared can be a surge.
+- A group who all skip a mat make it look down, and are judged as if it was. They can be valid, and even an impossible pace there only needs review.
+- On a lap with one mat, someone who stops a lap short after a long outage can be valid, and so can someone further short, since readings can't say how many laps the outage hid. A second mat on the lap removes the doubt, but only while it's working.
+- Readings can't tell a possible finish from someone who stopped by the line, so some real dropouts go to review. With the far mat down on two laps, that can be anyone who stopped at halfway after a time in which the whole course could be run.
 - A finisher can still be taken for a dropout, and be incomplete, when their readings are those of someone who stopped sooner and aren't a possible finish. That happens if the only notes on the gap are for the finish's own mat, as on a lap with one mat, or if more than `allowed_misses` of its checkpoints have no note. It also happens if an earlier reading was put a lap too soon, which can make the last gap impossible. If another mat on the lap failed with no note, adding one can send them for review.
 - On a lap with one mat, only pace shows a lap whose read was missed. A finisher with no other lap to compare, or who started more than a lap's time after the gun, can be incomplete.
-- If the start mat was down, a shortcut before the first crossing shows only as an impossible pace.
+- If the start mat was down, a shortcut before the first crossing shows only as an impossible pace. So 10 km at 2:40 a kilometer and the rest at 6:00 is valid.
+- An impossible gap that takes in both a missed working mat and a mat that was down is a shortened course. Had the down mat worked, it might have put the fast stretch and the miss in different gaps, which only needs review. If the working mat was briefly down too, a note for it sends them for review.
+- Someone who crosses a shared start and finish mat twice, and reaches no other mat, can be taken to have finished. If the second pass comes impossibly soon, they get `fast_pace`, and can get `shortened_course`. If it comes late enough, they can be valid, where the mats between were down or are no more than `allowed_misses`.
+
+Adding an outage note can put these right:
+
+- A cool-down that fills a missed read is taken for the finish. Someone whose chip was missed at 41K, and who jogs back over that mat and the line, is timed to their second finish, and can fail the standard. On a course without laps, a note for that mat puts it right, if it covers a time when they could have passed it in the race. On laps it doesn't.
+- If the start mat failed with no note, a warm-up over it is taken for the start, and needs review as `early_start`. A note for the start mat that covers their real start puts it right.
+- If the last two mats both fail with no note, a whole pack looks like dropouts and is incomplete. A note for either mat sends them for review as `finish_mat_down`. But a mat with too few runners nearby to judge counts as working, so a runner on their own needs a note for the finish, and for all but `allowed_misses` of the other mats since they were last seen.
 
 ## The library
 
@@ -108,6 +117,6 @@ These are proved of `validate`, for every input. [rules.stet](src/marathon/rules
 
 The proofs say how long a route is, but not which is chosen among those that are long enough. So these are only tested: which lap or checkpoint a pass was when several fit, whether a last reading was the finish, whether outages could have hidden a gap, and when a reading before the gun, a quick return or a cool-down is believed. What's proved about misses, pace and results holds for the route that was chosen, except where it speaks of passes.
 
-Also only tested are the default criteria, the paces quoted in a surge's evidence, the lists of unused readings and unknown bibs, the count of repeats, which error bad input gets, and reading and printing files. A course's order and an outage's ends are checked at run time, as they're read or built.
+Also only tested are the default criteria, the paces quoted in a surge's evidence, the gun time quoted for a possible finish, the lists of unused readings and unknown bibs, the count of repeats, which error bad input gets, and reading and printing files. A course's order and an outage's ends are checked at run time, as they're read or built.
 
 The tests try every way that outages can take some of a runner's readings, on six kinds of course, and generated jumbles of readings. They compare a finisher's route with every placement of their readings, and try cool-downs, dropouts and missed reads on laps, and mats that failed with no note. They try a missed read on laps whose other mats are down, and limits on either side of the fastest valid finish. test/big_race.py, which needs Python 3, checks a made-up race of 60,000 runners against each one's true story. Its million readings take a second or two.

@@ -365,3 +365,47 @@ test "a note for the finish's own mat doesn't make a possible finish" {
   race = race_with(laps, [down("line", "09:01", "09:05")])
   expect summary(race, "09:00:10 11:00:00 -") == dropped_out
 }
+
+test "an impossible gap past both a working mat and one that was down is a shortened course" {
+  race = five_mats([down_all_day("20k")])
+  expect summary(race, "09:00:00 - - 10:00:00 11:00:00", "09:00:00 10:00:00 - 12:00:00 13:00:00")
+    == "incomplete shortened_course fast_pace 2:00:00 does_not_meet"
+}
+
+test "a group who all skip a mat only need review, even at an impossible pace" {
+  splits = "09:00:00 10:00:00 - 10:20:00 11:20:00"
+  expect summary(five_mats([]), splits, splits) == "needs_review fast_pace 2:20:00 undecided"
+}
+
+test "a second pass of a shared line is a finish, even with no other mat" {
+  pack = "09:00:00 11:00:00 13:00:00"
+  expect summary(small_marathon(), "09:00:00 - 09:20:00", pack)
+    == "incomplete shortened_course fast_pace 20:00 does_not_meet"
+  expect summary(small_marathon(), "09:00:00 - 12:50:00", pack) == "valid 3:50:00 meets"
+}
+
+test "a cool-down that fills a missed read is the finish, until a note covers that read" {
+  mats: List<(Text, Meters)> = [("start", 0), ("half", 21_098), ("41k", 41_000), ("finish", 42_195)]
+  run = "start@09:01:00 half@10:50:00 finish@12:42:00 41k@13:00:00 finish@13:10:00"
+  expect outcome_of(race_with(mats, []), run).times?.chip == 4h + 9m
+  expect outcome_of(race_with(mats, [down("41k", "12:30", "12:40")]), run).times?.chip == 3h + 41m
+}
+
+test "a note for the start mat puts right a warm-up that was taken for the start" {
+  race = four_mats([down("start", "09:00", "09:05")])
+  expect summary(race, "08:40:00 10:55:10 11:55:10 12:50:10") == "valid 3:50:10 meets"
+}
+
+test "a pack that vanishes is incomplete until either of the last two mats has a note" {
+  splits = "09:00:10 10:45:10 - -"
+  expect summary(four_mats(), splits, splits) == dropped_out
+  expect summary(four_mats([down_all_day(each("32k", "finish"))]), splits, splits)
+    == "needs_review finish_mat_down - undecided"
+}
+
+test "a runner on their own who vanishes needs notes for all but the allowed misses" {
+  splits = "09:01:00 10:01:00 - - -"
+  expect summary(five_mats([down_all_day("finish")]), splits) == dropped_out
+  expect summary(five_mats([down_all_day("30k"), down_all_day("finish")]), splits)
+    == "needs_review finish_mat_down - undecided"
+}
