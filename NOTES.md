@@ -1,27 +1,31 @@
 # Notes
 
 ## Open questions
-- Should a last crossing at or before the runner's gun be a possible finish? The ticket's three conditions can hold for someone who ran with an earlier wave. Today it's `no_finish`, since such a reading is never a finish and has no gun time.
-- Which read should time a possible finish, when a runner's only pass was taken for the start? Today the crossing keeps its time, which is the pass's last read, so the gun time in their evidence can be a few seconds longer than a finish's would be.
-- Should a limit of `"0:00"` be allowed when `fastest_km` is `"0:00"` too? It's exactly the course's time, but no valid finish could meet it, so today it's refused under rule 11.
+- Should a reading that a ruled time displaces count towards `shortened_course`? Today it's a miss like any other, as the ticket's case 4 has it. So a finish that's mistyped an hour early can make a shortened course for someone who was read everywhere, until the ruling is corrected.
+- Should a ruled time for an earlier lap rule out a possible finish? Today it counts as a reading, so a runner whose last crossing is a ruled halfway time at the finish's mat can still get `possible_finish`. `dropped_out` settles it.
 
 ## Rules that always hold
+In all of these, a ruled time counts as one of its own runner's readings.
+
 1. A missed reading at a mat known to be down never counts against a runner. For one with no crossings at all, rule 8 decides instead.
 2. Each reading serves at most one crossing.
-3. Segment times add up exactly to chip time.
+3. Whatever the rulings, segment times add up exactly to chip time.
 4. Pace alone can only send a result for review.
-5. No finish is valid without a finish reading, or with a segment at an impossible pace.
+5. Whatever the rulings, no finish is valid without a read or ruled finish, or with a segment at an impossible pace.
 6. Nobody qualifies without a valid finish inside their division's standard.
 7. A runner isn't sent for review merely for being faster than those nearby, when a mat that was down left them no pace of their own to compare.
-8. A runner who was never seen is incomplete, unless noted outages could have hidden their whole run.
+8. A runner who was never seen is incomplete, unless noted outages could have hidden their whole run or they're disqualified.
 9. A runner who missed only mats that were down has a surge only if, whatever times the lost readings had, some segment would have been impossible or would have beaten their own pace by that much.
 10. The best average (README.md) plays no part for a runner who missed no mat that was down.
 11. Nobody is judged against a limit that no valid finish could meet.
 12. A runner whose last reading could be their finish, by the rule in README.md, never gets `no_finish`.
 13. A possible finish is never valid and never qualifies, and changes no other runner's result.
+14. A ruling changes nothing in any other runner's result, and always shows in its own runner's evidence.
+15. Someone who's disqualified or ruled to have dropped out is never valid and never qualifies.
 
 ## Other rules
 - If several limits are impossible, the error names that of the first such runner listed.
+- A limit of `"0:00"` is refused even if `fastest_km` is `"0:00"` too, since no valid finish could meet it.
 - Nobody knows just when a runner passed a mat that didn't read them, so an outage note excuses the miss if it touches any moment between the crossings on either side.
 - If the finish mat was down, there's no time to call valid, so the result needs review, where the crew can find a time by other means. A runner who was seen is incomplete only if they had already vanished from more working mats than the criteria allow.
 - If the start mat was down, the runner is timed from their wave's gun, and can be valid. That time may be too long, so if it's over a chip-time standard, qualifying is undecided and not refused.
@@ -34,6 +38,7 @@
 - Passes after a finish are a cool-down, if outages could have hidden any checkpoints just before that finish. They're left unused unless they fill a gap that no outage note explains. This doesn't apply on laps, where the earlier pass could be someone resting by the line.
 - When the last reading could be the finish or an earlier lap, it's the finish if that fits the runner's even pace more than twice as well, over just the stretches that would then have another length. It's also the finish if noted outages could have hidden every missing lap, and the mat didn't go down again within twice the time that the rest would take.
 - A runner with `possible_finish` is still incomplete if they also have `shortened_course`.
+- If a runner's only pass was taken for the start, the gun time quoted for their possible finish runs to that pass's last read.
 - A missed start reading with no outage is an ordinary miss, and the runner is timed from the gun. Their first segment can be a surge, and is compared with those who started with the gun.
 - Nearby runners are those at the crossing before a gap, or after it if there's none before. Those who dropped out before a mat don't count in judging it. But for a miss after the runner was last seen, nobody is taken to have dropped out if a noted outage could have lost their later readings.
 - A mat that missed most of those nearby is treated as if it had an outage note, once the route has been chosen.
@@ -44,3 +49,9 @@
 - An incomplete result keeps its times if it has any, as evidence. It never qualifies.
 - Times are kept to the microsecond and never rounded. Only a printed pace is, down to the second.
 - There's no separate status for not starting. A runner whose readings serve no crossing, such as a warm-up alone, counts as never seen.
+- A ruled time displaces a crossing at the same mat that's exactly `repeat_window` away, before or after it. The crossing's own time is compared, and not the other reads of its pass. Ruled times never displace each other.
+- A displaced reading isn't tried at another checkpoint. Like any unused pass, it's listed by the pass's first read.
+- A ruled time may be before the gun, except at the finish, and is then an early start.
+- An `accept` still clears its reason for a runner who's disqualified or ruled to have dropped out.
+- The evidence gives rulings last, whatever the order of their rows: times in the course's order, then `accept`, `dropped_out` and `disqualified`.
+- A ruling's note that has only spaces is empty. A row of the rulings whose cells are all empty is skipped.
