@@ -8,6 +8,7 @@ import ./passes { Pass }
 import ./race { Race, Reading, Runner }
 import ./route { Crossing, Route, Segment }
 import ./rules
+import ./ruling { Problem, Ruling }
 import ./standard { Qualification, Standard, Times }
 import ./stopwatch { Time }
 import ./verdict { Evidence, Reason, Status }
@@ -42,6 +43,7 @@ pub type InputError =
   | unknown_reading_mat(Reading)
   | unknown_outage_mat(Text)
   | impossible_limit(division: Text, limit: Time)
+  | bad_ruling(bib: Text, problem: Problem)
 
 pub InputError is Shown {
   fn text(self) -> Text {
@@ -55,25 +57,30 @@ pub InputError is Shown {
       :impossible_limit(division, limit) =>
         "division \"{division}\" has a limit of {limit}, which is impossibly fast; "
           + "write hours in full, as h:mm:ss"
+      :bad_ruling(bib, problem) => "bib {bib} {problem}"
     }
   }
 }
 
-// The readings may be in any order.
+// The readings and the rulings may be in any order.
 pub fn validate(
   race: Race,
   runners: [Runner],
   readings: [Reading],
   standard: Standard? = none,
+  rulings: [Ruling] = [],
 ) -> Results fails InputError {
   claim never panics
   claim succeeds
-    == (rules.is_sound(race, runners, readings) and rules.has_fair_limits(race, runners, standard))
+    == (rules.is_sound(race, runners, readings)
+      and rules.has_fair_limits(race, runners, standard)
+      and rules.are_sound_rulings(runners, rulings))
   claim if succeeds {
     result.outcomes.size == runners.size and every i, outcome in result.outcomes {
       evidence = outcome.evidence
       outcome.runner == runners[i]
         and race.waves.get(runners[i].wave) == evidence.gun
+        and evidence.rulings == rules.rulings_for(rulings, runners[i].bib)
         and rules.is_true_route(race, readings, runners[i].bib, evidence.gun, evidence.route)
     }
   }
@@ -103,11 +110,13 @@ pub fn validate(
         and rules.is_believable_if_valid(race, outcome)
         and rules.qualifies_fairly(standard, outcome)
         and rules.refuses_fairly(standard, outcome)
+        and rules.keeps_out_those_ruled_out(outcome)
     }
   }
 
   check_input(race, runners, readings)
   if standard is some(supplied) { check_limits(race, runners, supplied) }
+  rulings_by_bib = sort_out_rulings(runners, rulings)
 
   by_bib = positions_by_bib(readings)
   var records = List<Record>(), leftovers = List<Leftovers>()
@@ -129,12 +138,14 @@ pub fn validate(
   for position, runner in runners {
     invariant outcomes.size == position and every i, done in outcomes {
       done.runner == runners[i]
+        and done.evidence.rulings == rules.rulings_for(rulings, runners[i].bib)
         and done.evidence.gun == field.records[i].gun
         and done.evidence.route == field.records[i].route
         and rules.compares_truly(race, field.records, i, done)
     }
 
-    outcomes.push(decide(race, standard, runner, field, position, leftovers[position]))
+    own = rulings_by_bib.get(runner.bib) else []
+    outcomes.push(decide(race, standard, runner, own, field, position, leftovers[position]))
   }
 
   prove identical(rules.records_of(outcomes), field.records)
@@ -210,6 +221,26 @@ fn check_limits(race: Race, runners: [Runner], standard: Standard) {
   }
 }
 
+// Groups the rulings by bib, and checks each runner's.
+fn sort_out_rulings(runners: [Runner], rulings: [Ruling]) -> Map<Text, List<Ruling>> {
+  claim succeeds == rules.are_sound_rulings(runners, rulings)
+  claim if succeeds {
+    every bib: Text { (result.get(bib) else []) == rules.rulings_for(rulings, bib) }
+  }
+
+  by_bib = rulings.group_by(each => each.bib)
+  if unknown_bibs(runners, by_bib.keys()).first() is some(bib) {
+    fail InputError.bad_ruling(bib, :unknown_bib)
+  }
+
+  for runner in runners {
+    own = by_bib.get(runner.bib) else []
+    ruling.check(own) catch problem { fail InputError.bad_ruling(runner.bib, problem) }
+  }
+
+  by_bib
+}
+
 fn positions_by_bib(readings: [Reading]) -> Map<Text, List<Size>> {
   claim every bib, positions in result {
     every at in positions { at < readings.size and readings[at].bib == bib }
@@ -236,6 +267,7 @@ fn decide(
   race: Race,
   standard: Standard?,
   runner: Runner,
+  rulings: [Ruling],
   field: Field,
   position: Size,
   leftovers: Leftovers,
@@ -243,7 +275,7 @@ fn decide(
   require position < field.records.size, field.checkpoint_count() == race.course.size
 
   claim result.runner == runner and result.evidence.route == field.records[position].route
-  claim result.evidence.gun == field.records[position].gun
+  claim result.evidence.gun == field.records[position].gun and result.evidence.rulings == rulings
   claim rules.compares_truly(race, field.records, position, result)
   claim rules.explains_misses(race, result)
   claim rules.forgives_outages(race, result)
@@ -259,14 +291,15 @@ fn decide(
   claim rules.adds_up(result)
   claim rules.needs_more_than_pace(race, result)
   claim if result.evidence.route.has_no_gap(race, result.evidence.gun) {
-    result.status != :incomplete
+    result.status != :incomplete or rules.is_ruled(rulings, :dropped_out)
   }
 
   claim rules.is_believable_if_valid(race, result)
   claim rules.qualifies_fairly(standard, result)
   claim rules.refuses_fairly(standard, result)
+  claim rules.keeps_out_those_ruled_out(result)
 
-  evidence = Evidence.gather(race, field, position)
+  evidence = Evidence.gather(race, field, position, rulings)
   reasons = evidence.reasons(race)
   status = verdict.status(reasons)
   times = finish_times(race, evidence.gun, evidence.route)

@@ -2,12 +2,14 @@
 // of the code that they judge. This file has those about the verdict, and its parts have the rest.
 
 part rules/readings, rules/times, rules/outages, rules/nearby, rules/speed, rules/surges
+part rules/rulings
 
 import ./field { Record, Tally }
 import ./misses { Miss }
 import ./race { Outage, Race, Reading, Runner }
 import ./marathon { Outcome }
 import ./route { Crossing, Route, Segment }
+import ./ruling { Decision, Ruling }
 import ./speeding { FastSegment }
 import ./standard { Standard, Times }
 import ./verdict { Evidence, Reason, Status }
@@ -71,6 +73,8 @@ pub spec fn calls_for(race: Race, evidence: Evidence, reason: Reason) -> Bool {
   has_finished = was_read_at(route, race.course.size - 1)
   seems_unfinished = not has_finished and not may_have_lost_finish(race, evidence)
   match reason {
+    :disqualified => is_ruled(evidence.rulings, :disqualified)
+    :dropped_out => is_ruled(evidence.rulings, :dropped_out)
     :no_finish => seems_unfinished and not last_could_be_finish(race, route, evidence.gun)
     :finish_mat_down => not has_finished and may_have_lost_finish(race, evidence)
     :possible_finish => seems_unfinished and last_could_be_finish(race, route, evidence.gun)
@@ -93,16 +97,19 @@ pub spec fn calls_for(race: Race, evidence: Evidence, reason: Reason) -> Bool {
 // A result has just the reasons that its evidence calls for, and the worst one decides.
 pub spec fn gives_true_reasons(race: Race, outcome: Outcome) -> Bool {
   reasons = outcome.reasons
+  is_unfinished =
+    reasons.has(:dropped_out) or reasons.has(:no_finish) or reasons.has(:shortened_course)
   every reason: Reason {
     reasons.has(reason) == calls_for(race, outcome.evidence, reason)
   }
     and (outcome.status == :valid) == (reasons.size == 0)
-    and (outcome.status == :incomplete)
-      == (reasons.has(:no_finish) or reasons.has(:shortened_course))
+    and (outcome.status == :disqualified) == reasons.has(:disqualified)
+    and (outcome.status == :incomplete) == (is_unfinished and not reasons.has(:disqualified))
 }
 
 pub spec fn settles_no_shows(race: Race, outcome: Outcome) -> Bool {
   if outcome.evidence.route.crossings.size > 0 { return true }
+  if is_ruled_out(outcome.evidence.rulings) { return outcome.status is :incomplete | :disqualified }
 
   if has_hidden_run(race, outcome.evidence.gun) {
     outcome.status == :needs_review and outcome.reasons == [:finish_mat_down]
@@ -129,6 +136,7 @@ pub spec fn forgives_outages(race: Race, outcome: Outcome) -> Bool {
   evidence = outcome.evidence
   if evidence.route.crossings.size == 0 and not has_hidden_run(race, evidence.gun) { return true }
   if any miss in evidence.misses { not is_excused(miss) } { return true }
+  if is_ruled_out(evidence.rulings) { return true }
 
   is_otherwise_clean = was_read_at(evidence.route, race.course.size - 1)
     and evidence.fast.size == 0
@@ -157,7 +165,9 @@ pub spec fn clears_honest_runs(race: Race, outcome: Outcome) -> Bool {
     is_honest_run(race, evidence.route, evidence.gun, times)
   }
 
-  if not (lost_only_to_down_mats and may_be_honest) { return true }
+  if not (lost_only_to_down_mats and may_be_honest) or is_ruled_out(evidence.rulings) {
+    return true
+  }
 
   has_finished = was_read_at(evidence.route, race.course.size - 1)
   outcome.status == (if has_finished { Status.valid } else { :needs_review })
@@ -182,8 +192,9 @@ pub proof fn honest_runs_are_cleared(race: Race, outcome: Outcome) {
   }
 }
 
-// A finisher is incomplete just when one and the same gap has both an impossible pace and a missed
-// mat that was reading others. Nobody else is said to have shortened the course.
+// Unless they're ruled out, a finisher is incomplete just when one and the same gap has both an
+// impossible pace and a missed mat that was reading others. Nobody else is said to have shortened
+// the course.
 pub spec fn needs_more_than_pace(race: Race, outcome: Outcome) -> Bool {
   has_finished = was_read_at(outcome.evidence.route, race.course.size - 1)
   has_shortcut = any segment in outcome.segments {
@@ -191,13 +202,17 @@ pub spec fn needs_more_than_pace(race: Race, outcome: Outcome) -> Bool {
   }
 
   outcome.reasons.has(:shortened_course) == has_shortcut
-    and (not has_finished or (outcome.status == :incomplete) == has_shortcut)
+    and (not has_finished
+      or is_ruled_out(outcome.evidence.rulings)
+      or (outcome.status == :incomplete) == has_shortcut)
 }
 
 // The harm that pace must never do, even by swaying the choice of a route. A runner whose chip was
-// read at every checkpoint in turn is never incomplete, however fast they went.
+// read at every checkpoint in turn is never incomplete, however fast they went, unless the referee
+// says so.
 pub spec fn keeps_whole_runs(race: Race, readings: [Reading], outcome: Outcome) -> Bool {
   outcome.status != :incomplete
+    or is_ruled(outcome.evidence.rulings, :dropped_out)
     or not was_read_everywhere(race, readings, outcome.runner.bib, outcome.evidence.gun)
 }
 
@@ -218,9 +233,9 @@ pub spec fn qualifies_fairly(standard: Standard?, outcome: Outcome) -> Bool {
   (outcome.qualification == :meets) == has_earned_it
 }
 
-// Only an incomplete result is refused without a time that's known to be too slow. So a lost start
-// or finish reading can leave qualifying undecided, and can't cost the runner more than that. Nor
-// can a start before the gun, which may have been a warm-up.
+// Only an incomplete or disqualified result is refused without a time that's known to be too slow.
+// So a lost start or finish reading can leave qualifying undecided, and can't cost the runner more
+// than that. Nor can a start before the gun, which may have been a warm-up.
 pub spec fn refuses_fairly(standard: Standard?, outcome: Outcome) -> Bool {
   supplied = standard else return outcome.qualification == :no_standard
   limit =
@@ -233,5 +248,6 @@ pub spec fn refuses_fairly(standard: Standard?, outcome: Outcome) -> Bool {
   }
 
   outcome.qualification != :no_standard
-    and (outcome.qualification == :does_not_meet) == (outcome.status == :incomplete or is_too_slow)
+    and (outcome.qualification == :does_not_meet)
+      == (outcome.status is :incomplete | :disqualified or is_too_slow)
 }

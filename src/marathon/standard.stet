@@ -29,7 +29,7 @@ pub fn Standard.judge(self, division: Str, status: Status, times: Times?) -> Qua
       and (if @basis == :gun { run.gun } else { run.chip }) <= slowest.duration)
 
   // Nobody is refused for being too slow when they finished within the limit of their gun.
-  claim if status != :incomplete
+  claim if status is :valid | :needs_review
       and times is some(run)
       and @limits.get(division) is some(slowest)
       and run.gun <= slowest.duration {
@@ -37,7 +37,7 @@ pub fn Standard.judge(self, division: Str, status: Status, times: Times?) -> Qua
   }
 
   limit = @limits.get(division) else return :no_standard
-  if status == :incomplete { return :does_not_meet }
+  if status is :incomplete | :disqualified { return :does_not_meet }
   known = times else return :undecided
   (time, is_exact) = match @basis {
     // A start before the gun may have been a warm-up, which is for the review to say.

@@ -10,12 +10,15 @@ import ./misses { Miss }
 import ./race { Race }
 import ./route { Route }
 import ./rules
+import ./ruling { Ruling }
 import ./speeding { FastSegment }
 
-pub type Status = valid | needs_review | incomplete
+pub type Status = valid | needs_review | incomplete | disqualified
 
 // Why a result isn't valid.
 pub table Reason   | status: Status {
+  disqualified     | :disqualified
+  dropped_out      | :incomplete
   no_finish        | :incomplete
   shortened_course | :incomplete
   finish_mat_down  | :needs_review
@@ -26,9 +29,16 @@ pub table Reason   | status: Status {
   fast_pace        | :needs_review
 }
 
-pub data Evidence { gun: Moment, route: Route, misses: List<Miss>, fast: List<FastSegment> }
+pub data Evidence {
+  gun: Moment,
+  route: Route,
+  misses: List<Miss>,
+  fast: List<FastSegment>,
+  rulings: List<Ruling>,
+}
 
-pub fn Evidence.gather(race: Race, field: Field, runner: Size) -> Evidence {
+// `rulings` has the runner's own.
+pub fn Evidence.gather(race: Race, field: Field, runner: Size, rulings: [Ruling] = []) -> Evidence {
   require runner < field.records.size, field.checkpoint_count() == race.course.size
 
   missed = misses.find(race, field, runner)
@@ -37,11 +47,13 @@ pub fn Evidence.gather(race: Race, field: Field, runner: Size) -> Evidence {
     route: field.records[runner].route,
     misses: missed,
     fast: speeding.find(race, field, runner, missed),
+    rulings,
   }
 }
 
 pub fn status(reasons: [Reason]) -> Status {
   if reasons.is_empty() { return :valid }
+  if reasons.has(:disqualified) { return :disqualified }
   if reasons.any(reason => reason.status == :incomplete) { :incomplete } else { :needs_review }
 }
 
@@ -61,6 +73,7 @@ pub proof fn outages_add_no_reason(
   require struck.gun == evidence.gun
     and struck.route == evidence.route
     and struck.fast == evidence.fast
+    and struck.rulings == evidence.rulings
   require struck.misses == evidence.misses.filter(miss => not rules.is_excused(miss))
   claim struck.shows(race, reason) == evidence.shows(race, reason)
 }
@@ -71,6 +84,8 @@ fn Evidence.shows(self, race: Race, reason: Reason) -> Bool {
   }
 
   match reason {
+    :disqualified => @rulings.any(ruling => ruling.decision is :disqualified)
+    :dropped_out => @rulings.any(ruling => ruling.decision is :dropped_out)
     :no_finish => @seems_unfinished(race) and not last_reading.could_be_finish(race, @route, @gun)
     :finish_mat_down => @route.finish(race.course) is none and @may_have_finished(race)
     :possible_finish => @seems_unfinished(race) and last_reading.could_be_finish(race, @route, @gun)

@@ -12,6 +12,8 @@ test "the worst reason decides the status" {
   expect status([]) == :valid
   expect status([:too_many_misses, :fast_pace]) == :needs_review
   expect status([:fast_pace, each(Reason.no_finish, Reason.shortened_course)]) == :incomplete
+  expect status([:dropped_out, :fast_pace]) == :incomplete
+  expect status([:disqualified, each(Reason.all)]) == :disqualified
 }
 
 test "one missed chip read is allowed, and two need review" {
