@@ -15,6 +15,7 @@ data Options {
   runners: cli.File,    // CSV: bib, wave, division
   readings: cli.File,   // CSV: bib, mat, time
   standard: cli.File?,  // JSON: the qualifying time for each division
+  rulings: cli.File?,   // CSV: bib, ruling, subject, time, note
   explain: Text?,       // print just this runner's splits and evidence
 }
 
@@ -23,6 +24,7 @@ Options is cli.Cli {
   runners as "RUNNERS",
   readings as "READINGS",
   standard as "--standard FILE",
+  rulings as "--rulings FILE",
   explain as "--explain BIB"
 }
 
@@ -36,8 +38,9 @@ fn run(options: Options) -> Text {
   runners =
     input.csv_file<Runner>(options.runners, if standard is none { ["division"] } else { [] })
   readings = input.csv_file<Reading>(options.readings)
+  rulings = options.rulings.map(file => input.rulings_file(file)) else []
 
-  validated = marathon.validate(race, runners, readings, standard)
+  validated = marathon.validate(race, runners, readings, standard, rulings)
   for bib in validated.unknown_bibs {
     Log.line("marathon: bib {bib} was read, but isn't among the runners")
   }

@@ -7,6 +7,7 @@ import marathon/misses { Cause, Miss }
 import marathon/pace { Pace }
 import marathon/race { Race, Reading }
 import marathon/route { Segment }
+import marathon/ruling { Decision, Ruling }
 import marathon/speeding { FastSegment }
 import marathon/stopwatch
 
@@ -67,6 +68,11 @@ fn splits_table(race: Race, outcome: Outcome) -> Text {
 }
 
 fn findings(race: Race, outcome: Outcome) -> List<Text> {
+  in_order = outcome.evidence.rulings.sorted_by(ruling => rank(ruling.decision))
+  route_findings(race, outcome) + in_order.map(ruling => describe_ruling(ruling))
+}
+
+fn route_findings(race: Race, outcome: Outcome) -> List<Text> {
   evidence = outcome.evidence
   crossings = evidence.route.crossings
   (some(first), some(last)) =
@@ -100,6 +106,23 @@ fn findings(race: Race, outcome: Outcome) -> List<Text> {
   }
 
   lines
+}
+
+// The order of the rulings' rows mustn't change what's printed.
+fn rank(decision: Decision) -> Int {
+  match decision {
+    :dropped_out => 0
+    :disqualified => 1
+  }
+}
+
+fn describe_ruling(ruling: Ruling) -> Text {
+  decided: Text = match ruling.decision {
+    :dropped_out => "dropped_out"
+    :disqualified => "disqualified"
+  }
+
+  "ruling: {decided} ({ruling.note})"
 }
 
 fn describe_miss(race: Race, miss: Miss) -> Text {
