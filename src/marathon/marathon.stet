@@ -299,7 +299,7 @@ fn decide(
   claim rules.refuses_fairly(standard, result)
   claim rules.keeps_out_those_ruled_out(result)
 
-  evidence = Evidence.gather(race, field, position, rulings)
+  evidence = Evidence.gather(race, field, position, field.records[position], rulings)
   reasons = evidence.reasons(race)
   status = verdict.status(reasons)
   times = finish_times(race, evidence.gun, evidence.route)

@@ -2,7 +2,7 @@
 
 pub module
 
-import ./field { Field, Tally }
+import ./field { Field, Record, Tally }
 import ./race { Criteria, Outage, Race }
 import ./route { Route }
 import ./rules
@@ -17,10 +17,11 @@ pub type Cause =
 
 pub fn Miss.counts_against_runner(self) -> Bool { @cause is :working_mat(_) | :unknown(_) }
 
-// One for each checkpoint that the runner has no crossing at, in the course's order.
-pub fn find(race: Race, field: Field, runner: Size) -> List<Miss> {
-  require runner < field.records.size, field.checkpoint_count() == race.course.size
-  spec record = field.records[runner]
+// One for each checkpoint that the record has no crossing at, in the course's order. The field's
+// own record of the runner plays no part.
+pub fn find(race: Race, field: Field, runner: Size, record: Record) -> List<Miss> {
+  require field.checkpoint_count() == race.course.size
+  proved require rules.is_within(record.route, race.course.size)
   claim rules.are_the_misses(race, record.route, result)
   claim every miss in result {
     rules.is_excused_if_down(race, record.route, record.gun, miss)
@@ -31,29 +32,34 @@ pub fn find(race: Race, field: Field, runner: Size) -> List<Miss> {
     every miss in result { miss.cause is :outage(_) }
   }
 
-  claim every miss in result { rules.is_weighed_truly(race, field.records, runner, miss) }
+  claim every miss in result {
+    rules.is_weighed_truly(race, field.records, runner, record.route, miss)
+  }
 
   var misses = List<Miss>()
   for checkpoint in 0..race.course.size {
-    if field.records[runner].route.at(checkpoint) is none {
-      misses.push(Miss { checkpoint, cause: find_cause(race, field, runner, checkpoint) })
+    if record.route.at(checkpoint) is none {
+      misses.push(Miss { checkpoint, cause: find_cause(race, field, runner, record, checkpoint) })
     }
   }
 
   misses
 }
 
-fn find_cause(race: Race, field: Field, runner: Size, checkpoint: Size) -> Cause {
-  require runner < field.records.size, field.checkpoint_count() == race.course.size
-  spec route = field.records[runner].route
-  spec gun = field.records[runner].gun
+fn find_cause(race: Race, field: Field, runner: Size, record: Record, checkpoint: Size) -> Cause {
+  require field.checkpoint_count() == race.course.size
+  proved require rules.is_within(record.route, race.course.size)
+  spec route = record.route
+  spec gun = record.gun
   proved require not rules.was_read_at(route, checkpoint)
   claim rules.is_excused_if_down(race, route, gun, Miss { checkpoint, cause: result })
   claim rules.cites_true_note(race, route, gun, Miss { checkpoint, cause: result })
   claim result is :outage(_) or not rules.is_read_or_noted(race, route, gun, checkpoint)
-  claim rules.is_weighed_truly(race, field.records, runner, Miss { checkpoint, cause: result })
+  claim rules.is_weighed_truly(race, field.records, runner, route, Miss {
+    checkpoint,
+    cause: result,
+  })
 
-  record = field.records[runner]
   if record.route.find_outage(race, record.gun, checkpoint) is some(note) { return :outage(note) }
 
   closest = record.route.before(checkpoint) else record.route.after(checkpoint)

@@ -6,7 +6,8 @@ const lacks_b: Text = "S0 A50 F150"
 
 fn causes(log: Str, others: [Text], take outages: List<Outage> = []) -> List<Cause> {
   sample = race_over("SABF", outages)
-  find(sample, field_of(sample, log, others), 0).map(miss => miss.cause)
+  field = field_of(sample, log, others)
+  find(sample, field, 0, field.records[0]).map(miss => miss.cause)
 }
 
 test "a complete record has no misses" { expect causes(complete, pack(9, lacks_b)) == [] }

@@ -21,15 +21,22 @@ pub type Speed = impossible | surge(Surge)
 // nearby over the same stretch. At least one is known.
 pub data Surge { own: Pace?, nearby: Pace? }
 
-// `missed` is the runner's own misses.
-pub fn find(race: Race, field: Field, runner: Size, missed: [Miss]) -> List<FastSegment> {
-  require runner < field.records.size, field.checkpoint_count() == race.course.size
-  spec route = field.records[runner].route
-  spec segments = route.segments(field.records[runner].gun)
+// `record` and `missed` are the runner's own. The field's record of them plays no part.
+pub fn find(
+  race: Race,
+  field: Field,
+  runner: Size,
+  record: Record,
+  missed: [Miss],
+) -> List<FastSegment> {
+  require field.checkpoint_count() == race.course.size
+  proved require rules.is_within(record.route, race.course.size)
+  spec route = record.route
+  spec segments = route.segments(record.gun)
   spec is_possible = every segment in segments { rules.is_humanly_possible(race, segment) }
 
   claim rules.are_the_fast_segments(race, route, segments, result)
-  claim rules.are_the_surges(race, field.records, runner, missed, segments, result)
+  claim rules.are_the_surges(race, field.records, runner, record, missed, segments, result)
   claim result.size == 0 or route.crossings.size > 0
   claim if is_possible and route.crossings.size <= 2 {
     result.size == 0 or every miss in missed { miss.counts_against_runner() }
@@ -41,17 +48,24 @@ pub fn find(race: Race, field: Field, runner: Size, missed: [Miss]) -> List<Fast
     }
   }
 
-  record = field.records[runner]
   var found = List<FastSegment>()
   for done, segment in record.route.segments(record.gun) {
     // Without these, the proof needs the longer search.
     invariant rules.are_the_fast_segments(race, route, segments[..done], found)
-    invariant rules.are_the_surges(race, field.records, runner, missed, segments[..done], found)
+    invariant rules.are_the_surges(
+      race,
+      field.records,
+      runner,
+      record,
+      missed,
+      segments[..done],
+      found,
+    )
 
     if race.criteria.is_impossible(segment.pace(race.course)) {
       found.push(FastSegment { segment, speed: :impossible })
     } else if may_surge(race, record.route, missed, segment)
-        and find_surge(race, field, runner, segment) is some(surge) {
+        and find_surge(race, field, runner, record, segment) is some(surge) {
       found.push(FastSegment { segment, speed: :surge(surge) })
     }
   }
@@ -85,13 +99,13 @@ fn may_surge(race: Race, route: Route, missed: [Miss], segment: Segment) -> Bool
 
 // A surge has to beat both paces if both are known. Beating only their own is a descent or a late
 // collapse, and beating only the others' is being a better runner.
-fn find_surge(race: Race, field: Field, runner: Size, segment: Segment) -> Surge? {
-  require runner < field.records.size, field.checkpoint_count() == race.course.size
+fn find_surge(race: Race, field: Field, runner: Size, record: Record, segment: Segment) -> Surge? {
+  require field.checkpoint_count() == race.course.size
+  proved require rules.is_within(record.route, race.course.size)
   require segment.to < race.course.size
-  proved require field.records[runner].route.is_leg(segment)
-  claim (result is not none) == rules.beats_known_paces(race, field.records, runner, segment)
-
-  record = field.records[runner]
+  proved require record.route.is_leg(segment)
+  claim (result is not none)
+    == rules.beats_known_paces(race, field.records, runner, record, segment)
 
   // With no start crossing, those nearby are the ones who started with the gun.
   entry = record.route.at(segment.from)
@@ -116,7 +130,7 @@ fn nearby_median(
   entry: Crossing,
   segment: Segment,
 ) -> Duration? {
-  require runner < field.records.size, field.checkpoint_count() == race.course.size
+  require field.checkpoint_count() == race.course.size
   require entry.checkpoint < segment.to < race.course.size
   spec outruns_most = rules.outruns_nearby(race, field.records, runner, entry, segment)
   claim (result is none) == (outruns_most is none)

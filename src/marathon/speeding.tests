@@ -3,10 +3,14 @@ import ./pace { Percent }
 import ./race { Outage }
 import ./samples { down, field_of, pack, race_over }
 
+fn find_for_first(sample: Race, field: Field) -> List<FastSegment> {
+  find(sample, field, 0, field.records[0], misses.find(sample, field, 0, field.records[0]))
+}
+
 fn speeds(log: Str, others: [Text] = [], take outages: List<Outage> = []) -> List<Speed> {
   sample = race_over("SABF", outages)
   field = field_of(sample, log, others)
-  find(sample, field, 0, misses.find(sample, field, 0)).map(fast => fast.speed)
+  find_for_first(sample, field).map(fast => fast.speed)
 }
 
 const own_pace = Pace { time: 120m, meters: 20_000 }
@@ -127,14 +131,14 @@ test "a lone runner has just the surges that the rule gives, whichever mats were
   }
 
   field = field_of(sample, log, [])
-  found = find(sample, field, 0, misses.find(sample, field, 0))
+  found = find_for_first(sample, field)
   expect found.map(fast => (fast.segment.from, fast.segment.to)) == expected
 }
 
 fn first_speed(log: Str, others: [Text]) -> Speed? {
   sample = race_over("SABF")
   field = field_of(sample, log, others)
-  found = find(sample, field, 0, misses.find(sample, field, 0))
+  found = find_for_first(sample, field)
   found.first_where(fast => fast.segment.from == 0)?.speed
 }
 

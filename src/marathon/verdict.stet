@@ -3,7 +3,7 @@
 pub module
 
 import ./course { counts_lap }
-import ./field { Field }
+import ./field { Field, Record }
 import ./hidden_run
 import ./last_reading
 import ./misses { Miss }
@@ -37,16 +37,23 @@ pub data Evidence {
   rulings: List<Ruling>,
 }
 
-// `rulings` has the runner's own.
-pub fn Evidence.gather(race: Race, field: Field, runner: Size, rulings: [Ruling] = []) -> Evidence {
-  require runner < field.records.size, field.checkpoint_count() == race.course.size
+// `record` and `rulings` are the runner's own, and `runner` is their position in the field.
+pub fn Evidence.gather(
+  race: Race,
+  field: Field,
+  runner: Size,
+  record: Record,
+  rulings: [Ruling] = [],
+) -> Evidence {
+  require field.checkpoint_count() == race.course.size
+  proved require rules.is_within(record.route, race.course.size)
 
-  missed = misses.find(race, field, runner)
+  missed = misses.find(race, field, runner, record)
   Evidence {
-    gun: field.records[runner].gun,
-    route: field.records[runner].route,
+    gun: record.gun,
+    route: record.route,
     misses: missed,
-    fast: speeding.find(race, field, runner, missed),
+    fast: speeding.find(race, field, runner, record, missed),
     rulings,
   }
 }

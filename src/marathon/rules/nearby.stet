@@ -89,13 +89,19 @@ pub spec fn is_true_tally(
 
 // With no note, a mat has failed just when it missed most of enough runners nearby, and is working
 // just when it didn't. They're those at the crossing before the gap, or else the one after it.
-pub spec fn is_weighed_truly(race: Race, records: [Record], runner: Int, miss: Miss) -> Bool {
+pub spec fn is_weighed_truly(
+  race: Race,
+  records: [Record],
+  runner: Int,
+  route: Route,
+  miss: Miss,
+) -> Bool {
   tally = match miss.cause {
     :outage(_) => return true
     :failed_mat(counted) | :working_mat(counted) | :unknown(counted) => counted
   }
 
-  crossings = records.get(runner)?.route.crossings else return false
+  crossings = route.crossings
   closest =
     crossings.last_where(crossing => crossing.checkpoint < miss.checkpoint) else crossings.first()
   anchor = closest else return miss.cause is :unknown(_) and tally.nearby == 0 and tally.missed == 0
@@ -103,7 +109,7 @@ pub spec fn is_weighed_truly(race: Race, records: [Record], runner: Int, miss: M
   are_enough = tally.nearby >= criteria.min_nearby
   missed_most = tally.missed * 100 > tally.nearby * criteria.failed_mat_percent
   window = criteria.nearby_window.duration
-  notes = notes_ahead(race, records[runner].route, miss.checkpoint)
+  notes = notes_ahead(race, route, miss.checkpoint)
   is_true_tally(records, race.course.size, runner, anchor, window, miss.checkpoint, notes, tally)
     and (miss.cause is :failed_mat(_)) == (are_enough and missed_most)
     and (miss.cause is :working_mat(_)) == (are_enough and not missed_most)

@@ -49,9 +49,9 @@ pub spec fn beats_known_paces(
   race: Race,
   records: [Record],
   runner: Int,
+  record: Record,
   segment: Segment,
 ) -> Bool {
-  record = records.get(runner) else return false
   route = record.route
   entry = crossing_at(route, segment.from)
     else Crossing { checkpoint: 0, reading: 0, time: record.gun }
@@ -96,15 +96,15 @@ pub spec fn are_the_surges(
   race: Race,
   records: [Record],
   runner: Int,
+  record: Record,
   missed: [Miss],
   segments: [Segment],
   marked: [FastSegment],
 ) -> Bool {
-  route = records.get(runner)?.route else return false
   every segment in segments {
     is_marked = any fast in marked { fast.segment == segment }
-    is_surge = beats_known_paces(race, records, runner, segment)
-      and is_fast_despite_outages(race, route, missed, segment)
+    is_surge = beats_known_paces(race, records, runner, record, segment)
+      and is_fast_despite_outages(race, record.route, missed, segment)
     if is_humanly_possible(race, segment) { is_marked == is_surge }
   }
 }
@@ -112,6 +112,9 @@ pub spec fn are_the_surges(
 // What the rest of the field has to do with one runner's outcome.
 pub spec fn compares_truly(race: Race, records: [Record], runner: Int, outcome: Outcome) -> Bool {
   evidence = outcome.evidence
-  every miss in evidence.misses { is_weighed_truly(race, records, runner, miss) }
-    and are_the_surges(race, records, runner, evidence.misses, outcome.segments, evidence.fast)
+  record = Record { gun: evidence.gun, route: evidence.route }
+  every miss in evidence.misses { is_weighed_truly(race, records, runner, record.route, miss) }
+    and are_the_surges(
+      race, records, runner, record, evidence.misses, outcome.segments, evidence.fast,
+    )
 }
