@@ -16,8 +16,13 @@ pub fn json_file<T: Json + Owned>(file: cli.File) -> T {
 
 pub fn csv_file<T: Csv + Owned>(file: cli.File, optional_columns: [Str] = []) -> List<T> {
   text = read_text(file)
-  options = csv.RecordOptions { allow_missing: optional_columns, trim_cells: true }
-  csv.decode<T>(text, ',', options) catch e { fail Unreadable { message: "{file.path()}: {e}" } }
+  decode_csv<T>(text, optional_columns) catch e {
+    fail Unreadable { message: "{file.path()}: {e}" }
+  }
+}
+
+fn decode_csv<T: Csv + Owned>(text: Str, optional_columns: [Str] = []) -> List<T> {
+  csv.decode<T>(text, ',', csv.RecordOptions { allow_missing: optional_columns, trim_cells: true })
 }
 
 data RulingRow is Csv { bib: Text, ruling: Text, subject: Text, time: Moment?, note: Text }
@@ -26,7 +31,13 @@ data RulingRow is Csv { bib: Text, ruling: Text, subject: Text, time: Moment?, n
 const blank_row = RulingRow { bib: "", ruling: "", subject: "", time: none, note: "" }
 
 pub fn rulings_file(file: cli.File) -> List<Ruling> {
-  csv_file<RulingRow>(file).filter(row => row != blank_row).map(row => {
+  text = read_text(file)
+  rows = decode_csv<RulingRow>(text) catch e {
+    bib = if e is csv.RecordError(cell) { bib_on_line(text, cell.line) } else { none }
+    fail Unreadable { message: "{file.path()}: {bib.map(known => "bib {known}: ") else ""}{e}" }
+  }
+
+  rows.filter(row => row != blank_row).map(row => {
     decision = row.decision() catch e {
       fail Unreadable { message: "{file.path()}: bib {row.bib}: {e.message}" }
     }
@@ -35,17 +46,32 @@ pub fn rulings_file(file: cli.File) -> List<Ruling> {
   })
 }
 
-fn RulingRow.decision(self) -> Decision {
-  decision: Decision = match @ruling {
-    "dropped_out" => :dropped_out
-    "disqualified" => :disqualified
-    else => fail Unreadable { message: "there's no ruling called \"{@ruling}\"" }
+// This only adds to the message about a bad cell, so any other trouble gives none.
+fn bib_on_line(text: Str, line: Int) -> Text? {
+  var rows = csv.named_reader(text, ',') catch _ { return none }
+  column = try rows.names.find_where(name => name.trim() == "bib")
+  while (rows.next() catch _ { false }) {
+    if rows.line == line { return rows.row[column].trim() }
   }
 
-  if not @subject.is_empty() { fail Unreadable { message: "{@ruling} takes no subject" } }
-  if @time is not none { fail Unreadable { message: "{@ruling} takes no time" } }
+  none
+}
+
+fn RulingRow.decision(self) -> Decision {
+  (decision, takes_subject): (Decision, Bool) = match @ruling {
+    "time" => (:time(@subject, @time else fail misfit("time needs a time")), true)
+    "dropped_out" => (:dropped_out, false)
+    "disqualified" => (:disqualified, false)
+    else => fail misfit("there's no ruling called \"{@ruling}\"")
+  }
+
+  if takes_subject and @subject.is_empty() { fail misfit("{@ruling} needs a subject") }
+  if not takes_subject and not @subject.is_empty() { fail misfit("{@ruling} takes no subject") }
+  if @time is not none and decision is not :time(_, _) { fail misfit("{@ruling} takes no time") }
   decision
 }
+
+fn misfit(take message: Text) -> Unreadable { Unreadable { message } }
 
 fn read_text(file: cli.File) -> Text {
   io.read_text(file.path()) catch e { fail Unreadable { message: "{e.unquoted()}" } }

@@ -6,7 +6,7 @@ import unicode
 import marathon/misses { Cause, Miss }
 import marathon/pace { Pace }
 import marathon/race { Race, Reading }
-import marathon/route { Segment }
+import marathon/route { Crossing, Segment }
 import marathon/ruling { Decision, Ruling }
 import marathon/speeding { FastSegment }
 import marathon/stopwatch
@@ -55,7 +55,7 @@ fn splits_table(race: Race, outcome: Outcome) -> Text {
   var rows: List<List<Text>> = [["Checkpoint", "Read at", "Segment", "Pace"]]
   for position, checkpoint in race.course {
     crossing = outcome.evidence.route.at(position)
-    var row: List<Text> = [checkpoint.name, crossing.map(found => "{found.time}") else "-"]
+    var row: List<Text> = [checkpoint.name, crossing.map(found => describe_time(found)) else "-"]
     if outcome.segments.first_where(each => each.to == position) is some(segment) {
       row.push(stopwatch.format(segment.time))
       row.push(per_km(segment.pace(race.course)))
@@ -65,6 +65,10 @@ fn splits_table(race: Race, outcome: Outcome) -> Text {
   }
 
   unicode.format_table(rows, [:left, :left, :right, :right])
+}
+
+fn describe_time(crossing: Crossing) -> Text {
+  if crossing.reading is none { "{crossing.time} (ruled)" } else { "{crossing.time}" }
 }
 
 fn findings(race: Race, outcome: Outcome) -> List<Text> {
@@ -109,15 +113,17 @@ fn route_findings(race: Race, outcome: Outcome) -> List<Text> {
 }
 
 // The order of the rulings' rows mustn't change what's printed.
-fn rank(decision: Decision) -> Int {
+fn rank(decision: Decision) -> (Int, Int) {
   match decision {
-    :dropped_out => 0
-    :disqualified => 1
+    :time(_, time) => (0, time.micros())
+    :dropped_out => (1, 0)
+    :disqualified => (2, 0)
   }
 }
 
 fn describe_ruling(ruling: Ruling) -> Text {
   decided: Text = match ruling.decision {
+    :time(checkpoint, time) => "time for {checkpoint} of {time}"
     :dropped_out => "dropped_out"
     :disqualified => "disqualified"
   }

@@ -8,6 +8,10 @@ const six_mats =
   "Start:start:0 10K:10:10000 20K:20:20000 30K:30:30000 41K:41:41000 " + "Finish:finish:42195"
 
 const usual = "start@09:00:10 10@09:55:00 20@10:50:00 30@11:45:00 41@12:45:30 finish@12:52:10"
+const two_laps = "Start:line:0 Out:far:10549 Half:line:21098 Again:far:31646 Finish:line:42195"
+
+const met = "1,valid,3:52:00,3:52:10,meets,"
+const too_few = "too few nearby runners to check the mat (0)"
 
 // Bib 1 has the usual run, and a chip-time limit of 4:00:00.
 fn with_race(scene: fn()) {
@@ -68,6 +72,14 @@ fn row_with(rulings: [Str]) -> List<Text> {
   first_row(ran)
 }
 
+// The readings that --explain lists as unused by bib 1, written as in a log.
+fn unused_with(rulings: [Str]) -> List<Text> {
+  run_with(rulings, "--explain 1").stdout.lines().filter_map(line => {
+    ["Unused", "mat", mat, "at", time] = line.words().list() else return none
+    "{mat}@{time.trim_prefix("2027-04-11T").first_bytes(8)}"
+  })
+}
+
 fn refusal(rulings: [Str]) -> Text {
   ran = run_with(rulings)
   expect (ran.exit_code, ran.stdout) == (2, "")
@@ -115,6 +127,120 @@ test "a bad ruling is refused, with its bib" with scenarios {
     expect refusal(["1,disqualified,,,"]) == "bib 1 has a ruling with an empty note"
     expect refusal(["1,dropped_out,,@11:00:00Z,x"]) == "rulings: bib 1: dropped_out takes no time"
     expect refusal(["1,disqualified,30K,,x"]) == "rulings: bib 1: disqualified takes no subject"
-    expect refusal(["1,dropped_out,,,x", "1,dropped_out,,,y"]) == "bib 1 has the same ruling twice"
+    expect refusal(["1,dropped_out,,,x", "1,dropped_out,,,y"])
+      == "bib 1 has the same ruling and subject twice"
+  })
+}
+
+test "a video time gives a finisher their result, and is judged like a reading" with scenarios {
+  with_race(() => {
+    write_runs([without(usual, ["finish"])])
+    expect row_with([])[0] == "1,incomplete,,,does_not_meet,no_finish"
+    expect row_with(["1,time,Finish,@12:52:10Z,video"])
+      == [met, "ruling: time for Finish of 2027-04-11T12:52:10.000Z (video)"]
+    expect row_with(["1,time,Finish,@14:46:30+02:00,video"])[0]
+      == "1,needs_review,3:46:20,3:46:30,undecided,fast_pace"
+  })
+}
+
+test "a ruled start makes a chip time exact" with scenarios {
+  with_race(() => {
+    write_race(
+      six_mats,
+      `{"mat": "start", "from": "2027-04-11T09:00:00Z", "until": "2027-04-11T09:15:00Z"}`,
+    )
+    write_runs(["10@10:05:00 20@11:00:00 30@11:55:00 41@12:55:30 finish@13:02:10"])
+    expect row_with([])[0] == "1,valid,4:02:10,4:02:10,undecided,"
+    expect row_with(["1,time,Start,@09:10:10Z,x"])[0] == "1,valid,3:52:00,4:02:10,meets,"
+    expect row_with(["1,time,Start,@09:02:09Z,x"])[0] == "1,valid,4:00:01,4:02:10,does_not_meet,"
+  })
+}
+
+test "a possible finish is settled by a time, or as a dropout" with scenarios {
+  with_race(() => {
+    write_race(two_laps, `{"mat": "far"}`)
+    write_runs(["line@09:00:10 line@12:55:00"])
+    expect row_with([])[0] == "1,needs_review,,,undecided,possible_finish"
+
+    (same_pass, later_pass) = (["1,time,Finish,@12:55:10Z,x"], ["1,time,Finish,@12:55:11Z,x"])
+    expect row_with(same_pass)[0] == "1,valid,3:55:00,3:55:10,meets,"
+    expect unused_with(same_pass) == ["line@12:55:00"]
+    expect row_with(later_pass)[0] == "1,needs_review,3:55:01,3:55:11,undecided,fast_pace"
+    expect unused_with(later_pass) == []
+    expect row_with(["1,dropped_out,,,x"])[0]
+      == "1,incomplete,,,does_not_meet,dropped_out possible_finish"
+  })
+}
+
+test "a ruled finish undoes a cool-down, and is marked in the splits" with scenarios {
+  with_race(() => {
+    write_runs([without(usual, ["41"]) + " 41@13:05:00 finish@13:15:10"])
+    expect row_with([])[0] == "1,valid,4:15:00,4:15:10,does_not_meet,"
+
+    // The first pass over the finish is unused, as it was without the ruling.
+    expected = """
+      Bib        1
+      Status     valid
+      Chip time  3:52:00
+      Gun time   3:52:10
+      Standard   meets
+      Evidence   missed 41K: {too_few}
+      Evidence   ruling: time for Finish of 2027-04-11T12:52:10.000Z (video)
+      Repeats    0
+      Unused     mat finish at 2027-04-11T12:52:10.000Z
+      Unused     mat 41 at 2027-04-11T13:05:00.000Z
+      Unused     mat finish at 2027-04-11T13:15:10.000Z
+
+      Checkpoint  Read at                           Segment     Pace
+      Start       2027-04-11T09:00:10.000Z
+      10K         2027-04-11T09:55:00.000Z            54:50  5:29/km
+      20K         2027-04-11T10:50:00.000Z            55:00  5:30/km
+      30K         2027-04-11T11:45:00.000Z            55:00  5:30/km
+      41K         -
+      Finish      2027-04-11T12:52:10.000Z (ruled)  1:07:10  5:30/km
+      """
+    expect run_with(["1,time,Finish,@12:52:10Z,video"], "--explain 1")
+      == CommandResult { stdout: "{expected}\n" }
+  })
+}
+
+test "a ruled time replaces an impossible reading" with scenarios {
+  with_race(() => {
+    write_runs([usual.replace("10:50", "10:10")])
+    expect row_with(["1,time,20K,@10:50:00Z,x"])[0] == met
+    expect unused_with(["1,time,20K,@10:50:00Z,x"]) == ["20@10:10:00"]
+  })
+}
+
+test "times that are ruled for others don't make a failed mat look as if it worked" with scenarios {
+  with_race(() => {
+    write_runs([without(usual, ["10", "20"])] + List.filled(5, without(usual, ["20"])))
+    times = List.filled_by(5, i => "{i + 2},time,20K,@10:50:00Z,x")
+    expect row_with([])[0] == met
+    expect row_with(times.map(row => row[..]) + ["2,disqualified,,,x"]) == row_with([])
+  })
+}
+
+test "a bad ruled time is refused, with its bib" with scenarios {
+  with_race(() => {
+    expect refusal(["1,time,,@10:00:00Z,x"]) == "rulings: bib 1: time needs a subject"
+    expect refusal(["1,time,10K,,x"]) == "rulings: bib 1: time needs a time"
+    expect refusal(["1,disqualified,,,x", "2,time,10K,10:00,x"])
+      == "rulings: bib 2: time: must be a date and time, such as 2026-01-02T03:04:05Z, on line 3"
+    expect refusal(["1,time,15K,@10:00:00Z,x"])
+      == `bib 1 has a time for "15K", which isn't the name of exactly one checkpoint`
+    expect refusal(["1,time,Finish,@12:52:10Z,x", "1,time,Finish,@12:52:11Z,x"])
+      == "bib 1 has the same ruling and subject twice"
+    for time in ["10:00:00", "09:59:59"] {
+      expect refusal(["1,time,20K,@{time}Z,x", "1,time,10K,@10:00:00Z,x"])
+        == "bib 1 has ruled times that aren't strictly in the course's order"
+    }
+
+    expect refusal(["1,time,Finish,@09:00:00Z,x"])
+      == "bib 1 has a ruled finish at or before their wave's gun"
+
+    write_race(six_mats.replace("20K", "10K"))
+    expect refusal(["1,time,10K,@10:00:00Z,x"])
+      == `bib 1 has a time for "10K", which isn't the name of exactly one checkpoint`
   })
 }

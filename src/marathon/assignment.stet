@@ -18,13 +18,14 @@ pub spec fn is_possible(
   passes: [Pass],
   crossing: Crossing,
 ) -> Bool {
-  readings.get(crossing.reading) is some(reading)
+  crossing.reading is some(at)
+    and readings.get(at) is some(reading)
     and race.course.get(crossing.checkpoint) is some(checkpoint)
     and reading.mat == checkpoint.mat
     and reading.time == crossing.time
     and (crossing.checkpoint < race.course.size - 1 or gun < crossing.time)
     and any pass in passes {
-      crossing.reading == if crossing.checkpoint == 0 { pass.last } else { pass.first }
+      at == if crossing.checkpoint == 0 { pass.last } else { pass.first }
     }
 }
 

@@ -7,6 +7,7 @@ import ./field { Field, Record }
 import ./passes { Pass }
 import ./race { Race, Reading, Runner }
 import ./route { Crossing, Route, Segment }
+import ./ruled_times
 import ./rules
 import ./ruling { Problem, Ruling }
 import ./standard { Qualification, Standard, Times }
@@ -26,14 +27,18 @@ pub data Outcome {
   times: Times?,
   segments: List<Segment>,
   evidence: Evidence,
+  as_read: Route,  // The route without ruled times, which is what others are compared with.
   leftovers: Leftovers,
 }
 
 // A runner's readings that serve no crossing.
 pub data Leftovers {
   repeats: Size,       // How many readings were dropped as repeats.
-  unused: List<Size>,  // The first reading of each pass that fitted no checkpoint.
+  unused: List<Size>,  // The first reading of each pass that no crossing uses.
 }
+
+// A runner's passes, and how many of their readings were repeats.
+data Passes { found: List<Pass>, repeats: Size }
 
 // A misspelled mat is refused, since ignoring it would look like a mat that failed, or would lose
 // an outage note.
@@ -74,14 +79,15 @@ pub fn validate(
   claim succeeds
     == (rules.is_sound(race, runners, readings)
       and rules.has_fair_limits(race, runners, standard)
-      and rules.are_sound_rulings(runners, rulings))
+      and rules.are_sound_rulings(race, runners, rulings))
   claim if succeeds {
     result.outcomes.size == runners.size and every i, outcome in result.outcomes {
       evidence = outcome.evidence
       outcome.runner == runners[i]
         and race.waves.get(runners[i].wave) == evidence.gun
         and evidence.rulings == rules.rulings_for(rulings, runners[i].bib)
-        and rules.is_true_route(race, readings, runners[i].bib, evidence.gun, evidence.route)
+        and rules.is_true_route(race, readings, runners[i].bib, evidence.gun, outcome.as_read)
+        and rules.follows_ruled_times(race, evidence.rulings, outcome.as_read, evidence.route)
     }
   }
 
@@ -116,10 +122,10 @@ pub fn validate(
 
   check_input(race, runners, readings)
   if standard is some(supplied) { check_limits(race, runners, supplied) }
-  rulings_by_bib = sort_out_rulings(runners, rulings)
+  rulings_by_bib = sort_out_rulings(race, runners, rulings)
 
   by_bib = positions_by_bib(readings)
-  var records = List<Record>(), leftovers = List<Leftovers>()
+  var records = List<Record>(), all_passes = List<Passes>()
   for position, runner in runners {
     invariant records.size == position and every i, done in records {
       race.waves.get(runners[i].wave) == done.gun
@@ -128,9 +134,9 @@ pub fn validate(
           or not rules.was_read_everywhere(race, readings, runners[i].bib, done.gun))
     }
 
-    (record, left) = follow(race, readings, runner, by_bib.get(runner.bib) else [])
+    (record, own_passes) = follow(race, readings, runner, by_bib.get(runner.bib) else [])
     records.push(record)
-    leftovers.push(left)
+    all_passes.push(own_passes)
   }
 
   field = Field(records, race.course.size)
@@ -140,12 +146,15 @@ pub fn validate(
       done.runner == runners[i]
         and done.evidence.rulings == rules.rulings_for(rulings, runners[i].bib)
         and done.evidence.gun == field.records[i].gun
-        and done.evidence.route == field.records[i].route
+        and done.as_read == field.records[i].route
+        and rules.follows_ruled_times(
+          race, done.evidence.rulings, done.as_read, done.evidence.route,
+        )
         and rules.compares_truly(race, field.records, i, done)
     }
 
     own = rulings_by_bib.get(runner.bib) else []
-    outcomes.push(decide(race, standard, runner, own, field, position, leftovers[position]))
+    outcomes.push(decide(race, standard, runner, own, field, position, all_passes[position]))
   }
 
   prove identical(rules.records_of(outcomes), field.records)
@@ -154,7 +163,7 @@ pub fn validate(
 }
 
 // Works out one runner's route from their own readings.
-fn follow(race: Race, readings: [Reading], runner: Runner, own: [Size]) -> (Record, Leftovers) {
+fn follow(race: Race, readings: [Reading], runner: Runner, own: [Size]) -> (Record, Passes) {
   proved require every at in own { at < readings.size and readings[at].bib == runner.bib }
   proved require every at, reading in readings { reading.bib != runner.bib or own.has(at) }
   proved require race.waves.has(runner.wave)
@@ -173,8 +182,8 @@ fn follow(race: Race, readings: [Reading], runner: Runner, own: [Size]) -> (Reco
   }
 
   route = assignment.assign(race, gun, readings, found)
-  leftovers = Leftovers { repeats: own.size - found.size, unused: unused_passes(found, route) }
-  (Record { gun, route }, leftovers)
+  repeats = own.size - found.size
+  (Record { gun, route }, Passes { found, repeats })
 }
 
 fn unknown_bibs(runners: [Runner], seen: [Text]) -> List<Text> {
@@ -222,8 +231,9 @@ fn check_limits(race: Race, runners: [Runner], standard: Standard) {
 }
 
 // Groups the rulings by bib, and checks each runner's.
-fn sort_out_rulings(runners: [Runner], rulings: [Ruling]) -> Map<Text, List<Ruling>> {
-  claim succeeds == rules.are_sound_rulings(runners, rulings)
+fn sort_out_rulings(race: Race, runners: [Runner], rulings: [Ruling]) -> Map<Text, List<Ruling>> {
+  proved require every runner in runners { race.waves.has(runner.wave) }
+  claim succeeds == rules.are_sound_rulings(race, runners, rulings)
   claim if succeeds {
     every bib: Text { (result.get(bib) else []) == rules.rulings_for(rulings, bib) }
   }
@@ -235,7 +245,9 @@ fn sort_out_rulings(runners: [Runner], rulings: [Ruling]) -> Map<Text, List<Ruli
 
   for runner in runners {
     own = by_bib.get(runner.bib) else []
-    ruling.check(own) catch problem { fail InputError.bad_ruling(runner.bib, problem) }
+    ruling.check(race, race.waves[runner.wave], own) catch problem {
+      fail InputError.bad_ruling(runner.bib, problem)
+    }
   }
 
   by_bib
@@ -270,11 +282,13 @@ fn decide(
   rulings: [Ruling],
   field: Field,
   position: Size,
-  leftovers: Leftovers,
+  own_passes: Passes,
 ) -> Outcome {
   require position < field.records.size, field.checkpoint_count() == race.course.size
+  proved require rules.are_well_formed(race, rulings) and rules.are_times_in_order(race, rulings)
 
-  claim result.runner == runner and result.evidence.route == field.records[position].route
+  claim result.runner == runner and result.as_read == field.records[position].route
+  claim rules.follows_ruled_times(race, rulings, result.as_read, result.evidence.route)
   claim result.evidence.gun == field.records[position].gun and result.evidence.rulings == rulings
   claim rules.compares_truly(race, field.records, position, result)
   claim rules.explains_misses(race, result)
@@ -299,7 +313,10 @@ fn decide(
   claim rules.refuses_fairly(standard, result)
   claim rules.keeps_out_those_ruled_out(result)
 
-  evidence = Evidence.gather(race, field, position, field.records[position], rulings)
+  as_read = field.records[position]
+  record = Record { gun: as_read.gun, route: ruled_times.apply(race, rulings, as_read.route) }
+  unused = unused_passes(own_passes.found, record.route)
+  evidence = Evidence.gather(race, field, position, record, rulings)
   reasons = evidence.reasons(race)
   status = verdict.status(reasons)
   times = finish_times(race, evidence.gun, evidence.route)
@@ -311,7 +328,8 @@ fn decide(
     times,
     segments: evidence.route.segments(evidence.gun),
     evidence,
-    leftovers,
+    as_read: as_read.route,
+    leftovers: Leftovers { repeats: own_passes.repeats, unused },
   }
 }
 

@@ -7,7 +7,8 @@ import ./pace { Pace }
 import ./race { Race }
 import ./rules
 
-pub data Crossing { checkpoint: Size, reading: Size, time: Moment }
+// `reading` is none if the time is one that the referee ruled.
+pub data Crossing { checkpoint: Size, reading: Size?, time: Moment }
 
 pub fn Crossing.precedes(self, next: Crossing) -> Bool {
   @checkpoint < next.checkpoint and @time < next.time

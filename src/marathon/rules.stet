@@ -209,10 +209,11 @@ pub spec fn needs_more_than_pace(race: Race, outcome: Outcome) -> Bool {
 
 // The harm that pace must never do, even by swaying the choice of a route. A runner whose chip was
 // read at every checkpoint in turn is never incomplete, however fast they went, unless the referee
-// says so.
+// says so or changes their route.
 pub spec fn keeps_whole_runs(race: Race, readings: [Reading], outcome: Outcome) -> Bool {
   outcome.status != :incomplete
     or is_ruled(outcome.evidence.rulings, :dropped_out)
+    or outcome.evidence.route != outcome.as_read
     or not was_read_everywhere(race, readings, outcome.runner.bib, outcome.evidence.gun)
 }
 

@@ -234,11 +234,11 @@ fn expect_rules_hold(sample: Race, readings: [Reading]) {
   for outcome in validate(sample, entrants(3), readings).outcomes {
     crossings = outcome.evidence.route.crossings
     for crossing in crossings {
-      expect not used.has(crossing.reading)
-      used.add(crossing.reading)
+      at = crossing.reading else panic("no time was ruled")
+      expect not used.has(at)
+      used.add(at)
       mat = sample.course[crossing.checkpoint].mat
-      expect readings[crossing.reading]
-        == Reading { bib: outcome.runner.bib, mat, time: crossing.time }
+      expect readings[at] == Reading { bib: outcome.runner.bib, mat, time: crossing.time }
     }
 
     accounted_for = crossings.size + outcome.leftovers.repeats + outcome.leftovers.unused.size

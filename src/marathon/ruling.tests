@@ -2,7 +2,7 @@
 
 import ./marathon { Outcome, validate }
 import ./race { Race, Runner }
-import ./samples { race_over, reads }
+import ./samples { gun, race_over, reads }
 import ./standard { Standard }
 import ./stopwatch { Time }
 
@@ -50,4 +50,34 @@ test "a ruling needs a listed bib and a note, and can't be made twice" {
   ]) fails :bad_ruling("1", :repeated)
   expect validate(sample, runners, [], none, [out, ruled(:dropped_out, "2")]).outcomes
     .all(outcome => outcome.reasons == [:dropped_out, :no_finish])
+}
+
+// The time is in minutes after the gun.
+fn timed(checkpoint: Str, minutes: Int) -> Decision { :time(checkpoint, gun + 1m * minutes) }
+
+fn marks(outcome: Outcome) -> List<(Size, Size?)> {
+  outcome.evidence.route.crossings.map(crossing => (crossing.checkpoint, crossing.reading))
+}
+
+test "a ruled time displaces the crossings that aren't strictly in order with it" {
+  (sample, log) = (race_over("SABF"), "S1 A60 B120 F180")
+  expect marks(judged(sample, log, [timed("20K", 61)])) == [(0, 0), (1, 1), (2, none), (3, 3)]
+  expect marks(judged(sample, log, [timed("20K", 60)])) == [(0, 0), (2, none), (3, 3)]
+  expect marks(judged(sample, log, [timed("20K", 180)])) == [(0, 0), (1, 1), (2, none)]
+  expect judged(sample, log, [timed("10K", 180)]).leftovers.unused == [1, 2, 3]
+}
+
+test "a ruled time displaces a crossing in the repeat window on either side, at its own mat only" {
+  (ruled_at, side) = each(("0K", -1), ("20K", 1))
+  (mats, gap, is_displaced) =
+    each(("LLL", 10s, true), ("LLL", 10s + 1us, false), ("SLF", 1s, false))
+  log = "{mats[..1]}0 L60 {mats[2..]}120"
+  outcome = judged(race_over(mats), log, [:time(ruled_at, gun + 60m + gap * side)])
+  expect outcome.leftovers.unused.has(1) == is_displaced
+}
+
+test "ruled times alone can make a valid run, or an early start" {
+  rest = [timed("20K", 120), timed("10K", 60)]
+  expect judged(race_over("SAF"), "", rest + [timed("0K", 0)]).qualification == :meets
+  expect judged(race_over("SAF"), "", rest + [timed("0K", -1)]).reasons == [:early_start]
 }

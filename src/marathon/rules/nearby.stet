@@ -2,8 +2,9 @@
 
 part of rules
 
+// Runners are compared with these, which no ruling has touched.
 pub spec fn records_of(outcomes: [Outcome]) -> [Record] {
-  outcomes.map(outcome => Record { gun: outcome.evidence.gun, route: outcome.evidence.route })
+  outcomes.map(outcome => Record { gun: outcome.evidence.gun, route: outcome.as_read })
 }
 
 // The route crosses the anchor's checkpoint within `window` of it.

@@ -28,7 +28,8 @@ pub spec fn has_fair_limits(race: Race, runners: [Runner], standard: Standard?) 
 
 // The crossing is a real reading of this runner's chip, at that checkpoint's mat.
 pub spec fn is_genuine(race: Race, readings: [Reading], bib: Text, crossing: Crossing) -> Bool {
-  readings.get(crossing.reading) is some(reading)
+  crossing.reading is some(at)
+    and readings.get(at) is some(reading)
     and race.course.get(crossing.checkpoint) is some(checkpoint)
     and reading.bib == bib
     and reading.mat == checkpoint.mat
@@ -63,7 +64,8 @@ pub spec fn may_serve(
 ) -> Bool {
   if not is_genuine(race, readings, bib, crossing) { return false }
 
-  reading = readings[crossing.reading]
+  at = crossing.reading else return false
+  reading = readings[at]
   if crossing.checkpoint == 0 { return ends_pass(race, readings, reading) }
   begins_pass(race, readings, reading)
     and (crossing.checkpoint < race.course.size - 1 or gun < crossing.time)
@@ -144,7 +146,7 @@ pub spec fn shares_no_reading(outcomes: [Outcome]) -> Bool {
     every j, other in outcomes {
       every a, first in one.evidence.route.crossings {
         every b, second in other.evidence.route.crossings {
-          if first.reading == second.reading { i == j and a == b }
+          if first.reading is not none and first.reading == second.reading { i == j and a == b }
         }
       }
     }
@@ -159,7 +161,7 @@ pub proof fn genuine_crossings_differ(race: Race, readings: [Reading], outcomes:
 
   require every outcome in outcomes {
     every crossing in outcome.evidence.route.crossings {
-      is_genuine(race, readings, outcome.runner.bib, crossing)
+      crossing.reading is none or is_genuine(race, readings, outcome.runner.bib, crossing)
     }
   }
 
