@@ -5,6 +5,7 @@ import csv { Csv }
 import io
 import json { Json }
 import marathon/ruling { Decision, Ruling }
+import marathon/verdict { Reason }
 
 pub data Unreadable { message: Text }
 
@@ -58,16 +59,20 @@ fn bib_on_line(text: Str, line: Int) -> Text? {
 }
 
 fn RulingRow.decision(self) -> Decision {
-  (decision, takes_subject): (Decision, Bool) = match @ruling {
-    "time" => (:time(@subject, @time else fail misfit("time needs a time")), true)
-    "dropped_out" => (:dropped_out, false)
-    "disqualified" => (:disqualified, false)
+  decision: Decision = match @ruling {
+    "time" | "accept" if @subject.is_empty() => fail misfit("{@ruling} needs a subject")
+    "time" => return :time(@subject, @time else fail misfit("time needs a time"))
+    "accept" => :accept(
+      Reason.from_name(@subject) else fail misfit("there's no reason called \"{@subject}\"")
+    )
+    "dropped_out" | "disqualified" if not @subject.is_empty() =>
+      fail misfit("{@ruling} takes no subject")
+    "dropped_out" => :dropped_out
+    "disqualified" => :disqualified
     else => fail misfit("there's no ruling called \"{@ruling}\"")
   }
 
-  if takes_subject and @subject.is_empty() { fail misfit("{@ruling} needs a subject") }
-  if not takes_subject and not @subject.is_empty() { fail misfit("{@ruling} takes no subject") }
-  if @time is not none and decision is not :time(_, _) { fail misfit("{@ruling} takes no time") }
+  if @time is not none { fail misfit("{@ruling} takes no time") }
   decision
 }
 

@@ -45,6 +45,10 @@ fn run(options: Options) -> Text {
     Log.line("marathon: bib {bib} was read, but isn't among the runners")
   }
 
+  for warning in report.warnings(race, validated.outcomes) {
+    Log.line("marathon: {system.unquoted_line(warning)}")
+  }
+
   wanted = options.explain else return report.results_csv(race, validated.outcomes)
   outcome = validated.outcomes.first_where(each => each.runner.bib == wanted)
     else fail NoSuchRunner { bib: wanted }

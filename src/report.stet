@@ -10,6 +10,7 @@ import marathon/route { Crossing, Segment }
 import marathon/ruling { Decision, Ruling }
 import marathon/speeding { FastSegment }
 import marathon/stopwatch
+import marathon/verdict { Evidence, Obstacle }
 
 const header: List<Text> = [
   "bib", "status", "chip_time", "gun_time", "qualification", "reasons", "evidence",
@@ -30,6 +31,15 @@ pub fn results_csv(race: Race, outcomes: [Outcome]) -> Text {
   }
 
   out.take_text()
+}
+
+// One for each ruling that had no effect.
+pub fn warnings(race: Race, outcomes: [Outcome]) -> List<Text> {
+  outcomes.flat_map(outcome => {
+    rulings_in_order(outcome.evidence)
+      .filter(ruling => outcome.evidence.obstacle(race, ruling.decision) is not none)
+      .map(ruling => "bib {ruling.bib}: {describe_ruling(race, outcome.evidence, ruling)}")
+  })
 }
 
 // One runner's whole record, for whoever reviews it.
@@ -72,8 +82,9 @@ fn describe_time(crossing: Crossing) -> Text {
 }
 
 fn findings(race: Race, outcome: Outcome) -> List<Text> {
-  in_order = outcome.evidence.rulings.sorted_by(ruling => rank(ruling.decision))
-  route_findings(race, outcome) + in_order.map(ruling => describe_ruling(ruling))
+  evidence = outcome.evidence
+  route_findings(race, outcome)
+    + rulings_in_order(evidence).map(ruling => describe_ruling(race, evidence, ruling))
 }
 
 fn route_findings(race: Race, outcome: Outcome) -> List<Text> {
@@ -83,7 +94,7 @@ fn route_findings(race: Race, outcome: Outcome) -> List<Text> {
     (crossings.first(), crossings.last()) else return ["never seen on the course"]
 
   var lines = List<Text>()
-  if outcome.reasons.has(:early_start) {
+  if outcome.reasons.has(:early_start) or evidence.is_cleared(race, :early_start) {
     lead = stopwatch.format(evidence.gun - first.time)
     lines.push("crossed {race.course[first.checkpoint].name} {lead} before their wave's gun")
   } else if first.checkpoint > 0 {
@@ -113,22 +124,36 @@ fn route_findings(race: Race, outcome: Outcome) -> List<Text> {
 }
 
 // The order of the rulings' rows mustn't change what's printed.
+fn rulings_in_order(evidence: Evidence) -> List<Ruling> {
+  evidence.rulings.sorted_by(ruling => rank(ruling.decision))
+}
+
 fn rank(decision: Decision) -> (Int, Int) {
   match decision {
     :time(_, time) => (0, time.micros())
-    :dropped_out => (1, 0)
-    :disqualified => (2, 0)
+    :accept(reason) => (1, Int(reason))
+    :dropped_out => (2, 0)
+    :disqualified => (3, 0)
   }
 }
 
-fn describe_ruling(ruling: Ruling) -> Text {
+fn describe_ruling(race: Race, evidence: Evidence, ruling: Ruling) -> Text {
   decided: Text = match ruling.decision {
     :time(checkpoint, time) => "time for {checkpoint} of {time}"
+    :accept(reason) => "accept {reason.name}"
     :dropped_out => "dropped_out"
     :disqualified => "disqualified"
   }
 
-  "ruling: {decided} ({ruling.note})"
+  ruled = "ruling: {decided} ({ruling.note})"
+  obstacle = evidence.obstacle(race, ruling.decision) else return ruled
+  "{ruled} had no effect, since {describe_obstacle(obstacle)}"
+}
+
+table describe_obstacle(obstacle: Obstacle) -> Str {
+  :reason_not_found   => "the runner doesn't have that reason"
+  :no_chip_time       => "the runner has no chip time"
+  :impossible_segment => "a segment is impossibly fast"
 }
 
 fn describe_miss(race: Race, miss: Miss) -> Text {

@@ -244,3 +244,89 @@ test "a bad ruled time is refused, with its bib" with scenarios {
       == `bib 1 has a time for "10K", which isn't the name of exactly one checkpoint`
   })
 }
+
+test "accepting a reason clears just that one, and leaves the evidence" with scenarios {
+  with_race(() => {
+    (misses, early) = ("1,accept,too_many_misses,,photos", "1,accept,early_start,,sent early")
+    missed: List<Text> = ["missed 10K: {too_few}", "missed 20K: {too_few}"]
+    write_runs([without(usual, ["10", "20"])])
+    expect row_with([misses])
+      == [met, missed[0], missed[1], "ruling: accept too_many_misses (photos)"]
+
+    write_runs([without(usual, ["10", "20"]).replace("09:00:10", "08:55:10")])
+    expect row_with([misses])[0] == "1,needs_review,3:57:00,3:52:10,undecided,early_start"
+    expect row_with([early, misses]) == [
+      "1,valid,3:57:00,3:52:10,meets,",
+      "crossed Start 4:50 before their wave's gun",
+      missed[0],
+      missed[1],
+      "ruling: accept too_many_misses (photos)",
+      "ruling: accept early_start (sent early)",
+    ]
+
+    write_file("standard", `{"basis": "gun", "limits": {"open": "3:55:00"}}`)
+    expect row_with([early, misses])[0] == "1,valid,3:57:00,3:52:10,does_not_meet,"
+    write_file("standard", `{"basis": "gun", "limits": {"open": "3:57:00"}}`)
+    expect row_with([early, misses])[0] == "1,valid,3:57:00,3:52:10,meets,"
+  })
+}
+
+// Expects bib 1 to get this warning, which also ends their evidence. Returns the rest of their row.
+fn warned(rulings: [Str], warning: Str) -> Text {
+  ran = run_with(rulings)
+  row = first_row(ran)
+  expect ran.stderr == "marathon: bib 1: {warning}\n" and row.last() == warning
+  row[0]
+}
+
+test "a surge can be accepted, and an impossible pace can't" with scenarios {
+  with_race(() => {
+    accept = "1,accept,fast_pace,,x"
+    write_runs([usual.replace("10:50", "10:25")])
+    expect row_with([accept])
+      == [met, "10K to 20K at 3:00/km against 6:16/km elsewhere", "ruling: accept fast_pace (x)"]
+
+    warning = "ruling: accept fast_pace (x) had no effect, since a segment is impossibly fast"
+    write_runs([usual.replace("10:50", "10:10")])
+    expect warned([accept], warning) == "1,needs_review,3:52:00,3:52:10,undecided,fast_pace"
+
+    write_runs([without(usual, ["finish"])])
+    expect warned([accept, "1,time,Finish,@12:46:30Z,video"], warning)
+      == "1,needs_review,3:46:20,3:46:30,undecided,fast_pace"
+  })
+}
+
+test "accepting has no effect without the reason or a chip time, or with an impossible segment"
+    with scenarios {
+  with_race(() => {
+    accept = ["1,accept,early_start,,x"]
+    no_effect = "ruling: accept early_start (x) had no effect, since"
+    write_file("standard", `{"basis": "gun", "limits": {"open": "3:52:05"}}`)
+    expect warned(accept, "{no_effect} the runner doesn't have that reason")
+      == "1,valid,3:52:00,3:52:10,does_not_meet,"
+
+    early = usual.replace("09:00:10", "08:55:10")
+    write_runs([without(early, ["finish"])])
+    expect warned(accept, "{no_effect} the runner has no chip time")
+      == "1,incomplete,,,does_not_meet,no_finish early_start"
+
+    write_runs([early.replace("12:52:10", "12:46:30")])
+    expect warned(accept, "{no_effect} a segment is impossibly fast")
+      == "1,needs_review,3:51:20,3:46:30,undecided,early_start fast_pace"
+  })
+}
+
+test "a bad acceptance is refused, with its bib" with scenarios {
+  with_race(() => {
+    for reason in ["no_finish", "shortened_course"] {
+      expect refusal(["1,accept,{reason},,x"])
+        == "bib 1 has a ruling to accept {reason}, which can't be accepted"
+    }
+
+    expect refusal(["1,accept,surge,,x"]) == `rulings: bib 1: there's no reason called "surge"`
+    expect refusal(["1,accept,,,x"]) == "rulings: bib 1: accept needs a subject"
+    expect refusal(["1,accept,fast_pace,@10:00:00Z,x"]) == "rulings: bib 1: accept takes no time"
+    expect refusal(["1,accept,fast_pace,,x", "1,accept,fast_pace,,y"])
+      == "bib 1 has the same ruling and subject twice"
+  })
+}

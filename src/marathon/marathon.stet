@@ -114,8 +114,8 @@ pub fn validate(
         and rules.needs_more_than_pace(race, outcome)
         and rules.keeps_whole_runs(race, readings, outcome)
         and rules.is_believable_if_valid(race, outcome)
-        and rules.qualifies_fairly(standard, outcome)
-        and rules.refuses_fairly(standard, outcome)
+        and rules.qualifies_fairly(race, standard, outcome)
+        and rules.refuses_fairly(race, standard, outcome)
         and rules.keeps_out_those_ruled_out(outcome)
     }
   }
@@ -309,8 +309,8 @@ fn decide(
   }
 
   claim rules.is_believable_if_valid(race, result)
-  claim rules.qualifies_fairly(standard, result)
-  claim rules.refuses_fairly(standard, result)
+  claim rules.qualifies_fairly(race, standard, result)
+  claim rules.refuses_fairly(race, standard, result)
   claim rules.keeps_out_those_ruled_out(result)
 
   as_read = field.records[position]
@@ -320,11 +320,13 @@ fn decide(
   reasons = evidence.reasons(race)
   status = verdict.status(reasons)
   times = finish_times(race, evidence.gun, evidence.route)
+  is_start_cleared = evidence.is_cleared(race, :early_start)
   Outcome {
     runner,
     status,
     reasons,
-    qualification: standard?.judge(runner.division, status, times) else :no_standard,
+    qualification: standard?.judge(runner.division, status, times, is_start_cleared)
+      else :no_standard,
     times,
     segments: evidence.route.segments(evidence.gun),
     evidence,

@@ -94,13 +94,15 @@ pub spec fn calls_for(race: Race, evidence: Evidence, reason: Reason) -> Bool {
   }
 }
 
-// A result has just the reasons that its evidence calls for, and the worst one decides.
+// A result has just the reasons that its evidence calls for and that weren't accepted, and the
+// worst one decides.
 pub spec fn gives_true_reasons(race: Race, outcome: Outcome) -> Bool {
   reasons = outcome.reasons
   is_unfinished =
     reasons.has(:dropped_out) or reasons.has(:no_finish) or reasons.has(:shortened_course)
   every reason: Reason {
-    reasons.has(reason) == calls_for(race, outcome.evidence, reason)
+    reasons.has(reason)
+      == (calls_for(race, outcome.evidence, reason) and not is_accepted(race, outcome, reason))
   }
     and (outcome.status == :valid) == (reasons.size == 0)
     and (outcome.status == :disqualified) == reasons.has(:disqualified)
@@ -225,23 +227,29 @@ pub spec fn is_believable_if_valid(race: Race, outcome: Outcome) -> Bool {
     and every segment in outcome.segments { is_humanly_possible(race, segment) }
 }
 
-pub spec fn qualifies_fairly(standard: Standard?, outcome: Outcome) -> Bool {
+pub spec fn qualifies_fairly(race: Race, standard: Standard?, outcome: Outcome) -> Bool {
   has_earned_it = outcome.status == :valid
     and standard is some(supplied)
     and outcome.times is some(times)
     and supplied.limits.get(outcome.runner.division) is some(limit)
-    and (if supplied.basis == :gun { times.gun } else { times.chip }) <= limit.duration
+    and (if supplied.basis == :gun and not is_accepted(race, outcome, :early_start) {
+      times.gun
+    } else {
+      times.chip
+    }) <= limit.duration
+
   (outcome.qualification == :meets) == has_earned_it
 }
 
 // Only an incomplete or disqualified result is refused without a time that's known to be too slow.
 // So a lost start or finish reading can leave qualifying undecided, and can't cost the runner more
-// than that. Nor can a start before the gun, which may have been a warm-up.
-pub spec fn refuses_fairly(standard: Standard?, outcome: Outcome) -> Bool {
+// than that. Nor can a start before the gun, which may have been a warm-up, until it's accepted.
+pub spec fn refuses_fairly(race: Race, standard: Standard?, outcome: Outcome) -> Bool {
   supplied = standard else return outcome.qualification == :no_standard
   limit =
     supplied.limits.get(outcome.runner.division) else return outcome.qualification == :no_standard
   is_too_slow = outcome.times is some(times) and match supplied.basis {
+    _ if is_accepted(race, outcome, :early_start) => times.chip > limit.duration
     :gun => times.gun > limit.duration
     :chip => times.chip > limit.duration
       and crossing_at(outcome.evidence.route, 0) is some(start)

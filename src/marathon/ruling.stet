@@ -5,12 +5,14 @@ pub module
 import ./race { Race }
 import ./ruled_times
 import ./rules
+import ./verdict { Reason }
 
 // The note says why, and is quoted in the runner's evidence.
 pub data Ruling { bib: Text, decision: Decision, note: Text }
 
 pub type Decision =
   | time(checkpoint: Text, time: Moment)  // A hand or video time, for the checkpoint of that name.
+  | accept(Reason)
   | dropped_out
   | disqualified
 
@@ -19,6 +21,7 @@ pub type Problem =
   | empty_note
   | repeated
   | unclear_checkpoint(Text)
+  | unacceptable(Reason)
   | times_out_of_order
   | finish_by_gun
 
@@ -30,6 +33,7 @@ pub Problem is Shown {
       :repeated => "has the same ruling and subject twice"
       :unclear_checkpoint(name) =>
         "has a time for \"{name}\", which isn't the name of exactly one checkpoint"
+      :unacceptable(reason) => "has a ruling to accept {reason.name}, which can't be accepted"
       :times_out_of_order => "has ruled times that aren't strictly in the course's order"
       :finish_by_gun => "has a ruled finish at or before their wave's gun"
     }
@@ -58,6 +62,10 @@ fn check_each(race: Race, own: [Ruling]) fails Problem {
     if ruling.note.is_blank() { fail Problem.empty_note }
     if ruling.decision is :time(name, _) and race.course.count(each => each.name == name) != 1 {
       fail Problem.unclear_checkpoint(name)
+    }
+
+    if ruling.decision is :accept(reason) and not reason.can_be_accepted {
+      fail Problem.unacceptable(reason)
     }
 
     if own[..position].any(earlier => ruling.decision.repeats(earlier.decision)) {

@@ -81,3 +81,33 @@ test "ruled times alone can make a valid run, or an early start" {
   expect judged(race_over("SAF"), "", rest + [timed("0K", 0)]).qualification == :meets
   expect judged(race_over("SAF"), "", rest + [timed("0K", -1)]).reasons == [:early_start]
 }
+
+test "an unseen lap can be accepted" {
+  expect judged(race_over("LLLLL"), "L0 L60 L180 L240", []).reasons == [:unseen_lap]
+  expect judged(race_over("LLLLL"), "L0 L60 L180 L240", [:accept(:unseen_lap)]).status == :valid
+}
+
+test "accepting applies after ruled times, and to someone who's disqualified" {
+  decisions = [Decision.accept(:too_many_misses), timed("30K", 180)]
+  expect judged(race_over("SABF"), "S0", decisions).status == :valid
+  expect judged(race_over("SABF"), "S0", decisions + [:disqualified]).reasons == [:disqualified]
+}
+
+test "an early start that's accepted is too slow by chip, even while the result needs review" {
+  (sample, log) = (race_over("SABF"), "S-2 F239")
+  expect judged(sample, log, []).qualification == :undecided
+  outcome = judged(sample, log, [:accept(:early_start)])
+  expect (outcome.reasons, outcome.qualification) == ([:too_many_misses], :does_not_meet)
+}
+
+test "only four reasons can be accepted" {
+  reason = each(Reason.all)
+  if reason is :too_many_misses | :unseen_lap | :early_start | :fast_pace {
+    expect judged(race_over("SF"), "S0 F60", [:accept(reason)]).status == :valid
+  } else {
+    expect judged(race_over("SF"), "S0 F60", [:accept(reason)]) fails :bad_ruling(
+      "1",
+      :unacceptable(_),
+    )
+  }
+}

@@ -21,15 +21,24 @@ pub type Qualification =
   | undecided    // It depends on a review, or on a time that the mats didn't get.
   | no_standard  // None was supplied for the runner's division.
 
-pub fn Standard.judge(self, division: Str, status: Status, times: Times?) -> Qualification {
+// A start before the gun makes the gun time too short, so one that was accepted is judged by chip.
+pub fn Standard.judge(
+  self,
+  division: Str,
+  status: Status,
+  times: Times?,
+  is_early_start_cleared: Bool = false,
+) -> Qualification {
   claim (result == :meets)
     == (status == :valid
       and times is some(run)
       and @limits.get(division) is some(slowest)
-      and (if @basis == :gun { run.gun } else { run.chip }) <= slowest.duration)
+      and (if @basis == :gun and not is_early_start_cleared { run.gun } else { run.chip })
+        <= slowest.duration)
 
   // Nobody is refused for being too slow when they finished within the limit of their gun.
   claim if status is :valid | :needs_review
+      and not is_early_start_cleared
       and times is some(run)
       and @limits.get(division) is some(slowest)
       and run.gun <= slowest.duration {
@@ -40,6 +49,7 @@ pub fn Standard.judge(self, division: Str, status: Status, times: Times?) -> Qua
   if status is :incomplete | :disqualified { return :does_not_meet }
   known = times else return :undecided
   (time, is_exact) = match @basis {
+    _ if is_early_start_cleared => (known.chip, true)
     // A start before the gun may have been a warm-up, which is for the review to say.
     :chip => (known.chip, known.has_start_reading and known.chip <= known.gun)
     :gun => (known.gun, true)

@@ -10,24 +10,27 @@ import ./misses { Miss }
 import ./race { Race }
 import ./route { Route }
 import ./rules
-import ./ruling { Ruling }
+import ./ruling { Decision, Ruling }
 import ./speeding { FastSegment }
 
 pub type Status = valid | needs_review | incomplete | disqualified
 
 // Why a result isn't valid.
-pub table Reason   | status: Status {
-  disqualified     | :disqualified
-  dropped_out      | :incomplete
-  no_finish        | :incomplete
-  shortened_course | :incomplete
-  finish_mat_down  | :needs_review
-  possible_finish  | :needs_review
-  too_many_misses  | :needs_review
-  unseen_lap       | :needs_review
-  early_start      | :needs_review
-  fast_pace        | :needs_review
+pub table Reason   | status: Status | can_be_accepted: Bool {
+  disqualified     | :disqualified  | false
+  dropped_out      | :incomplete    | false
+  no_finish        | :incomplete    | false
+  shortened_course | :incomplete    | false
+  finish_mat_down  | :needs_review  | false
+  possible_finish  | :needs_review  | false
+  too_many_misses  | :needs_review  | true
+  unseen_lap       | :needs_review  | true
+  early_start      | :needs_review  | true
+  fast_pace        | :needs_review  | true
 }
+
+// Why accepting a reason had no effect.
+pub type Obstacle = reason_not_found | no_chip_time | impossible_segment
 
 pub data Evidence {
   gun: Moment,
@@ -65,7 +68,22 @@ pub fn status(reasons: [Reason]) -> Status {
 }
 
 pub fn Evidence.reasons(self, race: Race) -> List<Reason> {
-  Reason.all.filter(reason => @shows(race, reason))
+  Reason.all.filter(reason => @shows(race, reason) and not @is_cleared(race, reason))
+}
+
+// The reason was found, and the referee has cleared it.
+pub fn Evidence.is_cleared(self, race: Race, reason: Reason) -> Bool {
+  @rulings.any(ruling => ruling.decision == :accept(reason))
+    and @obstacle(race, :accept(reason)) is none
+}
+
+// There's none if the decision takes effect.
+pub fn Evidence.obstacle(self, race: Race, decision: Decision) -> Obstacle? {
+  :accept(reason) = decision else return none
+  if not @shows(race, reason) { return :reason_not_found }
+  if @route.chip_time(race.course, @gun) is none { return :no_chip_time }
+  if @fast.any(fast => fast.speed is :impossible) { return :impossible_segment }
+  none
 }
 
 // Where a reading was lost to a mat that was down, a finisher's reasons are just what they'd be if

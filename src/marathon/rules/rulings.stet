@@ -36,6 +36,7 @@ pub spec fn are_well_formed(race: Race, own: [Ruling]) -> Bool {
 pub spec fn has_fit_subject(race: Race, decision: Decision) -> Bool {
   match decision {
     :time(name, _) => race.course.count(checkpoint => checkpoint.name == name) == 1
+    :accept(reason) => reason is :too_many_misses | :unseen_lap | :early_start | :fast_pace
     :dropped_out | :disqualified => true
   }
 }
@@ -94,6 +95,14 @@ pub spec fn follows_ruled_times(race: Race, own: [Ruling], as_read: Route, route
 
 pub spec fn is_ruled(own: [Ruling], decision: Decision) -> Bool {
   any ruling in own { ruling.decision == decision }
+}
+
+// The runner has the reason, a ruling that accepts it, a chip time and no impossible segment.
+pub spec fn is_accepted(race: Race, outcome: Outcome, reason: Reason) -> Bool {
+  is_ruled(outcome.evidence.rulings, :accept(reason))
+    and calls_for(race, outcome.evidence, reason)
+    and outcome.times is not none
+    and every segment in outcome.segments { is_humanly_possible(race, segment) }
 }
 
 pub spec fn is_ruled_out(own: [Ruling]) -> Bool {
