@@ -1,9 +1,11 @@
-// Calls the library directly. The halfway mat was down when the only runner passed it.
+// Calls the library directly. The halfway mat was down when the only runner passed it, and
+// their finish was timed from the video.
 
 import marathon
 import time
 import marathon/course { Checkpoint }
 import marathon/race { Outage, Race, Reading, Runner }
+import marathon/ruling { Ruling }
 import marathon/standard { Standard }
 import marathon/stopwatch { Time }
 
@@ -20,13 +22,11 @@ fn main() {
   }
 
   runners = [Runner { bib: "7", wave: "all", division: "open" }]
-  readings = [
-    Reading { bib: "7", mat: "line", time: gun + 40s },
-    Reading { bib: "7", mat: "line", time: gun + 3h + 10s },
-  ]
+  readings = [Reading { bib: "7", mat: "line", time: gun + 40s }]
+  rulings = [Ruling { bib: "7", decision: :time("Finish", gun + 3h + 10s), note: "video" }]
   three_hours = Standard { limits: Map.of_pairs([("open", Time(3h))]) }
 
-  for outcome in marathon.validate(spring, runners, readings, three_hours).outcomes {
+  for outcome in marathon.validate(spring, runners, readings, three_hours, rulings).outcomes {
     chip = outcome.times.map(times => stopwatch.format(times.chip)) else "no time"
     Console.print("{outcome.runner.bib} {outcome.status} {chip} {outcome.qualification}")
   }

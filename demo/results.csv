@@ -7,3 +7,5 @@ bib,status,chip_time,gun_time,qualification,reasons,evidence
 106,needs_review,2:53:12.4,2:53:43.7,undecided,fast_pace,Bridge back to 35K at 1:57/km is impossibly fast
 201,valid,4:41:35.8,4:41:51.4,does_not_meet,,missed 35K: mat known to be down (flat battery)
 202,incomplete,,,does_not_meet,no_finish,last seen at Turnaround
+203,incomplete,,,does_not_meet,no_finish,last seen at 35K
+204,needs_review,3:21:10.4,3:19:02.8,undecided,early_start,crossed Start 2:07.6 before their wave's gun

@@ -7,3 +7,5 @@ bib,wave,division
 106,red,M18-34
 201,blue,F18-34
 202,blue,M18-34
+203,blue,F18-34
+204,blue,F18-34

@@ -6,6 +6,8 @@ const runners_csv: Str = embed "../demo/runners.csv"
 const readings_csv: Str = embed "../demo/readings.csv"
 const standard_json: Str = embed "../demo/standard.json"
 const results_csv: Str = embed "../demo/results.csv"
+const rulings_csv: Str = embed "../demo/rulings.csv"
+const ruled_results_csv: Str = embed "../demo/ruled_results.csv"
 
 const demo = "race runners readings --standard standard"
 
@@ -18,6 +20,7 @@ fn with_demo(scene: fn()) {
       ("runners", runners_csv),
       ("readings", readings_csv),
       ("standard", standard_json),
+      ("rulings", rulings_csv),
     ],
     scene,
   )
@@ -35,6 +38,7 @@ fn refusal(name: Str, original: Str, before: Str, after: Str) -> Text {
 test "the demo's results" with scenarios {
   with_demo(() => {
     expect run_command(demo) == CommandResult { stdout: results_csv }
+    expect run_command("{demo} --rulings rulings") == CommandResult { stdout: ruled_results_csv }
   })
 }
 

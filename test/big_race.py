@@ -25,8 +25,11 @@ def true_times(course, start):
     return times
 
 
-def check(name, course, outages, runners):
-    """Each runner is (wave, times by checkpoint, the reasons that they should be given)."""
+def check(name, course, outages, runners, unread=(), rulings=()):
+    """Each runner is (wave, times by checkpoint, the reasons that they should be given).
+
+    `unread` has each (bib, checkpoint) whose time is known only from a ruling.
+    """
     with open("race.json", "w") as out:
         json.dump({
             "course": [{"name": f"{meters}m", "mat": mat, "meters": meters} for mat, meters in course],
@@ -39,15 +42,22 @@ def check(name, course, outages, runners):
 
     rows = []
     for bib, (_, times, _) in enumerate(runners):
-        for (mat, _), at in zip(course, times):
+        for checkpoint, ((mat, _), at) in enumerate(zip(course, times)):
+            if (bib, checkpoint) in unread:
+                continue
             if at is not None and not any(mat == down and a <= at <= b for down, a, b in outages):
                 rows += [f"{bib},{mat},{stamp(at + repeat / 4)}\n" for repeat in range(2)]
     rng.shuffle(rows)
     with open("readings.csv", "w") as out:
         out.writelines(["bib,mat,time\n"] + rows)
 
-    began = time.time()
     command = [os.environ["PROGRAM"], "race.json", "runners.csv", "readings.csv"]
+    if rulings:
+        with open("rulings.csv", "w") as out:
+            out.writelines(["bib,ruling,subject,time,note\n"] + rng.sample(rulings, len(rulings)))
+        command += ["--rulings", "rulings.csv"]
+
+    began = time.time()
     printed = subprocess.run(command, check=True, stdout=subprocess.PIPE, text=True).stdout
     print(f"{name}: {len(rows)} readings in {time.time() - began:.1f} s")
 
@@ -133,7 +143,26 @@ def two_lap_marathon():
     check("two laps, far mat down", course, [("far", 0, 86400)], runners)
 
 
+def ruled_marathon():
+    course = [("line", 0), ("10", 10000), ("20", 20000), ("30", 30000), ("line", 42195)]
+    runners, unread, rulings = [], set(), []
+    for bib in range(60_000):
+        times, reasons = true_times(course, rng.randrange(600)), ""
+        rulings.append(f"{bib},time,42195m,{stamp(times[4])},video\n")
+        if bib % 2:  # The others' finish readings are displaced.
+            unread.add((bib, 4))
+        if bib % 100 == 1:
+            times[1] = times[2] = None
+            rulings.append(f"{bib},accept,too_many_misses,,photos\n")
+        elif bib % 100 == 2:
+            reasons = "disqualified"
+            rulings.append(f"{bib},disqualified,,,swapped bibs\n")
+        runners.append((0, times, reasons))
+    check("a ruling for everyone", course, [], runners, unread, rulings)
+
+
 city_marathon()
 track_marathon()
 lap_marathon()
 two_lap_marathon()
+ruled_marathon()
