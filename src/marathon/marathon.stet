@@ -158,6 +158,12 @@ pub fn validate(
   }
 
   prove identical(rules.records_of(outcomes), field.records)
+  prove every outcome in outcomes {
+    every crossing in outcome.evidence.route.crossings {
+      crossing.reading is none or outcome.as_read.crossings.has(crossing)
+    }
+  }
+
   proof rules.genuine_crossings_differ(race, readings, outcomes)
   Results { outcomes, unknown_bibs: unknown_bibs(runners, by_bib.keys()) }
 }
@@ -320,6 +326,13 @@ fn decide(
   reasons = evidence.reasons(race)
   status = verdict.status(reasons)
   times = finish_times(race, evidence.gun, evidence.route)
+  prove rules.is_within(evidence.route, race.course.size)
+  prove every reason: Reason {
+    reasons.has(reason)
+      == (rules.calls_for(race, evidence, reason) and not rules.is_accepted(race, evidence, reason))
+  }
+
+  prove not rules.is_accepted(race, evidence, :shortened_course)
   is_start_cleared = evidence.is_cleared(race, :early_start)
   Outcome {
     runner,

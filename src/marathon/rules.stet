@@ -94,16 +94,19 @@ pub spec fn calls_for(race: Race, evidence: Evidence, reason: Reason) -> Bool {
   }
 }
 
-// A result has just the reasons that its evidence calls for and that weren't accepted, and the
-// worst one decides.
+// They're those that the evidence calls for and that weren't accepted, in the order of their table.
+pub spec fn are_the_reasons(race: Race, evidence: Evidence, reasons: [Reason]) -> Bool {
+  reasons == Reason.all.filter(
+    reason => calls_for(race, evidence, reason) and not is_accepted(race, evidence, reason)
+  )
+}
+
+// A result has just the reasons that apply, and the worst one decides.
 pub spec fn gives_true_reasons(race: Race, outcome: Outcome) -> Bool {
   reasons = outcome.reasons
   is_unfinished =
     reasons.has(:dropped_out) or reasons.has(:no_finish) or reasons.has(:shortened_course)
-  every reason: Reason {
-    reasons.has(reason)
-      == (calls_for(race, outcome.evidence, reason) and not is_accepted(race, outcome, reason))
-  }
+  are_the_reasons(race, outcome.evidence, reasons)
     and (outcome.status == :valid) == (reasons.size == 0)
     and (outcome.status == :disqualified) == reasons.has(:disqualified)
     and (outcome.status == :incomplete) == (is_unfinished and not reasons.has(:disqualified))
@@ -232,7 +235,7 @@ pub spec fn qualifies_fairly(race: Race, standard: Standard?, outcome: Outcome) 
     and standard is some(supplied)
     and outcome.times is some(times)
     and supplied.limits.get(outcome.runner.division) is some(limit)
-    and (if supplied.basis == :gun and not is_accepted(race, outcome, :early_start) {
+    and (if supplied.basis == :gun and not is_accepted(race, outcome.evidence, :early_start) {
       times.gun
     } else {
       times.chip
@@ -249,7 +252,7 @@ pub spec fn refuses_fairly(race: Race, standard: Standard?, outcome: Outcome) ->
   limit =
     supplied.limits.get(outcome.runner.division) else return outcome.qualification == :no_standard
   is_too_slow = outcome.times is some(times) and match supplied.basis {
-    _ if is_accepted(race, outcome, :early_start) => times.chip > limit.duration
+    _ if is_accepted(race, outcome.evidence, :early_start) => times.chip > limit.duration
     :gun => times.gun > limit.duration
     :chip => times.chip > limit.duration
       and crossing_at(outcome.evidence.route, 0) is some(start)

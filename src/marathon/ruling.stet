@@ -46,7 +46,12 @@ pub fn check(race: Race, gun: Moment, own: [Ruling]) fails Problem {
 
   check_each(race, own)
   ruled = ruled_times.crossings(race, own)
+  prove every crossing in ruled { rules.is_ruled_crossing(race, own, crossing) }
   for i in 1..ruled.size {
+    invariant every later in 0..min(i, ruled.size) {
+      every earlier in 0..later { ruled[earlier].time < ruled[later].time }
+    }
+
     if ruled[i].time <= ruled[i - 1].time { fail Problem.times_out_of_order }
   }
 

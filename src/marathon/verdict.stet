@@ -68,11 +68,17 @@ pub fn status(reasons: [Reason]) -> Status {
 }
 
 pub fn Evidence.reasons(self, race: Race) -> List<Reason> {
+  claim if rules.is_within(@route, race.course.size) { rules.are_the_reasons(race, self, result) }
+
   Reason.all.filter(reason => @shows(race, reason) and not @is_cleared(race, reason))
 }
 
 // The reason was found, and the referee has cleared it.
 pub fn Evidence.is_cleared(self, race: Race, reason: Reason) -> Bool {
+  claim if rules.is_within(@route, race.course.size) {
+    result == rules.is_accepted(race, self, reason)
+  }
+
   @rulings.any(ruling => ruling.decision == :accept(reason))
     and @obstacle(race, :accept(reason)) is none
 }

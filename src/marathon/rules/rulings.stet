@@ -98,11 +98,11 @@ pub spec fn is_ruled(own: [Ruling], decision: Decision) -> Bool {
 }
 
 // The runner has the reason, a ruling that accepts it, a chip time and no impossible segment.
-pub spec fn is_accepted(race: Race, outcome: Outcome, reason: Reason) -> Bool {
-  is_ruled(outcome.evidence.rulings, :accept(reason))
-    and calls_for(race, outcome.evidence, reason)
-    and outcome.times is not none
-    and every segment in outcome.segments { is_humanly_possible(race, segment) }
+pub spec fn is_accepted(race: Race, evidence: Evidence, reason: Reason) -> Bool {
+  is_ruled(evidence.rulings, :accept(reason))
+    and calls_for(race, evidence, reason)
+    and not is_timed_by_crossings(race, evidence.route, evidence.gun, none)
+    and every fast in evidence.fast { fast.speed is not :impossible }
 }
 
 pub spec fn is_ruled_out(own: [Ruling]) -> Bool {
