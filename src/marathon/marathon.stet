@@ -40,6 +40,9 @@ pub data Leftovers {
 // A runner's passes, and how many of their readings were repeats.
 data Passes { found: List<Pass>, repeats: Size }
 
+// All that's worked out from the readings alone. `passes` has an item for each runner.
+data Survey { field: Field, passes: List<Passes>, unknown_bibs: List<Text> }
+
 // A misspelled mat is refused, since ignoring it would look like a mat that failed, or would lose
 // an outage note.
 pub type InputError =
@@ -120,26 +123,21 @@ pub fn validate(
     }
   }
 
+  // Each outcome depends on no rulings but the runner's own.
+  claim if succeeds {
+    surveyed = Survey(race, runners, readings)
+    every i, outcome in result.outcomes {
+      own = outcome.evidence.rulings
+      outcome == decide(race, standard, runners[i], own, surveyed.field, i, surveyed.passes[i])
+    }
+  }
+
   check_input(race, runners, readings)
   if standard is some(supplied) { check_limits(race, runners, supplied) }
   rulings_by_bib = sort_out_rulings(race, runners, rulings)
 
-  by_bib = positions_by_bib(readings)
-  var records = List<Record>(), all_passes = List<Passes>()
-  for position, runner in runners {
-    invariant records.size == position and every i, done in records {
-      race.waves.get(runners[i].wave) == done.gun
-        and rules.is_true_route(race, readings, runners[i].bib, done.gun, done.route)
-        and (done.route.has_no_gap(race, done.gun)
-          or not rules.was_read_everywhere(race, readings, runners[i].bib, done.gun))
-    }
-
-    (record, own_passes) = follow(race, readings, runner, by_bib.get(runner.bib) else [])
-    records.push(record)
-    all_passes.push(own_passes)
-  }
-
-  field = Field(records, race.course.size)
+  survey = Survey(race, runners, readings)
+  field = survey.field
   var outcomes = List<Outcome>()
   for position, runner in runners {
     invariant outcomes.size == position and every i, done in outcomes {
@@ -151,10 +149,12 @@ pub fn validate(
           race, done.evidence.rulings, done.as_read, done.evidence.route,
         )
         and rules.compares_truly(race, field.records, i, done)
+        and done
+          == decide(race, standard, runners[i], done.evidence.rulings, field, i, survey.passes[i])
     }
 
     own = rulings_by_bib.get(runner.bib) else []
-    outcomes.push(decide(race, standard, runner, own, field, position, all_passes[position]))
+    outcomes.push(decide(race, standard, runner, own, field, position, survey.passes[position]))
   }
 
   prove identical(rules.records_of(outcomes), field.records)
@@ -165,7 +165,58 @@ pub fn validate(
   }
 
   proof rules.genuine_crossings_differ(race, readings, outcomes)
-  Results { outcomes, unknown_bibs: unknown_bibs(runners, by_bib.keys()) }
+  Results { outcomes, unknown_bibs: survey.unknown_bibs }
+}
+
+// A runner's whole outcome is the same, whatever is ruled about the others.
+pub proof fn rulings_affect_no_other_runner(
+  race: Race,
+  runners: [Runner],
+  readings: [Reading],
+  standard: Standard?,
+  before: [Ruling],
+  after: [Ruling],
+  position: Size,
+) {
+  require rules.is_sound(race, runners, readings), rules.has_fair_limits(race, runners, standard)
+  require rules.are_sound_rulings(race, runners, before)
+  require rules.are_sound_rulings(race, runners, after)
+  require position < runners.size
+  require rules.rulings_for(before, runners[position].bib)
+    == rules.rulings_for(after, runners[position].bib)
+  claim validate(race, runners, readings, standard, before).outcomes[position]
+    == validate(race, runners, readings, standard, after).outcomes[position]
+}
+
+fn Survey.new(race: Race, runners: [Runner], readings: [Reading]) -> Survey {
+  proved require every runner in runners { race.waves.has(runner.wave) }
+  claim result.field.checkpoint_count() == race.course.size
+  claim result.field.records.size == runners.size and result.passes.size == runners.size
+  claim every i, record in result.field.records { is_followed(race, readings, runners[i], record) }
+
+  by_bib = positions_by_bib(readings)
+  var records = List<Record>(), all_passes = List<Passes>()
+  for position, runner in runners {
+    invariant records.size == position
+      and every i, done in records { is_followed(race, readings, runners[i], done) }
+
+    (record, own_passes) = follow(race, readings, runner, by_bib.get(runner.bib) else [])
+    records.push(record)
+    all_passes.push(own_passes)
+  }
+
+  Survey {
+    field: Field(records, race.course.size),
+    passes: all_passes,
+    unknown_bibs: unknown_bibs(runners, by_bib.keys()),
+  }
+}
+
+spec fn is_followed(race: Race, readings: [Reading], runner: Runner, record: Record) -> Bool {
+  race.waves.get(runner.wave) == record.gun
+    and rules.is_true_route(race, readings, runner.bib, record.gun, record.route)
+    and (record.route.has_no_gap(race, record.gun)
+      or not rules.was_read_everywhere(race, readings, runner.bib, record.gun))
 }
 
 // Works out one runner's route from their own readings.
@@ -173,11 +224,7 @@ fn follow(race: Race, readings: [Reading], runner: Runner, own: [Size]) -> (Reco
   proved require every at in own { at < readings.size and readings[at].bib == runner.bib }
   proved require every at, reading in readings { reading.bib != runner.bib or own.has(at) }
   proved require race.waves.has(runner.wave)
-  claim race.waves.get(runner.wave) == result.0.gun
-  claim rules.is_true_route(race, readings, runner.bib, result.0.gun, result.0.route)
-  claim if rules.was_read_everywhere(race, readings, runner.bib, result.0.gun) {
-    result.0.route.has_no_gap(race, result.0.gun)
-  }
+  claim is_followed(race, readings, runner, result.0)
 
   gun = race.waves[runner.wave]
   found = passes.find(readings, own, race.criteria.repeat_window.duration)
