@@ -3,6 +3,7 @@
 ## Open questions
 - Should a reading that a ruled time displaces count towards `shortened_course`? Today it's a miss like any other, as the ticket's case 4 has it. So a finish that's mistyped an hour early can make a shortened course for someone who was read everywhere, until the ruling is corrected.
 - Should a ruled time for an earlier lap rule out a possible finish? Today it counts as a reading, so a runner whose last crossing is a ruled halfway time at the finish's mat can still get `possible_finish`. `dropped_out` settles it.
+- Should a ruled time decide who counts as nearby for the misses after it? Today it does, as a reading would. If its mat read nobody, there's then nobody to show that the next mats failed too, and a valid runner can get `too_many_misses`.
 
 ## Rules that always hold
 In all of these, a ruled time counts as one of its own runner's readings.

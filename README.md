@@ -7,8 +7,9 @@ A Stet library, with a small command, that decides which marathon finishes are v
     stet build
     tmp/main demo/race.json demo/runners.csv demo/readings.csv --standard demo/standard.json
     tmp/main demo/race.json demo/runners.csv demo/readings.csv --explain 105
+    tmp/main demo/race.json demo/runners.csv demo/readings.csv --standard demo/standard.json --rulings demo/rulings.csv
 
-The first run prints [a CSV row for each runner](demo/results.csv). The second prints one runner's splits and evidence, with clock times in UTC. Bad input exits with 2 and says what's wrong. That includes a mat that isn't on the course, but readings of an unknown bib only get a warning.
+The first run prints [a CSV row for each runner](demo/results.csv). The second prints one runner's splits and evidence, with clock times in UTC. The third prints [the results after the referee's rulings](demo/ruled_results.csv). Bad input exits with 2 and says what's wrong. That includes a mat that isn't on the course, but readings of an unknown bib only get a warning.
 
 | File | What it holds |
 |-|-|
@@ -16,6 +17,7 @@ The first run prints [a CSV row for each runner](demo/results.csv). The second p
 | [runners.csv](demo/runners.csv) | `bib`, `wave` and, if there's a standard, `division`. |
 | [readings.csv](demo/readings.csv) | `bib`, `mat` and `time`, in any order of rows. Times are RFC 3339, with an offset. |
 | [standard.json](demo/standard.json) | The slowest qualifying time in each division, by `chip` or `gun` time. Write hours in full, as in `"3:25:00"`, since `"3:25"` is minutes and seconds. A limit is bad input if it's less than the whole course takes at `fastest_km`, and a listed runner is in its division. |
+| [rulings.csv](demo/rulings.csv) | `bib`, `ruling`, `subject`, `time` and `note`, in any order of rows. See [Rulings](#rulings). |
 
 | Criterion | Default | Meaning |
 |-|-|-|
@@ -29,10 +31,12 @@ The first run prints [a CSV row for each runner](demo/results.csv). The second p
 
 ## Results
 
-A result is `valid` unless one of these reasons applies. The worst one decides.
+A result is `valid` unless one of these reasons applies. The worst one decides, and `disqualified` is the worst.
 
 | Reason | Status | When |
 |-|-|-|
+| `disqualified` | `disqualified` | The referee ruled so. |
+| `dropped_out` | `incomplete` | The referee ruled so. |
 | `no_finish` | `incomplete` | There's no finish reading. |
 | `shortened_course` | `incomplete` | The runner missed a mat that was reading those nearby, and crossed that gap at an impossible pace. |
 | `finish_mat_down` | `needs_review` | There's no finish reading, but the mat could have lost it. |
@@ -60,6 +64,42 @@ Only notes count, and not mats that missed most of those nearby. The runner keep
 
 A mat was down if a note says so, or if it missed most of those nearby. For a runner who missed any such mat, a surge also has to take less than `surge_percent` of the time at their *best average*. That's their pace over the whole course, with the time between their first and last crossings as read, and any distance before the first or after the last at `fastest_km`. Exactly that share is no surge, and nothing is rounded. A segment that passes a missed mat which wasn't down is judged without the best average. A first segment that's timed from the gun is no surge if the start mat was down.
 
+## Rulings
+
+In the demo, bib 204 needs review:
+
+    204,needs_review,3:21:10.4,3:19:02.8,undecided,early_start,crossed Start 2:07.6 before their wave's gun
+
+The referee finds that it wasn't their fault, and adds a row to the rulings:
+
+    bib,ruling,subject,time,note
+    204,accept,early_start,,a marshal opened the pen too soon
+
+Every run with `--rulings` then closes that review:
+
+    204,valid,3:21:10.4,3:19:02.8,meets,,"crossed Start 2:07.6 before their wave's gun; ruling: accept early_start (a marshal opened the pen too soon)"
+
+| `ruling` | `subject` | `time` | What it does |
+|-|-|-|-|
+| `time` | A checkpoint's name | Like a reading's | Gives a hand or video time, which becomes the runner's crossing there. |
+| `accept` | `too_many_misses`, `unseen_lap`, `early_start` or `fast_pace` | | Clears that one reason. Others still decide, so late readings can reopen a review. |
+| `dropped_out` | | | Adds that reason. The runner keeps their other reasons and any times. |
+| `disqualified` | | | The same, and fails any standard for their division. |
+
+A route is chosen from the readings first, and ruled times are then put into it. A read crossing is left unused if it's at a ruled checkpoint, isn't strictly in order with a ruled time, or is at the same mat within `repeat_window` of one. The runner is then judged as usual, with a ruled time counting as a reading. Everyone is compared with the others' routes as read, so a ruling changes nobody else's result.
+
+An `accept` applies after ruled times. If the runner lacks that reason or a chip time, or has an impossible segment, it has no effect and gets a warning. Once `early_start` is cleared, the chip time is exact, and is the one judged even by a gun standard.
+
+The evidence keeps what was found, and adds each ruling with its note. `--explain` also marks ruled times in the splits, and lists the readings that they displaced as unused.
+
+These are bad input, and the message names the bib:
+
+- An unknown bib or ruling, or an empty note.
+- A subject or time that's missing, or that the ruling doesn't take.
+- A name that isn't that of exactly one checkpoint, or any other reason to accept.
+- The same ruling and subject twice for a runner.
+- A runner's ruled times that aren't strictly in the course's order, or a ruled finish at or before their gun.
+
 ## Limits
 
 - A runner who has just two crossings, and who missed any mat that was down, has no surge. Readings alone can't tell a fast runner from a cheat there, so a cheat can be valid too. An impossible pace still counts.
@@ -79,26 +119,40 @@ Adding an outage note can put these right:
 - If the start mat failed with no note, a warm-up over it is taken for the start, and needs review as `early_start`. A note for the start mat that covers their real start puts it right.
 - If the last two mats both fail with no note, a whole pack looks like dropouts and is incomplete. A note for either mat sends them for review as `finish_mat_down`. But a mat with too few runners nearby to judge counts as working, so a runner on their own needs a note for the finish, and for all but `allowed_misses` of the other mats since they were last seen.
 
+A ruling can put these right, for a runner whose story the referee knows:
+
+- A `time` for the finish gives a result to a finisher who was taken for a dropout, is a possible finish, or was lost with the last two mats. It also undoes a cool-down that was taken for the finish. Any misses that are left may need an `accept`.
+- A `time` for the start replaces a warm-up, or makes a chip time exact when the start mat was down. Accepting `early_start` would time the runner from their warm-up.
+- `dropped_out` settles someone who stopped by the line, stopped a lap short, or only crossed a shared start and finish mat twice.
+- `disqualified` removes a cheat whom an outage or a group's skipped mat left valid.
+- Accepting `fast_pace` clears a surge that lost readings would have explained. An impossible pace or a shortened course can't be accepted, and goes only if ruled times show that it wasn't run.
+
+Rulings have limits of their own:
+
+- The route isn't chosen again. A reading that was put a lap too soon stays there, until its real checkpoint is given a `time` too.
+- A displaced reading leaves a miss like any other. So a ruled time that's far too early can make a shortened course.
+- Nobody is near a ruled time at a mat that read nobody. If the next mats failed too, with no note, those misses then count against the runner. A note for them, or accepting `too_many_misses`, puts it right.
+
 ## The library
 
-[demo/library.stet](demo/library.stet) is a whole program that calls `marathon.validate(race, runners, readings, standard)`. That returns an [`Outcome`](src/marathon/marathon.stet) for each runner, with its evidence as data. To use it in another project, run `stet add THIS_PROJECT/src/marathon timing/marathon` there, and begin the demo's imports with `timing/marathon` in place of `marathon`.
+[demo/library.stet](demo/library.stet) is a whole program that calls `marathon.validate(race, runners, readings, standard, rulings)`. That returns an [`Outcome`](src/marathon/marathon.stet) for each runner, with its evidence as data. The last two arguments are optional. The library prints no warnings, and `Evidence.obstacle` says why a [`Ruling`](src/marathon/ruling.stet) had no effect. To use it in another project, run `stet add THIS_PROJECT/src/marathon timing/marathon` there, and begin the demo's imports with `timing/marathon` in place of `marathon`.
 
 ## What's proved, and what's tested
 
-These are proved of `validate`, for every input. [rules.stet](src/marathon/rules.stet) and [its parts](src/marathon/rules) state them.
+These are proved of `validate`, for every input. [rules.stet](src/marathon/rules.stet) and [its parts](src/marathon/rules) state them. A ruled time counts as a crossing in all of them, but only for its own runner.
 
 **Input**
-- It never panics, given enough memory. It returns a result for each runner, unless a bib is listed twice, a wave has no gun, a reading or a note names a mat that isn't on the course, or a runner's division has a limit that's zero or less than the whole course takes at `fastest_km`.
+- It never panics, given enough memory. It returns a result for each runner, unless a bib is listed twice, a wave has no gun, a reading or a note names a mat that isn't on the course, a runner's division has a limit that's zero or less than the whole course takes at `fastest_km`, or a ruling is bad input by the list above.
 
 **Routes and times**
-- Each crossing is a reading of that runner's chip at that checkpoint's mat, and no reading serves two crossings. None is a repeat: it's the first read of its pass, or the last at the start.
-- No good reading is dropped. There's no way to fit more of a runner's passes to the course in order, without using one before the gun, a finish on the gun, or a return to the same mat at an impossible pace. On a course without laps, passes after the finish may be left out too, but only if outage notes make up for as many checkpoints as they'd add.
+- Each crossing that wasn't ruled is a reading of that runner's chip at that checkpoint's mat, and no reading serves two crossings. None is a repeat: it's the first read of its pass, or the last at the start.
+- No good reading is dropped in choosing a route, which comes before any ruled times. There's no way to fit more of a runner's passes to the course in order, without using one before the gun, a finish on the gun, or a return to the same mat at an impossible pace. On a course without laps, passes after the finish may be left out too, but only if outage notes make up for as many checkpoints as they'd add.
 - Chip time runs to the finish crossing from the start crossing, or from the gun if there's none, and gun time runs from the gun. The segments join each crossing to the next, and add up exactly to chip time.
 
 **Misses**
 - Each checkpoint without a crossing is a miss, and nothing else is.
 - A miss is put down to an outage if a note covers any time after the gun when the runner could have passed that mat, and never to a note about another mat or another gap. Any other miss is judged by an exact count of those nearby, as the criteria say.
-- A miss at a mat that was down, with a note or without, isn't itself a reason against a finisher, though their pace is still judged. A runner with a crossing and no other misses is never incomplete, and is valid if they didn't start early, were read at the finish and have no fast segment.
+- A miss at a mat that was down, with a note or without, isn't itself a reason against a finisher, though their pace is still judged. A runner with a crossing and no other misses is never incomplete, and is valid if they didn't start early, were read at the finish and have no fast segment. That and the next two points leave out anyone who's disqualified or ruled to have dropped out.
 - If a runner with a crossing missed one or more mats, all down, and the lost readings can be given times that make a run from the gun on with no impossible segment and none that beats their own pace elsewhere by `surge_percent`, then they're valid, or need review only for a lost finish.
 - A runner with no crossings needs review for `finish_mat_down` if the notes could have hidden their whole run, and is otherwise incomplete with `no_finish`. They get no other reason.
 
@@ -106,17 +160,23 @@ These are proved of `validate`, for every input. [rules.stet](src/marathon/rules
 - A segment is marked impossible just when it is, and as a surge just when the rules above say so, including the median of those nearby and the best average.
 - A runner with just two crossings, who missed a mat that was down, gets `fast_pace` just when a segment is at an impossible pace.
 - A runner who missed one or more mats, all down, has a surge only if, whatever times the lost readings had, some segment would have been impossible or would have beaten their own pace elsewhere by `surge_percent`.
-- A finisher is incomplete just when one gap between two crossings has both an impossible pace and a missed mat that was reading those nearby.
-- A runner whose passes fit every checkpoint in turn, with the finish after the gun, is never incomplete, at any pace.
+- A finisher who isn't disqualified or ruled to have dropped out is incomplete just when one gap between two crossings has both an impossible pace and a missed mat that was reading those nearby.
+- A runner whose passes fit every checkpoint in turn, with the finish after the gun, is never incomplete, at any pace, unless they're given a ruled time or ruled to have dropped out.
 
 **Results**
-- A result has just the reasons in the table that apply, and the worst one decides.
+- A result has just the reasons in the table that apply and weren't cleared, in the table's order, and the worst one decides.
 - A runner whose last crossing could be their finish, by the rule above, never gets `no_finish`. A possible finish is never valid, has no times and never qualifies.
-- A valid result has a finish reading, and no segment at an impossible pace.
-- A result meets the standard just when it's valid and its time is within its division's limit. It fails its division's standard just when it's incomplete or is known to be too slow, which a chip time never is if the start is missing or came before the gun.
+- Whatever the rulings, a valid result has a read or ruled finish, and no segment at an impossible pace.
+- A result meets the standard just when it's valid and its time is within its division's limit. It fails its division's standard just when it's incomplete, is disqualified or is known to be too slow, which a chip time never is if the start is missing or came before the gun. But once `early_start` is cleared, the chip time is exact and decides under either kind of standard.
+
+**Rulings**
+- A runner's whole outcome is the same, whatever is ruled about the others. Its evidence holds all of their own rulings, and no others.
+- A runner's crossings are their ruled times and the read crossings that those don't displace, by the rule above.
+- A reason is cleared just when it's accepted for a runner who has it, has a chip time and has no impossible segment.
+- Someone who's disqualified or ruled to have dropped out is never valid and never qualifies.
 
 The proofs say how long a route is, but not which is chosen among those that are long enough. So these are only tested: which lap or checkpoint a pass was when several fit, whether a last reading was the finish, whether outages could have hidden a gap, and when a reading before the gun, a quick return or a cool-down is believed. What's proved about misses, pace and results holds for the route that was chosen, except where it speaks of passes.
 
-Also only tested are the default criteria, the paces quoted in a surge's evidence, the gun time quoted for a possible finish, the lists of unused readings and unknown bibs, the count of repeats, which error bad input gets, and reading and printing files. A course's order and an outage's ends are checked at run time, as they're read or built.
+Also only tested are the default criteria, the paces quoted in a surge's evidence, the gun time quoted for a possible finish, the lists of unused readings and unknown bibs, the count of repeats, which error bad input gets, and reading and printing files. That includes printing each ruling in the evidence, the warning for one that had no effect, and refusing a row with an unknown ruling or reason, or with a subject or time that's missing or that it doesn't take. A course's order and an outage's ends are checked at run time, as they're read or built.
 
-The tests try every way that outages can take some of a runner's readings, on six kinds of course, and generated jumbles of readings. They compare a finisher's route with every placement of their readings, and try cool-downs, dropouts and missed reads on laps, and mats that failed with no note. They try a missed read on laps whose other mats are down, and limits on either side of the fastest valid finish. test/big_race.py, which needs Python 3, checks a made-up race of 60,000 runners against each one's true story. Its million readings take a second or two.
+The tests try every way that outages can take some of a runner's readings, on six kinds of course, and generated jumbles of readings. They compare a finisher's route with every placement of their readings, and try cool-downs, dropouts and missed reads on laps, and mats that failed with no note. They try a missed read on laps whose other mats are down, and limits on either side of the fastest valid finish. They try generated rulings on those jumbles, and check that a ruled time gives the result that the lost reading would have. test/big_race.py, which needs Python 3, checks a made-up race of 60,000 runners against each one's true story. Its million readings take a second or two. It also gives each of 60,000 runners a ruled finish.

@@ -2,7 +2,7 @@
 
 import ./marathon { Outcome, validate }
 import ./race { Race, Runner }
-import ./samples { gun, race_over, reads }
+import ./samples { down, gun, race_over, reads }
 import ./standard { Standard }
 import ./stopwatch { Time }
 
@@ -110,4 +110,53 @@ test "only four reasons can be accepted" {
       :unacceptable(_),
     )
   }
+}
+
+test "a ruled start replaces a warm-up that was taken for the start" {
+  (sample, log) = (race_over("SAF"), "S-10 A61 F121")
+  expect judged(sample, log, []).reasons == [:early_start]
+  outcome = judged(sample, log, [timed("0K", 1)])
+  expect outcome.status == :valid and outcome.times?.chip == 120m
+}
+
+test "a reading that was put a lap too soon stays there, until it's given a time too" {
+  (sample, log) = (race_over("LBLBLBL", [down("B", 0, 999)]), "L0 L115 L190")
+  expect judged(sample, log, []).reasons == [:no_finish]
+  expect judged(sample, log, [timed("60K", 190)]).reasons == [:fast_pace]
+  expect judged(sample, log, [timed("60K", 190), timed("40K", 115)]).reasons == []
+}
+
+// The reasons for bib 1, who has the first log. Five others each have the second.
+fn reasons_in_pack(mats: Str, log: Str, pack: Str, decisions: [Decision]) -> List<Reason> {
+  runners = List.filled_by(6, i => Runner { bib: "{i + 1}", wave: "1" })
+  readings = runners.flat_map(each => reads(if each.bib == "1" { log } else { pack }, each.bib))
+  validate(
+    race_over(mats),
+    runners,
+    readings,
+    none,
+    decisions.map(each => ruled(each)),
+  ).outcomes[0].reasons
+}
+
+test "a ruled finish rescues a runner from two last mats that failed with no note" {
+  log = "S0 A60 B120"
+  expect reasons_in_pack("SABCF", log, log, []) == [:no_finish]
+  expect reasons_in_pack("SABCF", log, log, [timed("40K", 240)]) == []
+}
+
+test "nobody is near a ruled time at a mat that read nobody" {
+  log = "S0 F240"
+  expect reasons_in_pack("SABCF", log, log, []) == []
+  expect reasons_in_pack("SABCF", log, log, [timed("10K", 60)]) == [:too_many_misses]
+}
+
+test "a displaced reading is a miss, which can show a shortened course" {
+  log = "S0 A60 B120 F180"
+  expect reasons_in_pack("SABF", log, log, [timed("30K", 100)]) == [:shortened_course, :fast_pace]
+}
+
+test "a ruled time for an earlier lap can be a possible finish" {
+  sample = race_over("LBLBL", [down("B", 0, 999)])
+  expect judged(sample, "L0", [timed("20K", 200)]).reasons == [:possible_finish]
 }
