@@ -1,16 +1,14 @@
 # Notes
 
 ## Open questions
-- Should a reading that a ruled time displaces count towards `shortened_course`? Today it's a miss like any other, as the ticket's case 4 has it. So a finish that's mistyped an hour early can make a shortened course for someone who was read everywhere, until the ruling is corrected.
-- Should a ruled time for an earlier lap rule out a possible finish? Today it counts as a reading, so a runner whose last crossing is a ruled halfway time at the finish's mat can still get `possible_finish`. `dropped_out` settles it.
-- Should a ruled time decide who counts as nearby for the misses after it? Today it does, as a reading would. If its mat read nobody, there's then nobody to show that the next mats failed too, and a valid runner can get `too_many_misses`.
+None.
 
 ## Rules that always hold
-In all of these, a ruled time counts as one of its own runner's readings.
+In all of these, a ruled time counts as one of its own runner's readings. Paces and standards are judged on exact times, and never on official ones.
 
 1. A missed reading at a mat known to be down never counts against a runner. For one with no crossings at all, rule 8 decides instead.
 2. Each reading serves at most one crossing.
-3. Whatever the rulings, segment times add up exactly to chip time.
+3. Whatever the rulings, segment times add up exactly to chip time, and official segment times add up exactly to official chip time.
 4. Pace alone can only send a result for review.
 5. Whatever the rulings, no finish is valid without a read or ruled finish, or with a segment at an impossible pace.
 6. Nobody qualifies without a valid finish inside their division's standard.
@@ -23,6 +21,9 @@ In all of these, a ruled time counts as one of its own runner's readings.
 13. A possible finish is never valid and never qualifies, and changes no other runner's result.
 14. A ruling changes nothing in any other runner's result, and always shows in its own runner's evidence.
 15. Someone who's disqualified or ruled to have dropped out is never valid and never qualifies.
+16. An official chip or gun time is never faster than the time that was really run.
+17. Every official time is less than a second from the exact one.
+18. Asking for official times changes nobody's status, reasons or qualification.
 
 ## Other rules
 - If several limits are impossible, the error names that of the first such runner listed.
@@ -48,10 +49,15 @@ In all of these, a ruled time counts as one of its own runner's readings.
 - A runner who dropped out is held to their best average too, if a mat further on was down after they were last seen.
 - A runner who skipped a mat with no outage note isn't used for anyone's comparison of pace there.
 - An incomplete result keeps its times if it has any, as evidence. It never qualifies.
-- Times are kept to the microsecond and never rounded. Only a printed pace is, down to the second.
+- Times are kept to the microsecond. Only official times are rounded, and a printed pace, which is the exact pace rounded down to the second.
+- An official chip or gun time is the exact one rounded up to a whole second. The gun time quoted for a possible finish is evidence, and keeps its fraction.
+- For official segments, it's the time so far that's rounded up at each crossing, counting from where the first segment begins. That goes for a runner with no chip time too.
 - There's no separate status for not starting. A runner whose readings serve no crossing, such as a warm-up alone, counts as never seen.
 - A ruled time displaces a crossing at the same mat that's exactly `repeat_window` away, before or after it. The crossing's own time is compared, and not the other reads of its pass. Ruled times never displace each other.
 - A displaced reading isn't tried at another checkpoint. Like any unused pass, it's listed by the pass's first read.
+- A miss that a displaced reading leaves can count towards `shortened_course`.
+- A ruled time for an earlier lap can be a possible finish, as a reading there would be.
+- A ruled time decides who counts as nearby for its runner's misses after it, as a reading would.
 - A ruled time may be before the gun, except at the finish, and is then an early start.
 - An `accept` still clears its reason for a runner who's disqualified or ruled to have dropped out.
 - The evidence gives rulings last, whatever the order of their rows: times in the course's order, then `accept`, `dropped_out` and `disqualified`.
