@@ -17,6 +17,7 @@ data Options {
   standard: cli.File?,  // JSON: the qualifying time for each division
   rulings: cli.File?,   // CSV: bib, ruling, subject, time, note
   explain: Text?,       // print just this runner's splits and evidence
+  official: Bool,       // give times in whole seconds, as they're published
 }
 
 Options is cli.Cli {
@@ -49,10 +50,11 @@ fn run(options: Options) -> Text {
     Log.line("marathon: {system.unquoted_line(warning)}")
   }
 
-  wanted = options.explain else return report.results_csv(race, validated.outcomes)
+  wanted =
+    options.explain else return report.results_csv(race, validated.outcomes, options.official)
   outcome = validated.outcomes.first_where(each => each.runner.bib == wanted)
     else fail NoSuchRunner { bib: wanted }
-  report.explanation(race, readings, outcome)
+  report.explanation(race, readings, outcome, options.official)
 }
 
 fn report_error(exit_code: u8, message: Str) -> u8 {

@@ -4,11 +4,13 @@ import csv
 import marathon { Outcome }
 import unicode
 import marathon/misses { Cause, Miss }
+import marathon/official
 import marathon/pace { Pace }
 import marathon/race { Race, Reading }
 import marathon/route { Crossing, Segment }
 import marathon/ruling { Decision, Ruling }
 import marathon/speeding { FastSegment }
+import marathon/standard { Times }
 import marathon/stopwatch
 import marathon/verdict { Evidence, Obstacle }
 
@@ -16,14 +18,15 @@ const header: List<Text> = [
   "bib", "status", "chip_time", "gun_time", "qualification", "reasons", "evidence",
 ]
 
-pub fn results_csv(race: Race, outcomes: [Outcome]) -> Text {
+pub fn results_csv(race: Race, outcomes: [Outcome], is_official: Bool) -> Text {
   var out = csv.Writer.for_people(',', line_ending: :lf)
   out.write_row(header)
   for outcome in outcomes {
+    times = times_to_show(outcome, is_official)
     out.write_cell(outcome.runner.bib)
     out.write_cell(outcome.status.name)
-    out.write_cell(outcome.times.map(times => stopwatch.format(times.chip)) else "")
-    out.write_cell(outcome.times.map(times => stopwatch.format(times.gun)) else "")
+    out.write_cell(times.map(known => stopwatch.format(known.chip)) else "")
+    out.write_cell(times.map(known => stopwatch.format(known.gun)) else "")
     out.write_cell(outcome.qualification.name)
     out.write_cell(outcome.reasons.map(reason => reason.name).join(" "))
     out.write_cell(findings(race, outcome).join("; "))
@@ -43,10 +46,10 @@ pub fn warnings(race: Race, outcomes: [Outcome]) -> List<Text> {
 }
 
 // One runner's whole record, for whoever reviews it.
-pub fn explanation(race: Race, readings: [Reading], outcome: Outcome) -> Text {
+pub fn explanation(race: Race, readings: [Reading], outcome: Outcome, is_official: Bool) -> Text {
   var facts: List<List<Text>> = [["Bib", outcome.runner.bib], ["Status", outcome.status.name]]
   for reason in outcome.reasons { facts.push(["Reason", reason.name]) }
-  if outcome.times is some(times) {
+  if times_to_show(outcome, is_official) is some(times) {
     facts.push(["Chip time", stopwatch.format(times.chip)])
     facts.push(["Gun time", stopwatch.format(times.gun)])
   }
@@ -59,6 +62,10 @@ pub fn explanation(race: Race, readings: [Reading], outcome: Outcome) -> Text {
   }
 
   unicode.format_table(facts, []) + "\n" + splits_table(race, outcome)
+}
+
+fn times_to_show(outcome: Outcome, is_official: Bool) -> Times? {
+  if is_official { official.times(outcome) } else { outcome.times }
 }
 
 fn splits_table(race: Race, outcome: Outcome) -> Text {

@@ -1,0 +1,111 @@
+// Official times, tried on the real main with files as the crew would write them.
+
+import server/scenarios { run_command, write_file }
+import ./main
+import ./race_files { first_row, run_with, write_race, write_runs }
+
+const five_mats = "Start:start:0 10K:10:10000 20K:20:20000 30K:30:30000 Finish:finish:42195"
+const up_to_30k = "start@09:00:10 10@09:55:00 20@10:50:00 30@11:45:00"
+
+// Bib 1 has these readings, and a chip-time limit of 4:00:00.
+fn with_run(log: Str, scene: fn()) {
+  scenarios.run(main.main, autostart: false, () => {
+    write_race(five_mats)
+    write_runs([log])
+    write_file("standard", `{"limits": {"open": "4:00:00"}}`)
+    scene()
+  })
+}
+
+fn official_row(rulings: [Str] = []) -> List<Text> { first_row(run_with(rulings, "--official")) }
+
+test "chip and gun time are rounded up, but only with the option" with scenarios {
+  with_run("{up_to_30k} finish@12:52:10.2", () => {
+    expect official_row() == ["1,valid,3:52:01,3:52:11,meets,", ""]
+    expect first_row(run_with([])) == ["1,valid,3:52:00.2,3:52:10.2,meets,", ""]
+
+    explained = run_command("race runners readings --official --explain 1").stdout
+    expect explained.contains("Chip time  3:52:01\nGun time   3:52:11\n")
+  })
+}
+
+test "a whole time stays as it is, and one more microsecond adds a second" with scenarios {
+  with_run("{up_to_30k} finish@12:52:10", () => {
+    expect official_row()[0] == "1,valid,3:52:00,3:52:10,meets,"
+    write_runs(["{up_to_30k} finish@12:52:10.000001"])
+    expect official_row()[0] == "1,valid,3:52:01,3:52:11,meets,"
+  })
+}
+
+test "it's the time that's rounded, and not the readings" with scenarios {
+  log = "start@09:00:10.2 10@09:55:00.2 20@10:50:00.2 30@11:45:00.2"
+  with_run("{log} finish@12:52:10.2", () => {
+    expect official_row()[0] == "1,valid,3:52:00,3:52:11,meets,"
+    write_runs(["{log} finish@12:52:10.7"])
+    expect official_row()[0] == "1,valid,3:52:01,3:52:11,meets,"
+  })
+}
+
+test "qualifying is decided on the exact time" with scenarios {
+  log = "start@09:00:10 10@09:57:00 20@10:54:00 30@11:51:00"
+  with_run("{log} finish@13:00:09.1", () => {
+    expect official_row()[0] == "1,valid,4:00:00,4:00:10,meets,"
+    write_runs(["{log} finish@13:00:10.1"])
+    expect official_row()[0] == "1,valid,4:00:01,4:00:11,does_not_meet,"
+
+    write_file("standard", `{"limits": {"open": "4:00:00.5"}}`)
+    expect official_row()[0] == "1,valid,4:00:01,4:00:11,meets,"
+  })
+}
+
+const just_too_fast = "start@09:00:10 10@09:55:00 20@10:19:59.5 30@11:44:59.5 finish@12:52:09.5"
+
+test "a pace that's impossible by half a second stays impossible" with scenarios {
+  with_run(just_too_fast, () => {
+    expected: List<Text> = [
+      "1,needs_review,3:52:00,3:52:10,undecided,fast_pace",
+      "10K to 20K at 2:29/km is impossibly fast",
+    ]
+    expect official_row() == expected
+
+    accepted = run_with(["1,accept,fast_pace,,downhill"], "--official")
+    in_vain =
+      "ruling: accept fast_pace (downhill) had no effect, since a segment is impossibly fast"
+    expect first_row(accepted) == expected + [in_vain]
+    expect accepted.stderr == "marathon: bib 1: {in_vain}\n"
+  })
+}
+
+test "a ruled finish is rounded, and keeps its fraction in the evidence" with scenarios {
+  with_run("10@09:55:00 20@10:50:00 30@11:45:00", () => {
+    write_race(five_mats, `{"mat": "start"}`)
+    expect official_row(["1,time,Finish,@12:52:10.4Z,video"]) == [
+      "1,valid,3:52:11,3:52:11,meets,",
+      "timed from the gun",
+      "missed Start: mat known to be down",
+      "ruling: time for Finish of 2027-04-11T12:52:10.400Z (video)",
+    ]
+  })
+}
+
+test "an early start keeps its fraction in the evidence" with scenarios {
+  with_run("start@08:59:58.5 10@09:55:00.5 20@10:50:00.5 30@11:45:00.5 finish@12:52:10.5", () => {
+    expect official_row() == [
+      "1,needs_review,3:52:12,3:52:11,undecided,early_start",
+      "crossed Start 0:01.5 before their wave's gun",
+    ]
+  })
+}
+
+test "a possible finish has no times, and its evidence keeps the fraction" with scenarios {
+  with_run("line@09:00:10 line@12:55:00.4", () => {
+    two_laps = "Start:line:0 Out:far:10549 Half:line:21098 Again:far:31646 Finish:line:42195"
+    write_race(two_laps, `{"mat": "far"}`)
+    expect official_row() == [
+      "1,needs_review,,,undecided,possible_finish",
+      "missed Out: mat known to be down",
+      "last seen at Half",
+      "the last reading could be the finish in a gun time of 3:55:00.4",
+    ]
+  })
+}
