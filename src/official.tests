@@ -1,6 +1,6 @@
 // Official times, tried on the real main with files as the crew would write them.
 
-import server/scenarios { run_command, write_file }
+import server/scenarios { write_file }
 import ./main
 import ./race_files { first_row, run_with, write_race, write_runs }
 
@@ -19,13 +19,39 @@ fn with_run(log: Str, scene: fn()) {
 
 fn official_row(rulings: [Str] = []) -> List<Text> { first_row(run_with(rulings, "--official")) }
 
-test "chip and gun time are rounded up, but only with the option" with scenarios {
+fn explained(rulings: [Str] = []) -> Text { run_with(rulings, "--official --explain 1").stdout }
+
+// The Segment column of bib 1's splits.
+fn official_segments(rulings: [Str] = []) -> List<Text> {
+  explanation = explained(rulings)
+  splits = explanation.cut_text("\nCheckpoint").1 else panic("there are no splits")
+  splits.lines().filter(line => line.ends_with("/km")).map(line => {
+    [.., segment, _pace] = line.words().list() else panic("a bad row")
+    copy segment
+  })
+}
+
+test "times are rounded up, but only with the option" with scenarios {
   with_run("{up_to_30k} finish@12:52:10.2", () => {
     expect official_row() == ["1,valid,3:52:01,3:52:11,meets,", ""]
     expect first_row(run_with([])) == ["1,valid,3:52:00.2,3:52:10.2,meets,", ""]
 
-    explained = run_command("race runners readings --official --explain 1").stdout
-    expect explained.contains("Chip time  3:52:01\nGun time   3:52:11\n")
+    expected = """
+      Bib        1
+      Status     valid
+      Chip time  3:52:01
+      Gun time   3:52:11
+      Standard   meets
+      Repeats    0
+
+      Checkpoint  Read at                   Segment     Pace
+      Start       2027-04-11T09:00:10.000Z
+      10K         2027-04-11T09:55:00.000Z    54:50  5:29/km
+      20K         2027-04-11T10:50:00.000Z    55:00  5:30/km
+      30K         2027-04-11T11:45:00.000Z    55:00  5:30/km
+      Finish      2027-04-11T12:52:10.200Z  1:07:11  5:30/km
+      """
+    expect explained() == "{expected}\n"
   })
 }
 
@@ -67,6 +93,7 @@ test "a pace that's impossible by half a second stays impossible" with scenarios
       "10K to 20K at 2:29/km is impossibly fast",
     ]
     expect official_row() == expected
+    expect explained().contains("10:19:59.500Z    25:00  2:29/km")
 
     accepted = run_with(["1,accept,fast_pace,,downhill"], "--official")
     in_vain =
@@ -79,7 +106,9 @@ test "a pace that's impossible by half a second stays impossible" with scenarios
 test "a ruled finish is rounded, and keeps its fraction in the evidence" with scenarios {
   with_run("10@09:55:00 20@10:50:00 30@11:45:00", () => {
     write_race(five_mats, `{"mat": "start"}`)
-    expect official_row(["1,time,Finish,@12:52:10.4Z,video"]) == [
+    video = "1,time,Finish,@12:52:10.4Z,video"
+    expect official_segments([video]) == ["55:00", "55:00", "55:00", "1:07:11"]
+    expect official_row([video]) == [
       "1,valid,3:52:11,3:52:11,meets,",
       "timed from the gun",
       "missed Start: mat known to be down",
@@ -107,5 +136,27 @@ test "a possible finish has no times, and its evidence keeps the fraction" with 
       "last seen at Half",
       "the last reading could be the finish in a gun time of 3:55:00.4",
     ]
+  })
+}
+
+test "segments add up to the official chip time, so not all are rounded up" with scenarios {
+  with_run("start@09:00:10 10@09:55:00.3 20@10:50:00.6 30@11:45:00.9 finish@12:52:11.2", () => {
+    expect official_row()[0] == "1,valid,3:52:02,3:52:12,meets,"
+    expect official_segments() == ["54:51", "55:00", "55:00", "1:07:11"]
+  })
+}
+
+test "two crossings in the same second can have a segment of 0:00" with scenarios {
+  with_run("start@09:00:10 10@09:55:00.3 20@09:55:00.6 30@11:45:00 finish@12:52:10", () => {
+    expect official_row()[0] == "1,needs_review,3:52:00,3:52:10,undecided,fast_pace"
+    expect official_segments() == ["54:51", "0:00", "1:49:59", "1:07:10"]
+  })
+}
+
+test "a dropout has no official time, but their segments are rounded" with scenarios {
+  with_run("start@09:00:10 10@09:55:00.3", () => {
+    expect official_row()[0] == "1,incomplete,,,does_not_meet,no_finish"
+    expect not explained().contains(" time ")
+    expect official_segments() == ["54:51"]
   })
 }

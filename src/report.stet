@@ -61,21 +61,28 @@ pub fn explanation(race: Race, readings: [Reading], outcome: Outcome, is_officia
     facts.push(["Unused", "mat {readings[at].mat} at {readings[at].time}"])
   }
 
-  unicode.format_table(facts, []) + "\n" + splits_table(race, outcome)
+  unicode.format_table(facts, []) + "\n" + splits_table(race, outcome, is_official)
 }
 
 fn times_to_show(outcome: Outcome, is_official: Bool) -> Times? {
   if is_official { official.times(outcome) } else { outcome.times }
 }
 
-fn splits_table(race: Race, outcome: Outcome) -> Text {
+fn splits_table(race: Race, outcome: Outcome, is_official: Bool) -> Text {
+  segments = outcome.segments
+  times = if is_official {
+    official.segment_times(outcome)
+  } else {
+    segments.map(each => each.time)
+  }
+
   var rows: List<List<Text>> = [["Checkpoint", "Read at", "Segment", "Pace"]]
   for position, checkpoint in race.course {
     crossing = outcome.evidence.route.at(position)
     var row: List<Text> = [checkpoint.name, crossing.map(found => describe_time(found)) else "-"]
-    if outcome.segments.first_where(each => each.to == position) is some(segment) {
-      row.push(stopwatch.format(segment.time))
-      row.push(per_km(segment.pace(race.course)))
+    if segments.find_where(each => each.to == position) is some(at) {
+      row.push(stopwatch.format(times[at]))
+      row.push(per_km(segments[at].pace(race.course)))
     }
 
     rows.push(row)
