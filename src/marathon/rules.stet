@@ -2,7 +2,7 @@
 // of the code that they judge. This file has those about the verdict, and its parts have the rest.
 
 part rules/readings, rules/times, rules/outages, rules/nearby, rules/speed, rules/surges
-part rules/rulings
+part rules/rulings, rules/official
 
 import ./field { Record, Tally }
 import ./misses { Miss }
