@@ -8,6 +8,7 @@ const standard_json: Str = embed "../demo/standard.json"
 const results_csv: Str = embed "../demo/results.csv"
 const rulings_csv: Str = embed "../demo/rulings.csv"
 const ruled_results_csv: Str = embed "../demo/ruled_results.csv"
+const official_results_csv: Str = embed "../demo/official_results.csv"
 
 const demo = "race runners readings --standard standard"
 
@@ -39,6 +40,8 @@ test "the demo's results" with scenarios {
   with_demo(() => {
     expect run_command(demo) == CommandResult { stdout: results_csv }
     expect run_command("{demo} --rulings rulings") == CommandResult { stdout: ruled_results_csv }
+    expect run_command("{demo} --rulings rulings --official")
+      == CommandResult { stdout: official_results_csv }
   })
 }
 

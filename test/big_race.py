@@ -2,11 +2,13 @@
 """Runs the built program on made-up races in which each runner's true story is known."""
 import csv
 import json
+import math
 import os
 import random
 import subprocess
 import time
 from datetime import datetime, timedelta
+from fractions import Fraction
 
 GUN = datetime(2027, 4, 11, 7)
 WAVE_GAP = 1200
@@ -23,6 +25,13 @@ def true_times(course, start):
         fade = 1 + 0.15 * after / 42195
         times.append(times[-1] + round((after - before) / 1000 * pace * fade * rng.uniform(0.97, 1.03)))
     return times
+
+
+def rounded_up(printed):
+    if not printed:
+        return ""
+    hours, minutes, seconds = map(Fraction, printed.split(":"))
+    return str(timedelta(seconds=math.ceil(hours * 3600 + minutes * 60 + seconds)))
 
 
 def check(name, course, outages, runners, unread=(), rulings=()):
@@ -69,6 +78,11 @@ def check(name, course, outages, runners, unread=(), rulings=()):
             hours, minutes, seconds = map(float, result["chip_time"].split(":"))
             # The start is the last of its two reads.
             assert hours * 3600 + minutes * 60 + seconds == times[-1] - times[0] - 0.25, result
+
+    printed = subprocess.run(command + ["--official"], check=True, stdout=subprocess.PIPE, text=True).stdout
+    for exact, official in zip(results, csv.DictReader(printed.splitlines()), strict=True):
+        rounded = {column: rounded_up(exact[column]) for column in ("chip_time", "gun_time")}
+        assert official == exact | rounded, (exact, official)
 
 
 def city_marathon():
