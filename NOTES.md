@@ -50,13 +50,11 @@ In all of these, a ruled time counts as one of its own runner's readings. Paces 
 - A runner who skipped a mat with no outage note isn't used for anyone's comparison of pace there.
 - An incomplete result keeps its times if it has any, as evidence. It never qualifies.
 - Times are kept to the microsecond. Only official times are rounded, and a printed pace, which is the exact pace rounded down to the second.
-- An official chip or gun time is the exact one rounded up to a whole second. The gun time quoted for a possible finish is evidence, and keeps its fraction.
-- For official segments, it's the time so far that's rounded up at each crossing, counting from where the first segment begins. That goes for a runner with no chip time too.
+- The gun time quoted for a possible finish is evidence, so it keeps its fraction with `--official`.
+- Official segments count the time so far from where the first segment begins, even for a runner with no chip time.
 - There's no separate status for not starting. A runner whose readings serve no crossing, such as a warm-up alone, counts as never seen.
 - A ruled time displaces a crossing at the same mat that's exactly `repeat_window` away, before or after it. The crossing's own time is compared, and not the other reads of its pass. Ruled times never displace each other.
 - A displaced reading isn't tried at another checkpoint. Like any unused pass, it's listed by the pass's first read.
-- A miss that a displaced reading leaves can count towards `shortened_course`.
-- A ruled time for an earlier lap can be a possible finish, as a reading there would be.
 - A ruled time decides who counts as nearby for its runner's misses after it, as a reading would.
 - A ruled time may be before the gun, except at the finish, and is then an early start.
 - An `accept` still clears its reason for a runner who's disqualified or ruled to have dropped out.

@@ -8,8 +8,9 @@ A Stet library, with a small command, that decides which marathon finishes are v
     tmp/main demo/race.json demo/runners.csv demo/readings.csv --standard demo/standard.json
     tmp/main demo/race.json demo/runners.csv demo/readings.csv --explain 105
     tmp/main demo/race.json demo/runners.csv demo/readings.csv --standard demo/standard.json --rulings demo/rulings.csv
+    tmp/main demo/race.json demo/runners.csv demo/readings.csv --standard demo/standard.json --rulings demo/rulings.csv --official
 
-The first run prints [a CSV row for each runner](demo/results.csv). The second prints one runner's splits and evidence, with clock times in UTC. The third prints [the results after the referee's rulings](demo/ruled_results.csv). Bad input exits with 2 and says what's wrong. That includes a mat that isn't on the course, but readings of an unknown bib only get a warning.
+The first run prints [a CSV row for each runner](demo/results.csv). The second prints one runner's splits and evidence, with clock times in UTC. The third prints [the results after the referee's rulings](demo/ruled_results.csv), and the fourth prints [those results](demo/official_results.csv) with [official times](#official-times). Bad input exits with 2 and says what's wrong. That includes a mat that isn't on the course, but readings of an unknown bib only get a warning.
 
 | File | What it holds |
 |-|-|
@@ -100,6 +101,27 @@ These are bad input, and the message names the bib:
 - The same ruling and subject twice for a runner.
 - A runner's ruled times that aren't strictly in the course's order, or a ruled finish at or before their gun.
 
+## Official times
+
+`--official` gives times in whole seconds, as road races publish them. Chip time and gun time are each rounded up, for every runner who has them. Bib 101 ran 3:20:19.6 by chip and 3:20:27.8 by gun:
+
+    101,valid,3:20:20,3:20:28,meets,,
+
+With `--explain 101 --official`, the segments are whole too:
+
+    Checkpoint   Read at                   Segment     Pace
+    Start        2027-04-11T07:00:08.200Z
+    10K          2027-04-11T07:47:09.400Z    47:02  4:42/km
+    Bridge out   2027-04-11T08:20:12.100Z    33:02  4:43/km
+    Turnaround   2027-04-11T08:39:37.500Z    19:26  4:44/km
+    Bridge back  2027-04-11T08:59:07.500Z    19:30  4:45/km
+    35K          2027-04-11T09:45:57.500Z    46:50  4:46/km
+    Finish       2027-04-11T10:20:27.800Z    34:30  4:47/km
+
+They add up to the official chip time, because it's the time so far that's rounded up at each crossing. So a segment can be rounded either way: the first here took 47:01.2, and the second 33:02.7. One of less than a second can show as 0:00.
+
+Statuses, reasons and qualifying are decided on the exact times, so 4:00:00.1 shows as 4:00:01 and still meets a limit of `"4:00:00.5"`. Clock readings, paces, warnings and the evidence are the same with or without the option. A clock reading is kept to the microsecond, and any further digits play no part in the rounding.
+
 ## Limits
 
 - A runner who has just two crossings, and who missed any mat that was down, has no surge. Readings alone can't tell a fast runner from a cheat there, so a cheat can be valid too. An impossible pace still counts.
@@ -131,15 +153,16 @@ Rulings have limits of their own:
 
 - The route isn't chosen again. A reading that was put a lap too soon stays there, until its real checkpoint is given a `time` too.
 - A displaced reading leaves a miss like any other. So a ruled time that's far too early can make a shortened course.
+- A ruled time for an earlier lap, at the finish's mat, can be a possible finish. `dropped_out` settles it.
 - Nobody is near a ruled time at a mat that read nobody. If the next mats failed too, with no note, those misses then count against the runner. A note for them, or accepting `too_many_misses`, puts it right.
 
 ## The library
 
-[demo/library.stet](demo/library.stet) is a whole program that calls `marathon.validate(race, runners, readings, standard, rulings)`. That returns an [`Outcome`](src/marathon/marathon.stet) for each runner, with its evidence as data. The last two arguments are optional. The library prints no warnings, and `Evidence.obstacle` says why a [`Ruling`](src/marathon/ruling.stet) had no effect. To use it in another project, run `stet add THIS_PROJECT/src/marathon timing/marathon` there, and begin the demo's imports with `timing/marathon` in place of `marathon`.
+[demo/library.stet](demo/library.stet) is a whole program that calls `marathon.validate(race, runners, readings, standard, rulings)`. That returns an [`Outcome`](src/marathon/marathon.stet) for each runner, with its evidence as data. The last two arguments are optional. An outcome's times are exact, and [marathon/official](src/marathon/official.stet) gives the official ones, as `official.times(outcome)` and `official.segment_times(outcome)`. The library prints no warnings, and `Evidence.obstacle` says why a [`Ruling`](src/marathon/ruling.stet) had no effect. To use it in another project, run `stet add THIS_PROJECT/src/marathon timing/marathon` there, and begin the demo's imports with `timing/marathon` in place of `marathon`.
 
 ## What's proved, and what's tested
 
-These are proved of `validate`, for every input. [rules.stet](src/marathon/rules.stet) and [its parts](src/marathon/rules) state them. A ruled time counts as a crossing in all of them, but only for its own runner.
+These are proved of `validate` and its outcomes, for every input. [rules.stet](src/marathon/rules.stet) and [its parts](src/marathon/rules) state them. A ruled time counts as a crossing in all of them, but only for its own runner.
 
 **Input**
 - It never panics, given enough memory. It returns a result for each runner, unless a bib is listed twice, a wave has no gun, a reading or a note names a mat that isn't on the course, a runner's division has a limit that's zero or less than the whole course takes at `fastest_km`, or a ruling is bad input by the list above.
@@ -175,8 +198,13 @@ These are proved of `validate`, for every input. [rules.stet](src/marathon/rules
 - A reason is cleared just when it's accepted for a runner who has it, has a chip time and has no impossible segment.
 - Someone who's disqualified or ruled to have dropped out is never valid and never qualifies.
 
+**Official times**
+- An outcome has an official chip and gun time just when it has exact ones. Each is never faster than the exact one, and is less than a second slower.
+- Each official segment is less than a second from the exact one. At each crossing they come to the time so far, rounded up, and in all they add up exactly to the official chip time.
+- All of them are whole seconds, for any run of less than 36,000 years.
+
 The proofs say how long a route is, but not which is chosen among those that are long enough. So these are only tested: which lap or checkpoint a pass was when several fit, whether a last reading was the finish, whether outages could have hidden a gap, and when a reading before the gun, a quick return or a cool-down is believed. What's proved about misses, pace and results holds for the route that was chosen, except where it speaks of passes.
 
-Also only tested are the default criteria, the paces quoted in a surge's evidence, the gun time quoted for a possible finish, the lists of unused readings and unknown bibs, the count of repeats, which error bad input gets, and reading and printing files. That includes printing each ruling in the evidence, the warning for one that had no effect, and refusing a row with an unknown ruling or reason, or with a subject or time that's missing or that it doesn't take. A course's order and an outage's ends are checked at run time, as they're read or built.
+Also only tested are the default criteria, the paces quoted in a surge's evidence, the gun time quoted for a possible finish, the lists of unused readings and unknown bibs, the count of repeats, which error bad input gets, and reading and printing files. That includes printing each ruling in the evidence, the warning for one that had no effect, and refusing a row with an unknown ruling or reason, or with a subject or time that's missing or that it doesn't take. It also includes printing official times. The library only reads an outcome to work those out, but that `--official` prints the same statuses, reasons and qualifications is only tested. A course's order and an outage's ends are checked at run time, as they're read or built.
 
-The tests try every way that outages can take some of a runner's readings, on six kinds of course, and generated jumbles of readings. They compare a finisher's route with every placement of their readings, and try cool-downs, dropouts and missed reads on laps, and mats that failed with no note. They try a missed read on laps whose other mats are down, and limits on either side of the fastest valid finish. They try generated rulings on those jumbles, and check that a ruled time gives the result that the lost reading would have. test/big_race.py, which needs Python 3, checks a made-up race of 60,000 runners against each one's true story. Its million readings take a second or two. It also gives each of 60,000 runners a ruled finish.
+The tests try every way that outages can take some of a runner's readings, on six kinds of course, and generated jumbles of readings. They compare a finisher's route with every placement of their readings, and try cool-downs, dropouts and missed reads on laps, and mats that failed with no note. They try a missed read on laps whose other mats are down, and limits on either side of the fastest valid finish. They try generated rulings on those jumbles, and check that a ruled time gives the result that the lost reading would have. test/big_race.py, which needs Python 3, checks a made-up race of 60,000 runners against each one's true story. Its million readings take a second or two. It also gives each of 60,000 runners a ruled finish, and runs each race again with `--official`.
