@@ -164,19 +164,21 @@ Rulings have limits of their own:
 
 These are proved of `validate` and its outcomes, for every input. [rules.stet](src/marathon/rules.stet) and [its parts](src/marathon/rules) state them. A ruled time counts as a crossing in all of them, but only for its own runner.
 
+They share one gap. A runner's *route* says which of their passes was which checkpoint. Where several routes fit, choosing among them is only tested, and that includes which pass was the start or the finish. Times, misses, pace and results are proved right for the route that was chosen. So it isn't proved that a time, exact or official, is the one that was really run, or that an outage note never makes a result worse. [REVIEWS.md](REVIEWS.md) has cases where the choice goes wrong.
+
 **Input**
 - It never panics, given enough memory. It returns a result for each runner, unless a bib is listed twice, a wave has no gun, a reading or a note names a mat that isn't on the course, a runner's division has a limit that's zero or less than the whole course takes at `fastest_km`, or a ruling is bad input by the list above.
 
 **Routes and times**
 - Each crossing that wasn't ruled is a reading of that runner's chip at that checkpoint's mat, and no reading serves two crossings. None is a repeat: it's the first read of its pass, or the last at the start.
-- No good reading is dropped in choosing a route, which comes before any ruled times. There's no way to fit more of a runner's passes to the course in order, without using one before the gun, a finish on the gun, or a return to the same mat at an impossible pace. On a course without laps, passes after the finish may be left out too, but only if outage notes make up for as many checkpoints as they'd add.
-- Chip time runs to the finish crossing from the start crossing, or from the gun if there's none, and gun time runs from the gun. The segments join each crossing to the next, and add up exactly to chip time.
+- Before any ruled times, a route has as many passes as can be fitted to the course in order. That count leaves aside passes before the gun, a finish on the gun, and returns to the same mat at an impossible pace. On a course without laps, passes after the finish may be left out too, but only if outage notes make up for as many checkpoints as they'd add.
+- Chip time runs to the finish crossing from the start crossing, or from the gun if there's none, and gun time runs from the gun. The segments join each crossing to the next, and add up exactly to chip time. A finisher has neither time if they have no start crossing and were already on the course at the gun.
 
 **Misses**
 - Each checkpoint without a crossing is a miss, and nothing else is.
-- A miss is put down to an outage if a note covers any time after the gun when the runner could have passed that mat, and never to a note about another mat or another gap. Any other miss is judged by an exact count of those nearby, as the criteria say.
+- A miss is put down to an outage if a note for that mat covers any moment after the gun between the crossings on either side, even if no runner could have been at the mat just then. It's never put down to a note about another mat or another gap. Any other miss is judged by an exact count of those nearby, as the criteria say.
 - A miss at a mat that was down, with a note or without, isn't itself a reason against a finisher, though their pace is still judged. A runner with a crossing and no other misses is never incomplete, and is valid if they didn't start early, were read at the finish and have no fast segment. That and the next two points leave out anyone who's disqualified or ruled to have dropped out.
-- If a runner with a crossing missed one or more mats, all down, and the lost readings can be given times that make a run from the gun on with no impossible segment and none that beats their own pace elsewhere by `surge_percent`, then they're valid, or need review only for a lost finish.
+- A runner with a crossing who missed one or more mats, all down, gets the benefit of the doubt. If any times for the lost readings would make a clean run, they're valid, or need review only for a lost finish. A clean run has no early start, no impossible segment, and none that beats their own pace elsewhere by `surge_percent`.
 - A runner with no crossings needs review for `finish_mat_down` if the notes could have hidden their whole run, and is otherwise incomplete with `no_finish`. They get no other reason.
 
 **Pace**
@@ -190,7 +192,8 @@ These are proved of `validate` and its outcomes, for every input. [rules.stet](s
 - A result has just the reasons in the table that apply and weren't cleared, in the table's order, and the worst one decides.
 - A runner whose last crossing could be their finish, by the rule above, never gets `no_finish`. A possible finish is never valid, has no times and never qualifies.
 - Whatever the rulings, a valid result has a read or ruled finish, and no segment at an impossible pace.
-- A result meets the standard just when it's valid and its time is within its division's limit. It fails its division's standard just when it's incomplete, is disqualified or is known to be too slow, which a chip time never is if the start is missing or came before the gun. But once `early_start` is cleared, the chip time is exact and decides under either kind of standard.
+- A result meets the standard just when it's valid and its time is within its division's limit.
+- It fails the standard just when it's incomplete, is disqualified or has a time over the limit, even while it needs review. But a chip time over the limit is `undecided` if the start is missing or came before the gun. Once `early_start` is cleared, the chip time decides under either kind of standard.
 
 **Rulings**
 - A runner's whole outcome is the same, whatever is ruled about the others. Its evidence holds all of their own rulings, and no others.
@@ -203,7 +206,7 @@ These are proved of `validate` and its outcomes, for every input. [rules.stet](s
 - Each official segment is less than a second from the exact one. At each crossing they come to the time so far, rounded up, and in all they add up exactly to the official chip time.
 - All of them are whole seconds, for any run of less than 36,000 years.
 
-The proofs say how long a route is, but not which is chosen among those that are long enough. So these are only tested: which lap or checkpoint a pass was when several fit, whether a last reading was the finish, whether outages could have hidden a gap, and when a reading before the gun, a quick return or a cool-down is believed. What's proved about misses, pace and results holds for the route that was chosen, except where it speaks of passes.
+In choosing a route, these are only tested: which lap or checkpoint a pass was when several fit, whether a last reading was the finish, whether outages could have hidden a gap, and when a reading before the gun, a quick return or a cool-down is believed.
 
 Also only tested are the default criteria, the paces quoted in a surge's evidence, the gun time quoted for a possible finish, the lists of unused readings and unknown bibs, the count of repeats, which error bad input gets, and reading and printing files. That includes printing each ruling in the evidence, the warning for one that had no effect, and refusing a row with an unknown ruling or reason, or with a subject or time that's missing or that it doesn't take. It also includes printing official times. The library only reads an outcome to work those out, but that `--official` prints the same statuses, reasons and qualifications is only tested. A course's order and an outage's ends are checked at run time, as they're read or built.
 
