@@ -4,13 +4,13 @@ import csv
 import server/scenarios { CommandResult, run_command, write_file }
 
 // Each checkpoint is "name:mat:meters", and `outages` is the inside of a JSON list.
-pub fn write_race(checkpoints: Str, outages: Str = "") {
+pub fn write_race(checkpoints: Str, outages: Str = "", gun: Str = "09:00") {
   course = checkpoints.words().map(word => {
     [name, mat, meters] = word.split(':').list() else panic("a bad checkpoint")
     "\{\"name\": \"{name}\", \"mat\": \"{mat}\", \"meters\": {meters}}"
   })
 
-  waves = `"waves": {"1": "2027-04-11T09:00:00Z"}`
+  waves = "\"waves\": \{\"1\": \"2027-04-11T{gun}:00Z\"}"
   write_file("race", "\{\"course\": [{course.join(",")}], {waves}, \"outages\": [{outages}]}")
 }
 

@@ -1,0 +1,84 @@
+// What outage notes may do to a runner's route, tried on the real main with files as the crew would
+// write them.
+
+import server/scenarios { write_file }
+import ./main
+import ./race_files { first_row, run_with, write_race, write_runs }
+
+const five_mats = "Start:start:0 10K:10:10000 20K:20:20000 30K:30:30000 Finish:finish:42195"
+
+// Everyone has a chip-time limit of 4:00:00.
+fn with_standard(scene: fn()) {
+  scenarios.run(main.main, autostart: false, () => {
+    write_file("standard", `{"limits": {"open": "4:00:00"}}`)
+    scene()
+  })
+}
+
+// A note as JSON. An end that's empty is left open.
+fn down(mat: Str, from: Str, until: Str) -> Text {
+  var fields: Text = "\"mat\": \"{mat}\""
+  if not from.is_empty() { fields += ", \"from\": \"2027-04-11T{from}:00Z\"" }
+  if not until.is_empty() { fields += ", \"until\": \"2027-04-11T{until}:00Z\"" }
+  "\{{fields}}"
+}
+
+fn result() -> Text { first_row(run_with([]))[0] }
+
+fn misses() -> List<Text> {
+  first_row(run_with([])).filter(part => part.starts_with("missed "))
+}
+
+const with_the_wave_before = "start@09:00:10 10@09:59:00 20@10:58:00 30@11:57:00 finish@13:10:10"
+
+test "packing up the start mat doesn't hide an early start" with scenarios {
+  note = each("", down("start", "09:50", ""), down("start", "09:50", "09:51"))
+  with_standard(() => {
+    write_race(five_mats, note, gun: "09:20")
+    write_runs([with_the_wave_before])
+    expect result() == "1,needs_review,4:10:00,3:50:10,undecided,early_start"
+  })
+}
+
+test "a note that could have hidden a start makes an earlier one a warm-up" with scenarios {
+  with_standard(() => {
+    write_race(five_mats, down("start", "09:15", "09:30"), gun: "09:20")
+    write_runs([with_the_wave_before])
+    expect result() == "1,valid,3:50:10,3:50:10,meets,"
+  })
+}
+
+// Bib 1 cuts out a spur that ten others run.
+fn write_shortcut(note: Str) {
+  spur = "Out:spur:20000 Turn:turn:21000 Back:spur:22000"
+  write_race("Start:start:0 10K:10:10000 {spur} 30K:30:30000 Finish:finish:42195", note)
+  to_spur = "start@09:00:10 10@09:58:00 spur@10:56:00"
+  cutter: List<Text> = ["{to_spur} spur@10:57:00 30@11:43:00 finish@12:54:00"]
+  whole: Text = "{to_spur} turn@11:02:00 spur@11:08:00 30@11:54:00 finish@13:05:00"
+  write_runs(cutter + List.filled(10, whole))
+}
+
+test "an outage that ended long before a shortcut doesn't clear it" with scenarios {
+  note = each("", down("spur", "", "10:00"), down("spur", "10:00", "10:02"))
+  with_standard(() => {
+    write_shortcut(note)
+    expect result() == "1,incomplete,3:53:50,3:54:00,does_not_meet,shortened_course fast_pace"
+    expect misses() == ["missed Turn: mat read 10 of 10 nearby runners"]
+  })
+}
+
+test "a shortcut past a mat that was down still needs review" with scenarios {
+  with_standard(() => {
+    write_shortcut(down("turn", "", ""))
+    expect result() == "1,needs_review,3:53:50,3:54:00,undecided,fast_pace"
+  })
+}
+
+test "a note that merely touches a gap still excuses the miss" with scenarios {
+  with_standard(() => {
+    write_race(five_mats, "{down("20", "09:56", "09:57")}, {down("30", "12:50", "12:51")}")
+    write_runs(["start@09:00:10 10@09:55:00 finish@12:52:10"])
+    expect result() == "1,valid,3:52:00,3:52:10,meets,"
+    expect misses() == ["missed 20K: mat known to be down", "missed 30K: mat known to be down"]
+  })
+}
