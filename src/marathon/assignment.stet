@@ -64,6 +64,12 @@ pub fn assign(race: Race, gun: Moment, readings: [Reading], passes: [Pass]) -> R
   }
 
   claim every run: List<Crossing> {
+    if is_offered_run(race, gun, readings, passes, run) {
+      run.size <= rules.count_read_or_hidden(race, result, gun)
+    }
+  }
+
+  claim every run: List<Crossing> {
     if is_offered_run(race, gun, readings, passes, run) and run.size == race.course.size {
       result.has_no_gap(race, gun)
     }

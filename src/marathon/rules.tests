@@ -3,7 +3,7 @@
 import random
 import ./race { Outage, Race, Reading, Runner }
 import ./marathon { Outcome, validate }
-import ./route { Crossing }
+import ./route { Crossing, Route }
 import ./ruling { Decision, Ruling }
 import ./samples { down, gun, race_over }
 import ./standard { Basis, Standard }
@@ -287,6 +287,71 @@ test "neither the order of the readings nor a second copy of them changes a resu
   var shuffled = readings + readings, rng = random.new(seed)
   rng.shuffle(edit shuffled)
   expect summaries(sample, shuffled) == summaries(sample, readings)
+}
+
+// Every way to put `count` of the readings, which are in time order, at checkpoints from `next` on.
+fn placements(sample: Race, readings: [Reading], count: Int, next: Size) -> List<List<Crossing>> {
+  if count == 0 { return [[]] }
+  reading = readings.first() else return []
+
+  var found = placements(sample, readings[1..], count, next)
+  later = readings.filter(other => other.time > reading.time)
+  for checkpoint in next..sample.course.size {
+    if sample.course[checkpoint].mat != reading.mat { continue }
+
+    first: List<Crossing> = [Crossing { checkpoint, reading: none, time: reading.time }]
+    for rest in placements(sample, later, count - 1, checkpoint + 1) { found.push(first + rest) }
+  }
+
+  found
+}
+
+// Whether someone with these crossings could have passed the note's mat unread while it was down.
+// 10 km takes at least 25 minutes.
+fn could_meet(sample: Race, crossings: [Crossing], note: Outage) -> Bool {
+  for i, checkpoint in sample.course {
+    if checkpoint.mat != note.mat or crossings.any(found => found.checkpoint == i) { continue }
+
+    before = crossings.last_where(found => found.checkpoint < i)
+    arrival = (before?.time else gun) + 25m * (i - (before?.checkpoint else 0))
+    soonest = max(max(arrival, gun), note.from else gun)
+    after = crossings.first_where(found => found.checkpoint > i)
+    is_too_late = after is some(next) and next.time < soonest + 25m * (next.checkpoint - i)
+    if soonest <= (note.until else soonest) and not is_too_late { return true }
+  }
+
+  false
+}
+
+fn lone_route(sample: Race, readings: [Reading]) -> Route {
+  validate(sample, entrants(1), readings).outcomes[0].as_read
+}
+
+// The mat and time of each reading that the route uses.
+fn used_by(sample: Race, route: Route) -> List<(Text, Moment)> {
+  route.crossings.map(crossing => (sample.course[crossing.checkpoint].mat, crossing.time))
+}
+
+test "a note changes which readings are used only if the runner could have been there just then" (
+  layout: Layout,
+  marks: List<(u8, Tick)>,
+  notes: List<(u8, Tick)>,
+) {
+  blips = marks.first_items(8).map(((mat, tick)) => Blip { bib: 0, mat, tick })
+  readings = readings_of(layout, blips).sorted_by(reading => reading.time)
+  sample = jumbled_race(layout, notes.first_items(3))
+  before = used_by(sample, lone_route(sample, readings))
+  for mat in 0..layout.mats.size {
+    for tick in -2..=16 {
+      note = down(layout.mat(mat), 15 * tick, 15 * tick + 5)
+      after =
+        used_by(sample, lone_route(Race { ..sample, outages: sample.outages + [note] }, readings))
+      if after == before { continue }
+
+      ways = [before.size, after.size].flat_map(count => placements(sample, readings, count, 0))
+      expect (note, ways.any(crossings => could_meet(sample, crossings, note))) == (note, true)
+    }
+  }
 }
 
 type Laps = Int where 5 <= it <= 24

@@ -84,6 +84,53 @@ pub spec fn count_read_or_noted(race: Race, route: Route, gun: Moment) -> Int {
     .count(checkpoint => is_read_or_noted(race, route, gun, checkpoint))
 }
 
+pub spec fn can_run(race: Race, from: Moment, to: Moment, meters: Int) -> Bool {
+  from < to and is_within_fastest_pace(race, to - from, meters)
+}
+
+// The runner could have been at the checkpoint at this time, at a possible pace from the crossing
+// before it and to the one after. Any running before their gun doesn't bring them there sooner.
+pub spec fn could_have_reached(
+  race: Race,
+  route: Route,
+  gun: Moment,
+  checkpoint: Int,
+  time: Moment,
+) -> Bool {
+  before = route.crossings.last_where(crossing => crossing.checkpoint < checkpoint)
+  after = route.crossings.first_where(crossing => crossing.checkpoint > checkpoint)
+  here = meters_at(race, checkpoint)
+  since = max(before?.time else gun, gun)
+  gun <= time
+    and (checkpoint == 0
+      or can_run(race, since, time, here - meters_at(race, before?.checkpoint else 0)))
+    and (after is not some(next)
+      or can_run(race, time, next.time, meters_at(race, next.checkpoint) - here))
+}
+
+// The runner could have been at the checkpoint while this note says that its mat was down.
+pub spec fn could_have_met(
+  race: Race,
+  route: Route,
+  gun: Moment,
+  checkpoint: Int,
+  outage: Outage,
+) -> Bool {
+  race.course.get(checkpoint)?.mat == outage.mat and any time: Moment {
+    covers(outage, time) and could_have_reached(race, route, gun, checkpoint, time)
+  }
+}
+
+pub spec fn is_read_or_hidden(race: Race, route: Route, gun: Moment, checkpoint: Int) -> Bool {
+  was_read_at(route, checkpoint)
+    or any outage in race.outages { could_have_met(race, route, gun, checkpoint, outage) }
+}
+
+pub spec fn count_read_or_hidden(race: Race, route: Route, gun: Moment) -> Int {
+  range_list(0, race.course.size)
+    .count(checkpoint => is_read_or_hidden(race, route, gun, checkpoint))
+}
+
 // A miss is put down to an outage if the mat was down at any time when the runner could have been
 // there, and never to a note about another mat or another time.
 pub spec fn explains_misses(race: Race, outcome: Outcome) -> Bool {

@@ -116,7 +116,8 @@ pub spec fn adds_only_cool_down(race: Race, gun: Moment, route: Route, run: [Cro
 }
 
 // The route is a true account of the runner's readings, and drops no good one: there's no way to
-// fit more of them to the course, unless a cool-down stands in for what outages lost.
+// fit more of them to the course, unless a cool-down stands in for what outages lost. Even a
+// doubtful pass is left out only in favor of an outage that the runner could have met.
 pub spec fn is_true_route(
   race: Race,
   readings: [Reading],
@@ -124,11 +125,17 @@ pub spec fn is_true_route(
   gun: Moment,
   route: Route,
 ) -> Bool {
-  is_run(race, readings, bib, gun, route.crossings) and every run: List<Crossing> {
-    if is_run(race, readings, bib, gun, run) and is_beyond_doubt(race, gun, run) {
-      run.size <= route.crossings.size or adds_only_cool_down(race, gun, route, run)
+  is_run(race, readings, bib, gun, route.crossings)
+    and every run: List<Crossing> {
+      if is_run(race, readings, bib, gun, run) and is_beyond_doubt(race, gun, run) {
+        run.size <= route.crossings.size or adds_only_cool_down(race, gun, route, run)
+      }
     }
-  }
+    and every run: List<Crossing> {
+      if is_run(race, readings, bib, gun, run) {
+        run.size <= count_read_or_hidden(race, route, gun)
+      }
+    }
 }
 
 pub spec fn was_read_everywhere(race: Race, readings: [Reading], bib: Text, gun: Moment) -> Bool {
