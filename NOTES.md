@@ -24,6 +24,7 @@ In all of these, a ruled time counts as one of its own runner's readings. Paces 
 16. An official chip or gun time is never faster than the time that was really run.
 17. Every official time is less than a second from the exact one.
 18. Asking for official times changes nobody's status, reasons or qualification.
+19. A note changes which of a runner's readings are used only if they could have been at that mat while it was down, after their gun and at a possible pace.
 
 ## Other rules
 - If several limits are impossible, the error names that of the first such runner listed.
@@ -33,12 +34,12 @@ In all of these, a ruled time counts as one of its own runner's readings. Paces 
 - If the start mat was down, the runner is timed from their wave's gun, and can be valid. That time may be too long, so if it's over a chip-time standard, qualifying is undecided and not refused.
 - A shortened course is incomplete only when two things agree: the runner missed a mat that was reading those nearby, and crossed that same gap at an impossible pace. Anything less goes to review.
 - Where a lap has only one mat, a runner is credited with the laps that an outage could have hidden, unless that pace is a surge or impossible.
-- In choosing a route, outages could have hidden a gap only if each of its checkpoints can be given a time inside a note for its mat, in order and at a possible pace. A note that merely touches the gap excuses the miss, but adds no lap.
+- In choosing a route, outages could have hidden a gap only if each of its checkpoints can be given a time inside a note for its mat, in order, after the gun and at a possible pace. Running done before the gun brings nobody to an outage sooner. A note that merely touches the gap excuses the miss, but adds no lap and displaces no reading.
 - A crossing is timed by the first read of its pass, except that the start takes the last. Someone who crosses the start twice starts at the later pass, and someone who crosses the finish twice finishes at the earlier.
 - A runner's route uses as many of their passes as fit the course in order. Ties go to the route whose gaps the noted outages could all have hidden, then to the one with the fewest impossible segments, and then to the most even pace. But misses that the criteria allow stay where pace puts them and aren't moved into an outage, unless one is the finish or hides a lap.
-- A reading before the runner's gun, or a return to the same mat at an impossible pace, is left unused unless it fills a gap that no outage note explains. A reading at or before the gun is never a finish, or a possible one.
-- Passes after a finish are a cool-down, if outages could have hidden any checkpoints just before that finish. They're left unused unless they fill a gap that no outage note explains. This doesn't apply on laps, where the earlier pass could be someone resting by the line.
-- When the last reading could be the finish or an earlier lap, it's the finish if that fits the runner's even pace more than twice as well, over just the stretches that would then have another length. It's also the finish if noted outages could have hidden every missing lap, and the mat didn't go down again within twice the time that the rest would take.
+- A reading before the runner's gun, or a return to the same mat at an impossible pace, is left unused unless it fills a gap that no outage could have hidden. A reading at or before the gun is never a finish, or a possible one.
+- Passes after a finish are a cool-down, if outages could have hidden any checkpoints just before that finish. They're left unused unless they fill a gap that no outage could have hidden. This doesn't apply on laps, where the earlier pass could be someone resting by the line.
+- When the last reading could be the finish or an earlier lap, it's the finish if that fits the runner's even pace more than twice as well, over just the stretches that would then have another length. It's also the finish if noted outages could have hidden every missing lap, unless they could as well have hidden the rest of the run, within twice the time that it would take.
 - A runner with `possible_finish` is still incomplete if they also have `shortened_course`.
 - If a runner's only pass was taken for the start, the gun time quoted for their possible finish runs to that pass's last read.
 - A missed start reading with no outage is an ordinary miss, and the runner is timed from the gun. Their first segment can be a surge, and is compared with those who started with the gun.

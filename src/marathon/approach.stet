@@ -35,11 +35,11 @@ pub fn Approach.new(race: Race, arrival: Crossing) -> Approach {
 }
 
 // Whether outages could have hidden every checkpoint since the crossing before, or since the gun if
-// there's none. That's so if there are no such checkpoints.
+// there's none or it's later. That's so if there are no such checkpoints.
 pub fn Approach.is_hidden_since(self, before: Crossing?, gun: Moment) -> Bool {
   from = before else return @checkpoint == 0 or (@unseen_start is some(start) and gun <= start)
   missed = @checkpoint - from.checkpoint - 1
-  missed == 0 or (@departures.get(missed) is some(latest) and from.time <= latest)
+  missed == 0 or (@departures.get(missed) is some(latest) and max(from.time, gun) <= latest)
 }
 
 // The last moment up to `latest` when a note says that the mat was down.

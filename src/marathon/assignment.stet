@@ -73,6 +73,11 @@ pub fn assign(race: Race, gun: Moment, readings: [Reading], passes: [Pass]) -> R
     if is_offered_run(race, gun, readings, passes, run) and run.size == race.course.size {
       result.has_no_gap(race, gun)
     }
+  } by {
+    result.is_explained_if_hidden(race, gun)
+    prove every i in 0..run.size { i <= run[i].checkpoint }
+    prove is_offered_run(race, gun, readings, passes, run[run.size - 1..])
+    prove rules.is_beyond_doubt(race, gun, run[run.size - 1..])
   }
 
   candidates = possible_crossings(race, gun, readings, passes)
@@ -85,7 +90,7 @@ pub fn assign(race: Race, gun: Moment, readings: [Reading], passes: [Pass]) -> R
   longest = longest_route(race, gun, candidates)
 
   // Passes after a finish are usually a cool-down. Like other doubtful ones, they're believed only
-  // if they fill a gap that no outage note explains.
+  // if they fill a gap that no outage could have hidden.
   finish = first_finish(race, gun, candidates) else return longest
   so_far = candidates.filter(crossing => crossing.time <= finish.time)
   if so_far.size == candidates.size { return longest }
@@ -93,7 +98,7 @@ pub fn assign(race: Race, gun: Moment, readings: [Reading], passes: [Pass]) -> R
   sooner = longest_route(race, gun, so_far)
   proof longest.counts_crossings(race, gun, longest.crossings.size, race.course.size)
   is_as_good = sooner.finish(race.course) is not none
-    and sooner.unexplained(race, gun).size <= longest.unexplained(race, gun).size
+    and sooner.unhidden(race, gun).size <= longest.unhidden(race, gun).size
   if is_as_good and sooner.crossings.size < longest.crossings.size { sooner } else { longest }
 }
 
@@ -119,10 +124,6 @@ fn first_finish(race: Race, gun: Moment, candidates: [Crossing]) -> Crossing? {
 // The likeliest of the routes that use as many passes as they can, leaving aside doubtful ones.
 fn longest_route(race: Race, gun: Moment, candidates: [Crossing]) -> Route {
   proved require is_in_time_order(candidates) and are_on_course(race, candidates)
-  proved require every crossing in candidates {
-    crossing.checkpoint < race.course.size - 1 or gun < crossing.time
-  }
-
   claim result.is_drawn_from(candidates)
   claim every run: List<Crossing> {
     if is_chain(race, :literal, candidates, run) and rules.is_beyond_doubt(race, gun, run) {
@@ -131,54 +132,76 @@ fn longest_route(race: Race, gun: Moment, candidates: [Crossing]) -> Route {
   }
 
   claim every run: List<Crossing> {
-    if is_chain(race, :literal, candidates, run) and run.size == race.course.size {
-      result.has_no_gap(race, gun)
+    if is_chain(race, :literal, candidates, run) {
+      run.size <= rules.count_read_or_hidden(race, result, gun)
     }
   }
 
   after_gun = candidates.filter(crossing => crossing.time >= gun)
-  cautious = best_route(Search { race, gun, stance: :cautious }, after_gun)
+  cautious = cautious_route(race, gun, after_gun)
   prove every run: List<Crossing> {
     if is_chain(race, :literal, candidates, run) and rules.is_beyond_doubt(race, gun, run) {
       is_chain(race, :cautious, after_gun, run)
     }
   }
 
-  proof cautious.fills_course(race)
-  if cautious.crossings.size == race.course.size { return cautious }
-
-  // Pace alone can put a gap in the wrong place, as when a runner stops for a while. So a route is
-  // preferred if it's as complete, and the notes explain all of its gaps.
-  unexplained = cautious.unexplained(race, gun)
-  if not are_ordinary_misses(race, unexplained) {
-    excused = best_route(Search { race, gun, stance: :outages_only }, after_gun)
-    if excused.crossings.size == cautious.crossings.size and not excused.crossings.is_empty() {
-      return excused
-    }
-  }
-
-  // A reading before the gun is usually a warm-up, and a quick return is usually someone standing
-  // about. They're believed only if they fill a gap that no outage note explains.
-  literal = best_route(Search { race, gun, stance: :literal }, candidates)
-  proof literal.fills_course(race)
   prove every run: List<Crossing> {
-    if is_chain(race, :literal, candidates, run) and run.size == race.course.size {
-      cautious.crossings.size > 0
-    }
+    if is_chain(race, :literal, candidates, run) { run.size <= race.course.size }
   } by {
     prove every i in 0..run.size { i <= run[i].checkpoint }
-    prove is_chain(race, :cautious, after_gun, run[run.size - 1..])
   }
 
-  still_unexplained = literal.unexplained(race, gun).size
-  if still_unexplained >= unexplained.size { return cautious }
+  if cautious.unhidden(race, gun).is_empty() { return cautious }
+
+  // A reading before the gun is usually a warm-up, and a quick return is usually someone standing
+  // about. They're believed only if they fill a gap that no outage could have hidden.
+  literal = best_route(Search { race, gun, stance: :literal }, candidates)
+  if not fills_gap(race, gun, literal, cautious) { return cautious }
 
   // The literal route may only have put the later passes in better places. Then it doesn't need a
   // warm-up, which would make an early start out of a start that an outage lost.
   on_time = literal.since(gun)
-  is_as_good = on_time.crossings.size >= cautious.crossings.size
-    and on_time.unexplained(race, gun).size <= still_unexplained
+  is_as_good =
+    on_time.crossings.size >= cautious.crossings.size and not fills_gap(race, gun, literal, on_time)
   if is_as_good { on_time } else { literal }
+}
+
+// The likeliest of the longest routes that have no quick return.
+fn cautious_route(race: Race, gun: Moment, candidates: [Crossing]) -> Route {
+  proved require is_in_time_order(candidates) and are_on_course(race, candidates)
+  claim result.is_drawn_from(candidates)
+  claim is_unbeaten(race, :cautious, candidates, result.crossings.size)
+
+  paced = best_route(Search { race, gun, stance: :cautious }, candidates)
+  is_whole = paced.crossings.size == race.course.size
+  if is_whole or are_ordinary_misses(race, paced.unhidden(race, gun)) { return paced }
+
+  // Pace alone can put a gap in the wrong place, as when a runner stops for a while. So a route is
+  // preferred if it's as complete, and outages could have hidden all of its gaps.
+  excused = best_route(Search { race, gun, stance: :outages_only }, candidates)
+  if excused.crossings.size == paced.crossings.size { excused } else { paced }
+}
+
+// Whether the rival has more crossings than the route, and leaves fewer misses to account for.
+fn fills_gap(race: Race, gun: Moment, rival: Route, route: Route) -> Bool {
+  proved require rules.is_within(rival, race.course.size)
+    and rules.is_within(route, race.course.size)
+  claim result or rival.crossings.size <= rules.count_read_or_hidden(race, route, gun)
+
+  proof route.counts_crossings(race, gun, route.crossings.size, race.course.size)
+  proof rival.counts_crossings(race, gun, rival.crossings.size, race.course.size)
+  if rival.crossings.size <= route.crossings.size { return false }
+
+  // A shortcut leaves no time to meet any outage. But one that hides a miss in the route, and
+  // would excuse it in the rival too, says nothing about which is right.
+  left = rival.unhidden(race, gun).count(missed => {
+    (earliest, latest) = (rival.before(missed)?.time else gun, rival.after(missed)?.time)
+    route.at(missed) is not none or not race.outages.any(outage => {
+      route.could_meet(race, gun, missed, outage) and outage.touches(earliest, latest)
+    })
+  })
+
+  left < route.unhidden(race, gun).size
 }
 
 // Whether these are a few missed chip reads that cost the runner nothing. Moving those into an
@@ -231,13 +254,9 @@ fn possible_crossings(
 // of those that stop short of it.
 fn best_route(search: Search, candidates: [Crossing]) -> Route {
   proved require is_in_time_order(candidates) and are_on_course(search.race, candidates)
-  proved require not search.may_drop_out
   claim result.is_drawn_from(candidates)
   claim search.stance == :outages_only
     or is_unbeaten(search.race, search.stance, candidates, result.crossings.size)
-  claim search.stance != :outages_only
-    or result.crossings.size == 0
-    or result.is_explained(search.race, search.gun)
 
   fits = search.longest(candidates)
   finish = search.race.course.size - 1
@@ -381,14 +400,18 @@ fn may_hide_gaps(search: Search, route: Route) -> Bool {
 // Whether outages could have hidden the rest of this route's run, even at half its speed so far.
 fn may_hide_finish(search: Search, stopped: Fit) -> Bool {
   require stopped.last.checkpoint < search.race.course.size
+  proved require rules.is_within(stopped.route, search.race.course.size)
 
   race = search.race
-  if not stopped.route.unexplained(race, search.gun).is_empty() { return false }
+  if not stopped.route.unhidden(race, search.gun).is_empty() { return false }
 
   so_far = average_pace(search, stopped.last) else return true
-  finish = race.course[race.course.size - 1]
-  latest = stopped.last.time + so_far.time_for(finish.meters - so_far.meters) * 2
-  race.find_outage(finish.mat, stopped.last.time, latest) is not none
+  finish = race.course.size - 1
+  latest = stopped.last.time + so_far.time_for(race.course[finish].meters - so_far.meters) * 2
+  race.outages.any(outage => {
+    (outage.from else latest) <= latest
+      and stopped.route.could_meet(race, search.gun, finish, outage)
+  })
 }
 
 // From the gun to the crossing. There's none at the start.

@@ -95,6 +95,11 @@ test "a warm-up doesn't stand in for a lost start when outages took the finish t
   expect assigned("LBLBL", "L-30 L101 B151", outages[1..]) == "-30 - 101 151 -"
 }
 
+test "a note that ended before the gun doesn't turn a warm-up into a lap" {
+  log = "L-60 L1 B51 B151 L201 B251 L301"
+  expect assigned("LBLBLBL", log, [down("B", -99, -10)]) == "1 51 - 151 201 251 301"
+}
+
 test "laps that an outage hid are still counted" {
   expect assigned("LLL", "L0 L120", [down("L", 50, 70)]) == "0 - 120"
 }

@@ -52,7 +52,7 @@ fn first_time_down(race: Race, mat: Text, earliest: Moment) -> Moment? {
 
 // The first moment after `from` that's a possible pace away. There's none if it's past the last
 // that a Moment can hold.
-fn soonest_arrival(race: Race, from: Moment, meters: Meters) -> Moment? {
+pub fn soonest_arrival(race: Race, from: Moment, meters: Meters) -> Moment? {
   claim every time: Moment {
     (result is some(soonest) and soonest <= time)
       == (from < time and rules.is_within_fastest_pace(race, time - from, meters))

@@ -58,7 +58,7 @@ pub fn Race.find_outage(self, mat: Str, earliest: Moment, latest: Moment?) -> Si
   @outages.find_where(outage => outage.mat == mat and outage.touches(earliest, latest))
 }
 
-fn Outage.touches(self, earliest: Moment, latest: Moment?) -> Bool {
+pub fn Outage.touches(self, earliest: Moment, latest: Moment?) -> Bool {
   is_over = @until is some(until) and until < earliest
   is_to_come = @from is some(from) and latest is some(last) and last < from
   not is_over and not is_to_come

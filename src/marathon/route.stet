@@ -3,8 +3,9 @@
 pub module
 
 import ./course { Course, meters_between }
+import ./hidden_run { soonest_arrival }
 import ./pace { Pace }
-import ./race { Race }
+import ./race { Outage, Race }
 import ./rules
 
 // `reading` is none if the time is one that the referee ruled.
@@ -88,13 +89,45 @@ pub spec fn Route.has_no_gap(self, race: Race, gun: Moment) -> Bool {
   @crossings.size > 0 and @is_explained(race, gun)
 }
 
-pub fn Route.unexplained(self, race: Race, gun: Moment) -> List<Size> {
-  claim result.is_empty() == @is_explained(race, gun)
-  claim result.size == race.course.size - rules.count_read_or_noted(race, self, gun)
+// Whether the runner could have been at a checkpoint while this note says that its mat was down,
+// after their gun and at a possible pace. A note that merely touches the gap excuses a miss, but
+// only one that they could have met may help to choose their route.
+pub fn Route.could_meet(self, race: Race, gun: Moment, checkpoint: Size, outage: Outage) -> Bool {
+  require checkpoint < race.course.size
+  proved require rules.is_within(self, race.course.size)
+  claim result == rules.could_have_met(race, self, gun, checkpoint, outage)
+
+  course = race.course
+  if outage.mat != course[checkpoint].mat { return false }
+
+  var soonest = gun
+  if checkpoint > 0 {
+    before = @before(checkpoint)
+    meters = meters_between(course, before?.checkpoint else 0, checkpoint)
+    soonest = soonest_arrival(race, max(before?.time else gun, gun), meters) else return false
+  }
+
+  time = max(outage.from else soonest, soonest)
+  prove rules.covers(outage, time) == (time <= (outage.until else time))
+  if outage.until is some(until) and until < time { return false }
+
+  next = @after(checkpoint) else return true
+  onward = soonest_arrival(race, time, meters_between(course, checkpoint, next.checkpoint))
+  onward is some(arrival) and arrival <= next.time
+}
+
+// The checkpoints that have no crossing, and that no outage could have hidden.
+pub fn Route.unhidden(self, race: Race, gun: Moment) -> List<Size> {
+  proved require rules.is_within(self, race.course.size)
+  claim result.size == race.course.size - rules.count_read_or_hidden(race, self, gun)
+  claim every checkpoint in result { checkpoint < race.course.size }
 
   var missed = List<Size>()
   for checkpoint in 0..race.course.size {
-    if @is_unexplained(race, gun, checkpoint) { missed.push(checkpoint) }
+    if @at(checkpoint) is not none { continue }
+    if not race.outages.any(outage => @could_meet(race, gun, checkpoint, outage)) {
+      missed.push(checkpoint)
+    }
   }
 
   missed
@@ -105,7 +138,7 @@ pub proof fn Route.counts_crossings(self, race: Race, gun: Moment, count: Int, e
   require 0 <= count <= @crossings.size, 0 <= end
   require count == 0 or @crossings[count - 1].checkpoint < end
   claim count
-    <= range_list(0, end).count(checkpoint => rules.is_read_or_noted(race, self, gun, checkpoint))
+    <= range_list(0, end).count(checkpoint => rules.is_read_or_hidden(race, self, gun, checkpoint))
 
   if count > 0 {
     is_read = @crossings[count - 1].checkpoint == end - 1
@@ -113,11 +146,19 @@ pub proof fn Route.counts_crossings(self, race: Race, gun: Moment, count: Int, e
   }
 }
 
-// A route with as many crossings as there are checkpoints has one at each.
-pub proof fn Route.fills_course(self, race: Race) {
-  require rules.is_within(self, race.course.size)
-  claim if @crossings.size >= race.course.size {
-    every checkpoint in 0..race.course.size { @crossings[checkpoint].checkpoint == checkpoint }
+// A note that could have hidden a checkpoint also excuses the miss.
+pub proof fn Route.is_explained_if_hidden(self, race: Race, gun: Moment) {
+  claim if rules.count_read_or_hidden(race, self, gun) >= race.course.size {
+    @is_explained(race, gun)
+  }
+
+  prove every checkpoint in 0..race.course.size {
+    every outage in race.outages {
+      if not rules.was_read_at(self, checkpoint)
+          and rules.could_have_met(race, self, gun, checkpoint, outage) {
+        rules.fits_gap(race, self, gun, checkpoint, outage)
+      }
+    }
   }
 }
 

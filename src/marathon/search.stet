@@ -80,7 +80,7 @@ pub fn Search.longest(self, candidates: [Crossing]) -> List<Fit> {
   var fits =
     ends.map(end => Fit { route: @trace_back(layers, end), last: end.crossing, misfit: end.misfit })
   if @stance == :outages_only and not @may_drop_out {
-    fits.retain(fit => fit.route.unexplained(@race, @gun).is_empty())
+    fits.retain(fit => fit.route.unhidden(@race, @gun).is_empty())
   }
 
   fits

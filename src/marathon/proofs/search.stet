@@ -39,12 +39,9 @@ pub spec fn Search.has_found(self, candidates: [Crossing], fit: Fit) -> Bool {
   crossings = fit.route.crossings
   fit.route.is_drawn_from(candidates)
     and crossings.last() == fit.last
-    and if @stance == :outages_only {
-      @may_drop_out or fit.route.is_explained(@race, @gun)
-    } else {
-      is_chain(@race, @stance, candidates, crossings)
-        and is_unbeaten(@race, @stance, candidates, crossings.size)
-    }
+    and (@stance == :outages_only
+      or is_chain(@race, @stance, candidates, crossings)
+        and is_unbeaten(@race, @stance, candidates, crossings.size))
 }
 
 spec fn Search.follows(self, link: Link, below: [Link]) -> Bool {

@@ -79,11 +79,6 @@ pub spec fn is_read_or_noted(race: Race, route: Route, gun: Moment, checkpoint: 
     or any outage in race.outages { fits_gap(race, route, gun, checkpoint, outage) }
 }
 
-pub spec fn count_read_or_noted(race: Race, route: Route, gun: Moment) -> Int {
-  range_list(0, race.course.size)
-    .count(checkpoint => is_read_or_noted(race, route, gun, checkpoint))
-}
-
 pub spec fn can_run(race: Race, from: Moment, to: Moment, meters: Int) -> Bool {
   from < to and is_within_fastest_pace(race, to - from, meters)
 }

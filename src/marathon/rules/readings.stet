@@ -107,12 +107,12 @@ pub spec fn passes_finish_on_the_way(race: Race) -> Bool {
 }
 
 // On a course without laps, the run goes on after the route's finish, and has no more crossings
-// than the route has crossings and noted outages.
+// than the route has crossings and checkpoints that outages could have hidden.
 pub spec fn adds_only_cool_down(race: Race, gun: Moment, route: Route, run: [Crossing]) -> Bool {
   not passes_finish_on_the_way(race)
     and crossing_at(route, race.course.size - 1) is some(finish)
     and any crossing in run { crossing.time > finish.time }
-    and run.size <= count_read_or_noted(race, route, gun)
+    and run.size <= count_read_or_hidden(race, route, gun)
 }
 
 // The route is a true account of the runner's readings, and drops no good one: there's no way to
