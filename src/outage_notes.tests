@@ -82,3 +82,43 @@ test "a note that merely touches a gap still excuses the miss" with scenarios {
     expect misses() == ["missed 20K: mat known to be down", "missed 30K: mat known to be down"]
   })
 }
+
+const two_laps = "Start:line:0 Out:far:10549 Half:line:21098 Again:far:31646 Finish:line:42195"
+
+test "a note for another mat doesn't move the finish to a later walk over the line" with scenarios {
+  is_noted = each(false, true)
+  with_standard(() => {
+    write_race(five_mats, if is_noted { down("30", "12:30", "12:32") } else { "" })
+    write_runs(["start@09:00:10 10@09:55:00 20@10:50:00 finish@12:52:10 finish@13:05:00"])
+    expect result() == "1,valid,3:52:00,3:52:10,meets,"
+
+    write_race(two_laps, if is_noted { down("far", "12:30", "12:32") } else { "" })
+    write_runs(["line@09:00:10 far@09:58:00 line@10:56:00 line@12:52:10 line@13:05:00"])
+    expect result() == "1,valid,3:52:00,3:52:10,meets,"
+  })
+}
+
+test "a note for another mat doesn't move the start to an earlier pass" with scenarios {
+  note = each("", down("10", "09:30", "09:32"))
+  with_standard(() => {
+    write_race(five_mats, note)
+    write_runs(["start@09:00:10 start@09:15:00 20@11:05:00 30@12:00:00 finish@13:07:00"])
+    expect result() == "1,valid,3:52:00,4:07:00,meets,"
+  })
+}
+
+test "notes for two missed mats don't move the finish either" with scenarios {
+  with_standard(() => {
+    write_race(five_mats, "{down("20", "12:00", "12:02")}, {down("30", "12:30", "12:32")}")
+    write_runs(["start@09:00:10 10@09:55:00 finish@12:52:10 finish@13:05:00"])
+    expect result() == "1,valid,3:52:00,3:52:10,meets,"
+  })
+}
+
+test "notes for two missed mats don't move the start either" with scenarios {
+  with_standard(() => {
+    write_race(five_mats, "{down("10", "09:30", "09:32")}, {down("20", "10:00", "10:02")}")
+    write_runs(["start@09:00:10 start@09:15:00 30@12:00:00 finish@13:07:00"])
+    expect result() == "1,valid,3:52:00,4:07:00,meets,"
+  })
+}
