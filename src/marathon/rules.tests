@@ -5,7 +5,7 @@ import ./race { Outage, Race, Reading, Runner }
 import ./marathon { Outcome, validate }
 import ./route { Crossing, Route }
 import ./ruling { Decision, Ruling }
-import ./samples { down, gun, race_over }
+import ./samples { down, gun, race_over, reads }
 import ./standard { Basis, Standard }
 import ./stopwatch { Time }
 import ./verdict { Reason }
@@ -351,6 +351,45 @@ test "a note changes which readings are used only if the runner could have been 
       ways = [before.size, after.size].flat_map(count => placements(sample, readings, count, 0))
       expect (note, ways.any(crossings => could_meet(sample, crossings, note))) == (note, true)
     }
+  }
+}
+
+// Minutes between two passes of the start or the finish.
+type Lapse = Int where 1 <= it <= 45
+
+// Whether `route` is timed from an earlier pass than `other` or to a later one, and fills no gap.
+fn is_stretched(sample: Race, route: Route, other: Route) -> Bool {
+  is_earlier = route.at(0) is some(start) and other.at(0) is some(rival) and start.time < rival.time
+  finishes = (route.finish(sample.course), other.finish(sample.course))
+  is_later = finishes is (some(finish), some(rival)) and finish > rival
+  (is_earlier or is_later) and route.crossings.size <= other.crossings.size
+}
+
+test "notes never time a runner from an earlier pass or to a later one, unless it fills a gap" (
+  legs: [Uneven; 6],
+  is_missed: [Bool; 5],
+  restart: Lapse,
+  walk: Lapse,
+) {
+  mats = each("SABCF", "SATAF", "SABTBAS", "LBLBL", "SLLLL", "LLLLL")
+  var sample = race_over(mats)
+  sample.criteria.allowed_misses = each(0, 1)
+
+  // They cross the start on the gun and again later, and walk back over the finish.
+  last = mats.size - 1
+  minutes = List.filled_by(mats.size, i => restart + legs[..i].sum())
+  missed = List.filled_by(last - 1, i => Size(i + 1)).filter(i => is_missed[i - 1])
+  var log: Text = "{mats[..1]}0 {mats[last..]}{minutes[last] + walk}"
+  for i, minute in minutes {
+    if not missed.has(i) { log.add(" {mats[i..i + 1]}{minute}") }
+  }
+
+  readings = reads(log, "0")
+  unnoted = lone_route(sample, readings)
+  for offset in -90..=90 by 5 {
+    sample.outages =
+      missed.map(i => down(mats[i..i + 1], minutes[i] + offset, minutes[i] + offset + 2))
+    expect (offset, is_stretched(sample, lone_route(sample, readings), unnoted)) == (offset, false)
   }
 }
 
