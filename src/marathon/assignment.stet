@@ -87,6 +87,58 @@ pub fn assign(race: Race, gun: Moment, readings: [Reading], passes: [Pass]) -> R
     }
   }
 
+  route = route_before_cool_down(race, gun, candidates)
+  is_whole = route.crossings.size == race.course.size
+  if is_whole or race.outages.is_empty() or not skips_a_pass(gun, readings, passes, route) {
+    return route
+  }
+
+  // Another pass might have been the start or the finish, and notes mustn't pick a slower one.
+  bare = Race { ..race, outages: [] }
+  unnoted = longest_route(bare, gun, candidates)
+  proof unnoted.counts_only_crossings(bare, gun, unnoted.crossings.size, race.course.size)
+  proof unnoted.counts_crossings(race, gun, unnoted.crossings.size, race.course.size)
+  prove every run: List<Crossing> {
+    if is_chain(race, :literal, candidates, run) { is_chain(bare, :literal, candidates, run) }
+  }
+
+  if takes_longer(race, route, unnoted) { unnoted } else { route }
+}
+
+// Whether a pass is left unused between the gun and the route's last crossing.
+fn skips_a_pass(gun: Moment, readings: [Reading], passes: [Pass], route: Route) -> Bool {
+  proved require every pass in passes { pass.last < readings.size }
+
+  last = route.crossings.last() else return false
+  passes.any(pass => gun <= readings[pass.last].time < last.time and not is_used(pass, route))
+}
+
+pub fn is_used(pass: Pass, route: Route) -> Bool {
+  route.crossings.any(crossing => crossing.reading == pass.first or crossing.reading == pass.last)
+}
+
+// Whether the route starts at an earlier pass than the other, or finishes at a later one.
+fn takes_longer(race: Race, route: Route, other: Route) -> Bool {
+  finishes = (route.finish(race.course), other.finish(race.course))
+  (route.at(0) is some(start) and other.at(0) is some(rival) and start.time < rival.time)
+    or (finishes is (some(finish), some(sooner)) and sooner < finish)
+}
+
+fn route_before_cool_down(race: Race, gun: Moment, candidates: [Crossing]) -> Route {
+  proved require is_in_time_order(candidates) and are_on_course(race, candidates)
+  claim result.is_drawn_from(candidates)
+  claim every run: List<Crossing> {
+    if is_chain(race, :literal, candidates, run) and rules.is_beyond_doubt(race, gun, run) {
+      run.size <= result.crossings.size or rules.adds_only_cool_down(race, gun, result, run)
+    }
+  }
+
+  claim every run: List<Crossing> {
+    if is_chain(race, :literal, candidates, run) {
+      run.size <= rules.count_read_or_hidden(race, result, gun)
+    }
+  }
+
   longest = longest_route(race, gun, candidates)
 
   // Passes after a finish are usually a cool-down. Like other doubtful ones, they're believed only
@@ -177,8 +229,18 @@ fn cautious_route(race: Race, gun: Moment, candidates: [Crossing]) -> Route {
   if is_whole or are_ordinary_misses(race, paced.unhidden(race, gun)) { return paced }
 
   // Pace alone can put a gap in the wrong place, as when a runner stops for a while. So a route is
-  // preferred if it's as complete, and outages could have hidden all of its gaps.
-  excused = best_route(Search { race, gun, stance: :outages_only }, candidates)
+  // preferred if it's as complete, and outages could have hidden all of its gaps. It mustn't make
+  // room for them by taking another pass for the start or the finish.
+  [first, ..] = paced.crossings else return paced
+  last = paced.crossings[paced.crossings.size - 1]
+  start =
+    candidates.first_where(crossing => crossing.checkpoint == 0 and crossing.time >= first.time)
+  same_ends = candidates.filter(crossing => {
+    if crossing.checkpoint == 0 { return crossing == start }
+    crossing.checkpoint < race.course.size - 1 or crossing.time == last.time
+  })
+
+  excused = best_route(Search { race, gun, stance: :outages_only }, same_ends)
   if excused.crossings.size == paced.crossings.size { excused } else { paced }
 }
 

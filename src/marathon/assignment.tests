@@ -100,6 +100,15 @@ test "a note that ended before the gun doesn't turn a warm-up into a lap" {
   expect assigned("LBLBLBL", log, [down("B", -99, -10)]) == "1 51 - 151 201 251 301"
 }
 
+test "a note doesn't make room for a lap by going back to an earlier start" {
+  expect assigned("SLLLL", "S0 S35 L80 L129 L182", [down("L", 17, 37)]) == "35 80 129 182 -"
+}
+
+test "a note doesn't make room for laps by going on to a later finish" {
+  notes: List<Outage> = [down("L", 68, 88), down("L", 94, 96)]
+  expect assigned("LLLLL", "L-50 L-20 L11 L44 L113 L126", notes) == "-50 -20 11 44 113"
+}
+
 test "laps that an outage hid are still counted" {
   expect assigned("LLL", "L0 L120", [down("L", 50, 70)]) == "0 - 120"
 }

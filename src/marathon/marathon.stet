@@ -321,11 +321,7 @@ fn positions_by_bib(readings: [Reading]) -> Map<Text, List<Size>> {
 }
 
 fn unused_passes(found: [Pass], route: Route) -> List<Size> {
-  found
-    .filter(
-      pass => route.crossings.all(used => used.reading != pass.first and used.reading != pass.last)
-    )
-    .map(pass => pass.first)
+  found.filter(pass => not assignment.is_used(pass, route)).map(pass => pass.first)
 }
 
 fn decide(

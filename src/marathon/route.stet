@@ -146,6 +146,19 @@ pub proof fn Route.counts_crossings(self, race: Race, gun: Moment, count: Int, e
   }
 }
 
+// With no notes, nothing else counts. The first `count` crossings are all of those before `end`.
+pub proof fn Route.counts_only_crossings(self, race: Race, gun: Moment, count: Int, end: Int) {
+  require race.outages.size == 0, 0 <= count <= @crossings.size, 0 <= end
+  require count == @crossings.size or end <= @crossings[count].checkpoint
+  claim count
+    >= range_list(0, end).count(checkpoint => rules.is_read_or_hidden(race, self, gun, checkpoint))
+
+  if end > 0 {
+    is_read = count > 0 and @crossings[count - 1].checkpoint >= end - 1
+    @counts_only_crossings(race, gun, if is_read { count - 1 } else { count }, end - 1)
+  }
+}
+
 // A note that could have hidden a checkpoint also excuses the miss.
 pub proof fn Route.is_explained_if_hidden(self, race: Race, gun: Moment) {
   claim if rules.count_read_or_hidden(race, self, gun) >= race.course.size {
