@@ -122,3 +122,50 @@ test "notes for two missed mats don't move the start either" with scenarios {
     expect result() == "1,valid,3:52:00,4:07:00,meets,"
   })
 }
+
+const four_laps = "Start:line:0 1:line:10549 2:line:21098 3:line:31646 Finish:line:42195"
+
+// Readings of the line at these times.
+fn laps(clocks: Str) -> Text { clocks.words().map(clock => "line@{clock}").join(" ") }
+
+const early_by_two_seconds = "1,needs_review,4:20:02,4:20:00,undecided,early_start"
+
+test "an early start on laps needs review when an outage lost one of them" with scenarios {
+  with_standard(() => {
+    write_race(four_laps, down("line", "12:00", "12:30"))
+    write_runs([laps("08:59:58 10:05:00 11:10:00 13:20:00")])
+    expect result() == early_by_two_seconds
+    expect misses() == ["missed 3: mat known to be down"]
+    expect first_row(run_with(["1,accept,early_start,,jostled"]))[0]
+      == "1,valid,4:20:02,4:20:00,does_not_meet,"
+  })
+}
+
+test "a note costs an early starter who was read everywhere no lap, and no finish" with scenarios {
+  note = each("", down("line", "11:40", "11:42"), down("line", "16:00", ""))
+  count = each(1, 6)
+  with_standard(() => {
+    write_race(four_laps, note)
+    write_runs(List.filled(count, laps("08:59:58 10:05:00 11:10:00 12:15:00 13:20:00")))
+    rows = run_with([]).stdout.lines()[1..].map(row => copy row[2..])
+    found = "needs_review,4:20:02,4:20:00,undecided,early_start,"
+      + "crossed Start 0:02 before their wave's gun"
+    expect rows == List.filled(count, found)
+  })
+}
+
+test "an ordinary warm-up on laps costs nothing" with scenarios {
+  with_standard(() => {
+    write_race(four_laps, down("line", "12:00", "12:30"))
+    write_runs([laps("08:20:00 09:00:10 10:05:00 11:10:00 13:20:00")])
+    expect result() == "1,valid,4:19:50,4:20:00,does_not_meet,"
+
+    write_race(four_laps, down("line", "09:00", "09:10"))
+    write_runs([laps("08:20:00 09:58:00 10:56:00 11:54:00 12:52:00")])
+    expect result() == "1,valid,3:52:00,3:52:00,meets,"
+
+    write_race(four_laps)
+    write_runs([laps("08:20:00 09:40:00 10:38:00 11:36:00 12:34:00 13:32:00")])
+    expect result() == "1,valid,3:52:00,4:32:00,meets,"
+  })
+}
