@@ -166,6 +166,36 @@ test "outages never cost an uneven runner their result on any course, warm-up or
   }
 }
 
+type Lead = Int where 1 <= it <= 10  // Minutes before the gun.
+
+test "whichever later readings outages take, an early starter is timed from their start" (
+  legs: [Uneven; 6],
+  lead: Lead,
+  before: Margin,
+  after: Margin,
+  spare: Minute,
+) {
+  layout = each(Layout.all)
+  count = layout.mats.size
+  minutes = List.filled_by(count, i => legs[..i].sum() - lead)
+  for lost in 0..(1 << count) - 2 by 2 {
+    outages = outages_at(layout, minutes, lost, before, after)
+    readings = honest_run(race_over(layout.mats, outages), "0", minutes)
+
+    // One more note for the start's mat loses nothing, and comes too late to have hidden a start.
+    seen = readings.get(1) else continue
+    idle = Outage {
+      mat: layout.mat(0),
+      from: seen.time + 1m * spare,
+      until: seen.time + 1m * (spare + after),
+    }
+
+    outcome = validate(race_over(layout.mats, outages + [idle]), entrants(1), readings).outcomes[0]
+    expect (lost, outcome.as_read.start(gun)) == (lost, some(gun - 1m * lead))
+    expect outcome.status == :needs_review and outcome.reasons.has(:early_start)
+  }
+}
+
 type Jog = Int where 1 <= it <= 30  // Minutes from one mat to the next, after the finish.
 
 test "whichever readings outages take, a cool-down changes nothing for a finisher" (
