@@ -38,7 +38,8 @@ In all of these, a ruled time counts as one of its own runner's readings. Paces 
 - In choosing a route, outages could have hidden a gap only if each of its checkpoints can be given a time inside a note for its mat, in order, after the gun and at a possible pace. Running done before the gun brings nobody to an outage sooner. A note that merely touches the gap excuses the miss, but adds no lap and displaces no reading.
 - A crossing is timed by the first read of its pass, except that the start takes the last. Someone who crosses the start twice starts at the later pass, and someone who crosses the finish twice finishes at the earlier.
 - A runner's route uses as many of their passes as fit the course in order. Ties go to the route whose gaps the noted outages could all have hidden, then to the one with the fewest impossible segments, and then to the most even pace. But misses that the criteria allow stay where pace puts them and aren't moved into an outage, unless one is the finish or hides a lap. Gaps are never moved into outages by taking another pass for the start or the finish.
-- A reading before the runner's gun, or a return to the same mat at an impossible pace, is left unused unless it fills a gap that no outage could have hidden. A reading at or before the gun is never a finish, or a possible one.
+- A reading before the runner's gun, or a return to the same mat at an impossible pace, is left unused unless it fills a gap that no outage could have hidden, or is [an early start on laps](README.md#an-early-start-or-a-warm-up). A reading at or before the gun is never a finish, or a possible one.
+- The last pass of the start before the gun is tried before any other doubtful pass. A runner who's found to have started early has their gaps placed like anyone's.
 - Passes after a finish are a cool-down, if outages could have hidden any checkpoints just before that finish. They're left unused unless they fill a gap that no outage could have hidden. This doesn't apply on laps, where the earlier pass could be someone resting by the line.
 - When the last reading could be the finish or an earlier lap, it's the finish if that fits the runner's even pace more than twice as well, over just the stretches that would then have another length. It's also the finish if noted outages could have hidden every missing lap, unless they could as well have hidden the rest of the run, within twice the time that it would take.
 - A runner with `possible_finish` is still incomplete if they also have `shortened_course`.

@@ -51,6 +51,12 @@ A runner with no crossings has the evidence "never seen on the course", and gets
 
 A result's qualification is `meets`, `does_not_meet`, `no_standard`, or `undecided` if it depends on a review or on a time that the mats didn't get.
 
+### An early start or a warm-up
+
+A pass of the start before the gun is a warm-up, unless it fills a gap that no outage could have hidden. Then it's an early start.
+
+Where the course comes back to the start's mat, what looks like a late start could be the end of an early starter's first lap. The limit is **one lap at `fastest_km` after the gun**, which is 26:22 on four equal laps, and a minute on a 400 m track. If the runner has no start before then, either read or hidden by a noted outage, their last pass before the gun is their start whenever it adds a crossing, whatever the notes say. They need review for `early_start`.
+
 ### A possible finish
 
 Take a runner who'd get `no_finish`, and whose last crossing is at the finish's mat, after their gun. Were that crossing the finish, there'd be a gap from their crossing before it, or from the gun if there's none, which skips the start too. They get `possible_finish` instead if all of these hold:

@@ -3,6 +3,7 @@
 
 import ./approach { Approach }
 import ./course { counts_lap, has_laps }
+import ./hidden_run { soonest_arrival }
 import ./pace { Pace }
 import ./passes { Pass }
 import ./race { Race, Reading }
@@ -203,19 +204,40 @@ fn longest_route(race: Race, gun: Moment, candidates: [Crossing]) -> Route {
     prove every i in 0..run.size { i <= run[i].checkpoint }
   }
 
-  if cautious.unhidden(race, gun).is_empty() { return cautious }
+  proof cautious.counts_crossings(race, gun, cautious.crossings.size, race.course.size)
+  if cautious.crossings.size == race.course.size { return cautious }
 
   // A reading before the gun is usually a warm-up, and a quick return is usually someone standing
-  // about. They're believed only if they fill a gap that no outage could have hidden.
-  literal = best_route(Search { race, gun, stance: :literal }, candidates)
-  if not fills_gap(race, gun, literal, cautious) { return cautious }
+  // about. They're believed only if they fill a gap, and the last start before the gun goes first.
+  var route = cautious
+  warm_up = candidates.last_where(crossing => crossing.checkpoint == 0 and crossing.time < gun)
+  if warm_up is some(start)
+      and (lacks_timely_start(race, gun, route) or not route.unhidden(race, gun).is_empty()) {
+    early = cautious_route(race, gun, candidates.filter(crossing => crossing.time >= start.time))
+    route = likelier(race, gun, early, route)
+  }
 
-  // The literal route may only have put the later passes in better places. Then it doesn't need a
-  // warm-up, which would make an early start out of a start that an outage lost.
-  on_time = literal.since(gun)
+  if route.unhidden(race, gun).is_empty() { return route }
+  likelier(race, gun, best_route(Search { race, gun, stance: :literal }, candidates), route)
+}
+
+// Chooses between a route and a rival that believes more of the doubtful passes.
+fn likelier(race: Race, gun: Moment, rival: Route, route: Route) -> Route {
+  proved require rules.is_within(rival, race.course.size)
+    and rules.is_within(route, race.course.size)
+  claim result == route or result.is_drawn_from(rival.crossings)
+  claim result.crossings.size >= route.crossings.size
+  claim rival.crossings.size <= rules.count_read_or_hidden(race, result, gun)
+
+  proof rival.counts_crossings(race, gun, rival.crossings.size, race.course.size)
+  if not fills_gap(race, gun, rival, route) { return route }
+
+  // The rival may only have put the later passes in better places. Then it doesn't need a warm-up,
+  // which would make an early start out of a start that an outage lost.
+  on_time = rival.since(gun)
   is_as_good =
-    on_time.crossings.size >= cautious.crossings.size and not fills_gap(race, gun, literal, on_time)
-  if is_as_good { on_time } else { literal }
+    on_time.crossings.size >= route.crossings.size and not fills_gap(race, gun, rival, on_time)
+  if is_as_good { on_time } else { rival }
 }
 
 // The likeliest of the longest routes that have no quick return.
@@ -244,7 +266,8 @@ fn cautious_route(race: Race, gun: Moment, candidates: [Crossing]) -> Route {
   if excused.crossings.size == paced.crossings.size { excused } else { paced }
 }
 
-// Whether the rival has more crossings than the route, and leaves fewer misses to account for.
+// Whether the rival has more crossings than the route, and either leaves fewer misses to account
+// for or has the early start that would explain a late one.
 fn fills_gap(race: Race, gun: Moment, rival: Route, route: Route) -> Bool {
   proved require rules.is_within(rival, race.course.size)
     and rules.is_within(route, race.course.size)
@@ -253,6 +276,9 @@ fn fills_gap(race: Race, gun: Moment, rival: Route, route: Route) -> Bool {
   proof route.counts_crossings(race, gun, route.crossings.size, race.course.size)
   proof rival.counts_crossings(race, gun, rival.crossings.size, race.course.size)
   if rival.crossings.size <= route.crossings.size { return false }
+  if rival.at(0) is some(start) and start.time < gun and lacks_timely_start(race, gun, route) {
+    return true
+  }
 
   // A shortcut leaves no time to meet any outage. But one that hides a miss in the route, and
   // would excuse it in the rival too, says nothing about which is right.
@@ -264,6 +290,22 @@ fn fills_gap(race: Race, gun: Moment, rival: Route, route: Route) -> Bool {
   })
 
   left < route.unhidden(race, gun).size
+}
+
+// Whether the course comes back to the start's mat, and a runner who was seen has no start, read or
+// hidden, until a lap could have been run since the gun. By then it might be the end of that lap.
+fn lacks_timely_start(race: Race, gun: Moment, route: Route) -> Bool {
+  proved require rules.is_within(route, race.course.size)
+
+  line = race.course[0].mat
+  lap = race.course[1..].first_where(checkpoint => checkpoint.mat == line) else return false
+  lap_end = soonest_arrival(race, gun, lap.meters) else return false
+  if route.at(0) is some(start) { return start.time >= lap_end }
+
+  not route.crossings.is_empty()
+    and not race.outages.any(
+      outage => (outage.from else gun) < lap_end and route.could_meet(race, gun, 0, outage)
+    )
 }
 
 // Whether these are a few missed chip reads that cost the runner nothing. Moving those into an

@@ -109,6 +109,24 @@ test "a note doesn't make room for laps by going on to a later finish" {
   expect assigned("LLLLL", "L-50 L-20 L11 L44 L113 L126", notes) == "-50 -20 11 44 113"
 }
 
+test "a pass before the gun is the start if the next comes when a lap could have ended" {
+  notes: List<Outage> = [down("L", 110, 150)]
+  expect assigned("LLLLL", "L-30 L24.75 L80 L190 L245", notes) == "24.75 80 - 190 245"
+  expect assigned("LLLLL", "L-30 L25 L80 L190 L245", notes) == "-30 25 80 190 245"
+}
+
+test "a pass before the gun is the start if an outage began when a lap could have ended" {
+  log = "L-1 L120 L180 L240"
+  expect assigned("LLLLL", log, [down("L", 24, 70)]) == "- - 120 180 240"
+  expect assigned("LLLLL", log, [down("L", 25, 70)]) == "-1 - 120 180 240"
+}
+
+test "an early starter's warm-up and lingering are left out like anyone's" {
+  expect assigned("LLLLL", "L-40 L-1 L60 L120 L180 L240") == "-1 60 120 180 240"
+  expect assigned("LLLLL", "L-40 L-1 L60 L120 L240 L243", [down("L", 170, 190)])
+    == "-1 60 120 - 240"
+}
+
 test "laps that an outage hid are still counted" {
   expect assigned("LLL", "L0 L120", [down("L", 50, 70)]) == "0 - 120"
 }
