@@ -407,7 +407,29 @@ fn most_even(search: Search, candidates: [Crossing], fits: [Fit]) -> Fit? {
 
   soonest = try fits.min_by(fit => (fit.misfit.impossible, fit.last.checkpoint))
   even_pace = average_pace(search, soonest.last) else return soonest
-  Search { ..search, even_pace }.longest(candidates).first_where(fit => fit.last == soonest.last)
+  evened = Search { ..search, even_pace }.longest(within_reach(candidates, soonest))
+  size = soonest.route.crossings.size
+  evened.first_where(fit => fit.last == soonest.last and fit.route.crossings.size == size)
+    else soonest
+}
+
+// Leaves out the candidates that are too far along the course for their place among the passes, or
+// not far enough, to be in a route as long as this one with the same end. On a track that's most.
+fn within_reach(candidates: [Crossing], fit: Fit) -> List<Crossing> {
+  proved require is_in_time_order(candidates)
+  claim is_in_time_order(result) and every crossing in result { candidates.has(crossing) }
+
+  // These leave out the start, which can only add one crossing before them.
+  var times = candidates.filter(crossing => crossing.checkpoint > 0).map(crossing => crossing.time)
+  times.dedup()
+
+  size = fit.route.crossings.size
+  misses = fit.last.checkpoint + 1 - size
+  candidates.filter(crossing => {
+    earlier = times.partition_point(time => time < crossing.time)
+    later = times.size - earlier
+    size - 1 - later <= crossing.checkpoint <= earlier + 1 + misses
+  })
 }
 
 // On a lap course, the last reading could be a finish after missed laps, or where someone gave up.
