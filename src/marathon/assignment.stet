@@ -213,12 +213,15 @@ fn longest_route(race: Race, gun: Moment, candidates: [Crossing]) -> Route {
   warm_up = candidates.last_where(crossing => crossing.checkpoint == 0 and crossing.time < gun)
   if warm_up is some(start)
       and (lacks_timely_start(race, gun, route) or not route.unhidden(race, gun).is_empty()) {
-    early = cautious_route(race, gun, candidates.filter(crossing => crossing.time >= start.time))
+    since_start = candidates.filter(crossing => crossing.time >= start.time)
+    early = cautious_route(race, gun, since_start, route.crossings.size + 1)
     route = likelier(race, gun, early, route)
   }
 
   if route.unhidden(race, gun).is_empty() { return route }
-  likelier(race, gun, best_route(Search { race, gun, stance: :literal }, candidates), route)
+
+  literal = best_route(Search { race, gun, stance: :literal }, candidates, route.crossings.size + 1)
+  likelier(race, gun, literal, route)
 }
 
 // Chooses between a route and a rival that believes more of the doubtful passes.
@@ -240,21 +243,22 @@ fn likelier(race: Race, gun: Moment, rival: Route, route: Route) -> Route {
   if is_as_good { on_time } else { rival }
 }
 
-// The likeliest of the longest routes that have no quick return.
-fn cautious_route(race: Race, gun: Moment, candidates: [Crossing]) -> Route {
+// The likeliest of the longest routes that have no quick return, if they're as long as `needed`.
+fn cautious_route(race: Race, gun: Moment, candidates: [Crossing], needed: Int = 0) -> Route {
   proved require is_in_time_order(candidates) and are_on_course(race, candidates)
   claim result.is_drawn_from(candidates)
   claim is_unbeaten(race, :cautious, candidates, result.crossings.size)
 
-  paced = best_route(Search { race, gun, stance: :cautious }, candidates)
-  is_whole = paced.crossings.size == race.course.size
-  if is_whole or are_ordinary_misses(race, paced.unhidden(race, gun)) { return paced }
+  paced = best_route(Search { race, gun, stance: :cautious }, candidates, needed)
+  size = paced.crossings.size
+  if size < needed or size == race.course.size { return paced }
+  if are_ordinary_misses(race, paced.unhidden(race, gun)) { return paced }
 
   // Pace alone can put a gap in the wrong place, as when a runner stops for a while. So a route is
   // preferred if it's as complete, and outages could have hidden all of its gaps. It mustn't make
   // room for them by taking another pass for the start or the finish.
   [first, ..] = paced.crossings else return paced
-  last = paced.crossings[paced.crossings.size - 1]
+  last = paced.crossings[size - 1]
   start =
     candidates.first_where(crossing => crossing.checkpoint == 0 and crossing.time >= first.time)
   same_ends = candidates.filter(crossing => {
@@ -262,8 +266,8 @@ fn cautious_route(race: Race, gun: Moment, candidates: [Crossing]) -> Route {
     crossing.checkpoint < race.course.size - 1 or crossing.time == last.time
   })
 
-  excused = best_route(Search { race, gun, stance: :outages_only }, same_ends)
-  if excused.crossings.size == paced.crossings.size { excused } else { paced }
+  excused = best_route(Search { race, gun, stance: :outages_only }, same_ends, size)
+  if excused.crossings.size == size { excused } else { paced }
 }
 
 // Whether the rival has more crossings than the route, and either leaves fewer misses to account
@@ -355,14 +359,16 @@ fn possible_crossings(
 }
 
 // Of the longest routes, only two are in question: the first to reach the finish, and the likeliest
-// of those that stop short of it.
-fn best_route(search: Search, candidates: [Crossing]) -> Route {
+// of those that stop short of it. If they have fewer crossings than are `needed`, any will do.
+fn best_route(search: Search, candidates: [Crossing], needed: Int = 0) -> Route {
   proved require is_in_time_order(candidates) and are_on_course(search.race, candidates)
   claim result.is_drawn_from(candidates)
   claim search.stance == :outages_only
     or is_unbeaten(search.race, search.stance, candidates, result.crossings.size)
 
   fits = search.longest(candidates)
+  if fits.first() is some(fit) and fit.route.crossings.size < needed { return fit.route }
+
   finish = search.race.course.size - 1
   finishing = most_even(search, candidates, fits.filter(fit => fit.last.checkpoint == finish))
   stopping = likeliest_stop(search, candidates, fits.filter(fit => fit.last.checkpoint != finish))
