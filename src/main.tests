@@ -204,6 +204,29 @@ test "a possible finish is reported with the gun time that it would give" with s
   })
 }
 
+fn given_twice(option: Str) -> CommandResult {
+  CommandResult { exit_code: 2, stderr: "marathon: {option} was given twice (see --help)\n" }
+}
+
+test "a second file of rulings is refused, and doesn't replace the first" with scenarios {
+  with_demo(() => {
+    header = rulings_csv.lines()[0]
+    write_file("first", "{header}\n101,disqualified,,,took a tram\n")
+    write_file("second", "{header}\n204,accept,early_start,,let out too soon\n")
+    expect run_command("{demo} --rulings first").stdout.lines()[1].starts_with("101,disqualified,")
+    expect run_command("{demo} --rulings first --rulings second") == given_twice("--rulings")
+  })
+}
+
+test "an option that takes a value is refused the second time" with scenarios {
+  with_demo(() => {
+    expect run_command("{demo} --standard standard") == given_twice("--standard")
+    expect run_command("{demo} --explain 101 --explain 105") == given_twice("--explain")
+    expect run_command("{demo} --explain=101 --explain 101") == given_twice("--explain")
+    expect run_command("{demo} --official --official") == run_command("{demo} --official")
+  })
+}
+
 test "a missing file is refused" with scenarios {
   with_demo(() => {
     expect run_command("race runners x")
