@@ -26,6 +26,7 @@ In all of these, a ruled time counts as one of its own runner's readings. Paces 
 18. Asking for official times changes nobody's status, reasons or qualification.
 19. A note changes which of a runner's readings are used only if they could have been at that mat while it was down, after their gun and at a possible pace.
 20. A note never moves a finish to a later pass, or a start to an earlier one, unless that pass fills a gap. Rule 1 comes first where, without the note, a warm-up or a cool-down is taken for part of the run.
+21. An option that takes a value is never silently ignored.
 
 ## Other rules
 - If several limits are impossible, the error names that of the first such runner listed.

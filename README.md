@@ -10,7 +10,7 @@ A Stet library, with a small command, that decides which marathon finishes are v
     tmp/main demo/race.json demo/runners.csv demo/readings.csv --standard demo/standard.json --rulings demo/rulings.csv
     tmp/main demo/race.json demo/runners.csv demo/readings.csv --standard demo/standard.json --rulings demo/rulings.csv --official
 
-The first run prints [a CSV row for each runner](demo/results.csv). The second prints one runner's splits and evidence, with clock times in UTC. The third prints [the results after the referee's rulings](demo/ruled_results.csv), and the fourth prints [those results](demo/official_results.csv) with [official times](#official-times). Bad input exits with 2 and says what's wrong. That includes a mat that isn't on the course, but readings of an unknown bib only get a warning.
+The first run prints [a CSV row for each runner](demo/results.csv). The second prints one runner's splits and evidence, with clock times in UTC. The third prints [the results after the referee's rulings](demo/ruled_results.csv), and the fourth prints [those results](demo/official_results.csv) with [official times](#official-times). Bad input exits with 2 and says what's wrong. That includes a mat that isn't on the course, and giving `--standard`, `--rulings` or `--explain` more than once, so put all the referees' rulings in one file. Readings of an unknown bib only get a warning.
 
 | File | What it holds |
 |-|-|

@@ -62,7 +62,7 @@ fn report_error(exit_code: u8, message: Str) -> u8 {
 }
 
 fn main() -> u8 {
-  options = cli.read<Options>("marathon") catch e { return cli.report(e) }
+  options = cli.read<Options>("marathon", reject_repeats: true) catch e { return cli.report(e) }
   output = run(options) catch e {
     return match e {
       input.Unreadable(file) => report_error(2, file.message)
