@@ -143,6 +143,15 @@ def lap_marathon():
     check("laps, with no-shows", course, [("line", 6900, 7200)], runners)
 
 
+def early_starts():
+    course = [("line", round(42195 * lap / 4)) for lap in range(5)]
+    runners = []
+    for bib in range(20_000):
+        start = rng.randrange(-60, 0) if bib % 10 == 0 else rng.randrange(600)
+        runners.append((0, true_times(course, start), "early_start" if start < 0 else ""))
+    check("laps, with early starts", course, [("line", 6000, 7200)], runners)
+
+
 def two_lap_marathon():
     course = [("line", 0), ("far", 10549), ("line", 21098), ("far", 31646), ("line", 42195)]
     runners = []
@@ -180,3 +189,4 @@ track_marathon()
 lap_marathon()
 two_lap_marathon()
 ruled_marathon()
+early_starts()
