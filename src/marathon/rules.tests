@@ -369,6 +369,7 @@ test "a note changes which readings are used only if the runner could have been 
 ) {
   blips = marks.first_items(8).map(((mat, tick)) => Blip { bib: 0, mat, tick })
   readings = readings_of(layout, blips).sorted_by(reading => reading.time)
+  after_gun = readings.filter(reading => reading.time >= gun)
   sample = jumbled_race(layout, notes.first_items(3))
   before = used_by(sample, lone_route(sample, readings))
   for mat in 0..layout.mats.size {
@@ -378,7 +379,12 @@ test "a note changes which readings are used only if the runner could have been 
         used_by(sample, lone_route(Race { ..sample, outages: sample.outages + [note] }, readings))
       if after == before { continue }
 
-      ways = [before.size, after.size].flat_map(count => placements(sample, readings, count, 0))
+      // Readings before the gun may always have been a warm-up.
+      ways = [before, after].flat_map(used => {
+        placements(sample, readings, used.size, 0)
+          + placements(sample, after_gun, used.count(((_, time)) => time >= gun), 0)
+      })
+
       expect (note, ways.any(crossings => could_meet(sample, crossings, note))) == (note, true)
     }
   }
