@@ -103,6 +103,10 @@ pub fn Field.tally(
   // reached the checkpoint before it is taken to have come to it.
   needed = min(checkpoint, @arrivals.size - 2)
   was_read = @was_read[checkpoint]
+
+  // Whoever was last seen before any of the notes ended was so before the last one did.
+  last_note = notes.first_where(note => note.until is none)
+    else notes.max_by(note => note.until else anchor.time)
   var nearby = 0, missed = 0
   around = @arrivals_around(anchor, window)
   spec runners = around.map(arrival => arrival.runner)
@@ -118,7 +122,7 @@ pub fn Field.tally(
 
     if arrival.runner == runner { continue }
     has_come = @furthest[arrival.runner] >= needed
-      or notes.any(note => @records[arrival.runner].route.ends_by(note.until))
+      or (last_note is some(note) and @records[arrival.runner].route.ends_by(note.until))
     if not has_come { continue }
 
     nearby += 1
