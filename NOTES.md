@@ -1,7 +1,7 @@
 # Notes
 
 ## Open questions
-None.
+- Is it right that rule 20 gives way to rule 1? With no note, a warm-up or a long cool-down can be taken for part of the run, as when a finish on a shared line becomes the start. A note for the mats that were down puts that right, though it moves the start earlier or the finish later and adds no crossing. For now the note wins.
 
 ## Rules that always hold
 In all of these, a ruled time counts as one of its own runner's readings. Paces and standards are judged on exact times, and never on official ones.
@@ -56,7 +56,7 @@ In all of these, a ruled time counts as one of its own runner's readings. Paces 
 - Times are kept to the microsecond. Only official times are rounded, and a printed pace, which is the exact pace rounded down to the second.
 - The gun time quoted for a possible finish is evidence, so it keeps its fraction with `--official`.
 - Official segments count the time so far from where the first segment begins, even for a runner with no chip time.
-- There's no separate status for not starting. A runner whose readings serve no crossing, such as a warm-up alone, counts as never seen.
+- There's no separate status for not starting. A runner whose readings serve no crossing counts as never seen. A warm-up alone is usually taken for an early start.
 - A ruled time displaces a crossing at the same mat that's exactly `repeat_window` away, before or after it. The crossing's own time is compared, and not the other reads of its pass. Ruled times never displace each other.
 - A displaced reading isn't tried at another checkpoint. Like any unused pass, it's listed by the pass's first read.
 - A ruled time decides who counts as nearby for its runner's misses after it, as a reading would.

@@ -130,7 +130,7 @@ Statuses, reasons and qualifying are decided on the exact times, so 4:00:00.1 sh
 
 ## Limits
 
-- A runner who has just two crossings, and who missed any mat that was down, has no surge. Readings alone can't tell a fast runner from a cheat there, so a cheat can be valid too. An impossible pace still counts.
+- A runner who has just two crossings, and who missed any mat that was down, has no surge. Readings alone can't tell a fast runner from a cheat there, so a cheat can be valid too. An impossible pace still counts. Any note that touches the gap excuses a miss, even one too brief or too early to have lost the reading.
 - With three or more crossings, a cheat needs a bigger surge to be noticed after an outage, since it has to beat their best average too. Lost readings can also still change the comparison with those nearby, so a segment that the others' times would have cleared can be a surge.
 - A group who all skip a mat make it look down, and are judged as if it was. They can be valid, and even an impossible pace there only needs review.
 - On a lap with one mat, someone who stops a lap short after a long outage can be valid, and so can someone further short, since readings can't say how many laps the outage hid. A second mat on the lap removes the doubt, but only while it's working.
@@ -140,12 +140,15 @@ Statuses, reasons and qualifying are decided on the exact times, so 4:00:00.1 sh
 - If the start mat was down, a shortcut before the first crossing shows only as an impossible pace. So 10 km at 2:40 a kilometer and the rest at 6:00 is valid.
 - An impossible gap that takes in both a missed working mat and a mat that was down is a shortened course. Had the down mat worked, it might have put the fast stretch and the miss in different gaps, which only needs review. If the working mat was briefly down too, a note for it sends them for review.
 - Someone who crosses a shared start and finish mat twice, and reaches no other mat, can be taken to have finished. If the second pass comes impossibly soon, they get `fast_pace`, and can get `shortened_course`. If it comes late enough, they can be valid, where the mats between were down or are no more than `allowed_misses`.
+- A division has to be spelled as it is in the standard. A runner in `m` gets `no_standard` from a limit for `M`, with no warning.
+- Hundreds of laps are slow. On a 200 m track, a runner with a missed read takes about half a second, so a field of 200 can take a minute or two.
 
 Adding an outage note can put these right:
 
-- A cool-down that fills a missed read is taken for the finish. Someone whose chip was missed at 41K, and who jogs back over that mat and the line, is timed to their second finish, and can fail the standard. On a course without laps, a note for that mat puts it right, if it covers a time when they could have passed it in the race. On laps it doesn't.
+- A cool-down that fills a missed read is taken for the finish. Someone whose chip was missed at 41K, and who jogs back over that mat and the line, is timed to their second finish, and can fail the standard, even while they need review. On a course without laps, a note for that mat puts it right, if it covers a time when they could have passed it in the race. On laps it doesn't.
 - If the start mat failed with no note, a warm-up over it is taken for the start, and needs review as `early_start`. A note for the start mat that covers their real start puts it right.
 - If the last two mats both fail with no note, a whole pack looks like dropouts and is incomplete. A note for either mat sends them for review as `finish_mat_down`. But a mat with too few runners nearby to judge counts as working, so a runner on their own needs a note for the finish, and for all but `allowed_misses` of the other mats since they were last seen.
+- If the finish mat fails for a few minutes with no note, and reads most of those nearby, the finishers that it lost are incomplete. A note for those minutes sends them for review.
 
 A ruling can put these right, for a runner whose story the referee knows:
 
@@ -155,8 +158,24 @@ A ruling can put these right, for a runner whose story the referee knows:
 - `disqualified` removes a cheat whom an outage or a group's skipped mat left valid.
 - Accepting `fast_pace` clears a surge that lost readings would have explained. An impossible pace or a shortened course can't be accepted, and goes only if ruled times show that it wasn't run.
 
+On laps, the start can be [the wrong pass](#an-early-start-or-a-warm-up). It takes a `time` for the start, and one for each lap whose reading was put in the wrong place, to put these right:
+
+- Someone who warms up and then starts a lap's time after the gun or later, at `fastest_km`, needs review for `early_start` if any of their laps wasn't read.
+- Someone who starts so early that their first lap ends sooner than that is taken to have warmed up. If an outage could have hidden another lap, they can be valid, with a lap taken off their time.
+- An early starter who's read on every lap, and crosses the line again a lap's time after finishing, is timed from the end of their first lap to that pass. They can be valid.
+- If the start wasn't read at all, the end of the first lap can be taken for it. With an outage that could have hidden another lap, that's valid, and a lap too fast.
+
+These give no warning either, and need the referee to know of them:
+
+- Someone whose finish was lost in an outage, and who walks over the line later, is timed to that walk and can fail the standard. A `time` for the finish puts it right.
+- Someone who goes with an earlier wave, and whose start isn't read or is followed by a noted outage that could have hidden another, is timed from their own gun and can qualify. A `time` for the start sends them for review.
+- A shortcut can be valid if the runner crosses the finish again later, or cuts a spur whose mat was down when they could have reached it. So can a ride that lasts most of the race, since that becomes their own pace. `disqualified` removes them.
+- A dropout who steps back over a mat that the course passes again can get `shortened_course`, or be valid if it's the line and they cross it late enough. `dropped_out` keeps them out of the results, though any other reasons stay.
+- Someone who only warmed up can get `early_start` as well as `no_finish`, or need review if the finish mat has a note. `dropped_out` settles it.
+
 Rulings have limits of their own:
 
+- A note that's just a ditto mark (`"`) opens a quoted cell. Two of them swallow the rulings in between and the second one's too, with no warning, so write each note out.
 - The route isn't chosen again. A reading that was put a lap too soon stays there, until its real checkpoint is given a `time` too.
 - A displaced reading leaves a miss like any other. So a ruled time that's far too early can make a shortened course.
 - A ruled time for an earlier lap, at the finish's mat, can be a possible finish. `dropped_out` settles it.
@@ -170,14 +189,15 @@ Rulings have limits of their own:
 
 These are proved of `validate` and its outcomes, for every input. [rules.stet](src/marathon/rules.stet) and [its parts](src/marathon/rules) state them. A ruled time counts as a crossing in all of them, but only for its own runner.
 
-They share one gap. A runner's *route* says which of their passes was which checkpoint. Where several routes fit, choosing among them is only tested, and that includes which pass was the start or the finish. Times, misses, pace and results are proved right for the route that was chosen. So it isn't proved that a time, exact or official, is the one that was really run, or that an outage note never makes a result worse. [REVIEWS.md](REVIEWS.md) has cases where the choice goes wrong.
+They share one gap. A runner's *route* says which of their passes was which checkpoint. Where several routes fit, choosing among them is only tested, and that includes which pass was the start or the finish. Times, misses, pace and results are proved right for the route that was chosen. So it isn't proved that a time, exact or official, is the one that was really run, or that an outage note never makes a result worse. [Limits](#limits) has cases where the choice goes wrong.
 
 **Input**
 - It never panics, given enough memory. It returns a result for each runner, unless a bib is listed twice, a wave has no gun, a reading or a note names a mat that isn't on the course, a runner's division has a limit that's zero or less than the whole course takes at `fastest_km`, or a ruling is bad input by the list above.
 
 **Routes and times**
 - Each crossing that wasn't ruled is a reading of that runner's chip at that checkpoint's mat, and no reading serves two crossings. None is a repeat: it's the first read of its pass, or the last at the start.
-- Before any ruled times, a route has as many passes as can be fitted to the course in order. That count leaves aside passes before the gun, a finish on the gun, and returns to the same mat at an impossible pace. On a course without laps, passes after the finish may be left out too, but only if outage notes make up for as many checkpoints as they'd add.
+- Before any ruled times, a route has as many passes as can be fitted to the course in order. That count leaves aside passes before the gun, a finish on the gun, and returns to the same mat at an impossible pace. On a course without laps, passes after the finish may be left out too.
+- Counting all of those passes, a route is shorter than the longest that fits by no more than its checkpoints that an outage could have hidden. Those have no crossing, and a note for their mat covers a time when the runner could have been there, after their gun and at a possible pace from the crossings on either side.
 - Chip time runs to the finish crossing from the start crossing, or from the gun if there's none, and gun time runs from the gun. The segments join each crossing to the next, and add up exactly to chip time. A finisher has neither time if they have no start crossing and were already on the course at the gun.
 
 **Misses**
@@ -212,8 +232,8 @@ They share one gap. A runner's *route* says which of their passes was which chec
 - Each official segment is less than a second from the exact one. At each crossing they come to the time so far, rounded up, and in all they add up exactly to the official chip time.
 - All of them are whole seconds, for any run of less than 36,000 years.
 
-In choosing a route, these are only tested: which lap or checkpoint a pass was when several fit, whether a last reading was the finish, whether outages could have hidden a gap, and when a reading before the gun, a quick return or a cool-down is believed.
+In choosing a route, these are only tested: which lap or checkpoint a pass was when several fit, whether a last reading was the finish, whether outages could have hidden a gap, and when a reading before the gun, a quick return or a cool-down is believed. So is the limit for an early start on laps. It's also only tested that a note which the runner couldn't have met changes none of the readings that are used, and that a note doesn't move a finish later or a start earlier. That last is also checked against the route with no notes, for any runner who has a gap and an unused pass between their gun and their last crossing.
 
-Also only tested are the default criteria, the paces quoted in a surge's evidence, the gun time quoted for a possible finish, the lists of unused readings and unknown bibs, the count of repeats, which error bad input gets, and reading and printing files. That includes printing each ruling in the evidence, the warning for one that had no effect, and refusing a row with an unknown ruling or reason, or with a subject or time that's missing or that it doesn't take. It also includes printing official times. The library only reads an outcome to work those out, but that `--official` prints the same statuses, reasons and qualifications is only tested. A course's order and an outage's ends are checked at run time, as they're read or built.
+Also only tested are the default criteria, the paces quoted in a surge's evidence, the gun time quoted for a possible finish, the lists of unused readings and unknown bibs, the count of repeats, which error bad input gets, refusing a repeated option, and reading and printing files. That includes printing each ruling in the evidence, the warning for one that had no effect, and refusing a row with an unknown ruling or reason, or with a subject or time that's missing or that it doesn't take. It also includes printing official times. The library only reads an outcome to work those out, but that `--official` prints the same statuses, reasons and qualifications is only tested. A course's order and an outage's ends are checked at run time, as they're read or built.
 
-The tests try every way that outages can take some of a runner's readings, on six kinds of course, and generated jumbles of readings. They compare a finisher's route with every placement of their readings, and try cool-downs, dropouts and missed reads on laps, and mats that failed with no note. They try a missed read on laps whose other mats are down, and limits on either side of the fastest valid finish. They try generated rulings on those jumbles, and check that a ruled time gives the result that the lost reading would have. test/big_race.py, which needs Python 3, checks a made-up race of 60,000 runners against each one's true story. Its million readings take a second or two. It also gives each of 60,000 runners a ruled finish, and runs each race again with `--official`.
+The tests try every way that outages can take some of a runner's readings, on six kinds of course, and generated jumbles of readings. They compare a finisher's route with every placement of their readings, and try cool-downs, dropouts and missed reads on laps, and mats that failed with no note. They try a missed read on laps whose other mats are down, and limits on either side of the fastest valid finish. They add notes at every time of day to jumbles and to runners who cross the start and the finish twice, and take every set of readings from an early starter. They try generated rulings on those jumbles, and check that a ruled time gives the result that the lost reading would have. test/big_race.py, which needs Python 3, checks a made-up race of 60,000 runners against each one's true story. Its million readings take a second or two. It also gives each of 60,000 runners a ruled finish, and runs each race again with `--official`.

@@ -1,5 +1,7 @@
 # Reviews
 
+Each review describes the code as it was then. Since the second, the first review's bugs 1 to 3 and the second's bugs 1 and 2 have been fixed, and a repeated option is refused. README.md has the rest among its limits.
+
 ## 2027-01-09, at b68df0b
 
 ### What was tried
