@@ -1,32 +1,22 @@
 # Notes
 
-## Open questions
-- Is it right that rule 20 gives way to rule 1? With no note, a warm-up or a long cool-down can be taken for part of the run, as when a finish on a shared line becomes the start. A note for the mats that were down puts that right, though it moves the start earlier or the finish later and adds no crossing. For now the note wins.
-
 ## Rules that always hold
-In all of these, a ruled time counts as one of its own runner's readings. Paces and standards are judged on exact times, and never on official ones.
+In all of these, a ruled time counts as one of its own runner's readings.
 
-1. A missed reading at a mat known to be down never counts against a runner. For one with no crossings at all, rule 8 decides instead.
+1. A missed reading at a mat known to be down never counts against a runner. For one with no crossings at all, rule 7 decides instead.
 2. Each reading serves at most one crossing.
 3. Whatever the rulings, segment times add up exactly to chip time, and official segment times add up exactly to official chip time.
 4. Pace alone can only send a result for review.
-5. Whatever the rulings, no finish is valid without a read or ruled finish, or with a segment at an impossible pace.
-6. Nobody qualifies without a valid finish inside their division's standard.
-7. A runner isn't sent for review merely for being faster than those nearby, when a mat that was down left them no pace of their own to compare.
-8. A runner who was never seen is incomplete, unless noted outages could have hidden their whole run or they're disqualified.
-9. A runner who missed only mats that were down has a surge only if, whatever times the lost readings had, some segment would have been impossible or would have beaten their own pace by that much.
-10. The best average (README.md) plays no part for a runner who missed no mat that was down.
-11. Nobody is judged against a limit that no valid finish could meet.
-12. A runner whose last reading could be their finish, by the rule in README.md, never gets `no_finish`.
-13. A possible finish is never valid and never qualifies, and changes no other runner's result.
-14. A ruling changes nothing in any other runner's result, and always shows in its own runner's evidence.
-15. Someone who's disqualified or ruled to have dropped out is never valid and never qualifies.
-16. An official chip or gun time is never faster than the time that was really run.
-17. Every official time is less than a second from the exact one.
-18. Asking for official times changes nobody's status, reasons or qualification.
-19. A note changes which of a runner's readings are used only if they could have been at that mat while it was down, after their gun and at a possible pace.
-20. A note never moves a finish to a later pass, or a start to an earlier one, unless that pass fills a gap. Rule 1 comes first where, without the note, a warm-up or a cool-down is taken for part of the run.
-21. An option that takes a value is never silently ignored.
+5. Nobody qualifies without a valid finish inside their division's standard. Whatever the rulings, no result is valid without a read or ruled finish, with a segment at an impossible pace, or for someone who's disqualified or ruled to have dropped out.
+6. Mats that were down never make a surge. A runner who missed only those has one only if, whatever times the lost readings had, some segment would have been impossible or would have beaten their own pace by `surge_percent`. If such a mat left them no pace of their own to compare, being faster than those nearby is no surge either. A runner who missed no such mat gets no such allowance.
+7. A runner who was never seen is incomplete, unless noted outages could have hidden their whole run or they're disqualified.
+8. Nobody is judged against a limit that no valid finish could meet.
+9. A runner whose last reading could be their finish never gets `no_finish`. A possible finish is never valid, never qualifies and changes no other runner's result.
+10. A ruling changes nothing in any other runner's result, and always shows in its own runner's evidence.
+11. An official time is less than a second from the exact time that the readings give, and an official chip or gun time is never faster than that. Paces and standards are judged on exact times, so asking for official ones changes nobody's status, reasons or qualification.
+12. A note changes which of a runner's readings are used only if they could have met its outage, by being at that mat while it was down, after their gun and at a possible pace.
+13. A note never moves a finish to a later pass, or a start to an earlier one, unless that pass fills a gap. Rule 1 comes first where, without the note, a warm-up or a cool-down is taken for part of the run.
+14. An option that takes a value is never silently ignored.
 
 ## Other rules
 - If several limits are impossible, the error names that of the first such runner listed.
