@@ -1,5 +1,6 @@
-// These tests run the real main on a simulated machine, which has the demo's files.
+// These tests run the real main on a simulated machine, most of them with the demo's files.
 import server/scenarios { CommandResult, run_command, start_command, write_file }
+import ./race_files { down, refusal_in, two_laps, with_race, write_race, write_standard }
 
 const race_json: Str = embed "../demo/race.json"
 const runners_csv: Str = embed "../demo/runners.csv"
@@ -32,8 +33,7 @@ fn refusal(name: Str, original: Str, before: Str, after: Str) -> Text {
   write_file(name, original.replace(before, after))
   ran = run_command(demo)
   write_file(name, original)
-  expect ran.exit_code == 2 and ran.stdout == ""
-  ran.stderr.trim().trim_prefix("marathon: ")
+  refusal_in(ran)
 }
 
 test "the demo's results" with scenarios {
@@ -124,32 +124,9 @@ test "a mistake in a file is refused, with where it is" with scenarios {
   })
 }
 
-// Mats "line" and "far" on two laps, with the gun at 9:00. `extras` has any more of the race's
-// JSON.
-fn write_two_laps(extras: Str = "") {
-  fields = `
-    "course": [
-      {"name": "Start", "mat": "line", "meters": 0},
-      {"name": "Far 1", "mat": "far", "meters": 10549},
-      {"name": "Half", "mat": "line", "meters": 21098},
-      {"name": "Far 2", "mat": "far", "meters": 31646},
-      {"name": "Finish", "mat": "line", "meters": 42195}
-    ],
-    "waves": {"1": "2027-04-11T09:00:00Z"}
-    `
-  write_file("race", "\{{fields}{extras}}")
-  write_file("runners", "bib,wave,division\n1,1,open\n")
-}
-
-// "line@09:00:10 far@09:45:00" is two readings of bib 1.
-fn write_readings(log: Str) {
-  rows = log.words().map(word => "1,{word.replace("@", ",2027-04-11T")}Z\n")
-  write_file("readings", "bib,mat,time\n" + rows.join(""))
-}
-
 // `limits` is the inside of a JSON object.
 fn run_with_limits(limits: Str, basis: Str = "chip") -> CommandResult {
-  write_file("standard", "\{\"basis\": \"{basis}\", \"limits\": \{{limits}}}")
+  write_standard(limits, basis)
   run_command(demo)
 }
 
@@ -166,25 +143,21 @@ const three_hours = "line@09:00:10 far@09:45:00 line@10:30:00 far@11:15:00 line@
 
 test "a limit is refused if it's less than the course takes at the fastest pace" with scenarios {
   basis = each("chip", "gun")
-  with_demo(() => {
-    write_two_laps()
-    write_readings(three_hours)
+  with_race(two_laps, [three_hours], () => {
     expect run_with_limits(`"open": "3:25"`, basis) == refused_limit("open", "3:25")
     expect run_with_limits(`"open": "1:45:29.24"`, basis) == refused_limit("open", "1:45:29.24")
     expect run_with_limits(`"open": "1:45:29.25"`, basis)
       == printed("1,valid,3:00:00,3:00:10,does_not_meet,,")
     expect run_with_limits(`"open": "3:25:00"`, basis) == printed("1,valid,3:00:00,3:00:10,meets,,")
 
-    write_two_laps(`, "criteria": {"fastest_km": "2:00"}`)
+    write_race(two_laps, criteria: `"fastest_km": "2:00"`)
     expect run_with_limits(`"open": "1:30:00"`, basis)
       == printed("1,valid,3:00:00,3:00:10,does_not_meet,,")
   })
 }
 
 test "an impossible limit is refused only once a runner is listed in its division" with scenarios {
-  with_demo(() => {
-    write_two_laps()
-    write_readings(three_hours)
+  with_race(two_laps, [three_hours], () => {
     limits = `"open": "3:25:00", "masters": "3:25"`
     expect run_with_limits(limits) == printed("1,valid,3:00:00,3:00:10,meets,,")
 
@@ -194,10 +167,8 @@ test "an impossible limit is refused only once a runner is listed in its divisio
 }
 
 test "a possible finish is reported with the gun time that it would give" with scenarios {
-  with_demo(() => {
-    write_two_laps(`, "outages": [{"mat": "far"}]`)
-    write_readings("line@09:00:10 line@12:55:00")
-    evidence = "missed Far 1: mat known to be down; last seen at Half; "
+  with_race(two_laps, ["line@09:00:10 line@12:55:00"], down("far"), () => {
+    evidence = "missed Out: mat known to be down; last seen at Half; "
       + "the last reading could be the finish in a gun time of 3:55:00"
     expect run_with_limits(`"open": "4:00:00"`)
       == printed("1,needs_review,,,undecided,possible_finish,\"{evidence}\"")

@@ -1,21 +1,10 @@
 // Official times, tried on the real main with files as the crew would write them.
 
-import server/scenarios { write_file }
-import ./main
-import ./race_files { first_row, run_with, write_race, write_runs }
+import server/scenarios
+import ./race_files { down, first_row, five_mats, run_with, two_laps, with_race }
+import ./race_files { write_runs, write_standard }
 
-const five_mats = "Start:start:0 10K:10:10000 20K:20:20000 30K:30:30000 Finish:finish:42195"
 const up_to_30k = "start@09:00:10 10@09:55:00 20@10:50:00 30@11:45:00"
-
-// Bib 1 has these readings, and a chip-time limit of 4:00:00.
-fn with_run(log: Str, scene: fn()) {
-  scenarios.run(main.main, autostart: false, () => {
-    write_race(five_mats)
-    write_runs([log])
-    write_file("standard", `{"limits": {"open": "4:00:00"}}`)
-    scene()
-  })
-}
 
 fn official_row(rulings: [Str] = []) -> List<Text> { first_row(run_with(rulings, "--official")) }
 
@@ -32,7 +21,7 @@ fn official_segments(rulings: [Str] = []) -> List<Text> {
 }
 
 test "times are rounded up, but only with the option" with scenarios {
-  with_run("{up_to_30k} finish@12:52:10.2", () => {
+  with_race(five_mats, ["{up_to_30k} finish@12:52:10.2"], () => {
     expect official_row() == ["1,valid,3:52:01,3:52:11,meets,", ""]
     expect first_row(run_with([])) == ["1,valid,3:52:00.2,3:52:10.2,meets,", ""]
 
@@ -56,7 +45,7 @@ test "times are rounded up, but only with the option" with scenarios {
 }
 
 test "a whole time stays as it is, and one more microsecond adds a second" with scenarios {
-  with_run("{up_to_30k} finish@12:52:10", () => {
+  with_race(five_mats, ["{up_to_30k} finish@12:52:10"], () => {
     expect official_row()[0] == "1,valid,3:52:00,3:52:10,meets,"
     write_runs(["{up_to_30k} finish@12:52:10.000001"])
     expect official_row()[0] == "1,valid,3:52:01,3:52:11,meets,"
@@ -65,7 +54,7 @@ test "a whole time stays as it is, and one more microsecond adds a second" with 
 
 test "it's the time that's rounded, and not the readings" with scenarios {
   log = "start@09:00:10.2 10@09:55:00.2 20@10:50:00.2 30@11:45:00.2"
-  with_run("{log} finish@12:52:10.2", () => {
+  with_race(five_mats, ["{log} finish@12:52:10.2"], () => {
     expect official_row()[0] == "1,valid,3:52:00,3:52:11,meets,"
     write_runs(["{log} finish@12:52:10.7"])
     expect official_row()[0] == "1,valid,3:52:01,3:52:11,meets,"
@@ -74,12 +63,12 @@ test "it's the time that's rounded, and not the readings" with scenarios {
 
 test "qualifying is decided on the exact time" with scenarios {
   log = "start@09:00:10 10@09:57:00 20@10:54:00 30@11:51:00"
-  with_run("{log} finish@13:00:09.1", () => {
+  with_race(five_mats, ["{log} finish@13:00:09.1"], () => {
     expect official_row()[0] == "1,valid,4:00:00,4:00:10,meets,"
     write_runs(["{log} finish@13:00:10.1"])
     expect official_row()[0] == "1,valid,4:00:01,4:00:11,does_not_meet,"
 
-    write_file("standard", `{"limits": {"open": "4:00:00.5"}}`)
+    write_standard(`"open": "4:00:00.5"`)
     expect official_row()[0] == "1,valid,4:00:01,4:00:11,meets,"
   })
 }
@@ -87,7 +76,7 @@ test "qualifying is decided on the exact time" with scenarios {
 const just_too_fast = "start@09:00:10 10@09:55:00 20@10:19:59.5 30@11:44:59.5 finish@12:52:09.5"
 
 test "a pace that's impossible by half a second stays impossible" with scenarios {
-  with_run(just_too_fast, () => {
+  with_race(five_mats, [just_too_fast], () => {
     expected: List<Text> = [
       "1,needs_review,3:52:00,3:52:10,undecided,fast_pace",
       "10K to 20K at 2:29/km is impossibly fast",
@@ -104,8 +93,7 @@ test "a pace that's impossible by half a second stays impossible" with scenarios
 }
 
 test "a ruled finish is rounded, and keeps its fraction in the evidence" with scenarios {
-  with_run("10@09:55:00 20@10:50:00 30@11:45:00", () => {
-    write_race(five_mats, `{"mat": "start"}`)
+  with_race(five_mats, ["10@09:55:00 20@10:50:00 30@11:45:00"], down("start"), () => {
     video = "1,time,Finish,@12:52:10.4Z,video"
     expect official_segments([video]) == ["55:00", "55:00", "55:00", "1:07:11"]
     expect official_row([video]) == [
@@ -118,7 +106,8 @@ test "a ruled finish is rounded, and keeps its fraction in the evidence" with sc
 }
 
 test "an early start keeps its fraction in the evidence" with scenarios {
-  with_run("start@08:59:58.5 10@09:55:00.5 20@10:50:00.5 30@11:45:00.5 finish@12:52:10.5", () => {
+  log = "start@08:59:58.5 10@09:55:00.5 20@10:50:00.5 30@11:45:00.5 finish@12:52:10.5"
+  with_race(five_mats, [log], () => {
     expect official_row() == [
       "1,needs_review,3:52:12,3:52:11,undecided,early_start",
       "crossed Start 0:01.5 before their wave's gun",
@@ -127,9 +116,7 @@ test "an early start keeps its fraction in the evidence" with scenarios {
 }
 
 test "a possible finish has no times, and its evidence keeps the fraction" with scenarios {
-  with_run("line@09:00:10 line@12:55:00.4", () => {
-    two_laps = "Start:line:0 Out:far:10549 Half:line:21098 Again:far:31646 Finish:line:42195"
-    write_race(two_laps, `{"mat": "far"}`)
+  with_race(two_laps, ["line@09:00:10 line@12:55:00.4"], down("far"), () => {
     expect official_row() == [
       "1,needs_review,,,undecided,possible_finish",
       "missed Out: mat known to be down",
@@ -140,21 +127,23 @@ test "a possible finish has no times, and its evidence keeps the fraction" with 
 }
 
 test "segments add up to the official chip time, so not all are rounded up" with scenarios {
-  with_run("start@09:00:10 10@09:55:00.3 20@10:50:00.6 30@11:45:00.9 finish@12:52:11.2", () => {
+  log = "start@09:00:10 10@09:55:00.3 20@10:50:00.6 30@11:45:00.9 finish@12:52:11.2"
+  with_race(five_mats, [log], () => {
     expect official_row()[0] == "1,valid,3:52:02,3:52:12,meets,"
     expect official_segments() == ["54:51", "55:00", "55:00", "1:07:11"]
   })
 }
 
 test "two crossings in the same second can have a segment of 0:00" with scenarios {
-  with_run("start@09:00:10 10@09:55:00.3 20@09:55:00.6 30@11:45:00 finish@12:52:10", () => {
+  log = "start@09:00:10 10@09:55:00.3 20@09:55:00.6 30@11:45:00 finish@12:52:10"
+  with_race(five_mats, [log], () => {
     expect official_row()[0] == "1,needs_review,3:52:00,3:52:10,undecided,fast_pace"
     expect official_segments() == ["54:51", "0:00", "1:49:59", "1:07:10"]
   })
 }
 
 test "a dropout has no official time, but their segments are rounded" with scenarios {
-  with_run("start@09:00:10 10@09:55:00.3", () => {
+  with_race(five_mats, ["start@09:00:10 10@09:55:00.3"], () => {
     expect official_row()[0] == "1,incomplete,,,does_not_meet,no_finish"
     expect not explained().contains(" time ")
     expect official_segments() == ["54:51"]

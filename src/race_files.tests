@@ -2,16 +2,43 @@
 
 import csv
 import server/scenarios { CommandResult, run_command, write_file }
+import ./main
 
-// Each checkpoint is "name:mat:meters", and `outages` is the inside of a JSON list.
-pub fn write_race(checkpoints: Str, outages: Str = "", gun: Str = "09:00") {
-  course = checkpoints.words().map(word => {
+// Each checkpoint of a course is "name:mat:meters".
+pub const five_mats = "Start:start:0 10K:10:10000 20K:20:20000 30K:30:30000 Finish:finish:42195"
+pub const two_laps = "Start:line:0 Out:far:10549 Half:line:21098 Again:far:31646 Finish:line:42195"
+pub const four_laps = "Start:line:0 1:line:10549 2:line:21098 3:line:31646 Finish:line:42195"
+
+// Sets the scene with `write_race` and `write_runs`, and a chip-time limit of 4:00:00.
+pub fn with_race(course: Str, logs: [Text], outages: Str = "", gun: Str = "09:00", scene: fn()) {
+  scenarios.run(main.main, autostart: false, () => {
+    write_race(course, outages, gun)
+    write_runs(logs)
+    write_standard(`"open": "4:00:00"`)
+    scene()
+  })
+}
+
+// `outages` is the inside of a JSON list, and `criteria` is that of an object.
+pub fn write_race(course: Str, outages: Str = "", gun: Str = "09:00", criteria: Str = "") {
+  checkpoints = course.words().map(word => {
     [name, mat, meters] = word.split(':').list() else panic("a bad checkpoint")
     "\{\"name\": \"{name}\", \"mat\": \"{mat}\", \"meters\": {meters}}"
   })
 
-  waves = "\"waves\": \{\"1\": \"2027-04-11T{gun}:00Z\"}"
-  write_file("race", "\{\"course\": [{course.join(",")}], {waves}, \"outages\": [{outages}]}")
+  var fields: Text = "\"course\": [{checkpoints.join(",")}]"
+  fields += ", \"waves\": \{\"1\": \"2027-04-11T{gun}:00Z\"}"
+  fields += ", \"outages\": [{outages}]"
+  if not criteria.is_empty() { fields += ", \"criteria\": \{{criteria}}" }
+  write_file("race", "\{{fields}}")
+}
+
+// An outage note as JSON. An end that's empty is left open.
+pub fn down(mat: Str, from: Str = "", until: Str = "") -> Text {
+  var fields: Text = "\"mat\": \"{mat}\""
+  if not from.is_empty() { fields += ", \"from\": \"2027-04-11T{from}:00Z\"" }
+  if not until.is_empty() { fields += ", \"until\": \"2027-04-11T{until}:00Z\"" }
+  "\{{fields}}"
 }
 
 // The logs are those of bibs 1, 2 and so on, and "10@09:55:00" is a reading at mat 10.
@@ -24,6 +51,13 @@ pub fn write_runs(logs: [Text]) {
 
   write_file("runners", runners)
   write_file("readings", readings)
+}
+
+// `limits` is the inside of a JSON object. With no basis, the file leaves it to the default.
+pub fn write_standard(limits: Str, basis: Str = "") {
+  var fields: Text = "\"limits\": \{{limits}}"
+  if not basis.is_empty() { fields += ", \"basis\": \"{basis}\"" }
+  write_file("standard", "\{{fields}}")
 }
 
 // In a row, @ stands for the day of the race.
@@ -40,4 +74,10 @@ pub fn first_row(ran: CommandResult) -> List<Text> {
   var parts: List<Text> = [cells[..6].join(",")]
   for finding in cells[6].split_text("; ") { parts.push(finding) }
   parts
+}
+
+// Expects the run to have refused its input, and returns the message.
+pub fn refusal_in(ran: CommandResult) -> Text {
+  expect (ran.exit_code, ran.stdout) == (2, "")
+  ran.stderr.trim().trim_prefix("marathon: ")
 }

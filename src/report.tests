@@ -1,31 +1,14 @@
 // The evidence that a reviewer reads, for each kind that the demo doesn't show.
 
 import marathon { validate }
-import marathon/course { Checkpoint }
 import marathon/race { Outage, Runner }
+import marathon/samples { race_over, reads }
 
-const gun = Moment.from_seconds(1_807_430_400)
-
-// Mats S, A, B and F are 10 km apart. "S0 A50" is a reading at S on the gun, and one at A 50
-// minutes later. Returns the first runner's evidence.
+// Each log is one runner's, on mats S, A, B and F. Returns the first runner's evidence.
 fn evidence_for(logs: [Str], take outages: List<Outage> = []) -> List<Text> {
-  mats = "SABF"
-  course = List.filled_by(4, i => Checkpoint {
-    name: "{10 * i}K",
-    mat: mats[i..i + 1],
-    meters: 10_000 * i,
-  })
-
-  race = Race { course, waves: Map.of_pairs([("1", gun)]), outages }
+  race = race_over("SABF", outages)
   runners = List.filled_by(logs.size, i => Runner { bib: "{i}", wave: "1" })
-  var readings = List<Reading>()
-  for i, log in logs {
-    for word in log.words() {
-      minutes = word[1..].to_int() else panic("a bad time")
-      readings.push(Reading { bib: "{i}", mat: word[..1], time: gun + 1m * minutes })
-    }
-  }
-
+  readings = List.filled_by(logs.size, i => reads(logs[i], runners[i].bib)).join([])
   findings(race, validate(race, runners, readings).outcomes[0])
 }
 

@@ -1,27 +1,16 @@
 // The referee's rulings, tried on the real main with files as the crew would write them.
 
-import server/scenarios { CommandResult, run_command, write_file }
-import ./main
-import ./race_files { first_row, run_with, write_race, write_runs }
+import server/scenarios { CommandResult, run_command }
+import ./race_files { down, first_row, refusal_in, run_with, two_laps, with_race }
+import ./race_files { write_race, write_runs, write_standard }
 
 const six_mats =
   "Start:start:0 10K:10:10000 20K:20:20000 30K:30:30000 41K:41:41000 " + "Finish:finish:42195"
 
 const usual = "start@09:00:10 10@09:55:00 20@10:50:00 30@11:45:00 41@12:45:30 finish@12:52:10"
-const two_laps = "Start:line:0 Out:far:10549 Half:line:21098 Again:far:31646 Finish:line:42195"
 
 const met = "1,valid,3:52:00,3:52:10,meets,"
 const too_few = "too few nearby runners to check the mat (0)"
-
-// Bib 1 has the usual run, and a chip-time limit of 4:00:00.
-fn with_race(scene: fn()) {
-  scenarios.run(main.main, autostart: false, () => {
-    write_race(six_mats)
-    write_runs([usual])
-    write_file("standard", `{"limits": {"open": "4:00:00"}}`)
-    scene()
-  })
-}
 
 fn without(log: Str, mats: [Str]) -> Text {
   log.words().filter(word => not mats.has(word.cut('@').0)).join(" ")
@@ -41,22 +30,18 @@ fn unused_with(rulings: [Str]) -> List<Text> {
   })
 }
 
-fn refusal(rulings: [Str]) -> Text {
-  ran = run_with(rulings)
-  expect (ran.exit_code, ran.stdout) == (2, "")
-  ran.stderr.trim().trim_prefix("marathon: ")
-}
+fn refusal(rulings: [Str]) -> Text { refusal_in(run_with(rulings)) }
 
 test "rulings with only a header, or with blank rows, change nothing" with scenarios {
-  with_race(() => {
+  with_race(six_mats, [usual], () => {
     unruled = run_command("race runners readings --standard standard")
     expect run_with([]) == unruled and run_with([",,,,"]) == unruled
   })
 }
 
 test "a disqualified dropout keeps their time, in either order of rulings" with scenarios {
-  with_race(() => {
-    write_runs([without(usual, ["10", "20"])] + List.filled(5, without(usual, ["20"])))
+  logs = [without(usual, ["10", "20"])] + List.filled(5, without(usual, ["20"]))
+  with_race(six_mats, logs, () => {
     (out, barred) = ("1,dropped_out,,,took a taxi", "1,disqualified,,,swapped bibs")
     expected: List<Text> = [
       "1,disqualified,3:52:00,3:52:10,does_not_meet,disqualified dropped_out",
@@ -71,8 +56,7 @@ test "a disqualified dropout keeps their time, in either order of rulings" with 
 }
 
 test "a ruling shows for a runner who was never seen" with scenarios {
-  with_race(() => {
-    write_runs([""])
+  with_race(six_mats, [""], () => {
     expect row_with(["1,dropped_out,,,ill"]) == [
       "1,incomplete,,,does_not_meet,dropped_out no_finish",
       "never seen on the course",
@@ -82,7 +66,7 @@ test "a ruling shows for a runner who was never seen" with scenarios {
 }
 
 test "a bad ruling is refused, with its bib" with scenarios {
-  with_race(() => {
+  with_race(six_mats, [usual], () => {
     expect refusal(["9,disqualified,,,x"]) == "bib 9 has a ruling, but isn't among the runners"
     expect refusal(["1,banned,,,x"]) == `rulings: bib 1: there's no ruling called "banned"`
     expect refusal(["1,disqualified,,,"]) == "bib 1 has a ruling with an empty note"
@@ -94,8 +78,7 @@ test "a bad ruling is refused, with its bib" with scenarios {
 }
 
 test "a video time gives a finisher their result, and is judged like a reading" with scenarios {
-  with_race(() => {
-    write_runs([without(usual, ["finish"])])
+  with_race(six_mats, [without(usual, ["finish"])], () => {
     expect row_with([])[0] == "1,incomplete,,,does_not_meet,no_finish"
     expect row_with(["1,time,Finish,@12:52:10Z,video"])
       == [met, "ruling: time for Finish of 2027-04-11T12:52:10.000Z (video)"]
@@ -105,12 +88,8 @@ test "a video time gives a finisher their result, and is judged like a reading" 
 }
 
 test "a ruled start makes a chip time exact" with scenarios {
-  with_race(() => {
-    write_race(
-      six_mats,
-      `{"mat": "start", "from": "2027-04-11T09:00:00Z", "until": "2027-04-11T09:15:00Z"}`,
-    )
-    write_runs(["10@10:05:00 20@11:00:00 30@11:55:00 41@12:55:30 finish@13:02:10"])
+  log = "10@10:05:00 20@11:00:00 30@11:55:00 41@12:55:30 finish@13:02:10"
+  with_race(six_mats, [log], down("start", "09:00", "09:15"), () => {
     expect row_with([])[0] == "1,valid,4:02:10,4:02:10,undecided,"
     expect row_with(["1,time,Start,@09:10:10Z,x"])[0] == "1,valid,3:52:00,4:02:10,meets,"
     expect row_with(["1,time,Start,@09:02:09Z,x"])[0] == "1,valid,4:00:01,4:02:10,does_not_meet,"
@@ -118,9 +97,7 @@ test "a ruled start makes a chip time exact" with scenarios {
 }
 
 test "a possible finish is settled by a time, or as a dropout" with scenarios {
-  with_race(() => {
-    write_race(two_laps, `{"mat": "far"}`)
-    write_runs(["line@09:00:10 line@12:55:00"])
+  with_race(two_laps, ["line@09:00:10 line@12:55:00"], down("far"), () => {
     expect row_with([])[0] == "1,needs_review,,,undecided,possible_finish"
 
     (same_pass, later_pass) = (["1,time,Finish,@12:55:10Z,x"], ["1,time,Finish,@12:55:11Z,x"])
@@ -134,8 +111,7 @@ test "a possible finish is settled by a time, or as a dropout" with scenarios {
 }
 
 test "a ruled finish undoes a cool-down, and is marked in the splits" with scenarios {
-  with_race(() => {
-    write_runs([without(usual, ["41"]) + " 41@13:05:00 finish@13:15:10"])
+  with_race(six_mats, [without(usual, ["41"]) + " 41@13:05:00 finish@13:15:10"], () => {
     expect row_with([])[0] == "1,valid,4:15:00,4:15:10,does_not_meet,"
 
     // The first pass over the finish is unused, as it was without the ruling.
@@ -166,16 +142,15 @@ test "a ruled finish undoes a cool-down, and is marked in the splits" with scena
 }
 
 test "a ruled time replaces an impossible reading" with scenarios {
-  with_race(() => {
-    write_runs([usual.replace("10:50", "10:10")])
+  with_race(six_mats, [usual.replace("10:50", "10:10")], () => {
     expect row_with(["1,time,20K,@10:50:00Z,x"])[0] == met
     expect unused_with(["1,time,20K,@10:50:00Z,x"]) == ["20@10:10:00"]
   })
 }
 
 test "times that are ruled for others don't make a failed mat look as if it worked" with scenarios {
-  with_race(() => {
-    write_runs([without(usual, ["10", "20"])] + List.filled(5, without(usual, ["20"])))
+  logs = [without(usual, ["10", "20"])] + List.filled(5, without(usual, ["20"]))
+  with_race(six_mats, logs, () => {
     times = List.filled_by(5, i => "{i + 2},time,20K,@10:50:00Z,x")
     expect row_with([])[0] == met
     expect row_with(times.map(row => row[..]) + ["2,disqualified,,,x"]) == row_with([])
@@ -183,7 +158,7 @@ test "times that are ruled for others don't make a failed mat look as if it work
 }
 
 test "a bad ruled time is refused, with its bib" with scenarios {
-  with_race(() => {
+  with_race(six_mats, [usual], () => {
     expect refusal(["1,time,,@10:00:00Z,x"]) == "rulings: bib 1: time needs a subject"
     expect refusal(["1,time,10K,,x"]) == "rulings: bib 1: time needs a time"
     expect refusal(["1,disqualified,,,x", "2,time,10K,10:00,x"])
@@ -207,7 +182,7 @@ test "a bad ruled time is refused, with its bib" with scenarios {
 }
 
 test "accepting a reason clears just that one, and leaves the evidence" with scenarios {
-  with_race(() => {
+  with_race(six_mats, [usual], () => {
     (misses, early) = ("1,accept,too_many_misses,,photos", "1,accept,early_start,,sent early")
     missed: List<Text> = ["missed 10K: {too_few}", "missed 20K: {too_few}"]
     write_runs([without(usual, ["10", "20"])])
@@ -225,9 +200,9 @@ test "accepting a reason clears just that one, and leaves the evidence" with sce
       "ruling: accept early_start (sent early)",
     ]
 
-    write_file("standard", `{"basis": "gun", "limits": {"open": "3:55:00"}}`)
+    write_standard(`"open": "3:55:00"`, "gun")
     expect row_with([early, misses])[0] == "1,valid,3:57:00,3:52:10,does_not_meet,"
-    write_file("standard", `{"basis": "gun", "limits": {"open": "3:57:00"}}`)
+    write_standard(`"open": "3:57:00"`, "gun")
     expect row_with([early, misses])[0] == "1,valid,3:57:00,3:52:10,meets,"
   })
 }
@@ -241,7 +216,7 @@ fn warned(rulings: [Str], warning: Str) -> Text {
 }
 
 test "a surge can be accepted, and an impossible pace can't" with scenarios {
-  with_race(() => {
+  with_race(six_mats, [usual], () => {
     accept = "1,accept,fast_pace,,x"
     write_runs([usual.replace("10:50", "10:25")])
     expect row_with([accept])
@@ -259,10 +234,10 @@ test "a surge can be accepted, and an impossible pace can't" with scenarios {
 
 test "accepting has no effect without the reason or a chip time, or with an impossible segment"
     with scenarios {
-  with_race(() => {
+  with_race(six_mats, [usual], () => {
     accept = ["1,accept,early_start,,x"]
     no_effect = "ruling: accept early_start (x) had no effect, since"
-    write_file("standard", `{"basis": "gun", "limits": {"open": "3:52:05"}}`)
+    write_standard(`"open": "3:52:05"`, "gun")
     expect warned(accept, "{no_effect} the runner doesn't have that reason")
       == "1,valid,3:52:00,3:52:10,does_not_meet,"
 
@@ -278,7 +253,7 @@ test "accepting has no effect without the reason or a chip time, or with an impo
 }
 
 test "a bad acceptance is refused, with its bib" with scenarios {
-  with_race(() => {
+  with_race(six_mats, [usual], () => {
     for reason in ["no_finish", "shortened_course"] {
       expect refusal(["1,accept,{reason},,x"])
         == "bib 1 has a ruling to accept {reason}, which can't be accepted"
