@@ -2,10 +2,8 @@
 // write them.
 
 import server/scenarios
-import ./race_files { down, first_row, five_mats, four_laps, run_with, two_laps, with_race }
-import ./race_files { write_race, write_runs }
-
-fn result() -> Text { first_row(run_with([]))[0] }
+import ./race_files { down, first_row, five_mats, four_laps, result, run_with, two_laps }
+import ./race_files { with_race, write_race, write_runs }
 
 fn misses() -> List<Text> {
   first_row(run_with([])).filter(part => part.starts_with("missed "))
@@ -24,6 +22,17 @@ test "a note that could have hidden a start makes an earlier one a warm-up" with
   note = down("start", "09:15", "09:30")
   with_race(five_mats, [with_the_wave_before], note, gun: "09:20", () => {
     expect result() == "1,valid,3:50:10,3:50:10,meets,"
+  })
+}
+
+test "an outage could have lost a start up to the fastest pace before the next reading"
+    with scenarios {
+  note = down("start", "09:34", "09:40")
+  with_race(five_mats, [with_the_wave_before], note, gun: "09:20", () => {
+    expect result() == "1,valid,3:50:10,3:50:10,meets,"
+
+    write_race(five_mats, down("start", "09:34:00.001", "09:40"), gun: "09:20")
+    expect result() == "1,needs_review,4:10:00,3:50:10,undecided,early_start"
   })
 }
 
@@ -102,8 +111,7 @@ test "an early start on laps needs review when an outage lost one of them" with 
   with_race(four_laps, [log], down("line", "12:00", "12:30"), () => {
     expect result() == early_by_two_seconds
     expect misses() == ["missed 3: mat known to be down"]
-    expect first_row(run_with(["1,accept,early_start,,jostled"]))[0]
-      == "1,valid,4:20:02,4:20:00,does_not_meet,"
+    expect result(["1,accept,early_start,,jostled"]) == "1,valid,4:20:02,4:20:00,does_not_meet,"
   })
 }
 
@@ -131,5 +139,17 @@ test "an ordinary warm-up on laps costs nothing" with scenarios {
     write_race(four_laps)
     write_runs([laps("08:20:00 09:40:00 10:38:00 11:36:00 12:34:00 13:32:00")])
     expect result() == "1,valid,3:52:00,4:32:00,meets,"
+  })
+}
+
+test "a note for a missed lap puts right a quick return that was taken for the finish"
+    with scenarios {
+  log = laps("09:00:10 10:56:00 11:54:00 12:52:10 13:05:00")
+  with_race(four_laps, [log], each("", down("line", "09:05", "09:10")), () => {
+    expect result() == "1,needs_review,4:04:50,4:05:00,does_not_meet,fast_pace"
+
+    write_race(four_laps, down("line", "09:55", "10:00"))
+    expect result() == "1,valid,3:52:00,3:52:10,meets,"
+    expect misses() == ["missed 1: mat known to be down"]
   })
 }

@@ -27,7 +27,7 @@ pub fn write_race(course: Str, outages: Str = "", gun: Str = "09:00", criteria: 
   })
 
   var fields: Text = "\"course\": [{checkpoints.join(",")}]"
-  fields += ", \"waves\": \{\"1\": \"2027-04-11T{gun}:00Z\"}"
+  fields += ", \"waves\": \{\"1\": {json_time(gun)}}"
   fields += ", \"outages\": [{outages}]"
   if not criteria.is_empty() { fields += ", \"criteria\": \{{criteria}}" }
   write_file("race", "\{{fields}}")
@@ -36,9 +36,14 @@ pub fn write_race(course: Str, outages: Str = "", gun: Str = "09:00", criteria: 
 // An outage note as JSON. An end that's empty is left open.
 pub fn down(mat: Str, from: Str = "", until: Str = "") -> Text {
   var fields: Text = "\"mat\": \"{mat}\""
-  if not from.is_empty() { fields += ", \"from\": \"2027-04-11T{from}:00Z\"" }
-  if not until.is_empty() { fields += ", \"until\": \"2027-04-11T{until}:00Z\"" }
+  if not from.is_empty() { fields += ", \"from\": {json_time(from)}" }
+  if not until.is_empty() { fields += ", \"until\": {json_time(until)}" }
   "\{{fields}}"
+}
+
+// A time on the day of the race, whose seconds may be left out.
+fn json_time(clock: Str) -> Text {
+  "\"2027-04-11T{clock}{if clock.count(":") == 1 { ":00" } else { "" }}Z\""
 }
 
 // The logs are those of bibs 1, 2 and so on, and "10@09:55:00" is a reading at mat 10.
@@ -75,6 +80,9 @@ pub fn first_row(ran: CommandResult) -> List<Text> {
   for finding in cells[6].split_text("; ") { parts.push(finding) }
   parts
 }
+
+// Bib 1's row up to their reasons.
+pub fn result(rulings: [Str] = []) -> Text { first_row(run_with(rulings))[0] }
 
 // Expects the run to have refused its input, and returns the message.
 pub fn refusal_in(ran: CommandResult) -> Text {
