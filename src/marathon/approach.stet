@@ -2,9 +2,9 @@
 // be given a time inside a note for its mat, in order and at a possible pace.
 
 import ./course { meters_between }
-import ./pace { Meters }
 import ./race { Race }
 import ./route { Crossing }
+import ./travel { latest_departure }
 
 // The ways to reach one crossing unseen. They're worked out once, since a search asks about
 // thousands of earlier crossings.
@@ -53,10 +53,4 @@ fn last_time_down(race: Race, mat: Text, latest: Moment) -> Moment? {
   }
 
   last
-}
-
-// The last moment before `arrival` that's a possible pace away. There's none if it's before the
-// first that a Moment can hold.
-fn latest_departure(race: Race, arrival: Moment, meters: Meters) -> Moment? {
-  Moment.checked_from_micros(try Int.of(arrival.micros() - race.criteria.least_micros(meters)))
 }

@@ -3,13 +3,13 @@
 
 import ./approach { Approach }
 import ./course { counts_lap, has_laps }
-import ./hidden_run { soonest_arrival }
 import ./pace { Pace }
 import ./passes { Pass }
 import ./race { Race, Reading }
 import ./route { Crossing, Route }
 import ./rules
 import ./search { Fit, Search, are_on_course, is_chain, is_in_time_order, is_twin, is_unbeaten }
+import ./travel { soonest_arrival }
 
 // The crossing is the right end of one of the passes, and is at its checkpoint's mat.
 pub spec fn is_possible(

@@ -1,9 +1,9 @@
 // Decides whether outages could have hidden a whole run, for a runner who was never seen.
 
 import ./course { meters_between }
-import ./pace { Meters }
 import ./race { Race }
 import ./rules
+import ./travel { soonest_arrival }
 
 // Whether each checkpoint can be given a time inside a note for its mat, in order, from the gun on
 // and at a possible pace. A runner can always slow down, so only the earliest time is tried at
@@ -48,15 +48,4 @@ fn first_time_down(race: Race, mat: Text, earliest: Moment) -> Moment? {
   }
 
   first
-}
-
-// The first moment after `from` that's a possible pace away. There's none if it's past the last
-// that a Moment can hold.
-pub fn soonest_arrival(race: Race, from: Moment, meters: Meters) -> Moment? {
-  claim every time: Moment {
-    (result is some(soonest) and soonest <= time)
-      == (from < time and rules.is_within_fastest_pace(race, time - from, meters))
-  }
-
-  Moment.checked_from_micros(try Int.of(from.micros() + race.criteria.least_micros(meters)))
 }

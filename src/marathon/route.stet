@@ -3,10 +3,10 @@
 pub module
 
 import ./course { Course, meters_between }
-import ./hidden_run { soonest_arrival }
 import ./pace { Pace }
 import ./race { Outage, Race }
 import ./rules
+import ./travel { soonest_arrival }
 
 // `reading` is none if the time is one that the referee ruled.
 pub data Crossing { checkpoint: Size, reading: Size?, time: Moment }
