@@ -1,5 +1,6 @@
 // Decides whether outages could have hidden the gap before a crossing. Each checkpoint in it has to
-// be given a time inside a note for its mat, in order and at a possible pace.
+// be given a time inside a note for its mat, in order and at a possible pace. This is the strictest
+// of the three tests in gaps.stet.
 
 import ./course { meters_between }
 import ./race { Race }

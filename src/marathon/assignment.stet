@@ -3,6 +3,7 @@
 
 import ./approach { Approach }
 import ./course { counts_lap, has_laps }
+import ./gaps
 import ./pace { Pace }
 import ./passes { Pass }
 import ./race { Race, Reading }
@@ -66,16 +67,16 @@ pub fn assign(race: Race, gun: Moment, readings: [Reading], passes: [Pass]) -> R
 
   claim every run: List<Crossing> {
     if is_offered_run(race, gun, readings, passes, run) {
-      run.size <= rules.count_read_or_hidden(race, result, gun)
+      run.size <= rules.count_read_or_met(race, result, gun)
     }
   }
 
   claim every run: List<Crossing> {
     if is_offered_run(race, gun, readings, passes, run) and run.size == race.course.size {
-      result.has_no_gap(race, gun)
+      gaps.is_seen_and_excused(race, result, gun)
     }
   } by {
-    result.is_explained_if_hidden(race, gun)
+    gaps.are_touched_if_met(race, result, gun)
     prove every i in 0..run.size { i <= run[i].checkpoint }
     prove is_offered_run(race, gun, readings, passes, run[run.size - 1..])
     prove rules.is_beyond_doubt(race, gun, run[run.size - 1..])
@@ -97,8 +98,8 @@ pub fn assign(race: Race, gun: Moment, readings: [Reading], passes: [Pass]) -> R
   // Another pass might have been the start or the finish, and notes mustn't pick a slower one.
   bare = Race { ..race, outages: [] }
   unnoted = longest_route(bare, gun, candidates)
-  proof unnoted.counts_only_crossings(bare, gun, unnoted.crossings.size, race.course.size)
-  proof unnoted.counts_crossings(race, gun, unnoted.crossings.size, race.course.size)
+  proof gaps.counts_only_crossings(bare, unnoted, gun, unnoted.crossings.size, race.course.size)
+  proof gaps.counts_crossings(race, unnoted, gun, unnoted.crossings.size, race.course.size)
   prove every run: List<Crossing> {
     if is_chain(race, :literal, candidates, run) { is_chain(bare, :literal, candidates, run) }
   }
@@ -136,22 +137,22 @@ fn route_before_cool_down(race: Race, gun: Moment, candidates: [Crossing]) -> Ro
 
   claim every run: List<Crossing> {
     if is_chain(race, :literal, candidates, run) {
-      run.size <= rules.count_read_or_hidden(race, result, gun)
+      run.size <= rules.count_read_or_met(race, result, gun)
     }
   }
 
   longest = longest_route(race, gun, candidates)
 
   // Passes after a finish are usually a cool-down. Like other doubtful ones, they're believed only
-  // if they fill a gap that no outage could have hidden.
+  // if they fill a miss at which the runner could have met no outage.
   finish = first_finish(race, gun, candidates) else return longest
   so_far = candidates.filter(crossing => crossing.time <= finish.time)
   if so_far.size == candidates.size { return longest }
 
   sooner = longest_route(race, gun, so_far)
-  proof longest.counts_crossings(race, gun, longest.crossings.size, race.course.size)
+  proof gaps.counts_crossings(race, longest, gun, longest.crossings.size, race.course.size)
   is_as_good = sooner.finish(race.course) is not none
-    and sooner.unhidden(race, gun).size <= longest.unhidden(race, gun).size
+    and gaps.unmet_misses(race, sooner, gun).size <= gaps.unmet_misses(race, longest, gun).size
   if is_as_good and sooner.crossings.size < longest.crossings.size { sooner } else { longest }
 }
 
@@ -186,7 +187,7 @@ fn longest_route(race: Race, gun: Moment, candidates: [Crossing]) -> Route {
 
   claim every run: List<Crossing> {
     if is_chain(race, :literal, candidates, run) {
-      run.size <= rules.count_read_or_hidden(race, result, gun)
+      run.size <= rules.count_read_or_met(race, result, gun)
     }
   }
 
@@ -204,7 +205,7 @@ fn longest_route(race: Race, gun: Moment, candidates: [Crossing]) -> Route {
     prove every i in 0..run.size { i <= run[i].checkpoint }
   }
 
-  proof cautious.counts_crossings(race, gun, cautious.crossings.size, race.course.size)
+  proof gaps.counts_crossings(race, cautious, gun, cautious.crossings.size, race.course.size)
   if cautious.crossings.size == race.course.size { return cautious }
 
   // A reading before the gun is usually a warm-up, and a quick return is usually someone standing
@@ -212,13 +213,14 @@ fn longest_route(race: Race, gun: Moment, candidates: [Crossing]) -> Route {
   var route = cautious
   warm_up = candidates.last_where(crossing => crossing.checkpoint == 0 and crossing.time < gun)
   if warm_up is some(start)
-      and (lacks_timely_start(race, gun, route) or not route.unhidden(race, gun).is_empty()) {
+      and (lacks_timely_start(race, gun, route)
+        or not gaps.unmet_misses(race, route, gun).is_empty()) {
     since_start = candidates.filter(crossing => crossing.time >= start.time)
     early = cautious_route(race, gun, since_start, route.crossings.size + 1)
     route = likelier(race, gun, early, route)
   }
 
-  if route.unhidden(race, gun).is_empty() { return route }
+  if gaps.unmet_misses(race, route, gun).is_empty() { return route }
 
   literal = best_route(Search { race, gun, stance: :literal }, candidates, route.crossings.size + 1)
   likelier(race, gun, literal, route)
@@ -230,9 +232,9 @@ fn likelier(race: Race, gun: Moment, rival: Route, route: Route) -> Route {
     and rules.is_within(route, race.course.size)
   claim result == route or result.is_drawn_from(rival.crossings)
   claim result.crossings.size >= route.crossings.size
-  claim rival.crossings.size <= rules.count_read_or_hidden(race, result, gun)
+  claim rival.crossings.size <= rules.count_read_or_met(race, result, gun)
 
-  proof rival.counts_crossings(race, gun, rival.crossings.size, race.course.size)
+  proof gaps.counts_crossings(race, rival, gun, rival.crossings.size, race.course.size)
   if not fills_gap(race, gun, rival, route) { return route }
 
   // The rival may only have put the later passes in better places. Then it doesn't need a warm-up,
@@ -252,7 +254,7 @@ fn cautious_route(race: Race, gun: Moment, candidates: [Crossing], needed: Int =
   paced = best_route(Search { race, gun, stance: :cautious }, candidates, needed)
   size = paced.crossings.size
   if size < needed or size == race.course.size { return paced }
-  if are_ordinary_misses(race, paced.unhidden(race, gun)) { return paced }
+  if are_ordinary_misses(race, gaps.unmet_misses(race, paced, gun)) { return paced }
 
   // Pace alone can put a gap in the wrong place, as when a runner stops for a while. So a route is
   // preferred if it's as complete, and outages could have hidden all of its gaps. It mustn't make
@@ -275,29 +277,30 @@ fn cautious_route(race: Race, gun: Moment, candidates: [Crossing], needed: Int =
 fn fills_gap(race: Race, gun: Moment, rival: Route, route: Route) -> Bool {
   proved require rules.is_within(rival, race.course.size)
     and rules.is_within(route, race.course.size)
-  claim result or rival.crossings.size <= rules.count_read_or_hidden(race, route, gun)
+  claim result or rival.crossings.size <= rules.count_read_or_met(race, route, gun)
 
-  proof route.counts_crossings(race, gun, route.crossings.size, race.course.size)
-  proof rival.counts_crossings(race, gun, rival.crossings.size, race.course.size)
+  proof gaps.counts_crossings(race, route, gun, route.crossings.size, race.course.size)
+  proof gaps.counts_crossings(race, rival, gun, rival.crossings.size, race.course.size)
   if rival.crossings.size <= route.crossings.size { return false }
   if rival.at(0) is some(start) and start.time < gun and lacks_timely_start(race, gun, route) {
     return true
   }
 
-  // A shortcut leaves no time to meet any outage. But one that hides a miss in the route, and
+  // A shortcut leaves no time to meet any outage. But one that could be met in the route, and
   // would excuse it in the rival too, says nothing about which is right.
-  left = rival.unhidden(race, gun).count(missed => {
+  left = gaps.unmet_misses(race, rival, gun).count(missed => {
     (earliest, latest) = (rival.before(missed)?.time else gun, rival.after(missed)?.time)
     route.at(missed) is not none or not race.outages.any(outage => {
-      route.could_meet(race, gun, missed, outage) and outage.touches(earliest, latest)
+      gaps.could_meet(race, route, gun, missed, outage) and outage.touches(earliest, latest)
     })
   })
 
-  left < route.unhidden(race, gun).size
+  left < gaps.unmet_misses(race, route, gun).size
 }
 
-// Whether the course comes back to the start's mat, and a runner who was seen has no start, read or
-// hidden, until a lap could have been run since the gun. By then it might be the end of that lap.
+// Whether the course comes back to the start's mat, and a runner who was seen has neither a start
+// nor an outage to meet there until a lap could have been run since the gun. By then it might be
+// the end of that lap.
 fn lacks_timely_start(race: Race, gun: Moment, route: Route) -> Bool {
   proved require rules.is_within(route, race.course.size)
 
@@ -308,7 +311,7 @@ fn lacks_timely_start(race: Race, gun: Moment, route: Route) -> Bool {
 
   not route.crossings.is_empty()
     and not race.outages.any(
-      outage => (outage.from else gun) < lap_end and route.could_meet(race, gun, 0, outage)
+      outage => (outage.from else gun) < lap_end and gaps.could_meet(race, route, gun, 0, outage)
     )
 }
 
@@ -447,8 +450,8 @@ fn is_finish_likelier(search: Search, candidates: [Crossing], finished: Fit, sto
   course = search.race.course
   if course[stopped.last.checkpoint].mat != course[finished.last.checkpoint].mat { return true }
   if finished.misfit.impossible > stopped.misfit.impossible { return false }
-  if may_hide_gaps(search, finished.route) {
-    return not may_hide_finish(search, stopped) or is_far_more_even(search, finished, stopped)
+  if gaps.could_hide_all(search.race, finished.route, search.gun) {
+    return not may_have_lost_finish(search, stopped) or is_far_more_even(search, finished, stopped)
   }
 
   if not is_far_more_even(search, finished, stopped) { return false }
@@ -516,33 +519,21 @@ fn checkpoints_gained(route: Route, position: Size) -> Int? {
   reached - (route.crossings.get(position - 1)?.checkpoint else 0)
 }
 
-// Whether outages could have hidden every checkpoint that the route skips. A note that only touches
-// a gap excuses a miss, but is no reason to think that the runner went that far.
-fn may_hide_gaps(search: Search, route: Route) -> Bool {
-  proved require rules.is_within(route, search.race.course.size)
-
-  for i, crossing in route.crossings {
-    before = route.crossings.get(i - 1)
-    if not Approach(search.race, crossing).is_hidden_since(before, search.gun) { return false }
-  }
-
-  true
-}
-
-// Whether outages could have hidden the rest of this route's run, even at half its speed so far.
-fn may_hide_finish(search: Search, stopped: Fit) -> Bool {
+// Whether the runner could have met an outage at each checkpoint that the route lacks, and done so
+// at the finish at half their speed so far or better.
+fn may_have_lost_finish(search: Search, stopped: Fit) -> Bool {
   require stopped.last.checkpoint < search.race.course.size
   proved require rules.is_within(stopped.route, search.race.course.size)
 
   race = search.race
-  if not stopped.route.unhidden(race, search.gun).is_empty() { return false }
+  if not gaps.unmet_misses(race, stopped.route, search.gun).is_empty() { return false }
 
   so_far = average_pace(search, stopped.last) else return true
   finish = race.course.size - 1
   latest = stopped.last.time + so_far.time_for(race.course[finish].meters - so_far.meters) * 2
   race.outages.any(outage => {
     (outage.from else latest) <= latest
-      and stopped.route.could_meet(race, search.gun, finish, outage)
+      and gaps.could_meet(race, stopped.route, search.gun, finish, outage)
   })
 }
 

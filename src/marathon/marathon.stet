@@ -4,6 +4,7 @@ pub module
 
 import ./assignment
 import ./field { Field, Record }
+import ./gaps
 import ./passes { Pass }
 import ./race { Race, Reading, Runner }
 import ./route { Crossing, Route, Segment }
@@ -215,7 +216,7 @@ fn Survey.new(race: Race, runners: [Runner], readings: [Reading]) -> Survey {
 spec fn is_followed(race: Race, readings: [Reading], runner: Runner, record: Record) -> Bool {
   race.waves.get(runner.wave) == record.gun
     and rules.is_true_route(race, readings, runner.bib, record.gun, record.route)
-    and (record.route.has_no_gap(race, record.gun)
+    and (gaps.is_seen_and_excused(race, record.route, record.gun)
       or not rules.was_read_everywhere(race, readings, runner.bib, record.gun))
 }
 
@@ -353,7 +354,7 @@ fn decide(
   claim rules.keeps_true_times(race, result)
   claim rules.adds_up(result)
   claim rules.needs_more_than_pace(race, result)
-  claim if result.evidence.route.has_no_gap(race, result.evidence.gun) {
+  claim if gaps.is_seen_and_excused(race, result.evidence.route, result.evidence.gun) {
     result.status != :incomplete or rules.is_ruled(rulings, :dropped_out)
   }
 

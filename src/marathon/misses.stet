@@ -3,6 +3,7 @@
 pub module
 
 import ./field { Field, Record, Tally }
+import ./gaps
 import ./race { Criteria, Outage, Race }
 import ./route { Route }
 import ./rules
@@ -28,7 +29,7 @@ pub fn find(race: Race, field: Field, runner: Size, record: Record) -> List<Miss
       and rules.cites_true_note(race, record.route, record.gun, miss)
   }
 
-  claim if record.route.is_explained(race, record.gun) {
+  claim if gaps.are_all_touched(race, record.route, record.gun) {
     every miss in result { miss.cause is :outage(_) }
   }
 
@@ -54,13 +55,15 @@ fn find_cause(race: Race, field: Field, runner: Size, record: Record, checkpoint
   proved require not rules.was_read_at(route, checkpoint)
   claim rules.is_excused_if_down(race, route, gun, Miss { checkpoint, cause: result })
   claim rules.cites_true_note(race, route, gun, Miss { checkpoint, cause: result })
-  claim result is :outage(_) or not rules.is_read_or_noted(race, route, gun, checkpoint)
+  claim result is :outage(_) or not rules.is_read_or_touched(race, route, gun, checkpoint)
   claim rules.is_weighed_truly(race, field.records, runner, route, Miss {
     checkpoint,
     cause: result,
   })
 
-  if record.route.find_outage(race, record.gun, checkpoint) is some(note) { return :outage(note) }
+  if gaps.find_touching_note(race, record.route, record.gun, checkpoint) is some(note) {
+    return :outage(note)
+  }
 
   closest = record.route.before(checkpoint) else record.route.after(checkpoint)
   anchor = closest else return :unknown(Tally { nearby: 0, missed: 0 })

@@ -52,8 +52,8 @@ pub fn Criteria.least_micros(self, meters: Meters) -> i128 {
   max((i128(@fastest_km.duration.micros()) * meters + 999) / 1000, 1)
 }
 
-// Finds a note that says the mat was down at any moment from `earliest` to `latest`, or from
-// `earliest` on if there's no latest.
+// Finds a note for the mat that touches any moment from `earliest` to `latest`, or from `earliest`
+// on if there's no latest.
 pub fn Race.find_outage(self, mat: Str, earliest: Moment, latest: Moment?) -> Size? {
   @outages.find_where(outage => outage.mat == mat and outage.touches(earliest, latest))
 }

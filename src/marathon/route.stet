@@ -4,9 +4,7 @@ pub module
 
 import ./course { Course, meters_between }
 import ./pace { Pace }
-import ./race { Outage, Race }
 import ./rules
-import ./travel { soonest_arrival }
 
 // `reading` is none if the time is one that the referee ruled.
 pub data Crossing { checkpoint: Size, reading: Size?, time: Moment }
@@ -61,118 +59,6 @@ pub fn Route.ends_by(self, moment: Moment?) -> Bool {
 pub fn Route.since(self, moment: Moment) -> Route {
   first = @crossings.find_where(crossing => crossing.time >= moment) else @crossings.size
   Route { crossings: @crossings[first..] }
-}
-
-// Finds an outage note that explains a missed checkpoint. The runner could have passed it at any
-// time between the crossings on either side.
-pub fn Route.find_outage(self, race: Race, gun: Moment, checkpoint: Size) -> Size? {
-  require checkpoint < race.course.size
-
-  latest = @after(checkpoint)?.time
-  earliest = @before(checkpoint)?.time else min(gun, latest else gun)
-  race.find_outage(race.course[checkpoint].mat, earliest, latest)
-}
-
-// Whether the checkpoint has neither a crossing nor an outage note.
-pub fn Route.is_unexplained(self, race: Race, gun: Moment, checkpoint: Size) -> Bool {
-  claim result == not rules.is_read_or_noted(race, self, gun, checkpoint)
-
-  @at(checkpoint) is none and @find_outage(race, gun, checkpoint) is none
-}
-
-pub spec fn Route.is_explained(self, race: Race, gun: Moment) -> Bool {
-  every checkpoint in 0..race.course.size { rules.is_read_or_noted(race, self, gun, checkpoint) }
-}
-
-// The runner was seen, and notes explain whatever they missed.
-pub spec fn Route.has_no_gap(self, race: Race, gun: Moment) -> Bool {
-  @crossings.size > 0 and @is_explained(race, gun)
-}
-
-// Whether the runner could have been at a checkpoint while this note says that its mat was down,
-// after their gun and at a possible pace. A note that merely touches the gap excuses a miss, but
-// only one that they could have met may help to choose their route.
-pub fn Route.could_meet(self, race: Race, gun: Moment, checkpoint: Size, outage: Outage) -> Bool {
-  require checkpoint < race.course.size
-  proved require rules.is_within(self, race.course.size)
-  claim result == rules.could_have_met(race, self, gun, checkpoint, outage)
-
-  course = race.course
-  if outage.mat != course[checkpoint].mat { return false }
-
-  var soonest = gun
-  if checkpoint > 0 {
-    before = @before(checkpoint)
-    meters = meters_between(course, before?.checkpoint else 0, checkpoint)
-    soonest = soonest_arrival(race, max(before?.time else gun, gun), meters) else return false
-  }
-
-  time = max(outage.from else soonest, soonest)
-  prove rules.covers(outage, time) == (time <= (outage.until else time))
-  if outage.until is some(until) and until < time { return false }
-
-  next = @after(checkpoint) else return true
-  onward = soonest_arrival(race, time, meters_between(course, checkpoint, next.checkpoint))
-  onward is some(arrival) and arrival <= next.time
-}
-
-// The checkpoints that have no crossing, and that no outage could have hidden.
-pub fn Route.unhidden(self, race: Race, gun: Moment) -> List<Size> {
-  proved require rules.is_within(self, race.course.size)
-  claim result.size == race.course.size - rules.count_read_or_hidden(race, self, gun)
-  claim every checkpoint in result { checkpoint < race.course.size }
-
-  var missed = List<Size>()
-  for checkpoint in 0..race.course.size {
-    if @at(checkpoint) is not none { continue }
-    if not race.outages.any(outage => @could_meet(race, gun, checkpoint, outage)) {
-      missed.push(checkpoint)
-    }
-  }
-
-  missed
-}
-
-// Each of the first `count` crossings has a checkpoint to itself.
-pub proof fn Route.counts_crossings(self, race: Race, gun: Moment, count: Int, end: Int) {
-  require 0 <= count <= @crossings.size, 0 <= end
-  require count == 0 or @crossings[count - 1].checkpoint < end
-  claim count
-    <= range_list(0, end).count(checkpoint => rules.is_read_or_hidden(race, self, gun, checkpoint))
-
-  if count > 0 {
-    is_read = @crossings[count - 1].checkpoint == end - 1
-    @counts_crossings(race, gun, if is_read { count - 1 } else { count }, end - 1)
-  }
-}
-
-// With no notes, nothing else counts. The first `count` crossings are all of those before `end`.
-pub proof fn Route.counts_only_crossings(self, race: Race, gun: Moment, count: Int, end: Int) {
-  require race.outages.size == 0, 0 <= count <= @crossings.size, 0 <= end
-  require count == @crossings.size or end <= @crossings[count].checkpoint
-  claim count
-    >= range_list(0, end).count(checkpoint => rules.is_read_or_hidden(race, self, gun, checkpoint))
-
-  if end > 0 {
-    is_read = count > 0 and @crossings[count - 1].checkpoint >= end - 1
-    @counts_only_crossings(race, gun, if is_read { count - 1 } else { count }, end - 1)
-  }
-}
-
-// A note that could have hidden a checkpoint also excuses the miss.
-pub proof fn Route.is_explained_if_hidden(self, race: Race, gun: Moment) {
-  claim if rules.count_read_or_hidden(race, self, gun) >= race.course.size {
-    @is_explained(race, gun)
-  }
-
-  prove every checkpoint in 0..race.course.size {
-    every outage in race.outages {
-      if not rules.was_read_at(self, checkpoint)
-          and rules.could_have_met(race, self, gun, checkpoint, outage) {
-        rules.fits_gap(race, self, gun, checkpoint, outage)
-      }
-    }
-  }
 }
 
 // When the runner's clock started: at the start mat, or else at the gun, unless they were already

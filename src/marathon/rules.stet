@@ -37,13 +37,13 @@ pub spec fn last_could_be_finish(race: Race, route: Route, gun: Moment) -> Bool 
   meters = meters_at(race, finish) - meters_at(race, before?.checkpoint else 0)
   first_skipped = if before is some(crossing) { crossing.checkpoint + 1 } else { 0 }
   unnoted = range_list(first_skipped, finish)
-    .count(skipped => not is_noted_during(race, skipped, since, last.time))
+    .count(skipped => not is_touched_during(race, skipped, since, last.time))
   race.course.get(last.checkpoint)?.mat == line
     and gun < last.time
     and is_within_fastest_pace(race, last.time - since, meters)
     and unnoted <= race.criteria.allowed_misses
     and any skipped in first_skipped..finish {
-      race.course[skipped].mat != line and is_noted_during(race, skipped, since, last.time)
+      race.course[skipped].mat != line and is_touched_during(race, skipped, since, last.time)
     }
 }
 

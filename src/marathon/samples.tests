@@ -6,6 +6,7 @@ import ./field { Field, Record }
 import ./assignment
 import ./passes
 import ./race { Outage, Race, Reading }
+import ./route { Crossing, Route }
 
 pub const gun = Moment.from_seconds(1_807_430_400)
 
@@ -35,6 +36,17 @@ pub fn reads(log: Str, bib: Str = "1") -> List<Reading> {
       time: if word[1] == '-' { gun - after_gun } else { gun + after_gun },
     }
   })
+}
+
+// Each pair is a checkpoint and the minutes after the gun.
+pub fn route_of(marks: [(Size, Int)]) -> Route {
+  crossings = marks.map(((checkpoint, minutes)) => Crossing {
+    checkpoint,
+    reading: checkpoint,
+    time: gun + 1m * minutes,
+  })
+
+  Route { crossings }
 }
 
 pub fn positions(readings: [Reading]) -> List<Size> { List.filled_by(readings.size, i => Size(i)) }

@@ -4,6 +4,7 @@
 part proofs/search
 
 import ./approach { Approach }
+import ./gaps
 import ./pace { Pace }
 import ./race { Race }
 import ./route { Crossing, Route }
@@ -28,7 +29,7 @@ pub data Search {
   stance: Stance,
   // What unevenness is measured from. With none, it's always 0.
   even_pace: Pace? = none,
-  // Whether an `outages_only` route may stop short of checkpoints that have no note.
+  // Whether an `outages_only` route may lack checkpoints at which no outage could be met.
   may_drop_out: Bool = false,
 }
 
@@ -80,7 +81,7 @@ pub fn Search.longest(self, candidates: [Crossing]) -> List<Fit> {
   var fits =
     ends.map(end => Fit { route: @trace_back(layers, end), last: end.crossing, misfit: end.misfit })
   if @stance == :outages_only and not @may_drop_out {
-    fits.retain(fit => fit.route.unhidden(@race, @gun).is_empty())
+    fits.retain(fit => gaps.unmet_misses(@race, fit.route, @gun).is_empty())
   }
 
   fits

@@ -7,6 +7,7 @@ part proofs/speeding
 import ./best_average
 import ./course { meters_between }
 import ./field { Field, Record, count_listed }
+import ./gaps
 import ./misses { Miss }
 import ./pace { Pace }
 import ./race { Race }
@@ -196,7 +197,7 @@ fn time_over(race: Race, other: Record, segment: Segment) -> Duration? {
 
   time = (try other.route.at(segment.to)).time - (try other.route.at(segment.from)).time
   for checkpoint in segment.from + 1..segment.to {
-    if other.route.is_unexplained(race, other.gun, checkpoint) { return none }
+    if gaps.is_untouched_miss(race, other.route, other.gun, checkpoint) { return none }
   }
 
   time

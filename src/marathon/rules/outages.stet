@@ -1,4 +1,5 @@
-// Which readings were missed, and when a mat was down.
+// Which readings were missed, and when a mat was down. gaps.stet explains how a note can touch a
+// gap, be met at one checkpoint or hide a whole gap.
 
 part of rules
 
@@ -14,8 +15,9 @@ pub spec fn covers(outage: Outage, time: Moment) -> Bool {
   (outage.from else time) <= time <= (outage.until else time)
 }
 
-// Nothing in the route rules out that the runner passed the checkpoint at this time.
-pub spec fn could_have_passed(route: Route, gun: Moment, checkpoint: Int, time: Moment) -> Bool {
+// The time is after the gun, and between the crossings on either side of the checkpoint. Pace plays
+// no part.
+pub spec fn is_in_gap(route: Route, gun: Moment, checkpoint: Int, time: Moment) -> Bool {
   gun <= time and every crossing in route.crossings {
     if crossing.checkpoint < checkpoint { crossing.time <= time } else { time <= crossing.time }
   }
@@ -29,7 +31,7 @@ pub spec fn is_excused_if_down(race: Race, route: Route, gun: Moment, miss: Miss
     every time: Moment {
       if outage.mat == race.course[miss.checkpoint].mat
           and covers(outage, time)
-          and could_have_passed(route, gun, miss.checkpoint, time) {
+          and is_in_gap(route, gun, miss.checkpoint, time) {
         miss.cause is :outage(_)
       }
     }
@@ -47,9 +49,9 @@ pub spec fn are_the_misses(race: Race, route: Route, missed: [Miss]) -> Bool {
     and every i in 1..missed.size { missed[i - 1].checkpoint < missed[i].checkpoint }
 }
 
-// The note is for the checkpoint's mat, and reaches the time between the crossings on either side.
+// The note is for the checkpoint's mat, and touches the time between the crossings on either side.
 // One that ended before the gun counts only if the runner had been read by then.
-pub spec fn fits_gap(
+pub spec fn touches_gap(
   race: Race,
   route: Route,
   gun: Moment,
@@ -71,12 +73,12 @@ pub spec fn fits_gap(
 
 pub spec fn cites_true_note(race: Race, route: Route, gun: Moment, miss: Miss) -> Bool {
   :outage(note) = miss.cause else return true
-  race.outages.get(note) is some(outage) and fits_gap(race, route, gun, miss.checkpoint, outage)
+  race.outages.get(note) is some(outage) and touches_gap(race, route, gun, miss.checkpoint, outage)
 }
 
-pub spec fn is_read_or_noted(race: Race, route: Route, gun: Moment, checkpoint: Int) -> Bool {
+pub spec fn is_read_or_touched(race: Race, route: Route, gun: Moment, checkpoint: Int) -> Bool {
   was_read_at(route, checkpoint)
-    or any outage in race.outages { fits_gap(race, route, gun, checkpoint, outage) }
+    or any outage in race.outages { touches_gap(race, route, gun, checkpoint, outage) }
 }
 
 pub spec fn can_run(race: Race, from: Moment, to: Moment, meters: Int) -> Bool {
@@ -116,18 +118,17 @@ pub spec fn could_have_met(
   }
 }
 
-pub spec fn is_read_or_hidden(race: Race, route: Route, gun: Moment, checkpoint: Int) -> Bool {
+pub spec fn is_read_or_met(race: Race, route: Route, gun: Moment, checkpoint: Int) -> Bool {
   was_read_at(route, checkpoint)
     or any outage in race.outages { could_have_met(race, route, gun, checkpoint, outage) }
 }
 
-pub spec fn count_read_or_hidden(race: Race, route: Route, gun: Moment) -> Int {
-  range_list(0, race.course.size)
-    .count(checkpoint => is_read_or_hidden(race, route, gun, checkpoint))
+pub spec fn count_read_or_met(race: Race, route: Route, gun: Moment) -> Int {
+  range_list(0, race.course.size).count(checkpoint => is_read_or_met(race, route, gun, checkpoint))
 }
 
-// A miss is put down to an outage if the mat was down at any time when the runner could have been
-// there, and never to a note about another mat or another time.
+// A miss is put down to an outage if a note for its mat touches the gap, whether or not the runner
+// could have met it. It's never put down to a note about another mat or another gap.
 pub spec fn explains_misses(race: Race, outcome: Outcome) -> Bool {
   evidence = outcome.evidence
   are_the_misses(race, evidence.route, evidence.misses) and every miss in evidence.misses {
@@ -141,7 +142,7 @@ pub spec fn was_down(race: Race, mat: Text, time: Moment) -> Bool {
 }
 
 // A note for the checkpoint's mat touches some moment from `since` to `until`.
-pub spec fn is_noted_during(race: Race, checkpoint: Int, since: Moment, until: Moment) -> Bool {
+pub spec fn is_touched_during(race: Race, checkpoint: Int, since: Moment, until: Moment) -> Bool {
   any outage in race.outages {
     race.course.get(checkpoint)?.mat == outage.mat
       and since <= (outage.until else since)

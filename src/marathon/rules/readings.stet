@@ -107,12 +107,12 @@ pub spec fn passes_finish_on_the_way(race: Race) -> Bool {
 }
 
 // On a course without laps, the run goes on after the route's finish, and has no more crossings
-// than the route has crossings and checkpoints that outages could have hidden.
+// than the route has crossings and misses at which the runner could have met an outage.
 pub spec fn adds_only_cool_down(race: Race, gun: Moment, route: Route, run: [Crossing]) -> Bool {
   not passes_finish_on_the_way(race)
     and crossing_at(route, race.course.size - 1) is some(finish)
     and any crossing in run { crossing.time > finish.time }
-    and run.size <= count_read_or_hidden(race, route, gun)
+    and run.size <= count_read_or_met(race, route, gun)
 }
 
 // The route is a true account of the runner's readings, and drops no good one: there's no way to
@@ -132,9 +132,7 @@ pub spec fn is_true_route(
       }
     }
     and every run: List<Crossing> {
-      if is_run(race, readings, bib, gun, run) {
-        run.size <= count_read_or_hidden(race, route, gun)
-      }
+      if is_run(race, readings, bib, gun, run) { run.size <= count_read_or_met(race, route, gun) }
     }
 }
 

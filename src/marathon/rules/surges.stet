@@ -11,7 +11,7 @@ pub spec fn time_over(race: Race, other: Record, segment: Segment) -> Duration? 
   from = try crossing_at(other.route, segment.from)
   to = try crossing_at(other.route, segment.to)
   ran_it_all = every checkpoint in segment.from + 1..segment.to {
-    is_read_or_noted(race, other.route, other.gun, checkpoint)
+    is_read_or_touched(race, other.route, other.gun, checkpoint)
   }
 
   if ran_it_all { to.time - from.time } else { none }
