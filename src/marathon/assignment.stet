@@ -2,14 +2,14 @@
 // once.
 
 import ./approach { Approach }
+import ./assignment/pacing { choose_by_pace }
 import ./course { counts_lap, has_laps }
 import ./gaps
-import ./pace { Pace }
 import ./passes { Pass }
 import ./race { Race, Reading }
 import ./route { Crossing, Route }
 import ./rules
-import ./search { Fit, Search, are_on_course, is_chain, is_in_time_order, is_twin, is_unbeaten }
+import ./search { Search, are_on_course, is_chain, is_in_time_order, is_twin, is_unbeaten }
 import ./travel { soonest_arrival }
 
 // The crossing is the right end of one of the passes, and is at its checkpoint's mat.
@@ -222,7 +222,8 @@ fn longest_route(race: Race, gun: Moment, candidates: [Crossing]) -> Route {
 
   if gaps.unmet_misses(race, route, gun).is_empty() { return route }
 
-  literal = best_route(Search { race, gun, stance: :literal }, candidates, route.crossings.size + 1)
+  literal =
+    choose_by_pace(Search { race, gun, stance: :literal }, candidates, route.crossings.size + 1)
   likelier(race, gun, literal, route)
 }
 
@@ -251,7 +252,7 @@ fn cautious_route(race: Race, gun: Moment, candidates: [Crossing], needed: Int =
   claim result.is_drawn_from(candidates)
   claim is_unbeaten(race, :cautious, candidates, result.crossings.size)
 
-  paced = best_route(Search { race, gun, stance: :cautious }, candidates, needed)
+  paced = choose_by_pace(Search { race, gun, stance: :cautious }, candidates, needed)
   size = paced.crossings.size
   if size < needed or size == race.course.size { return paced }
   if are_ordinary_misses(race, gaps.unmet_misses(race, paced, gun)) { return paced }
@@ -268,7 +269,7 @@ fn cautious_route(race: Race, gun: Moment, candidates: [Crossing], needed: Int =
     crossing.checkpoint < race.course.size - 1 or crossing.time == last.time
   })
 
-  excused = best_route(Search { race, gun, stance: :outages_only }, same_ends, size)
+  excused = choose_by_pace(Search { race, gun, stance: :outages_only }, same_ends, size)
   if excused.crossings.size == size { excused } else { paced }
 }
 
@@ -359,188 +360,4 @@ fn possible_crossings(
 
   crossings.sort_by(crossing => crossing.time)
   crossings
-}
-
-// Of the longest routes, only two are in question: the first to reach the finish, and the likeliest
-// of those that stop short of it. If they have fewer crossings than are `needed`, any will do.
-fn best_route(search: Search, candidates: [Crossing], needed: Int = 0) -> Route {
-  proved require is_in_time_order(candidates) and are_on_course(search.race, candidates)
-  claim result.is_drawn_from(candidates)
-  claim search.stance == :outages_only
-    or is_unbeaten(search.race, search.stance, candidates, result.crossings.size)
-
-  fits = search.longest(candidates)
-  if fits.first() is some(fit) and fit.route.crossings.size < needed { return fit.route }
-
-  finish = search.race.course.size - 1
-  finishing = most_even(search, candidates, fits.filter(fit => fit.last.checkpoint == finish))
-  stopping = likeliest_stop(search, candidates, fits.filter(fit => fit.last.checkpoint != finish))
-  if finishing is some(finished) and stopping is some(stopped) {
-    return if is_finish_likelier(search, candidates, finished, stopped) {
-      finished.route
-    } else {
-      stopped.route
-    }
-  }
-
-  (finishing else stopping)?.route else Route { crossings: [] }
-}
-
-// Someone who stopped is given no more laps than their readings need, unless outages hid some.
-fn likeliest_stop(search: Search, candidates: [Crossing], fits: [Fit]) -> Fit? {
-  proved require is_in_time_order(candidates) and are_on_course(search.race, candidates)
-  proved require every fit in fits { search.has_found(candidates, fit) }
-  claim if result is some(fit) { search.has_found(candidates, fit) }
-  claim result is not none or fits.size == 0 or search.stance == :outages_only
-
-  if search.stance != :outages_only { return most_even(search, candidates, fits) }
-
-  var stops = List<Fit>()
-  for checkpoint in 0..search.race.course.size {
-    invariant every stop in stops { search.has_found(candidates, stop) }
-
-    ending_here = fits.filter(fit => fit.last.checkpoint == checkpoint)
-    if most_even(search, candidates, ending_here) is some(stop) { stops.push(stop) }
-  }
-
-  stops.min_by(fit => (fit.misfit, fit.last.checkpoint))
-}
-
-// Takes the soonest end among the fits, and searches again for the route to it that's closest to
-// the average pace which that end implies.
-fn most_even(search: Search, candidates: [Crossing], fits: [Fit]) -> Fit? {
-  proved require is_in_time_order(candidates) and are_on_course(search.race, candidates)
-  proved require every fit in fits { search.has_found(candidates, fit) }
-  claim if result is some(fit) { search.has_found(candidates, fit) }
-  claim result is not none or fits.size == 0 or search.stance == :outages_only
-
-  soonest = try fits.min_by(fit => (fit.misfit.impossible, fit.last.checkpoint))
-  even_pace = average_pace(search, soonest.last) else return soonest
-  evened = Search { ..search, even_pace }.longest(within_reach(candidates, soonest))
-  size = soonest.route.crossings.size
-  evened.first_where(fit => fit.last == soonest.last and fit.route.crossings.size == size)
-    else soonest
-}
-
-// Leaves out the candidates that are too far along the course for their place among the passes, or
-// not far enough, to be in a route as long as this one with the same end. On a track that's most.
-fn within_reach(candidates: [Crossing], fit: Fit) -> List<Crossing> {
-  proved require is_in_time_order(candidates)
-  claim is_in_time_order(result) and every crossing in result { candidates.has(crossing) }
-
-  // These leave out the start, which can only add one crossing before them.
-  var times = candidates.filter(crossing => crossing.checkpoint > 0).map(crossing => crossing.time)
-  times.dedup()
-
-  size = fit.route.crossings.size
-  misses = fit.last.checkpoint + 1 - size
-  candidates.filter(crossing => {
-    earlier = times.partition_point(time => time < crossing.time)
-    later = times.size - earlier
-    size - 1 - later <= crossing.checkpoint <= earlier + 1 + misses
-  })
-}
-
-// On a lap course, the last reading could be a finish after missed laps, or where someone gave up.
-// Pace decides, unless the outages point only to the finish.
-fn is_finish_likelier(search: Search, candidates: [Crossing], finished: Fit, stopped: Fit) -> Bool {
-  proved require is_in_time_order(candidates) and are_on_course(search.race, candidates)
-  proved require search.has_found(candidates, finished) and search.has_found(candidates, stopped)
-
-  course = search.race.course
-  if course[stopped.last.checkpoint].mat != course[finished.last.checkpoint].mat { return true }
-  if finished.misfit.impossible > stopped.misfit.impossible { return false }
-  if gaps.could_hide_all(search.race, finished.route, search.gun) {
-    return not may_have_lost_finish(search, stopped) or is_far_more_even(search, finished, stopped)
-  }
-
-  if not is_far_more_even(search, finished, stopped) { return false }
-
-  // The stop may only look uneven because it lacks laps that outages did hide.
-  even_pace = usual_pace(search, stopped.route)
-  excusing = Search { ..search, stance: :outages_only, even_pace, may_drop_out: true }
-  stops = excusing.longest(candidates).filter(fit => {
-    fit.last.checkpoint < finished.last.checkpoint
-      and fit.route.crossings.size == finished.route.crossings.size
-  })
-
-  later_stop = stops.min_by(fit => fit.misfit) else return true
-  is_far_more_even(search, finished, later_stop)
-}
-
-// The median pace of the route's segments, which a few hidden laps don't sway.
-fn usual_pace(search: Search, route: Route) -> Pace? {
-  proved require rules.is_within(route, search.race.course.size)
-
-  paces = route.segments(search.gun).map(segment => segment.pace(search.race.course))
-  paces.sorted_by(pace => pace.time_for(1000)).get((paces.size - 1) / 2)
-}
-
-// Tired runners slow down, so a finish has to fit more than twice as well as a stop.
-fn is_far_more_even(search: Search, finished: Fit, stopped: Fit) -> Bool {
-  require max(finished.last.checkpoint, stopped.last.checkpoint) < search.race.course.size
-  proved require rules.is_within(finished.route, search.race.course.size)
-    and rules.is_within(stopped.route, search.race.course.size)
-
-  disputed_unevenness(search, finished, stopped) * 2
-    < disputed_unevenness(search, stopped, finished)
-}
-
-// How far the route is from its own even pace, over just the stretches to which its rival gives
-// another number of checkpoints. The rest say nothing about which is right, and would drown these.
-fn disputed_unevenness(search: Search, fit: Fit, rival: Fit) -> Duration {
-  require fit.last.checkpoint < search.race.course.size
-  proved require rules.is_within(fit.route, search.race.course.size)
-
-  course = search.race.course
-  meters = course[fit.last.checkpoint].meters
-  if meters == 0 { return 0s }  // They got no further than the start.
-
-  even_pace = Pace { time: fit.last.time - (fit.route.start(search.gun) else search.gun), meters }
-  var unevenness = 0s, from = 0, since = search.gun
-  for i, crossing in fit.route.crossings {
-    if checkpoints_gained(fit.route, i) != checkpoints_gained(rival.route, i) {
-      expected = even_pace.time_for(course[crossing.checkpoint].meters - course[from].meters)
-
-      // Distances are rounded to the meter, so no stretch is known to fit better than a second.
-      unevenness += max((crossing.time - since - expected).abs(), 1s)
-    }
-
-    from = crossing.checkpoint
-    since = crossing.time
-  }
-
-  unevenness
-}
-
-// How many checkpoints a crossing is past the one before it, or past the start if it's the first.
-fn checkpoints_gained(route: Route, position: Size) -> Int? {
-  reached = (try route.crossings.get(position)).checkpoint
-  reached - (route.crossings.get(position - 1)?.checkpoint else 0)
-}
-
-// Whether the runner could have met an outage at each checkpoint that the route lacks, and done so
-// at the finish at half their speed so far or better.
-fn may_have_lost_finish(search: Search, stopped: Fit) -> Bool {
-  require stopped.last.checkpoint < search.race.course.size
-  proved require rules.is_within(stopped.route, search.race.course.size)
-
-  race = search.race
-  if not gaps.unmet_misses(race, stopped.route, search.gun).is_empty() { return false }
-
-  so_far = average_pace(search, stopped.last) else return true
-  finish = race.course.size - 1
-  latest = stopped.last.time + so_far.time_for(race.course[finish].meters - so_far.meters) * 2
-  race.outages.any(outage => {
-    (outage.from else latest) <= latest
-      and gaps.could_meet(race, stopped.route, search.gun, finish, outage)
-  })
-}
-
-// From the gun to the crossing. There's none at the start.
-fn average_pace(search: Search, crossing: Crossing) -> Pace? {
-  require crossing.checkpoint < search.race.course.size
-
-  meters = search.race.course[crossing.checkpoint].meters
-  if meters == 0 { none } else { Pace { time: crossing.time - search.gun, meters } }
 }

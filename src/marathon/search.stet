@@ -87,6 +87,14 @@ pub fn Search.longest(self, candidates: [Crossing]) -> List<Fit> {
   fits
 }
 
+// From the gun to the crossing. There's none at the start.
+pub fn Search.average_pace(self, crossing: Crossing) -> Pace? {
+  require crossing.checkpoint < @race.course.size
+
+  meters = @race.course[crossing.checkpoint].meters
+  if meters == 0 { none } else { Pace { time: crossing.time - @gun, meters } }
+}
+
 fn Search.best_link(self, layers: [List<Link>], crossing: Crossing) -> (Size, Link)? {
   require crossing.checkpoint < @race.course.size
   claim if result is some((depth, link)) {
