@@ -109,6 +109,14 @@ test "a note doesn't make room for laps by going on to a later finish" {
   expect assigned("LLLLL", "L-50 L-20 L11 L44 L113 L126", notes) == "-50 -20 11 44 113"
 }
 
+test "a gap isn't moved into an outage by taking another pass for either end" {
+  expect assigned("LLL", "L40 L50 L118", [down("L", 79, 119)]) == "40 - 118"
+
+  var race = race_over("LAL", [down("L", 0, 82), down("A", 33, 43)])
+  race.criteria.allowed_misses = 0
+  expect assigned_in(race, "L51 L98") == "51 - 98"
+}
+
 test "a pass before the gun is the start if the next comes when a lap could have ended" {
   notes: List<Outage> = [down("L", 110, 150)]
   expect assigned("LLLLL", "L-30 L24.75 L80 L190 L245", notes) == "24.75 80 - 190 245"

@@ -322,7 +322,7 @@ fn positions_by_bib(readings: [Reading]) -> Map<Text, List<Size>> {
 }
 
 fn unused_passes(found: [Pass], route: Route) -> List<Size> {
-  found.filter(pass => not assignment.is_used(pass, route)).map(pass => pass.first)
+  found.filter(pass => not pass.is_used_by(route)).map(pass => pass.first)
 }
 
 fn decide(

@@ -2,9 +2,14 @@
 // leaves a burst of readings.
 
 import ./race { Reading }
+import ./route { Route }
 
 // The positions of a burst's first and last readings.
 pub data Pass { first: Size, last: Size }
+
+pub fn Pass.is_used_by(self, route: Route) -> Bool {
+  route.crossings.any(crossing => crossing.reading == @first or crossing.reading == @last)
+}
 
 // None of the readings at `among` is at this one's mat, in the window before it.
 pub spec fn is_first(

@@ -6,6 +6,7 @@ import ../race { Race }
 import ../route { Crossing, Route }
 import ../search { Search, are_on_course, is_in_time_order, is_unbeaten }
 import ./pacing { choose_by_pace }
+import ./same_ends
 
 // One of the longest routes that have no quick return. If they have fewer crossings than are
 // `needed`, any will do.
@@ -20,19 +21,11 @@ pub fn place_gaps(race: Race, gun: Moment, candidates: [Crossing], needed: Int =
   if are_ordinary_misses(race, gaps.unmet_misses(race, paced, gun)) { return paced }
 
   // Pace alone can put a gap in the wrong place, as when a runner stops for a while. So a route is
-  // preferred if it's as complete, and outages could have hidden all of its gaps. It mustn't make
-  // room for them by taking another pass for the start or the finish.
+  // preferred if it's as complete and has the same ends, and outages could hide all of its gaps.
   [first, ..] = paced.crossings else return paced
-  last = paced.crossings[size - 1]
-  start =
-    candidates.first_where(crossing => crossing.checkpoint == 0 and crossing.time >= first.time)
-  same_ends = candidates.filter(crossing => {
-    if crossing.checkpoint == 0 { return crossing == start }
-    crossing.checkpoint < race.course.size - 1 or crossing.time == last.time
-  })
-
-  excused = choose_by_pace(Search { race, gun, stance: :outages_only }, same_ends, size)
-  if excused.crossings.size == size { excused } else { paced }
+  narrowed = same_ends.narrow(race, candidates, first, paced.crossings[size - 1])
+  hidden = choose_by_pace(Search { race, gun, stance: :outages_only }, narrowed, size)
+  if hidden.crossings.size == size { hidden } else { paced }
 }
 
 // Whether these are a few missed chip reads that cost the runner nothing. Moving those into an
