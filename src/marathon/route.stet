@@ -6,7 +6,7 @@ import ./course { Course, meters_between }
 import ./pace { Pace }
 import ./rules
 
-// `reading` is none if the time is one that the referee ruled.
+// `reading` is none if no mat read this time. In a route, that means that the referee ruled it.
 pub data Crossing { checkpoint: Size, reading: Size?, time: Moment }
 
 pub fn Crossing.precedes(self, next: Crossing) -> Bool {

@@ -110,7 +110,7 @@ fn find_surge(race: Race, field: Field, runner: Size, record: Record, segment: S
 
   // With no start crossing, those nearby are the ones who started with the gun.
   entry = record.route.at(segment.from)
-    else Crossing { checkpoint: 0, reading: 0, time: record.gun }
+    else Crossing { checkpoint: 0, reading: none, time: record.gun }
   pace = segment.pace(race.course)
   criteria = race.criteria
 

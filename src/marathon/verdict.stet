@@ -46,7 +46,7 @@ pub fn Evidence.gather(
   field: Field,
   runner: Size,
   record: Record,
-  rulings: [Ruling] = [],
+  rulings: [Ruling],
 ) -> Evidence {
   require field.checkpoint_count() == race.course.size
   proved require rules.is_within(record.route, race.course.size)

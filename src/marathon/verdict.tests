@@ -6,7 +6,7 @@ fn judged(mats: Str, log: Str, take outages: List<Outage> = [], others: Size = 5
   sample = race_over(mats, outages)
   steady = List.filled_by(mats.size, i => "{mats[i..i + 1]}{60 * i}").join(" ")
   field = field_of(sample, log, pack(others, steady))
-  Evidence.gather(sample, field, 0, field.records[0]).reasons(sample)
+  Evidence.gather(sample, field, 0, field.records[0], []).reasons(sample)
 }
 
 test "the worst reason decides the status" {
@@ -93,7 +93,7 @@ test "a mat that missed everyone makes no possible finish without a note" {
   var sample = race_over("LBLBL")
   sample.criteria.allowed_misses = 3
   field = field_of(sample, "L0 L200", pack(5, "L0 L100 L200"))
-  evidence = Evidence.gather(sample, field, 0, field.records[0])
+  evidence = Evidence.gather(sample, field, 0, field.records[0], [])
   expect evidence.misses[0].cause is :failed_mat(_)
   expect evidence.reasons(sample) == [:no_finish]
 }

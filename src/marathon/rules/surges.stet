@@ -54,7 +54,7 @@ pub spec fn beats_known_paces(
 ) -> Bool {
   route = record.route
   entry = crossing_at(route, segment.from)
-    else Crossing { checkpoint: 0, reading: 0, time: record.gun }
+    else Crossing { checkpoint: 0, reading: none, time: record.gun }
   may_be_surge(race, route, segment)
     and (outruns_nearby(race, records, runner, entry, segment)
       else has_pace_elsewhere(route, segment))
