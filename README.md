@@ -130,56 +130,7 @@ Statuses, reasons and qualifying are decided on the exact times, so 4:00:00.1 sh
 
 ## Limits
 
-- A runner who has just two crossings, and who missed any mat that was down, has no surge. Readings alone can't tell a fast runner from a cheat there, so a cheat can be valid too. An impossible pace still counts. Any note that touches the gap excuses a miss, even one too brief or too early to have lost the reading.
-- With three or more crossings, a cheat needs a bigger surge to be noticed after an outage, since it has to beat their best average too. Lost readings can also still change the comparison with those nearby, so a segment that the others' times would have cleared can be a surge.
-- A group who all skip a mat make it look down, and are judged as if it was. They can be valid, and even an impossible pace there only needs review.
-- On a lap with one mat, someone who stops a lap short after a long outage can be valid, and so can someone further short, since readings can't say how many laps the outage hid. A second mat on the lap removes the doubt, but only while it's working.
-- Readings can't tell a possible finish from someone who stopped by the line, so some real dropouts go to review. With the far mat down on two laps, that can be anyone who stopped at halfway after a time in which the whole course could be run.
-- A finisher can still be taken for a dropout, and be incomplete, when their readings are those of someone who stopped sooner and aren't a possible finish. That happens if the only notes on the gap are for the finish's own mat, as on a lap with one mat, or if more than `allowed_misses` of its checkpoints have no note. It also happens if an earlier reading was put a lap too soon, which can make the last gap impossible. If another mat on the lap failed with no note, adding one can send them for review.
-- On a lap with one mat, only pace shows a lap whose read was missed. A finisher with no other lap to compare, or who started more than a lap's time after the gun, can be incomplete.
-- If the start mat was down, a shortcut before the first crossing shows only as an impossible pace. So 10 km at 2:40 a kilometer and the rest at 6:00 is valid.
-- An impossible gap that takes in both a missed working mat and a mat that was down is a shortened course. Had the down mat worked, it might have put the fast stretch and the miss in different gaps, which only needs review. If the working mat was briefly down too, a note for it sends them for review.
-- Someone who crosses a shared start and finish mat twice, and reaches no other mat, can be taken to have finished. If the second pass comes impossibly soon, they get `fast_pace`, and can get `shortened_course`. If it comes late enough, they can be valid, where the mats between were down or are no more than `allowed_misses`.
-- A division has to be spelled as it is in the standard. A runner in `m` gets `no_standard` from a limit for `M`, with no warning.
-- Hundreds of laps are slow. On a 200 m track, a runner with a missed read takes about half a second, so a field of 200 can take a minute or two.
-
-Adding an outage note can put these right:
-
-- A cool-down that fills a missed read is taken for the finish. Someone whose chip was missed at 41K, and who jogs back over that mat and the line, is timed to their second finish, and can fail the standard, even while they need review. On a course without laps, a note for that mat puts it right, if it covers a time when they could have passed it in the race. On laps it doesn't.
-- If the start mat failed with no note, a warm-up over it is taken for the start, and needs review as `early_start`. A note for the start mat that covers their real start puts it right.
-- If the last two mats both fail with no note, a whole pack looks like dropouts and is incomplete. A note for either mat sends them for review as `finish_mat_down`. But a mat with too few runners nearby to judge counts as working, so a runner on their own needs a note for the finish, and for all but `allowed_misses` of the other mats since they were last seen.
-- If the finish mat fails for a few minutes with no note, and reads most of those nearby, the finishers that it lost are incomplete. A note for those minutes sends them for review.
-
-A ruling can put these right, for a runner whose story the referee knows:
-
-- A `time` for the finish gives a result to a finisher who was taken for a dropout, is a possible finish, or was lost with the last two mats. It also undoes a cool-down that was taken for the finish. Any misses that are left may need an `accept`.
-- A `time` for the start replaces a warm-up, or makes a chip time exact when the start mat was down. Accepting `early_start` would time the runner from their warm-up.
-- `dropped_out` settles someone who stopped by the line, stopped a lap short, or only crossed a shared start and finish mat twice.
-- `disqualified` removes a cheat whom an outage or a group's skipped mat left valid.
-- Accepting `fast_pace` clears a surge that lost readings would have explained. An impossible pace or a shortened course can't be accepted, and goes only if ruled times show that it wasn't run.
-
-On laps, the start can be [the wrong pass](#an-early-start-or-a-warm-up). It takes a `time` for the start, and one for each lap whose reading was put in the wrong place, to put these right:
-
-- Someone who warms up and then starts a lap's time after the gun or later, at `fastest_km`, needs review for `early_start` if any of their laps wasn't read.
-- Someone who starts so early that their first lap ends sooner than that is taken to have warmed up. If an outage could have hidden another lap, they can be valid, with a lap taken off their time.
-- An early starter who's read on every lap, and crosses the line again a lap's time after finishing, is timed from the end of their first lap to that pass. They can be valid.
-- If the start wasn't read at all, the end of the first lap can be taken for it. With an outage that could have hidden another lap, that's valid, and a lap too fast.
-
-These give no warning either, and need the referee to know of them:
-
-- Someone whose finish was lost in an outage, and who walks over the line later, is timed to that walk and can fail the standard. A `time` for the finish puts it right.
-- Someone who goes with an earlier wave, and whose start isn't read or is followed by a noted outage that could have hidden another, is timed from their own gun and can qualify. A `time` for the start sends them for review.
-- A shortcut can be valid if the runner crosses the finish again later, or cuts a spur whose mat was down when they could have reached it. So can a ride that lasts most of the race, since that becomes their own pace. `disqualified` removes them.
-- A dropout who steps back over a mat that the course passes again can get `shortened_course`, or be valid if it's the line and they cross it late enough. `dropped_out` keeps them out of the results, though any other reasons stay.
-- Someone who only warmed up can get `early_start` as well as `no_finish`, or need review if the finish mat has a note. `dropped_out` settles it.
-
-Rulings have limits of their own:
-
-- A note that's just a ditto mark (`"`) opens a quoted cell. Two of them swallow the rulings in between and the second one's too, with no warning, so write each note out.
-- The route isn't chosen again. A reading that was put a lap too soon stays there, until its real checkpoint is given a `time` too.
-- A displaced reading leaves a miss like any other. So a ruled time that's far too early can make a shortened course.
-- A ruled time for an earlier lap, at the finish's mat, can be a possible finish. `dropped_out` settles it.
-- Nobody is near a ruled time at a mat that read nobody. If the next mats failed too, with no note, those misses then count against the runner. A note for them, or accepting `too_many_misses`, puts it right.
+[docs/LIMITS.md](docs/LIMITS.md) lists the results that can be wrong, and how to put each right.
 
 ## The library
 
