@@ -1,6 +1,6 @@
 # Limits
 
-Two different runs can leave the same readings, so a result can be wrong. Each limit is listed here by what the crew would see, with the outage note or the [ruling](../README.md#rulings) that puts it right. A result that's wrongly `valid` or `incomplete` gives no warning, so the referee has to know the runner's story by other means. `--explain BIB` lists any readings that went unused.
+Two different runs can leave the same readings, so a result can be wrong. Each limit is listed here by what the crew would see, with the outage note or the [ruling](REFERENCE.md#rulings) that puts it right. A result that's wrongly `valid` or `incomplete` gives no warning, so the referee has to know the runner's story by other means. `--explain BIB` lists any readings that went unused.
 
 ## A cheat is valid
 
@@ -8,7 +8,7 @@ Two different runs can leave the same readings, so a result can be wrong. Each l
 
 - **They missed a mat that was down.** Any note that touches the gap excuses the miss, even one too brief or too early to have lost the reading. An impossible pace still counts, but a surge is harder to see.
   - With just two crossings there's no surge at all, since readings can't tell a fast runner from a cheat. Even a world record is valid.
-  - With more, a surge has to beat their [best average](../README.md#surges-after-an-outage) too.
+  - With more, a surge has to beat their [best average](REFERENCE.md#surges-after-an-outage) too.
   - If it was the start mat, only an impossible pace shows a shortcut before the first crossing. So 10 km at 2:40 a kilometer and the rest at 6:00 is valid.
 - **A whole group skipped a mat.** That makes it look down, and they're judged as if it was. Even an impossible pace there only needs review.
 - **The reading that shows their shortcut went unused.** That can happen if they cross the finish again later, or cut a spur whose mat was down when they could have reached it.
@@ -29,7 +29,7 @@ A `time` for the finish gives a result to anyone with `no_finish`, as it does to
 
 - **The finish mat failed for a few minutes, with no note.** If it read most of those nearby, the finishers that it lost have `no_finish`, and their evidence says only where they were last seen. A note for those minutes sends them for review.
 - **The last two mats both failed, with no note.** A whole pack then looks like dropouts. A note for either mat sends them for review as `finish_mat_down`. But a mat with too few runners nearby to judge counts as working. So a runner on their own needs a note for the finish, and for all but `allowed_misses` of the other mats since they were last seen.
-- **On laps, their readings are those of someone who stopped sooner.** They have `no_finish` unless the last one is [a possible finish](../README.md#a-possible-finish). If another mat on the lap failed with no note, adding one can send them for review.
+- **On laps, their readings are those of someone who stopped sooner.** They have `no_finish` unless the last one is [a possible finish](REFERENCE.md#a-possible-finish). If another mat on the lap failed with no note, adding one can send them for review.
   - On a lap with one mat, only pace shows a lap whose read was missed. That can fail for a finisher who has no other lap to compare, or who started more than a lap's time after the gun.
   - It isn't a possible finish if the only notes on the gap are for the finish's own mat, or if more than `allowed_misses` of its checkpoints have no note.
   - Nor is it if an earlier reading was put a lap too soon, and that makes the last gap impossible.
@@ -42,7 +42,7 @@ A `time` for the finish gives a result to anyone with `no_finish`, as it does to
 - **The start mat was down, so they're timed from the gun.** If that's over a chip-time limit, qualifying is `undecided`. A `time` for the start makes it exact.
 - **A warm-up is taken for the start, and they need review for `early_start`.** Accepting that would time them from the warm-up, so give a `time` for the start instead.
   - It happens if the start mat failed with no note. A note that covers their real start puts that right too.
-  - On laps, it also happens if they start [a lap's time after the gun](../README.md#an-early-start-or-a-warm-up) or later, at `fastest_km`, and any of their laps wasn't read.
+  - On laps, it also happens if they start [a lap's time after the gun](REFERENCE.md#an-early-start-or-a-warm-up) or later, at `fastest_km`, and any of their laps wasn't read.
 
 ## A time is too short
 

@@ -10,6 +10,7 @@ const results_csv: Str = embed "../demo/results.csv"
 const rulings_csv: Str = embed "../demo/rulings.csv"
 const ruled_results_csv: Str = embed "../demo/ruled_results.csv"
 const official_results_csv: Str = embed "../demo/official_results.csv"
+const readme: Str = embed "../README.md"
 
 const demo = "race runners readings --standard standard"
 
@@ -42,6 +43,34 @@ test "the demo's results" with scenarios {
     expect run_command("{demo} --rulings rulings") == CommandResult { stdout: ruled_results_csv }
     expect run_command("{demo} --rulings rulings --official")
       == CommandResult { stdout: official_results_csv }
+  })
+}
+
+// Each command in README.md, with the indented lines that follow it.
+fn readme_examples() -> List<(Text, Text)> {
+  var examples = List<(Text, Text)>()
+  for example in readme.split_text("\n    $ ").list()[1..] {
+    lines = example.lines()
+    end = lines[1..].find_where(line => not line.is_empty() and not line.starts_with("    "))
+    shown = lines[1..][..end else lines.size - 1].map(line => line.trim_prefix("    "))
+    examples.push((lines[0], "{shown.join("\n").trim_end()}\n"))
+  }
+
+  examples
+}
+
+test "the examples in README.md run as shown" with scenarios {
+  with_demo(() => {
+    expect readme_examples().size == 4
+    for (command, shown) in readme_examples() {
+      if command == "cat demo/rulings.csv" {
+        expect shown == rulings_csv
+      } else {
+        // The simulated machine has the demo's files under their bare names.
+        bare = command.replace("demo/", "").replace(".json", "").replace(".csv", "")
+        expect run_command(bare.trim_prefix("tmp/main ")) == CommandResult { stdout: shown }
+      }
+    }
   })
 }
 

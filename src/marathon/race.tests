@@ -15,7 +15,7 @@ test "an outage with no ends lasts the whole race" (earliest: Moment, latest: Mo
 }
 
 // The proofs hold for any criteria, so they can't notice a wrong default.
-test "the default criteria are those in README.md" {
+test "the default criteria are those in docs/REFERENCE.md" {
   expect Criteria {} == Criteria {
     repeat_window: Time(10s),
     fastest_km: Time(150s),

@@ -67,7 +67,7 @@ pub spec fn skips_working_mat(evidence: Evidence, segment: Segment) -> Bool {
   }
 }
 
-// The table of reasons in README.md.
+// The table of reasons in docs/REFERENCE.md.
 pub spec fn calls_for(race: Race, evidence: Evidence, reason: Reason) -> Bool {
   route = evidence.route
   has_finished = was_read_at(route, race.course.size - 1)

@@ -1,4 +1,4 @@
-// Just which segments are surges, as README.md gives the rule.
+// Just which segments are surges, as docs/REFERENCE.md gives the rule.
 
 part of rules
 
